@@ -1,0 +1,89 @@
+// The capture format, which README.md describes. Captures and combined sessions both use it.
+import crc
+import time { Date }
+
+pub const frames_per_second = 30
+pub const header_size = 12
+const magic = "TAPECAP1"
+
+// A frame begins with its counter and its date, and then has a mark for each block.
+const marks_offset = 8
+const checksum_size = 4
+
+pub type Counter = Int where 0 <= it <= 0xffff_ffff
+pub type Dimension = Int where 1 <= it <= 0xffff
+
+// All the frames in a file have the same shape.
+pub data Shape { block_count: Dimension, block_size: Dimension }
+
+// A deck flags a block that it couldn't read. Only combining makes one doubtful.
+pub table Mark | code: u8 {
+  good         | 0
+  flagged      | 1
+  doubtful     | 2
+}
+
+pub data Block { mark: Mark, bytes: List<u8> }
+pub data Frame { counter: Counter, date: Date?, blocks: List<Block> }
+
+pub fn Shape.frame_size(self) -> Int {
+  marks_offset + checksum_size + @block_count * (1 + @block_size)
+}
+
+pub fn Shape.fits(self, frame: Frame) -> Bool {
+  frame.blocks.size == @block_count and frame.blocks.all(block => block.bytes.size == @block_size)
+}
+
+pub fn encode_header(shape: Shape) -> List<u8> {
+  var bytes = copy magic.bytes
+  bytes.put_be16(u16(shape.block_count))
+  bytes.put_be16(u16(shape.block_size))
+  bytes
+}
+
+// Returns none unless the bytes begin with a capture's header.
+pub fn decode_header(bytes: [u8]) -> Shape? {
+  sizes = try bytes.strip_prefix(magic)
+  Shape {
+    block_count: try Dimension.of(try sizes.be16(0)),
+    block_size: try Dimension.of(try sizes.be16(2)),
+  }
+}
+
+pub fn encode_frame(shape: Shape, frame: Frame) -> List<u8> {
+  require shape.fits(frame)
+
+  var bytes = List<u8>()
+  bytes.reserve(shape.frame_size())
+  bytes.put_be32(u32(frame.counter))
+  bytes.put_be32(if frame.date is some(date) { date_digits(date) } else { 0 })
+  for block in frame.blocks { bytes.push(block.mark.code) }
+  bytes.put_be32(crc.crc32(0, bytes))
+  for block in frame.blocks { bytes.extend(block.bytes) }
+  bytes
+}
+
+// Returns none if the counter, the date or the marks are damaged. The blocks have no checksum, so
+// only another capture can show that one is wrong.
+pub fn decode_frame(shape: Shape, bytes: [u8]) -> Frame? {
+  if bytes.size != shape.frame_size() { return none }
+  checksum_offset = marks_offset + shape.block_count
+  if bytes.be32(checksum_offset) != crc.crc32(0, bytes[..checksum_offset]) { return none }
+
+  digits = Int(try bytes.be32(4))
+  date = Date.of(digits / 10_000, digits / 100 % 100, digits % 100)
+  if digits != 0 and date is none { return none }
+
+  var blocks = List<Block>()
+  blocks.reserve(shape.block_count)
+  for index, code in bytes[marks_offset..checksum_offset] {
+    mark = try Mark.all.first_where(mark => mark.code == code)
+    start = checksum_offset + checksum_size + index * shape.block_size
+    blocks.push(Block { mark, bytes: copy bytes[start..start + shape.block_size] })
+  }
+
+  Frame { counter: try bytes.be32(0), date, blocks }
+}
+
+// 25 December 1994 is 19941225.
+fn date_digits(date: Date) -> u32 { u32(date.year * 10_000 + date.month * 100 + date.day) }
