@@ -1,0 +1,37 @@
+// What lining up needs to know about every frame of every capture. A block is reduced to a hash, so
+// that the captures don't have to fit in memory.
+import time { Date }
+import xxh
+import ./format { Counter, Dimension, Frame }
+
+// A frame's position in the catalog.
+pub type FrameId = Size
+
+// `record` is the frame's position in its capture's file.
+pub data Entry { capture: Size, record: Size, counter: Counter, date: Date? }
+
+// It stands in for the hash of a flagged block. Real hashes are odd.
+pub const unreadable: u64 = 0
+
+pub type Catalog {
+  pub readonly block_count: Dimension,
+  pub readonly entries: List<Entry> = [],
+  hashes: List<u64> = [],
+}
+
+pub fn Catalog.new(block_count: Dimension) -> Catalog { Catalog { block_count } }
+
+// Frames have to be added in order, a capture at a time.
+pub fn Catalog.add(edit self, capture: Size, record: Size, frame: Frame) {
+  require frame.blocks.size == @block_count
+  require if @entries.last() is some(last) { (last.capture, last.record) < (capture, record) }
+
+  @entries.push(Entry { capture, record, counter: frame.counter, date: frame.date })
+  for block in frame.blocks {
+    @hashes.push(if block.mark == :flagged { unreadable } else { xxh.xxh64(block.bytes) | 1 })
+  }
+}
+
+pub fn Catalog.hashes_of(self, frame: FrameId) -> [u64] {
+  @hashes[frame * @block_count..(frame + 1) * @block_count]
+}
