@@ -1,0 +1,119 @@
+// A *piece* is an unbroken stretch of the tape, made of strips that were shown to overlap. Within a
+// piece, frames that have the same counter are copies of each other.
+import ./catalog { Catalog, FrameId }
+import ./evidence { Evidence, Likeness }
+import ./format { Counter }
+import ./strips
+
+pub type PieceId = Size
+
+// `copies` has every counter from `first` to `last`.
+pub data Piece { first: Counter, last: Counter, copies: Map<Counter, List<FrameId>> }
+
+pub type Pieces {
+  evidence: read Evidence,
+  pub readonly by_id: Map<PieceId, Piece> = Map(),
+  pub readonly piece_of: List<PieceId> = [],  // For each frame.
+}
+
+pub fn Pieces.assemble(evidence: Evidence) -> Pieces {
+  var pieces = Pieces { evidence }
+  entries = evidence.catalog.entries
+  for id, strip in strips.find(evidence) {
+    var copies = Map<Counter, List<FrameId>>()
+    for frame in strip.start..strip.end { copies[entries[frame].counter] = [frame] }
+    pieces.by_id[id] = Piece {
+      first: entries[strip.start].counter,
+      last: entries[strip.end - 1].counter,
+      copies,
+    }
+
+    pieces.piece_of.grow_to(strip.end, id)
+  }
+
+  pieces.join_anchored()
+  pieces.join_enclosed()
+  pieces
+}
+
+// Joins the pieces that share an anchor, unless the rest of their overlap speaks against it.
+fn Pieces.join_anchored(edit self) {
+  var refused = Set<(PieceId, PieceId)>()
+  for (a, b) in @evidence.anchors {
+    (ours, theirs) = (@piece_of[a], @piece_of[b])
+    if ours == theirs or refused.has((ours, theirs)) { continue }
+    if strips.is_match(@overlap(ours, theirs)) {
+      @join(ours, theirs)
+    } else {
+      _ = refused.add((ours, theirs))
+    }
+  }
+}
+
+// A strip between two gaps may have nothing to compare. It still belongs to a piece if its capture
+// leaves that piece and comes back to it, with the counter rising all the way.
+fn Pieces.join_enclosed(edit self) {
+  for (outer, inner) in @enclosed_frames() {
+    (ours, theirs) = (@piece_of[outer], @piece_of[inner])
+    if ours != theirs and not @overlap(ours, theirs).has(:different) { @join(ours, theirs) }
+  }
+}
+
+// Returns pairs of frames: one in an enclosing piece, and the first of each visit to another piece.
+fn Pieces.enclosed_frames(self) -> List<(FrameId, FrameId)> {
+  entries = @evidence.catalog.entries
+  var pairs = List<(FrameId, FrameId)>()
+  var visits = List<FrameId>()
+  var latest_visit = Map<PieceId, Size>()
+  for frame, entry in entries {
+    is_rising = frame > 0
+      and entries[frame - 1].capture == entry.capture
+      and entries[frame - 1].counter < entry.counter
+    piece = @piece_of[frame]
+    if is_rising and piece == @piece_of[frame - 1] { continue }
+    if not is_rising { latest_visit = Map() }
+    if latest_visit.get(piece) is some(visit) {
+      for inner in visits[visit + 1..] { pairs.push((frame, inner)) }
+    }
+
+    latest_visit[piece] = visits.size
+    visits.push(frame)
+  }
+
+  pairs
+}
+
+// Compares two pieces at each counter that both have.
+fn Pieces.overlap(self, a: PieceId, b: PieceId) -> List<Likeness> {
+  (ours, theirs) = (@by_id[a], @by_id[b])
+  var overlap = List<Likeness>()
+  for counter in max(ours.first, theirs.first)..=min(ours.last, theirs.last) {
+    found = ours.copies[counter].flat_map(
+      frame => theirs.copies[counter].map(other => @evidence.compare(frame, other))
+    )
+    overlap.push(found.max_by(likeness => weight(likeness)) else panic("every counter has a copy"))
+  }
+
+  overlap
+}
+
+// Where there are several copies, one that matches outweighs one that's garbled.
+table weight(likeness: Likeness) -> Int {
+  :same      => 3
+  :different => 2
+  :alike     => 1
+  :unknown   => 0
+}
+
+// The shorter piece moves into the longer one, so that no frame moves often.
+fn Pieces.join(edit self, a: PieceId, b: PieceId) {
+  (kept, moved) = if @by_id[a].copies.size >= @by_id[b].copies.size { (a, b) } else { (b, a) }
+  shorter = @by_id.swap_remove(moved) else panic("the piece was just looked at")
+  edit longer = @by_id[kept]
+  longer.first = min(longer.first, shorter.first)
+  longer.last = max(longer.last, shorter.last)
+  for counter, frames in shorter.copies {
+    longer.copies.get_or_insert(counter, []).extend(frames)
+    for frame in frames { @piece_of[frame] = kept }
+  }
+}
