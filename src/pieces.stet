@@ -43,7 +43,7 @@ fn Pieces.join_anchored(edit self) {
     (ours, theirs) = (@piece_of[a], @piece_of[b])
     if ours == theirs or refused.has((ours, theirs)) { continue }
     if strips.is_match(@overlap(ours, theirs)) {
-      @join(ours, theirs)
+      _ = @join(ours, theirs)
     } else {
       _ = refused.add((ours, theirs))
     }
@@ -55,7 +55,7 @@ fn Pieces.join_anchored(edit self) {
 fn Pieces.join_enclosed(edit self) {
   for (outer, inner) in @enclosed_frames() {
     (ours, theirs) = (@piece_of[outer], @piece_of[inner])
-    if ours != theirs and not @overlap(ours, theirs).has(:different) { @join(ours, theirs) }
+    if ours != theirs and not @overlap(ours, theirs).has(:different) { _ = @join(ours, theirs) }
   }
 }
 
@@ -83,6 +83,28 @@ fn Pieces.enclosed_frames(self) -> List<(FrameId, FrameId)> {
   pairs
 }
 
+// A blue screen has no landmarks. So given the pieces of one run, this joins those whose blocks
+// agree and never differ. It returns the pieces that are left, in order of their first counters,
+// with the one that has most to show first if that's a tie.
+pub fn Pieces.join_lookalikes(edit self, run: [PieceId]) -> List<PieceId> {
+  var open = List<PieceId>()
+  for id in run.sorted_by(piece => @by_id[piece].first) {
+    first = @by_id[id].first
+    open.retain(piece => @by_id[piece].last >= first)
+    lookalike = open.find_where(piece => {
+      overlap = @overlap(piece, id)
+      overlap.has(:alike) and not overlap.has(:different)
+    })
+
+    if lookalike is some(at) { open[at] = @join(open[at], id) } else { open.push(id) }
+  }
+
+  run.filter(piece => @by_id.has(piece)).sorted_by(id => {
+    piece = @by_id[id]
+    (piece.first, -piece.last, -piece.copies.values().sum(frames => frames.size))
+  })
+}
+
 // Compares two pieces at each counter that both have.
 fn Pieces.overlap(self, a: PieceId, b: PieceId) -> List<Likeness> {
   (ours, theirs) = (@by_id[a], @by_id[b])
@@ -105,8 +127,9 @@ table weight(likeness: Likeness) -> Int {
   :unknown   => 0
 }
 
-// The shorter piece moves into the longer one, so that no frame moves often.
-fn Pieces.join(edit self, a: PieceId, b: PieceId) {
+// The shorter piece moves into the longer one, so that no frame moves often. Returns the one
+// that's left.
+fn Pieces.join(edit self, a: PieceId, b: PieceId) -> PieceId {
   (kept, moved) = if @by_id[a].copies.size >= @by_id[b].copies.size { (a, b) } else { (b, a) }
   shorter = @by_id.swap_remove(moved) else panic("the piece was just looked at")
   edit longer = @by_id[kept]
@@ -116,4 +139,6 @@ fn Pieces.join(edit self, a: PieceId, b: PieceId) {
     longer.copies.get_or_insert(counter, []).extend(frames)
     for frame in frames { @piece_of[frame] = kept }
   }
+
+  kept
 }

@@ -1,0 +1,76 @@
+// Lines up all the captures, and says which frames are copies of each position on the tape.
+import ./catalog { Catalog, FrameId }
+import ./evidence { Evidence }
+import ./format { Counter }
+import ./order
+import ./pieces { Piece, Pieces }
+
+pub data Position {
+  run: Int,  // The first is 1.
+  counter: Counter,
+  copies: List<FrameId>,
+  // Other frames have this run and counter too, but their blocks don't show them to be copies.
+  is_unmatched: Bool = false,
+}
+
+// Positions in the order of the tape. If a reel isn't linked to the longest capture, nothing says
+// where on the tape it is, and its runs are only counted from its own start.
+pub data Reel { positions: List<Position>, is_linked: Bool }
+
+// The first reel is the tape itself. Any others hold what couldn't be fitted into it.
+pub fn line_up(catalog: Catalog) -> List<Reel> {
+  claim uses_each_frame_once(catalog, result)
+
+  evidence = Evidence.gather(catalog)
+  var pieces = Pieces.assemble(evidence), reels = List<Reel>()
+  for index, chain in order.chains(catalog, pieces.piece_of) {
+    var main = Reel { positions: [], is_linked: index == 0 }, set_aside = List<Reel>()
+    for at, run in chain.runs {
+      var reached = -1
+      for id in pieces.join_lookalikes(run) {
+        piece = pieces.by_id[id]
+        positions = positions_in(piece, at + 1, reached)
+        if piece.last <= reached {
+          set_aside.push(Reel { positions, is_linked: main.is_linked })
+        } else {
+          main.positions.append(positions)
+          reached = piece.last
+        }
+      }
+    }
+
+    reels.push(main)
+    reels.append(set_aside)
+  }
+
+  if not uses_each_frame_once(catalog, reels) { panic("lining up lost or misplaced a frame") }
+  reels
+}
+
+// Earlier pieces of the run cover the counters up to `reached`.
+fn positions_in(piece: Piece, run: Int, reached: Int) -> List<Position> {
+  List.filled_by(piece.copies.size, at => {
+    counter = piece.first + at
+    Position {
+      run,
+      counter,
+      copies: piece.copies[counter].sorted(),
+      is_unmatched: counter <= reached,
+    }
+  })
+}
+
+// Checks that each frame is at exactly one position, which has the frame's counter.
+fn uses_each_frame_once(catalog: Catalog, reels: [Reel]) -> Bool {
+  var is_used = List.filled(catalog.entries.size, false)
+  for reel in reels {
+    for position in reel.positions {
+      for frame in position.copies {
+        if is_used[frame] or catalog.entries[frame].counter != position.counter { return false }
+        is_used[frame] = true
+      }
+    }
+  }
+
+  not is_used.has(false)
+}

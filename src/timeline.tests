@@ -1,0 +1,118 @@
+import ./format { Block, Frame, Shape }
+import ./sample { Tape }
+import ./sketches { catalog_of }
+
+// Writes each position as its counter, a letter for the capture of each copy, and ? if it's
+// unmatched. There's a slash between runs and a bar between reels.
+fn lined_up(sketches: [Str]) -> Text {
+  catalog = catalog_of(sketches)
+  line_up(catalog)
+    .map(reel => {
+      reel.positions
+        .chunks_by(position => position.run)
+        .map(run => {
+          run
+            .map(position => {
+              letters =
+                position.copies.map(frame => "{Char(u8(65 + catalog.entries[frame].capture))}")
+              "{position.counter}{letters.join("")}{if position.is_unmatched { "?" } else { "" }}"
+            })
+            .join(" ")
+        })
+        .join(" / ")
+    })
+    .join(" | ")
+}
+
+test "captures fill each other's gaps" {
+  expect lined_up(["0:a 1:b 4:e 0:f", "1:b 2:c 0:f 1:g"]) == "0A 1AB 2B 4A / 0AB 1B"
+}
+
+test "frames with no good block in common are matched through their neighbors" {
+  expect lined_up(["0:ab 1:c- 2:--", "0:ab 1:-d 2:ef"]) == "0AB 1AB 2AB"
+}
+
+test "a blue screen is matched within its own run" {
+  expect lined_up(["0:x 1:y 0:b 1:b 2:b 0:b 1:b 2:z", "0:x 1:y 1:b 2:b 0:b 2:z"])
+    == "0AB 1AB / 0A 1AB 2AB / 0AB 1A 2AB"
+}
+
+test "frames that fit nowhere are kept, but set aside" {
+  expect lined_up(["0:a 1:b 2:x", "0:a 1:b 2:c", "0:a 1:b 2:c"]) == "0ABC 1ABC 2BC | 2A?"
+  expect lined_up(["0:a 1:b", "0:x 1:y"]) == "0A 1A | 0B 1B"
+}
+
+test "pieces that overlap without matching both stay in the tape" {
+  expect lined_up(["0:a 1:b 2:- 4:e", "0:a 2:c 3:d 4:e"]) == "0AB 1A 2A 2B? 3B 4AB"
+}
+
+test "no frames make no reels" { expect line_up(Catalog.new(1)) == [] }
+
+test "the check rejects a frame that's lost, repeated or under another counter" {
+  catalog = catalog_of(["0:a", "0:a"])
+  (counter, copies, is_right) = each(
+    (0, [0, 1][..], true),
+    (0, [0][..], false),
+    (0, [0, 1, 1][..], false),
+    (1, [0, 1][..], false),
+  )
+  position = Position { run: 1, counter, copies: copies.map(frame => FrameId(frame)) }
+  expect uses_each_frame_once(catalog, [Reel { positions: [position], is_linked: true }])
+    == is_right
+}
+
+// Returns the true position of each copy, for each position of each reel.
+fn true_positions(catalog: Catalog, truth: [Int]) -> List<List<List<Int>>> {
+  line_up(catalog).map(reel => reel.positions.map(at => at.copies.map(frame => truth[frame])))
+}
+
+type Fate = kept | skipped | left_flagged | right_flagged | all_flagged
+data Scene { restarts: Bool, fates: [Fate; 3] }
+
+test "frames from different places are never matched" (scenes: List<Scene>) {
+  var catalog = Catalog.new(2), truth = List<Int>()
+  for capture in 0..3 {
+    var counter = -1, previous: (Int, Int)? = none
+    for place, scene in scenes {
+      counter = if scene.restarts { 0 } else { counter + 1 }
+      fate = scene.fates[capture]
+
+      // A skip that leaves no gap in the counter, among flagged frames, can't be told from no skip
+      // by any program. Skips that the blocks give away have tests of their own.
+      is_hidden = previous is some((at, seen)) and at + 1 < place and seen + 1 == counter
+      if fate == :skipped or is_hidden { continue }
+
+      flags = [fate is :left_flagged | :all_flagged, fate is :right_flagged | :all_flagged]
+      blocks = flags.map(flag => Block {
+        mark: if flag { :flagged } else { :good },
+        bytes: copy "{place}".bytes,
+      })
+
+      catalog.add(capture, place, Frame { counter, date: none, blocks })
+      truth.push(place)
+      previous = (place, counter)
+    }
+  }
+
+  for reel in true_positions(catalog, truth) {
+    for places in reel { expect places.all(place => place == places[0]) }
+  }
+}
+
+test "sample captures are lined up exactly as they were made" {
+  tape = Tape {
+    seed: each(0..12),
+    frame_count: 900,
+    shape: Shape { block_count: 24, block_size: 4 },
+  }
+
+  var catalog = Catalog.new(24), truth = List<Int>()
+  for capture in 0..3 {
+    tape.each_captured_frame(capture, (place, frame) => {
+      catalog.add(capture, place, frame)
+      truth.push(place)
+    })
+  }
+
+  expect true_positions(catalog, truth) == [truth.sorted().group_by(place => place).values()]
+}
