@@ -2,7 +2,7 @@
 // Each letter is a good block, and - is a flagged one. The second frame is dated 25 December 1994.
 import time { Date }
 import ./catalog { Catalog }
-import ./format { Block, Frame }
+import ./format { Block, Frame, Shape }
 
 pub fn frames_of(sketch: Str) -> List<Frame> { sketch.words().map(word => frame_of(word)) }
 
@@ -29,4 +29,10 @@ pub fn catalog_of(sketches: [Str]) -> Catalog {
   }
 
   catalog
+}
+
+pub fn file_of(sketch: Str) -> List<u8> {
+  frames = frames_of(sketch)
+  shape = Shape { block_count: frames[0].blocks.size, block_size: 1 }
+  format.encode_header(shape) + frames.flat_map(frame => format.encode_frame(shape, frame))
 }
