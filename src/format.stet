@@ -26,6 +26,8 @@ pub table Mark | code: u8 {
 pub data Block { mark: Mark, bytes: List<u8> }
 pub data Frame { counter: Counter, date: Date?, blocks: List<Block> }
 
+pub fn Frame.count(self, mark: Mark) -> Int { @blocks.count(block => block.mark == mark) }
+
 pub fn Shape.frame_size(self) -> Int {
   marks_offset + checksum_size + @block_count * (1 + @block_size)
 }

@@ -1,7 +1,10 @@
 // The command line, and the exit codes.
 import cli
+import error
 import io
 import system
+import ./capture
+import ./combine
 import ./folder
 import ./format { Shape, frames_per_second }
 import ./sample { Tape }
@@ -10,7 +13,12 @@ import ./sample { Tape }
 data Options { command: Command }
 
 type Command =
-  | sample(SampleOptions)  // make up a tape, and flawed captures of it
+  | combine(captures: CaptureFiles, CombineOptions)  // write the best of the captures, by session
+  | sample(SampleOptions)                            // make up a tape, and flawed captures of it
+
+data CombineOptions {
+  out: cli.File,  // the new folder to write the sessions in
+}
 
 data SampleOptions {
   out: cli.File,               // the new folder to write them in
@@ -19,14 +27,23 @@ data SampleOptions {
   seed: Int = 1,               // another seed gives another tape
 }
 
+type CaptureFiles = List<cli.File> where it.size > 0
+
 // The counter has 32 bits.
 type Seconds = Int where 1 <= it <= 0xffff_ffff / frames_per_second
 type CaptureCount = u32 where it >= 1
 
 Options is cli.Cli { command as "COMMAND" }
+CombineOptions is cli.Cli { out as "--out FOLDER" }
 SampleOptions is cli.Cli { out as "--out FOLDER" }
 
 const sample_shape = Shape { block_count: 24, block_size: 128 }
+
+fn write_combined(captures: CaptureFiles, options: CombineOptions) {
+  folder.create(options.out.path(), (edit writer) => {
+    _ = combine.write_sessions(edit writer, captures.map(file => file.path()))
+  })
+}
 
 fn write_sample(options: SampleOptions) {
   tape = Tape {
@@ -50,18 +67,24 @@ fn write_sample(options: SampleOptions) {
   })
 }
 
-fn report_error(exit_code: u8, message: Str) -> u8 {
-  io.report(exit_code, "tapemend: {system.unquoted_line(message)}")
+fn run(command: Command) {
+  match command {
+    :combine(captures, options) => write_combined(captures, options)
+    :sample(options) => write_sample(options)
+  }
 }
 
 fn main() -> u8 {
   options = cli.read<Options>("tapemend") catch e { return cli.report(e) }
-  {
-    match options.command {
-      :sample(sample) => write_sample(sample)
+  run(options.command) catch e {
+    message: Text = match e {
+      capture.Refusal(refusal) => "{refusal.name}: {refusal.reason.message}"
+      combine.NoFrames(_) => "the captures have no frame that can be read"
+      io.Error(failure) => failure.unquoted()
+      error.Error(failure) => failure.operator_message()
     }
-  } catch e {
-    return report_error(1, e.operator_message())
+
+    return io.report(1, "tapemend: {system.unquoted_line(message)}")
   }
 
   0

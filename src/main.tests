@@ -1,5 +1,9 @@
 // These tests run the real main on a simulated machine.
-import server/scenarios { CommandResult, read_file, read_file_bytes, run_command, write_file }
+import server/scenarios {
+  CommandResult, read_file, read_file_bytes, run_command, write_file, main_host,
+  check_all_or_nothing, check_concurrent,
+}
+import ./sketches { file_of }
 
 fn with_tool(scene: fn()) { scenarios.run(main, autostart: false, scene) }
 
@@ -27,5 +31,95 @@ test "a number that's out of range is refused" with scenarios {
   with_tool(() => {
     option = each("--seconds 0", "--seconds 143165577", "--captures 0")
     expect run_command("sample --out demo {option}").exit_code == 2
+  })
+}
+
+// Writes the captures as the files 1, 2 and so on, and combines them in the folder "out".
+fn combine_sketches(sketches: [Str]) -> CommandResult {
+  for at, sketch in sketches { write_file("{at + 1}", file_of(sketch)) }
+  names = List.filled_by(sketches.size, at => "{at + 1}")
+  run_command("combine {names.join(" ")} --out out")
+}
+
+fn names_in(path: Path) -> List<Text> {
+  main_host().run_function(() => io.list_names(path) catch _ { panic("it can't be listed") })
+}
+
+fn session_names() -> List<Text> { names_in("out").filter(name => name.ends_with(".tape")) }
+
+test "combine takes the best blocks, and writes a file for each session" with scenarios {
+  with_tool(() => {
+    result = combine_sketches([
+      "0:abc@25 1:d-f 2:ghX 0:mno 1:pq-",
+      "0:abc 1:-ef 2:ghi 3:jkl 0:mno 1:pq-@26",
+      "2:ghi 3:jkY 0:m-o 1:-q- 2:stu",
+    ])
+
+    expect result.exit_code == 0
+    expect session_names() == ["01-1994-12-25.tape", "02-1994-12-26.tape"]
+    expect read_file_bytes("out/01-1994-12-25.tape") == file_of("0:abc@25 1:def 2:ghi 3:jkl?")
+    expect read_file_bytes("out/02-1994-12-26.tape") == file_of("0:mno 1:pq-@26 2:stu")
+  })
+}
+
+test "captures that share only their counters aren't mixed" with scenarios {
+  with_tool(() => {
+    expect combine_sketches(["0:a-@25 1:cd", "0:wx 1:-z"]).exit_code == 0
+    expect read_file_bytes("out/01-1994-12-25.tape") == file_of("0:a-@25 1:cd")
+    expect read_file_bytes("out/02-undated.tape") == file_of("0:wx 1:-z")
+  })
+}
+
+test "a capture that repeats a frame doesn't get two votes" with scenarios {
+  with_tool(() => {
+    first = "0:abc@25 1:deX@26 1:deX@26 2:ghi"
+    expect combine_sketches([first, "0:abc 1:def@25 2:ghi"]).exit_code == 0
+    expect session_names() == ["01-1994-12-25.tape"]
+    expect read_file_bytes("out/01-1994-12-25.tape") == file_of("0:abc@25 1:deX? 2:ghi")
+  })
+}
+
+fn refusal(message: Str) -> CommandResult {
+  CommandResult { exit_code: 1, stderr: "tapemend: {message}\n" }
+}
+
+test "combine says why it can't go on, and leaves nothing behind" with scenarios {
+  with_tool(() => {
+    write_file("a", file_of("0:ab"))
+    write_file("wide", file_of("0:abc"))
+    write_file("empty", file_of("0:ab")[..format.header_size])
+    write_file("letter", "Dear Grandma, thank you")
+    write_file("kept/a", "precious")
+    before = names_in(".")
+
+    expect run_command("combine a b --out out") == refusal("b: no such file or folder")
+    expect run_command("combine a letter --out out") == refusal("letter: it isn't a tape capture")
+    expect run_command("combine a wide --out out")
+      == refusal("wide: its frames have another shape than the first capture's")
+    expect run_command("combine a a --out out")
+      == refusal("a: it's named twice, and can't confirm itself")
+    expect run_command("combine empty --out out")
+      == refusal("the captures have no frame that can be read")
+    expect run_command("combine a --out kept") == refusal("kept: it already exists")
+    expect run_command("combine a --out a") == refusal("a: it already exists")
+    expect run_command("combine --out out").exit_code == 2
+
+    expect names_in(".") == before
+    expect read_file("kept/a") == "precious" and read_file_bytes("a") == file_of("0:ab")
+  })
+}
+
+test "whatever fails, the sessions are all there or none is" with scenarios {
+  with_tool(() => {
+    write_file("a", file_of("0:ab@25 0:cd@26"))
+    check_all_or_nothing("combine a --out out")
+  })
+}
+
+test "two runs that name one folder don't mix their sessions" with scenarios {
+  with_tool(() => {
+    write_file("a", file_of("0:ab@25 0:cd@26"))
+    write_file("b", file_of("0:wx@27"))
+    check_concurrent("combine a --out out", "combine b --out out", busy: ["busy"])
   })
 }

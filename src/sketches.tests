@@ -1,5 +1,6 @@
 // A short way to write captures in tests. "7:ab 8:c-@25" is two frames, with the counters 7 and 8.
-// Each letter is a good block, and - is a flagged one. The second frame is dated 25 December 1994.
+// Each letter is a good block, or a doubtful one if ? follows it, and - is a flagged one. The
+// second frame is dated 25 December 1994.
 import time { Date }
 import ./catalog { Catalog }
 import ./format { Block, Frame, Shape }
@@ -9,13 +10,16 @@ pub fn frames_of(sketch: Str) -> List<Frame> { sketch.words().map(word => frame_
 fn frame_of(word: Str) -> Frame {
   (undated, day) = word.cut('@')
   (counter, some(letters)) = undated.cut(':') else panic("a frame needs a colon")
-  Frame {
-    counter: number(counter),
-    date: day.map(digits => december(number(digits))),
-    blocks: letters.bytes.map(letter => {
-      Block { mark: if letter == '-' { :flagged } else { :good }, bytes: [letter] }
-    }),
+  var blocks = List<Block>()
+  for letter in letters.bytes {
+    match letter {
+      '?' => blocks[blocks.size - 1].mark = :doubtful
+      '-' => blocks.push(Block { mark: :flagged, bytes: [letter] })
+      else => blocks.push(Block { mark: :good, bytes: [letter] })
+    }
   }
+
+  Frame { counter: number(counter), date: day.map(digits => december(number(digits))), blocks }
 }
 
 fn number(digits: Str) -> Int { digits.to_int() else panic("that isn't a number") }

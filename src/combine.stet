@@ -1,0 +1,128 @@
+// Combines capture files, and writes a file for each session.
+import file_trees { TreeWriter }
+import ./capture { Capture }
+import ./catalog { Catalog }
+import ./folder
+import ./format { Frame }
+import ./recapture { Outcome, Stretch }
+import ./sessions { Session, Stamp }
+import ./timeline { Position, Reel }
+import ./vote
+
+pub type NoFrames {}
+
+pub data CaptureSummary {
+  name: Text,
+  frames: Int = 0,
+  flagged_blocks: Int = 0,
+  unreadable_frames: Int = 0,
+}
+
+pub data SessionFile { name: Text, session: Session }
+pub data ReelSummary { files: List<SessionFile>, stretches: List<Stretch>, is_linked: Bool }
+pub data Summary { captures: List<CaptureSummary>, reels: List<ReelSummary> }
+
+type Sources { captures: List<Capture>, catalog: Catalog }
+
+pub fn write_sessions(edit writer: TreeWriter, paths: [Path]) -> Summary {
+  require paths.size > 0
+
+  captures = capture.open_all(paths)
+  block_count = captures[0].shape.block_count
+  var sources = Sources { captures, catalog: Catalog.new(block_count) }
+  var summary = Summary { captures: [], reels: [] }
+  for index in 0..paths.size { summary.captures.push(sources.scan(index)) }
+  if sources.catalog.entries.is_empty() { fail NoFrames {} }
+
+  reels = timeline.line_up(sources.catalog)
+  divisions =
+    reels.map(reel => sessions.divide(reel.positions.map(position => sources.stamp(position))))
+  session_count = divisions.sum(division => division.size)
+  var number = 0
+  for index, reel in reels {
+    var files = List<SessionFile>()
+    for session in divisions[index] {
+      number += 1
+      files.push(SessionFile { name: file_name(session, number, session_count), session })
+    }
+
+    summary.reels.push(sources.write_reel(edit writer, reel, files))
+  }
+
+  for source in sources.captures { source.require_unchanged() }
+  summary
+}
+
+// Adds a capture's frames to the catalog.
+fn Sources.scan(edit self, index: Size) -> CaptureSummary {
+  var summary = CaptureSummary { name: @captures[index].name() }
+  for record in 0..@captures[index].record_count() {
+    if @captures[index].frame(record) is some(frame) {
+      @catalog.add(index, record, frame)
+      summary.frames += 1
+      summary.flagged_blocks += frame.count(:flagged)
+    } else {
+      summary.unreadable_frames += 1
+    }
+  }
+
+  summary
+}
+
+// The names are numbered, so that they sort in the tape's order and a date can come up twice.
+fn file_name(session: Session, number: Int, session_count: Int) -> Text {
+  date: Text = if session.date is some(known) { "{known}" } else { "undated" }
+  "{number.zero_pad(max("{session_count}".size, 2))}-{date}.tape"
+}
+
+fn Sources.write_reel(
+  self,
+  edit writer: TreeWriter,
+  reel: Reel,
+  take files: List<SessionFile>,
+) -> ReelSummary {
+  var outcomes = List<Outcome>()
+  for file in files {
+    folder.add_capture(edit writer, file.name, @captures[0].shape, add => {
+      for position in reel.positions[file.session.start..file.session.end] {
+        frame = @best_frame(position)
+        add(frame)
+        outcomes.push(Outcome {
+          run: position.run,
+          counter: frame.counter,
+          flagged: frame.count(:flagged),
+          doubtful: frame.count(:doubtful),
+          is_unmatched: position.is_unmatched,
+        })
+      }
+    })
+  }
+
+  ReelSummary { files, stretches: recapture.find(outcomes), is_linked: reel.is_linked }
+}
+
+// A capture may repeat a frame, with the same mistakes. So its own copies are combined first, and
+// it gets one vote.
+fn Sources.best_frame(self, position: Position) -> Frame {
+  var votes = List<Frame>()
+  for own in position.copies.chunks_by(id => @catalog.entries[id].capture) {
+    frames = own.map(id => {
+      entry = @catalog.entries[id]
+      source = @captures[entry.capture]
+      source.frame(entry.record) else fail source.refusal(:changed)
+    })
+
+    votes.push(if frames is [only] { only } else { vote.best_frame(frames) })
+  }
+
+  vote.best_frame(votes)
+}
+
+// This is the date that `best_frame` gives, without reading the files.
+fn Sources.stamp(self, position: Position) -> Stamp {
+  entries = position.copies.map(id => @catalog.entries[id])
+  votes = entries
+    .chunks_by(entry => entry.capture)
+    .map(own => vote.agreed_date(own.map(entry => entry.date)))
+  Stamp { run: position.run, date: vote.agreed_date(votes) }
+}
