@@ -7,6 +7,7 @@ import ./capture
 import ./combine
 import ./folder
 import ./format { Shape, frames_per_second }
+import ./report
 import ./sample { Tape }
 
 // Combines several flawed captures of one videotape.
@@ -40,9 +41,13 @@ SampleOptions is cli.Cli { out as "--out FOLDER" }
 const sample_shape = Shape { block_count: 24, block_size: 128 }
 
 fn write_combined(captures: CaptureFiles, options: CombineOptions) {
+  var text = ""
   folder.create(options.out.path(), (edit writer) => {
-    _ = combine.write_sessions(edit writer, captures.map(file => file.path()))
+    text = report.render(combine.write_sessions(edit writer, captures.map(file => file.path())))
+    writer.add_file("report.txt", fill: add => add(text))
   })
+
+  io.with_stdout(print => print(text))
 }
 
 fn write_sample(options: SampleOptions) {

@@ -79,6 +79,60 @@ test "a capture that repeats a frame doesn't get two votes" with scenarios {
   })
 }
 
+test "the report lists what's damaged, doubtful, missing and unmatched" with scenarios {
+  with_tool(() => {
+    result = combine_sketches([
+      "0:abc@25 1:de- 4:ghi 0:jkl@26 1:mnX 99:ABC 100:opq 101:rst",
+      "0:abc 1:d-- 4:ghi 0:jkl 1:mnY 99:ABC 100:opq 101:uvw",
+      "7:zz-",
+    ])
+
+    expected = """
+      Capture  Frames  Flagged blocks  Unreadable frames
+      1             8               1                  0
+      2             8               2                  0
+      3             1               1                  0
+
+      Session             Length
+      01-1994-12-25.tape  0:00:00:03
+      02-1994-12-26.tape  0:00:00:05
+      03-undated.tape     0:00:00:01  couldn't be lined up with the rest
+      04-undated.tape     0:00:00:01  couldn't be lined up with the rest
+
+      Worth capturing again (a new run begins each time the counter restarts):
+      Session             Run  From        To          Why
+      01-1994-12-25.tape    1  0:00:00:01  0:00:00:03  2 missing frames, 1 flagged block
+      02-1994-12-26.tape    2  0:00:00:01  0:00:03:08  97 missing frames, 1 doubtful block
+      03-undated.tape       2  0:00:03:11  0:00:03:11  1 unmatched frame
+      04-undated.tape       ?  0:00:00:07  0:00:00:07  1 flagged block
+
+      """
+    expect result == CommandResult { stdout: expected }
+    expect read_file("out/report.txt") == expected
+  })
+}
+
+test "a frame that's cut short is counted, and taken from another capture" with scenarios {
+  with_tool(() => {
+    whole = file_of("0:ab@25 1:cd")
+    write_file("a", whole[..whole.size - 1])
+    write_file("b", whole)
+    expected = """
+      Capture  Frames  Flagged blocks  Unreadable frames
+      a             1               0                  1
+      b             2               0                  0
+
+      Session             Length
+      01-1994-12-25.tape  0:00:00:02
+
+      Nothing needs to be captured again.
+
+      """
+    expect run_command("combine a b --out out") == CommandResult { stdout: expected }
+    expect read_file_bytes("out/01-1994-12-25.tape") == whole
+  })
+}
+
 fn refusal(message: Str) -> CommandResult {
   CommandResult { exit_code: 1, stderr: "tapemend: {message}\n" }
 }

@@ -1,0 +1,83 @@
+// Tells the family what was made, and what to capture again.
+import unicode
+import ./combine { CaptureSummary, ReelSummary, Summary }
+import ./format { frames_per_second }
+import ./recapture { Faults }
+
+pub fn render(summary: Summary) -> Text {
+  [
+    captures_part(summary.captures),
+    sessions_part(summary.reels),
+    recapture_part(summary.reels),
+  ].join("\n")
+}
+
+fn captures_part(captures: [CaptureSummary]) -> Text {
+  var rows: List<List<Text>> = [["Capture", "Frames", "Flagged blocks", "Unreadable frames"]]
+  for capture in captures {
+    counts = [capture.frames, capture.flagged_blocks, capture.unreadable_frames]
+    rows.push([capture.name] + counts.map(count => count.with_commas()))
+  }
+
+  unicode.format_table(rows, [:left, :right, :right, :right])
+}
+
+fn sessions_part(reels: [ReelSummary]) -> Text {
+  var rows: List<List<Text>> = [["Session", "Length"]]
+  for index, reel in reels {
+    for file in reel.files {
+      var row: List<Text> = [file.name, timecode(file.session.end - file.session.start)]
+      if index > 0 { row.push("couldn't be lined up with the rest") }
+      rows.push(row)
+    }
+  }
+
+  unicode.format_table(rows, [])
+}
+
+fn recapture_part(reels: [ReelSummary]) -> Text {
+  if reels.all(reel => reel.stretches.is_empty()) { return "Nothing needs to be captured again.\n" }
+
+  var rows: List<List<Text>> = [["Session", "Run", "From", "To", "Why"]]
+  for reel in reels {
+    for stretch in reel.stretches {
+      file = reel.files[reel.files.partition_point(file => file.session.end <= stretch.position)]
+      run: Text = if reel.is_linked { "{stretch.run}" } else { "?" }
+      rows.push([
+        file.name,
+        run,
+        timecode(stretch.first),
+        timecode(stretch.last),
+        describe(stretch.faults),
+      ])
+    }
+  }
+
+  "Worth capturing again (a new run begins each time the counter restarts):\n"
+    + unicode.format_table(rows, [:left, :right])
+}
+
+fn describe(faults: Faults) -> Text {
+  counts: [(Int, Str); 4] = [
+    (faults.missing_frames, "missing frame"),
+    (faults.unmatched_frames, "unmatched frame"),
+    (faults.flagged_blocks, "flagged block"),
+    (faults.doubtful_blocks, "doubtful block"),
+  ]
+
+  counts
+    .filter(((count, _)) => count > 0)
+    .map(((count, noun)) => count.with_noun(noun, "{noun}s"))
+    .join(", ")
+}
+
+// Hours, minutes, seconds and frames, as a deck shows its counter.
+fn timecode(frames: Int) -> Text {
+  seconds = frames / frames_per_second
+  parts = [seconds / 60 % 60, seconds % 60, frames % frames_per_second]
+  "{seconds / 3600}:{parts.map(part => part.zero_pad(2)).join(":")}"
+}
+
+expect timecode(0) == "0:00:00:00"
+expect timecode(107_999) == "0:59:59:29"
+expect timecode(108_000 + 2 * 1800 + 3 * 30 + 4) == "1:02:03:04"
