@@ -32,6 +32,7 @@ pub fn Pieces.assemble(evidence: Evidence) -> Pieces {
   }
 
   pieces.join_anchored()
+  pieces.join_stalled()
   pieces.join_enclosed()
   pieces
 }
@@ -50,13 +51,27 @@ fn Pieces.join_anchored(edit self) {
   }
 }
 
-// A strip between two gaps may have nothing to compare. It still belongs to a piece if its capture
-// leaves that piece and comes back to it, with the counter rising all the way.
-fn Pieces.join_enclosed(edit self) {
-  for (outer, inner) in @enclosed_frames() {
-    (ours, theirs) = (@piece_of[outer], @piece_of[inner])
-    if ours != theirs and not @overlap(ours, theirs).has(:different) { _ = @join(ours, theirs) }
+// A deck that stalls gives one frame several times. That breaks the strip, but isn't a restart.
+fn Pieces.join_stalled(edit self) {
+  entries = @evidence.catalog.entries
+  for frame in 1..entries.size {
+    (before, after) = (entries[frame - 1], entries[frame])
+    is_repeat = before.capture == after.capture
+      and before.counter == after.counter
+      and @evidence.compare(frame - 1, frame) == :alike
+    if is_repeat { @join_unless_different(frame - 1, frame) }
   }
+}
+
+// A strip between two gaps may have nothing to compare. It still belongs to a piece if its capture
+// leaves that piece and comes back to it, and the counter never falls on the way.
+fn Pieces.join_enclosed(edit self) {
+  for (outer, inner) in @enclosed_frames() { @join_unless_different(outer, inner) }
+}
+
+fn Pieces.join_unless_different(edit self, a: FrameId, b: FrameId) {
+  (ours, theirs) = (@piece_of[a], @piece_of[b])
+  if ours != theirs and not @overlap(ours, theirs).has(:different) { _ = @join(ours, theirs) }
 }
 
 // Returns pairs of frames: one in an enclosing piece, and the first of each visit to another piece.
@@ -66,12 +81,12 @@ fn Pieces.enclosed_frames(self) -> List<(FrameId, FrameId)> {
   var visits = List<FrameId>()
   var latest_visit = Map<PieceId, Size>()
   for frame, entry in entries {
-    is_rising = frame > 0
+    is_onward = frame > 0
       and entries[frame - 1].capture == entry.capture
-      and entries[frame - 1].counter < entry.counter
+      and entries[frame - 1].counter <= entry.counter
     piece = @piece_of[frame]
-    if is_rising and piece == @piece_of[frame - 1] { continue }
-    if not is_rising { latest_visit = Map() }
+    if is_onward and piece == @piece_of[frame - 1] { continue }
+    if not is_onward { latest_visit = Map() }
     if latest_visit.get(piece) is some(visit) {
       for inner in visits[visit + 1..] { pairs.push((frame, inner)) }
     }

@@ -46,6 +46,12 @@ test "pieces that overlap without matching both stay in the tape" {
   expect lined_up(["0:a 1:b 2:- 4:e", "0:a 2:c 3:d 4:e"]) == "0AB 1A 2A 2B? 3B 4AB"
 }
 
+test "a deck that stalls on a frame hasn't restarted its counter" {
+  expect lined_up(["0:a 1:b 1:b 1:b 2:c"]) == "0A 1AAA 2A"
+  expect lined_up(["0:a 1:b 1:- 1:b 2:c", "0:a 1:b 2:c"]) == "0AB 1AAAB 2AB"
+  expect lined_up(["0:a 0:b 0:-"]) == "0A / 0A / 0A"
+}
+
 test "no frames make no reels" { expect line_up(Catalog.new(1)) == [] }
 
 test "the check rejects a frame that's lost, repeated or under another counter" {
