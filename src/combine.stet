@@ -40,10 +40,12 @@ pub fn write_sessions(edit writer: TreeWriter, paths: [Path]) -> Summary {
   session_count = divisions.sum(division => division.size)
   var number = 0
   for index, reel in reels {
+    // These are mostly scraps of a frame or two, which would clutter the sessions.
+    place: Text = if reel.is_set_aside { "unmatched/" } else { "" }
     var files = List<SessionFile>()
     for session in divisions[index] {
       number += 1
-      files.push(SessionFile { name: file_name(session, number, session_count), session })
+      files.push(SessionFile { name: place + file_name(session, number, session_count), session })
     }
 
     summary.reels.push(sources.write_reel(edit writer, reel, files))

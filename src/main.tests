@@ -93,22 +93,23 @@ test "the report lists what's damaged, doubtful, missing and unmatched" with sce
       2             8               2                  0
       3             1               1                  0
 
-      Session             Length
-      01-1994-12-25.tape  0:00:00:03
-      02-1994-12-26.tape  0:00:00:05
-      03-undated.tape     0:00:00:01  couldn't be lined up with the rest
-      04-undated.tape     0:00:00:01  couldn't be lined up with the rest
+      Session                    Length
+      01-1994-12-25.tape         0:00:00:03
+      02-1994-12-26.tape         0:00:00:05
+      03-undated.tape            0:00:00:01  couldn't be lined up with the rest
+      unmatched/04-undated.tape  0:00:00:01  couldn't be lined up with the rest
 
       Worth capturing again (a new run begins each time the counter restarts):
-      Session             Run  From        To          Why
-      01-1994-12-25.tape    1  0:00:00:01  0:00:00:03  2 missing frames, 1 flagged block
-      02-1994-12-26.tape    2  0:00:00:01  0:00:03:08  97 missing frames, 1 doubtful block
-      03-undated.tape       2  0:00:03:11  0:00:03:11  1 unmatched frame
-      04-undated.tape       ?  0:00:00:07  0:00:00:07  1 flagged block
+      Session                    Run  From        To          Why
+      01-1994-12-25.tape           1  0:00:00:01  0:00:00:03  2 missing frames, 1 flagged block
+      02-1994-12-26.tape           2  0:00:00:01  0:00:03:08  97 missing frames, 1 doubtful block
+      03-undated.tape              ?  0:00:00:07  0:00:00:07  1 flagged block
+      unmatched/04-undated.tape    2  0:00:03:11  0:00:03:11  1 unmatched frame
 
       """
     expect result == CommandResult { stdout: expected }
     expect read_file("out/report.txt") == expected
+    expect read_file_bytes("out/unmatched/04-undated.tape") == file_of("101:uvw")
   })
 }
 

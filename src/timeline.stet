@@ -15,23 +15,26 @@ pub data Position {
 
 // Positions in the order of the tape. If a reel isn't linked to the longest capture, nothing says
 // where on the tape it is, and its runs are only counted from its own start.
-pub data Reel { positions: List<Position>, is_linked: Bool }
+//
+// One that's set aside has only counters that another reel has too, and couldn't be matched to it.
+pub data Reel { positions: List<Position>, is_linked: Bool, is_set_aside: Bool = false }
 
-// The first reel is the tape itself. Any others hold what couldn't be fitted into it.
+// The first reel is the tape itself. Then come any that aren't linked to it, and last those that
+// are set aside.
 pub fn line_up(catalog: Catalog) -> List<Reel> {
   claim uses_each_frame_once(catalog, result)
 
   evidence = Evidence.gather(catalog)
-  var pieces = Pieces.assemble(evidence), reels = List<Reel>()
+  var pieces = Pieces.assemble(evidence), reels = List<Reel>(), set_aside = List<Reel>()
   for index, chain in order.chains(catalog, pieces.piece_of) {
-    var main = Reel { positions: [], is_linked: index == 0 }, set_aside = List<Reel>()
+    var main = Reel { positions: [], is_linked: index == 0 }
     for at, run in chain.runs {
       var reached = -1
       for id in pieces.join_lookalikes(run) {
         piece = pieces.by_id[id]
         positions = positions_in(piece, at + 1, reached)
         if piece.last <= reached {
-          set_aside.push(Reel { positions, is_linked: main.is_linked })
+          set_aside.push(Reel { positions, is_linked: main.is_linked, is_set_aside: true })
         } else {
           main.positions.append(positions)
           reached = piece.last
@@ -40,9 +43,9 @@ pub fn line_up(catalog: Catalog) -> List<Reel> {
     }
 
     reels.push(main)
-    reels.append(set_aside)
   }
 
+  reels.append(set_aside)
   if not uses_each_frame_once(catalog, reels) { panic("lining up lost or misplaced a frame") }
   reels
 }
