@@ -24,3 +24,22 @@ expect_text out usage
 expect_exit 0 "$PROGRAM" sample --out demo
 expect_exit 0 "$PROGRAM" sample --out again --captures 4
 cmp demo/capture-3.tape again/capture-3.tape
+
+# A fourth capture leaves less to capture again.
+expect_exit 0 "$PROGRAM" combine demo/capture-*.tape --out three
+diff out three/report.txt
+expect_exit 0 "$PROGRAM" combine again/capture-*.tape --out four
+[ "$(wc -l < four/report.txt)" -lt "$(wc -l < three/report.txt)" ]
+
+# With a perfect capture beside a flawed one, no frame is missing and no block is flagged.
+expect_exit 0 "$PROGRAM" combine demo/capture-1.tape demo/original.tape --out perfect
+if grep -E 'missing frame|flagged block|unmatched' out; then exit 1; fi
+
+expect_exit 1 "$PROGRAM" combine demo/capture-1.tape --out demo
+expect_text err 'already exists'
+cmp demo/capture-1.tape again/capture-1.tape
+
+ln demo/capture-1.tape link.tape
+expect_exit 1 "$PROGRAM" combine demo/capture-1.tape link.tape --out twice
+expect_text err 'named twice'
+[ ! -e twice ]
