@@ -55,17 +55,20 @@ pub fn write_sessions(edit writer: TreeWriter, paths: [Path]) -> Summary {
   summary
 }
 
-// Adds a capture's frames to the catalog.
+// Adds a capture's frames to the catalog. A paused deck may repeat a frame thousands of times, and
+// exact repeats are left out, since copies of one position are all compared with each other.
 fn Sources.scan(edit self, index: Size) -> CaptureSummary {
-  var summary = CaptureSummary { name: @captures[index].name() }
+  var summary = CaptureSummary { name: @captures[index].name() }, previous: Frame? = none
   for record in 0..@captures[index].record_count() {
-    if @captures[index].frame(record) is some(frame) {
-      @catalog.add(index, record, frame)
-      summary.frames += 1
-      summary.flagged_blocks += frame.count(:flagged)
-    } else {
+    frame = @captures[index].frame(record) else {
       summary.unreadable_frames += 1
+      continue
     }
+
+    summary.frames += 1
+    summary.flagged_blocks += frame.count(:flagged)
+    if frame != previous { @catalog.add(index, record, frame) }
+    previous = frame
   }
 
   summary

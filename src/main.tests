@@ -72,10 +72,17 @@ test "captures that share only their counters aren't mixed" with scenarios {
 
 test "a capture that repeats a frame doesn't get two votes" with scenarios {
   with_tool(() => {
-    first = "0:abc@25 1:deX@26 1:deX@26 2:ghi"
+    first = "0:abc@25 1:deX@26 1:-eX@26 2:ghi"
     expect combine_sketches([first, "0:abc 1:def@25 2:ghi"]).exit_code == 0
     expect session_names() == ["01-1994-12-25.tape"]
     expect read_file_bytes("out/01-1994-12-25.tape") == file_of("0:abc@25 1:deX? 2:ghi")
+  })
+}
+
+test "a long pause gives one frame" with scenarios {
+  with_tool(() => {
+    expect combine_sketches(["0:a@25 " + "1:b ".repeat(5000) + "2:c"]).exit_code == 0
+    expect read_file_bytes("out/01-1994-12-25.tape") == file_of("0:a@25 1:b 2:c")
   })
 }
 
