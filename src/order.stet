@@ -24,6 +24,8 @@ pub fn chains(catalog: Catalog, piece_of: [PieceId]) -> List<Chain> {
   // another capture's step that ends up leading backward, and such steps are ignored.
   starts: List<Int> = frames.map(frame => Int(piece_of[frame]))
   links = Graph.of_lists(steps.from.map(from => from.map(step => Int(step.other))))
+
+  // allow(slow-guard): it looks at each start once, as the search does.
   in_order = links.postorder(starts).reversed().map(piece => PieceId(piece))
 
   var rank = List.filled(highest + 1, 0)

@@ -105,6 +105,28 @@ test "frames from different places are never matched" (scenes: List<Scene>) {
   }
 }
 
+type Small = Int where 0 <= it <= 5
+
+// These captures go backward, stall, and have the same blocks in many places.
+test "any captures at all are lined up without losing a frame" (
+  captures: [List<(Small, Small, Small)>; 3],
+) {
+  var catalog = Catalog.new(2)
+  for capture, frames in captures {
+    for record, (counter, left, right) in frames {
+      blocks = [left, right].map(value => Block {
+        mark: if value == 0 { :flagged } else { :good },
+        bytes: [u8(value)],
+      })
+
+      catalog.add(capture, record, Frame { counter, date: none, blocks })
+    }
+  }
+
+  used = line_up(catalog).flat_map(reel => reel.positions.flat_map(position => position.copies))
+  expect used.sorted() == List.filled_by(catalog.entries.size, frame => FrameId(frame))
+}
+
 test "sample captures are lined up exactly as they were made" {
   tape = Tape {
     seed: each(0..12),
