@@ -6,6 +6,7 @@ import ./format { Frame, Shape }
 pub data Refusal { name: Text, reason: Reason }
 
 pub table Reason | message: Str {
+  not_a_file     | "it isn't a regular file, so it can't be read twice"
   not_a_capture  | "it isn't a tape capture"
   other_shape    | "its frames have another shape than the first capture's"
   repeated       | "it's named twice, and can't confirm itself"
@@ -33,6 +34,7 @@ pub fn open_all(paths: [Path]) -> List<Capture> {
 fn open(path: Path) -> Capture {
   file = io.open(path)
   when_opened = file.stat()
+  if when_opened.kind != :file { fail Refusal { name: file.name, reason: :not_a_file } }
   header = file.read_exact(0, format.header_size)
   shape = (if header is some(bytes) { format.decode_header(bytes) } else { none })
     else fail Refusal { name: file.name, reason: :not_a_capture }

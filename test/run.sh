@@ -43,3 +43,10 @@ ln demo/capture-1.tape link.tape
 expect_exit 1 "$PROGRAM" combine demo/capture-1.tape link.tape --out twice
 expect_text err 'named twice'
 [ ! -e twice ]
+
+# A pipe has no size, and mustn't pass for a capture with no frames.
+mkfifo pipe
+timeout 20 sh -c 'cat demo/capture-2.tape > pipe' 2> /dev/null &
+expect_exit 1 "$PROGRAM" combine demo/capture-1.tape pipe --out piped
+expect_text err "isn't a regular file"
+wait
