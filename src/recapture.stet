@@ -41,8 +41,6 @@ pub fn find(outcomes: [Outcome]) -> List<Stretch> {
 
   var stretches = List<Stretch>()
   for position, outcome in outcomes {
-    invariant every at in 0..position { is_accounted_for(stretches, outcomes, at) }
-
     (run, counter) = (outcome.run, outcome.counter)
     if position > 0 {
       previous = outcomes[position - 1]

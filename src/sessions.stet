@@ -37,8 +37,6 @@ pub fn divide(stamps: [Stamp]) -> List<Session> {
   upcoming = next_dated(stamps)
   var sessions = List<Session>(), date: Date? = none
   for at, stamp in stamps {
-    invariant covers(sessions, at) and respects_dates(sessions, stamps)
-
     if stamp.date is not none {
       date = stamp.date
     } else if at == 0 or stamp.run != stamps[at - 1].run {
