@@ -5,6 +5,9 @@
   counter alone. Two copies of a frame may have no unflagged block in common, and those are the
   ones that gain most from being combined. They are matched when the blocks of the frames around
   them show that it's the same place on the tape, and never otherwise.
+- **Are two frames that mostly differ still copies?** Between two matched frames they are, and their
+  blocks go to the vote. At the edge of an overlap only the counter would say so, so they're kept
+  apart and listed as unmatched, and their blocks aren't marked as doubtful.
 - **Are two recordings on one day two sessions?** The camera gives only a date, so here they are one
   session if they follow each other, even when the counter restarts between them.
 
@@ -16,4 +19,43 @@
 5. No footage is lost: every frame that can be read goes into exactly one session, and a session
    never holds two dates.
 6. Every frame that's still damaged, doubtful or missing is in the list to capture again.
-7. My captures and earlier results are never overwritten, and a run that fails leaves no half result.
+7. My captures and earlier results are never overwritten, and a run that fails leaves no half
+   result.
+
+## Other rules
+Lining up:
+- A capture is taken to be one pass over the tape. It may start late, stop early, skip and stall.
+  Give each stretch that's captured again a file of its own, or keep them in the tape's order.
+- A counter that goes up by one is taken to mean the next frame on the tape, unless the blocks say
+  otherwise.
+- Blocks that are seen at several places, such as a blue screen, can't link two captures. They only
+  match frames that other blocks have already put in the same run.
+- Captures that share no frame with the longest one, even through others, get sessions of their own
+  at the end. Their runs are shown as `?`.
+- Frames that can't be matched to others of the same run and counter are listed as unmatched. They
+  go in the folder `unmatched`, unless they lead on to frames that nothing else has. Then both
+  versions stay in the session.
+- Runs are counted from the first frame that was captured.
+
+Choosing:
+- Each capture has one vote, even if it repeats a frame. Naming a file twice is refused, but a copy
+  of the file counts as another capture.
+- Without a majority, the bytes with most votes are kept. A tie goes to a copy that's marked good,
+  and then to the capture that's named first, as does a choice among flagged copies.
+- A doubtful block in an input votes, but stays doubtful unless a good copy is in its majority.
+- A frame's date needs a majority of the copies that have one. Otherwise the frame is undated.
+
+Sessions:
+- A date holds until the next date or restart, and the first date of a run holds from the restart.
+  So if a session's first date was lost and the counter didn't restart, it begins late.
+- A run with no date is `undated`, unless it has the same date on both sides.
+- A date that comes round again later on the tape gets another file.
+- Frames that no capture has are left out, and nothing is put in their place.
+
+The report:
+- Faults in one run that are at most two seconds apart make one stretch, which is listed under the
+  session that it begins in.
+- Frames that are missing before the first captured frame, or at the end of a run, leave no trace
+  and aren't listed.
+- A frame that's cut short, or whose counter, date or marks are damaged, is skipped and counted as
+  unreadable.
