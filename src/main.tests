@@ -86,6 +86,62 @@ test "a long pause gives one frame" with scenarios {
   })
 }
 
+// Expects these sessions, with their frames, and these rows in the list to capture again.
+fn expect_combined(sketches: [Str], sessions: [(Str, Str)], listed: [Str] = []) {
+  report = combine_sketches(sketches).stdout
+  expect names_in("out") == sessions.map(((name, _)) => "{name}") + ["report.txt"]
+  for (name, sketch) in sessions { expect read_file_bytes("out/{name}") == file_of(sketch) }
+
+  rows = report.lines().map(line => line.words().list().join(" "))
+  heading = rows.find("Session Run From To Why") else (rows.size - 1)
+  expect rows[heading + 1..].join("\n") == listed.join("\n")
+}
+
+const first_day = "01-1994-12-25.tape"
+const second_day = "02-1994-12-26.tape"
+
+test "a capture that ends with a flagged repeat leaves nothing to capture again" with scenarios {
+  with_tool(() => {
+    whole = "2622:abcd@25 2623:efgh@25 2624:ijkl@25 2625:mnop@25"
+    expect_combined(["{whole} 2625:----", whole, whole], [(first_day, whole)])
+    expect read_file("out/report.txt")?.lines().get(1)?.words().list() == ["1", "5", "4", "0"]
+  })
+}
+
+test "the showings of a stall fill each other's flagged blocks" with scenarios {
+  with_tool(() => {
+    expect_combined(
+      ["2583:abcd@25 2584:e-g- 2584:-f-- 2585:ijkl 0:mnop 1:qrst@26"],
+      [(first_day, "2583:abcd@25 2584:efg- 2585:ijkl"), (second_day, "0:mnop 1:qrst@26")],
+      ["{first_day} 1 0:01:26:04 0:01:26:04 1 flagged block"],
+    )
+  })
+}
+
+test "a repeat with one wrong block makes that block doubtful" with scenarios {
+  with_tool(() => {
+    expect_combined(
+      ["2583:abcd@25 2584:efgh 2584:efXh 2585:ijkl 0:mnop 1:-r-t@26"],
+      [(first_day, "2583:abcd@25 2584:efg?h 2585:ijkl"), (second_day, "0:mnop 1:-r-t@26")],
+      [
+        "{first_day} 1 0:01:26:04 0:01:26:04 1 doubtful block",
+        "{second_day} 2 0:00:00:01 0:00:00:01 2 flagged blocks",
+      ],
+    )
+  })
+}
+
+test "a stall just before a restart adds no run" with scenarios {
+  with_tool(() => {
+    (first, second) = ("2586:abcd 2587:efgh@25", "0:mnop 1:qrst@26")
+    whole = "{first} {second}"
+    expect_combined(
+      ["2586:abcd 2587:e-g-@25 2587:-f-h {second}", whole, whole],
+      [(first_day, first), (second_day, second)],
+    )
+  })
+}
+
 test "the report lists what's damaged, doubtful, missing and unmatched" with scenarios {
   with_tool(() => {
     result = combine_sketches([
