@@ -144,3 +144,73 @@ test "sample captures are lined up exactly as they were made" {
 
   expect true_positions(catalog, truth) == [truth.sorted().group_by(place => place).values()]
 }
+
+// A place on a drawn tape. The first run may have been captured from its middle.
+data Spot { place: Int, run: Int, counter: Int, is_blue: Bool }
+data Recording { blue_frames: BlueFrames, other_frames: OtherFrames }
+data DrawnTape { starts_late: Bool, recordings: [Recording; 3] }
+type BlueFrames = Int where 0 <= it <= 2
+type OtherFrames = Int where 2 <= it <= 6
+
+fn DrawnTape.spots(self) -> List<Spot> {
+  var spots = List<Spot>()
+  for index, recording in @recordings {
+    first = if index == 0 and @starts_late { 2580 } else { 0 }
+    for counter in first..first + recording.blue_frames + recording.other_frames {
+      is_blue = counter < recording.blue_frames
+      spots.push(Spot { place: spots.size, run: index + 1, counter, is_blue })
+    }
+  }
+
+  spots
+}
+
+type Damage = clean | left_flagged | right_flagged | all_flagged | one_wrong
+
+fn Spot.shown(self, damage: Damage) -> Frame {
+  blocks = List.filled_by(4, index => {
+    is_flagged = damage == :all_flagged
+      or damage == (if index < 2 { Damage.left_flagged } else { :right_flagged })
+    picture: Text = if @is_blue { "blue" } else { "{@place}.{index}" }
+    content: Text = if damage == :one_wrong and index == 0 { "wrong {@place}" } else { picture }
+    Block { mark: if is_flagged { :flagged } else { :good }, bytes: copy content.bytes }
+  })
+
+  Frame { counter: @counter, date: none, blocks }
+}
+
+// Expects one reel, which has each place that was shown once, in order and in its true run.
+fn expect_true_tape(captures: [List<(Spot, Damage)>]) {
+  var catalog = Catalog.new(4), truth = List<Spot>()
+  for capture, showings in captures {
+    for record, (spot, damage) in showings {
+      catalog.add(capture, record, spot.shown(damage))
+      truth.push(spot)
+    }
+  }
+
+  found = line_up(catalog)
+    .map(reel => reel.positions.map(at => (at.run, at.copies.map(frame => truth[frame].place))))
+  in_order = truth.sorted_by(spot => spot.place)
+  by_place = in_order.chunks_by(spot => spot.place)
+  expect found == [by_place.map(spots => (spots[0].run, spots.map(spot => spot.place)))]
+}
+
+// The frame at `place`, counted round the tape, is shown once for each damage.
+data Stall { place: u8, first: Damage, repeats: List<Damage> }
+type StallingDecks = List<List<Stall>> where 1 <= it.size <= 3
+
+test "wherever decks stall, the tape comes out as it is" (tape: DrawnTape, decks: StallingDecks) {
+  spots = tape.spots()
+  expect_true_tape(decks.map(stalls => {
+    spots.flat_map(spot => {
+      own = stalls.filter(stall => Int(stall.place) % spots.size == spot.place)
+      var damages = own.flat_map(stall => [stall.first] + stall.repeats)
+
+      // Each recording ends with a frame that the captures can be lined up by.
+      is_needed = spots.get(spot.place + 1)?.run != spot.run
+      if damages.is_empty() or is_needed { damages.insert(damages.size / 2, :clean) }
+      damages.map(damage => (spot, damage))
+    })
+  }))
+}
