@@ -21,6 +21,7 @@
 6. Every frame that's still damaged, doubtful or missing is in the list to capture again.
 7. My captures and earlier results are never overwritten, and a run that fails leaves no half
    result.
+8. A stall never adds a run or a session, doubles a frame, or makes frames count as missing.
 
 ## Other rules
 Lining up:
@@ -28,6 +29,8 @@ Lining up:
   Give each stretch that's captured again a file of its own, or keep them in the tape's order.
 - A counter that goes up by one is taken to mean the next frame on the tape, unless the blocks say
   otherwise.
+- The blocks say that a repeated counter isn't a stall if more of those that can be compared differ
+  than agree, in that frame or where the frames around it overlap another capture.
 - Blocks that are seen at several places, such as a blue screen, can't link two captures. They only
   match frames that other blocks have already put in the same run.
 - Captures that share no frame with the longest one, even through others, get sessions of their own
@@ -38,8 +41,9 @@ Lining up:
 - Runs are counted from the first frame that was captured.
 
 Choosing:
-- Each capture has one vote, even if it repeats a frame. Naming a file twice is refused, but a copy
-  of the file counts as another capture.
+- Each capture has one vote, however often it shows a frame: its own copies are combined first, and
+  exact repeats in a row count as one copy. Naming a file twice is refused, but a copy of the file
+  counts as another capture.
 - Without a majority, the bytes with most votes are kept. A tie goes to a copy that's marked good,
   and then to the capture that's named first, as does a choice among flagged copies.
 - A doubtful block in an input votes, but stays doubtful unless a good copy is in its majority.

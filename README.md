@@ -23,6 +23,9 @@ prints the report. Here's part of it:
 From and To are readings of the tape counter, in hours, minutes, seconds and frames. Capture each
 stretch again with a few seconds on both sides, and then combine all the captures, old and new.
 
+A deck may stall. Two frames in a row in one capture that have the same counter are the same frame,
+even at counter 0 or with nothing to compare, unless the blocks say otherwise.
+
 The folder after `--out` has to be new or empty. The exit code is 0 if it was written, even when
 there's damage to report, 1 if it couldn't be, and 2 for a wrong command line. Three captures of a
 two-hour sample (2 GB) take about 8 seconds and 270 MB of memory.

@@ -1,8 +1,10 @@
 // Says what their blocks show about two frames that have the same counter.
 //
 // Equal blocks don't always mean the same place, since every blue screen looks like every other. So
-// a block is a *landmark* only if it's always seen at one counter, and never twice in one capture.
+// a block is a *landmark* only if it's always seen at one counter, and any capture that has it
+// twice was showing the same place again.
 import ./catalog { Catalog, FrameId, unreadable }
+import ./spans
 
 // Only blocks that are unflagged in both frames are compared.
 pub type Likeness =
@@ -13,7 +15,7 @@ pub type Likeness =
 
 pub type Evidence {
   pub readonly catalog: read Catalog,
-  // Each pair of frames that are the same.
+  // Pairs of frames that are the same.
   pub readonly anchors: List<(FrameId, FrameId)> = [],
   // For each frame, and each of its blocks.
   is_landmark: List<Bool>,
@@ -24,16 +26,17 @@ pub fn Evidence.gather(catalog: Catalog) -> Evidence {
   var candidates = Set<(FrameId, FrameId)>()
   for index in 0..catalog.block_count {
     for _, frames in frames_by_hash(catalog, index) {
-      if not is_one_place(catalog, frames) { continue }
-      for at, frame in frames {
-        is_landmark[frame * catalog.block_count + index] = true
-        for earlier in frames[..at] { candidates.add((earlier, frame)) }
-      }
+      counter = catalog.entries[frames[0]].counter
+      if frames.any(frame => catalog.entries[frame].counter != counter) { continue }
+      for frame in frames { is_landmark[frame * catalog.block_count + index] = true }
+      add_pairs(edit candidates, catalog, frames)
     }
   }
 
+  pairs = candidates.keys()
   var evidence = Evidence { catalog, is_landmark }
-  evidence.anchors = candidates.keys().filter(((a, b)) => evidence.compare(a, b) == :same)
+  evidence.drop_shared_landmarks(evidence.lookalikes(pairs))
+  evidence.anchors = pairs.filter(((a, b)) => evidence.compare(a, b) == :same)
   evidence
 }
 
@@ -48,14 +51,44 @@ fn frames_by_hash(catalog: Catalog, index: Size) -> Map<u64, List<FrameId>> {
   groups
 }
 
-// The frames are in the catalog's order, so those of one capture are neighbors.
-fn is_one_place(catalog: Catalog, frames: [FrameId]) -> Bool {
-  for at in 1..frames.size {
-    (earlier, later) = (catalog.entries[frames[at - 1]], catalog.entries[frames[at]])
-    if earlier.counter != later.counter or earlier.capture == later.capture { return false }
+// Pairs each frame with the first one of each capture. A stall can give thousands, which is too
+// many for all pairs. The frames are in the catalog's order, so those of one capture are neighbors.
+fn add_pairs(edit pairs: Set<(FrameId, FrameId)>, catalog: Catalog, frames: [FrameId]) {
+  var firsts = List<FrameId>()
+  for at, frame in frames {
+    if at > 0 and catalog.entries[frames[at - 1]].capture == catalog.entries[frame].capture {
+      for first in firsts { pairs.add((first, frame)) }
+    } else {
+      for earlier in frames[..at] { pairs.add((earlier, frame)) }
+      firsts.push(frame)
+    }
+  }
+}
+
+// Returns the pairs that are in one capture, and aren't known to show one place twice.
+fn Evidence.lookalikes(self, pairs: [(FrameId, FrameId)]) -> List<(FrameId, FrameId)> {
+  stalls = spans.find(@catalog, max_rise: 0)
+  pairs.filter(((a, b)) => {
+    @catalog.entries[a].capture == @catalog.entries[b].capture
+      and (spans.around(stalls, a) != spans.around(stalls, b) or @compare(a, b) == :different)
+  })
+}
+
+// A block that both frames of a pair have is no longer a landmark, in any frame.
+fn Evidence.drop_shared_landmarks(edit self, pairs: [(FrameId, FrameId)]) {
+  var shared = Set<(Size, u64)>()
+  for (a, b) in pairs {
+    for index, hash in @catalog.hashes_of(a) {
+      if hash == @catalog.hashes_of(b)[index] { shared.add((index, hash)) }
+    }
   }
 
-  true
+  if shared.is_empty() { return }
+  for frame in 0..@catalog.entries.size {
+    for index, hash in @catalog.hashes_of(frame) {
+      if shared.has((index, hash)) { @is_landmark[frame * @catalog.block_count + index] = false }
+    }
+  }
 }
 
 pub fn Evidence.compare(self, a: FrameId, b: FrameId) -> Likeness {

@@ -3,6 +3,7 @@
 import ./catalog { Catalog, FrameId }
 import ./evidence { Evidence, Likeness }
 import ./format { Counter }
+import ./spans
 import ./strips
 
 pub type PieceId = Size
@@ -51,15 +52,11 @@ fn Pieces.join_anchored(edit self) {
   }
 }
 
-// A deck that stalls gives one frame several times. That breaks the strip, but isn't a restart.
+// A deck that stalls gives one frame several times, often with new damage. That breaks the strip,
+// but it's only a restart if the blocks differ, there or anywhere else that the two pieces overlap.
 fn Pieces.join_stalled(edit self) {
-  entries = @evidence.catalog.entries
-  for frame in 1..entries.size {
-    (before, after) = (entries[frame - 1], entries[frame])
-    is_repeat = before.capture == after.capture
-      and before.counter == after.counter
-      and @evidence.compare(frame - 1, frame) == :alike
-    if is_repeat { @join_unless_different(frame - 1, frame) }
+  for stall in spans.find(@evidence.catalog, max_rise: 0) {
+    for frame in stall.start + 1..stall.end { @join_unless_different(frame - 1, frame) }
   }
 }
 

@@ -1,14 +1,11 @@
 // A *strip* is a stretch of one capture in which the counter goes up by one with each frame. Its
 // frames are neighbors on the tape, so one matched frame places all the others.
-import ./catalog { Catalog, FrameId }
 import ./evidence { Evidence, Likeness }
-
-// It holds the frames from `start`, up to but not including `end`.
-pub data Strip { start: FrameId, end: FrameId }
+import ./spans { Span }
 
 // A capture can skip over a restart and land on just the next number. Its counter then hides the
 // jump, but its blocks stop matching the other captures, so the strips are cut there too.
-pub fn find(evidence: Evidence) -> List<Strip> {
+pub fn find(evidence: Evidence) -> List<Span> {
   entries = evidence.catalog.entries
   var is_start = List.filled_by(entries.size, frame => {
     frame == 0
@@ -16,7 +13,7 @@ pub fn find(evidence: Evidence) -> List<Strip> {
       or entries[frame].counter != entries[frame - 1].counter + 1
   })
 
-  uncut = split(is_start)
+  uncut = spans.split(is_start)
   var strip_of = List<Size>()
   for index, strip in uncut { strip_of.grow_to(strip.end, index) }
 
@@ -33,17 +30,7 @@ pub fn find(evidence: Evidence) -> List<Strip> {
     }
   }
 
-  split(is_start)
-}
-
-fn split(is_start: [Bool]) -> List<Strip> {
-  var strips = List<Strip>()
-  for frame, starts_here in is_start {
-    if starts_here { strips.push(Strip { start: frame, end: frame }) }
-    strips[strips.size - 1].end = frame + 1
-  }
-
-  strips
+  spans.split(is_start)
 }
 
 // Whether an overlap shows one place on the tape, and not two that have a few frames in common.

@@ -49,7 +49,19 @@ test "pieces that overlap without matching both stay in the tape" {
 test "a deck that stalls on a frame hasn't restarted its counter" {
   expect lined_up(["0:a 1:b 1:b 1:b 2:c"]) == "0A 1AAA 2A"
   expect lined_up(["0:a 1:b 1:- 1:b 2:c", "0:a 1:b 2:c"]) == "0AB 1AAAB 2AB"
-  expect lined_up(["0:a 0:b 0:-"]) == "0A / 0A / 0A"
+  expect lined_up(["0:a 1:b 0:- 0:c 1:d"]) == "0A 1A / 0AA 1A"
+}
+
+test "captures line up at a frame that one of them stalled on" {
+  expect lined_up(["5:ab 5:a-", "5:ab"]) == "5AAB"
+}
+
+test "the same counter twice is a restart if the blocks say so" {
+  expect lined_up(["0:a 0:b 0:-"]) == "0A / 0AA"
+  expect lined_up(["0:a 0:- 0:b"]) == "0AA / 0A"
+
+  // The second capture skips a restart. Its flagged frame is given away by the next one.
+  expect lined_up(["0:a 1:b 2:c 0:x 1:y 2:z", "0:a 1:b 1:- 2:z"]) == "0AB 1AB 2A / 0A 1AB 2AB"
 }
 
 test "no frames make no reels" { expect line_up(Catalog.new(1)) == [] }
@@ -78,17 +90,23 @@ data Scene { restarts: Bool, fates: [Fate; 3] }
 test "frames from different places are never matched" (scenes: List<Scene>) {
   var catalog = Catalog.new(2), truth = List<Int>()
   for capture in 0..3 {
-    var counter = -1, previous: (Int, Int)? = none
+    var counter = -1, previous: (Int, Int, [Bool; 2])? = none
     for place, scene in scenes {
       counter = if scene.restarts { 0 } else { counter + 1 }
       fate = scene.fates[capture]
 
       // A skip that leaves no gap in the counter, among flagged frames, can't be told from no skip
       // by any program. Skips that the blocks give away have tests of their own.
-      is_hidden = previous is some((at, seen)) and at + 1 < place and seen + 1 == counter
-      if fate == :skipped or is_hidden { continue }
+      is_hidden = previous is some((at, seen, _)) and at + 1 < place and seen + 1 == counter
 
+      // The same counter twice, with no good block to compare, is by definition a stall.
       flags = [fate is :left_flagged | :all_flagged, fate is :right_flagged | :all_flagged]
+      is_stall = previous is some((_, seen, earlier))
+        and seen == counter
+        and (earlier[0] or flags[0])
+        and (earlier[1] or flags[1])
+      if fate == :skipped or is_hidden or is_stall { continue }
+
       blocks = flags.map(flag => Block {
         mark: if flag { :flagged } else { :good },
         bytes: copy "{place}".bytes,
@@ -96,7 +114,7 @@ test "frames from different places are never matched" (scenes: List<Scene>) {
 
       catalog.add(capture, place, Frame { counter, date: none, blocks })
       truth.push(place)
-      previous = (place, counter)
+      previous = (place, counter, flags)
     }
   }
 
