@@ -4,7 +4,7 @@
 // a block is a *landmark* only if it's always seen at one counter, and any capture that has it
 // twice was showing the same place again.
 import ./catalog { Catalog, FrameId, unreadable }
-import ./spans
+import ./spans { Span }
 
 // Only blocks that are unflagged in both frames are compared.
 pub type Likeness =
@@ -107,4 +107,29 @@ pub fn Evidence.compare(self, a: FrameId, b: FrameId) -> Likeness {
   if landmarks > differing { return :same }
   if differing > agreeing { return :different }
   if agreeing > 0 and differing == 0 { :alike } else { :unknown }
+}
+
+// Compares two sets of copies. A copy that matches outweighs one that's garbled.
+pub fn Evidence.compare_copies(self, ours: [FrameId], theirs: [FrameId]) -> Likeness {
+  var found = Likeness.unknown
+  for other in theirs {
+    // These shortcuts keep a long stall from comparing each of its frames with all the others.
+    if @catalog.hashes_of(other).all(hash => hash == unreadable) { continue }
+    for frame in ours {
+      match @compare(frame, other) {
+        :same => return :same
+        :different => found = :different
+        :alike => if found == :unknown { found = :alike }
+        :unknown => {}
+      }
+    }
+  }
+
+  found
+}
+
+// Compares each frame of `ours` with those of `theirs` that have its counter, if there are any.
+pub fn Evidence.overlap(self, ours: Span, theirs: Span) -> List<(FrameId, Likeness)> {
+  spans.side_by_side(@catalog, ours, theirs)
+    .map(((frame, others)) => (frame, @compare_copies(others.frames(), [frame])))
 }

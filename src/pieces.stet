@@ -22,7 +22,7 @@ pub fn Pieces.assemble(evidence: Evidence) -> Pieces {
   entries = evidence.catalog.entries
   for id, strip in strips.find(evidence) {
     var copies = Map<Counter, List<FrameId>>()
-    for frame in strip.start..strip.end { copies[entries[frame].counter] = [frame] }
+    for frame in strip.frames() { copies.get_or_insert(entries[frame].counter, []).push(frame) }
     pieces.by_id[id] = Piece {
       first: entries[strip.start].counter,
       last: entries[strip.end - 1].counter,
@@ -52,7 +52,7 @@ fn Pieces.join_anchored(edit self) {
   }
 }
 
-// A deck that stalls gives one frame several times, often with new damage. That breaks the strip,
+// A deck that stalls gives one frame several times, often with new damage. That may end a strip,
 // but it's only a restart if the blocks differ, there or anywhere else that the two pieces overlap.
 fn Pieces.join_stalled(edit self) {
   for stall in spans.find(@evidence.catalog, max_rise: 0) {
@@ -122,21 +122,10 @@ fn Pieces.overlap(self, a: PieceId, b: PieceId) -> List<Likeness> {
   (ours, theirs) = (@by_id[a], @by_id[b])
   var overlap = List<Likeness>()
   for counter in max(ours.first, theirs.first)..=min(ours.last, theirs.last) {
-    found = ours.copies[counter].flat_map(
-      frame => theirs.copies[counter].map(other => @evidence.compare(frame, other))
-    )
-    overlap.push(found.max_by(likeness => weight(likeness)) else panic("every counter has a copy"))
+    overlap.push(@evidence.compare_copies(ours.copies[counter], theirs.copies[counter]))
   }
 
   overlap
-}
-
-// Where there are several copies, one that matches outweighs one that's garbled.
-table weight(likeness: Likeness) -> Int {
-  :same      => 3
-  :different => 2
-  :alike     => 1
-  :unknown   => 0
 }
 
 // The shorter piece moves into the longer one, so that no frame moves often. Returns the one

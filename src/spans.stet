@@ -1,8 +1,13 @@
 // A *span* is some frames in a row of one capture, among which the counter never falls.
 import ./catalog { Catalog, FrameId }
+import ./format { Counter }
 
 // It holds the frames from `start`, up to but not including `end`.
 pub data Span { start: FrameId, end: FrameId }
+
+pub fn Span.frames(self) -> List<FrameId> {
+  List.filled_by(@end - @start, at => FrameId(@start + at))
+}
 
 // Divides the captures wherever the counter falls, or rises by more than `max_rise`.
 pub fn find(catalog: Catalog, max_rise: Int) -> List<Span> {
@@ -27,4 +32,22 @@ pub fn split(is_start: [Bool]) -> List<Span> {
 // Returns the span that holds a frame.
 pub fn around(spans: [Span], frame: FrameId) -> Span {
   spans[spans.partition_point(span => span.end <= frame)]
+}
+
+// Returns the frames of `ours` whose counter `theirs` has too, each with their frames that have it.
+pub fn side_by_side(catalog: Catalog, ours: Span, theirs: Span) -> List<(FrameId, Span)> {
+  start = showings(catalog, ours, catalog.entries[theirs.start].counter).start
+  end = showings(catalog, ours, catalog.entries[theirs.end - 1].counter).end
+  Span { start, end }.frames()
+    .map(frame => (frame, showings(catalog, theirs, catalog.entries[frame].counter)))
+    .filter(((_, others)) => others.start < others.end)
+}
+
+// If the span skips the counter, the result is empty, and starts where the counter would be.
+fn showings(catalog: Catalog, span: Span, counter: Counter) -> Span {
+  entries = catalog.entries[span.start..span.end]
+  Span {
+    start: span.start + entries.partition_point(entry => entry.counter < counter),
+    end: span.start + entries.partition_point(entry => entry.counter <= counter),
+  }
 }

@@ -1,5 +1,7 @@
-// A *strip* is a stretch of one capture in which the counter goes up by one with each frame. Its
-// frames are neighbors on the tape, so one matched frame places all the others.
+// A *strip* is a stretch of one capture in which the counter goes up by one with each frame, or
+// stalls between two matched frames. Its frames are neighbors on the tape, so one matched frame
+// places all the others.
+import ./catalog { FrameId }
 import ./evidence { Evidence, Likeness }
 import ./spans { Span }
 
@@ -13,24 +15,49 @@ pub fn find(evidence: Evidence) -> List<Span> {
       or entries[frame].counter != entries[frame - 1].counter + 1
   })
 
-  uncut = spans.split(is_start)
-  var strip_of = List<Size>()
-  for index, strip in uncut { strip_of.grow_to(strip.end, index) }
+  // These run on through stalls, so that a stall isn't taken for the edge of an overlap.
+  is_repeat = repeats(evidence)
+  uncut =
+    spans.split(List.filled_by(entries.size, frame => is_start[frame] and not is_repeat[frame]))
 
-  var compared = Set<(Size, Size)>()
+  var compared = Set<(Span, Span)>()
   for (a, b) in evidence.anchors {
-    if not compared.add((strip_of[a], strip_of[b])) { continue }
-    (ours, theirs) = (uncut[strip_of[a]], uncut[strip_of[b]])
-    before = min(a - ours.start, b - theirs.start)
-    size = before + min(ours.end - a, theirs.end - b)
-    overlap = List.filled_by(size, at => evidence.compare(a - before + at, b - before + at))
-    for at in cuts(overlap) {
-      is_start[a - before + at] = true
-      is_start[b - before + at] = true
+    (ours, theirs) = (spans.around(uncut, a), spans.around(uncut, b))
+    if ours != theirs { compared.extend([(ours, theirs), (theirs, ours)]) }
+  }
+
+  var cuts = List<FrameId>()
+  for (ours, theirs) in compared {
+    overlap = evidence.overlap(ours, theirs)
+    matched = matched_part(overlap) else continue
+    for frame in matched.start + 1..matched.end { is_start[frame] = false }
+
+    // What lines up has to be free of ends that don't. Frames that differ between two matches are
+    // just damaged, and are left to the vote.
+    for (frame, likeness) in overlap {
+      if likeness != :different { continue }
+      if frame < matched.start { cuts.push(matched.start) }
+      if frame >= matched.end { cuts.push(matched.end) }
     }
   }
 
+  for frame in cuts { is_start[frame] = true }
   spans.split(is_start)
+}
+
+// Says of each frame whether it has the counter of the one before, and no blocks against a stall.
+fn repeats(evidence: Evidence) -> List<Bool> {
+  var is_repeat = List.filled(evidence.catalog.entries.size, false)
+  for stall in spans.find(evidence.catalog, max_rise: 0) {
+    frames = stall.frames()
+    var held = 0
+    for at in 1..frames.size {
+      is_repeat[frames[at]] = evidence.compare_copies(frames[held..at], [frames[at]]) != :different
+      if not is_repeat[frames[at]] { held = at }
+    }
+  }
+
+  is_repeat
 }
 
 // Whether an overlap shows one place on the tape, and not two that have a few frames in common.
@@ -38,15 +65,9 @@ pub fn is_match(overlap: [Likeness]) -> Bool {
   overlap.count(likeness => likeness == :same) > overlap.count(likeness => likeness == :different)
 }
 
-// Returns where to cut two strips, so that what lines up is free of ends that don't. Frames that
-// differ between two matches are just damaged, and are left to the vote.
-fn cuts(overlap: [Likeness]) -> List<Size> {
-  if not is_match(overlap) { return [] }
-  start = overlap.find(:same) else panic("a match has a frame that's the same")
-  last = overlap.find_last_where(likeness => likeness == :same) else panic("there's a first one")
-
-  var places = List<Size>()
-  if overlap[..start].has(:different) { places.push(start) }
-  if overlap[last + 1..].has(:different) { places.push(last + 1) }
-  places
+// If the overlap is a match, returns its frames from the first that's the same to the last.
+fn matched_part(overlap: [(FrameId, Likeness)]) -> Span? {
+  if not is_match(overlap.map(((_, likeness)) => likeness)) { return none }
+  same = overlap.filter(((_, likeness)) => likeness == :same)
+  Span { start: same[0].0, end: same[same.size - 1].0 + 1 }
 }

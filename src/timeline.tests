@@ -56,9 +56,16 @@ test "captures line up at a frame that one of them stalled on" {
   expect lined_up(["5:ab 5:a-", "5:ab"]) == "5AAB"
 }
 
+test "a stall beside a garbled frame changes nothing" {
+  expect lined_up(["0:a 1:X 1:- 2:c", "0:a 1:b 2:c"]) == "0AB 1AAB 2AB"
+  expect lined_up(["0:a 1:b 2:- 2:X 3:d", "0:a 1:b 2:c 3:d"]) == "0AB 1AB 2AAB 3AB"
+  expect lined_up(["0:a 1:b 1:- 2:c 3:d", "0:a 1:b 2:X"]) == "0AB 1AAB 2A 3A | 2B?"
+}
+
 test "the same counter twice is a restart if the blocks say so" {
   expect lined_up(["0:a 0:b 0:-"]) == "0A / 0AA"
   expect lined_up(["0:a 0:- 0:b"]) == "0AA / 0A"
+  expect lined_up(["0:a 1:b 1:y 2:z", "0:a 1:b 1:y 2:z"]) == "0AB 1AB / 1AB 2AB"
 
   // The second capture skips a restart. Its flagged frame is given away by the next one.
   expect lined_up(["0:a 1:b 2:c 0:x 1:y 2:z", "0:a 1:b 1:- 2:z"]) == "0AB 1AB 2A / 0A 1AB 2AB"
