@@ -142,6 +142,57 @@ test "a stall just before a restart adds no run" with scenarios {
   })
 }
 
+const before_restart = "2580:abcd 2581:efgh@25 2582:ijkl@25 2583:mnop 2584:qrst@25 2585:uvwx"
+const after_restart = "0:ABCD 1:EFGH@26 2:IJKL@26"
+
+test "a stretch that's played again is written once, with its best blocks" with scenarios {
+  with_tool(() => {
+    expect_combined(
+      [
+        "2580:abcd 2581:efgh@25 2582:ijkl@25 2583:-no- 2584:qrst@25 "
+          + "2582:ijkl@25 2583:mnop 2584:qrst@25 2585:uvwx {after_restart}",
+      ],
+      [(first_day, before_restart), (second_day, after_restart)],
+    )
+  })
+}
+
+test "recaptures that overlap can be kept in one file" with scenarios {
+  with_tool(() => {
+    expect_combined(
+      [
+        "2580:abcd 2581:efgh@25 2582:-jk-@25 2583:mnop 2584:qrst@25 2585:-vw- 0:ABCD 1:-FG-@26",
+        "2580:abcd 2581:efgh@25 2582:-jk-@25 2584:qrst@25 2585:-vw- 0:ABCD 1:-FG-@26",
+        "{before_restart} 2583:mnop 2584:qrst@25 2585:uvwx",
+      ],
+      [(first_day, before_restart), (second_day, "0:ABCD 1:-FG-@26")],
+      ["{second_day} 2 0:00:00:01 0:00:00:01 2 flagged blocks"],
+    )
+  })
+}
+
+test "a capture that plays a wrong block twice still has one vote" with scenarios {
+  with_tool(() => {
+    expect_combined(
+      ["2582:abcd@25 2583:efXh 2584:ijkl 2583:efXh 2584:ijkl", "2582:abcd@25 2583:efgh 2584:ijkl"],
+      [(first_day, "2582:abcd@25 2583:efX?h 2584:ijkl")],
+      ["{first_day} 1 0:01:26:03 0:01:26:03 1 doubtful block"],
+    )
+  })
+}
+
+test "a real restart is still a restart" with scenarios {
+  with_tool(() => {
+    (first, second) = each(
+      ("0:abcd 1:efgh@25 2:ijkl", "0:mnop 1:qrst@26 2:uvwx"),
+      ("0:BBBB 1:efgh@25 2:ijkl", "0:BBBB 1:qrst@26 2:uvwx"),
+      ("0:BBBB 1:BBBB 2:BBBB 3:ijkl@25", "0:BBBB 1:BBBB 2:BBBB 3:uvwx@26"),
+    )
+    whole = "{first} {second}"
+    expect_combined([whole, whole], [(first_day, first), (second_day, second)])
+  })
+}
+
 test "the report lists what's damaged, doubtful, missing and unmatched" with scenarios {
   with_tool(() => {
     result = combine_sketches([
