@@ -239,3 +239,52 @@ test "wherever decks stall, the tape comes out as it is" (tape: DrawnTape, decks
     })
   }))
 }
+
+// On first reaching `place`, the deck goes back, perhaps over a restart, and plays on from there.
+data Rewind { place: u8, distance: Distance }
+data RewindingDeck { start: u8, rewinds: List<Rewind>, damages: [MildDamage; 3] }
+type Distance = Int where 1 <= it <= 8
+type RewindingDecks = List<RewindingDeck> where 1 <= it.size <= 3
+
+// These leave something to compare between any two showings.
+type MildDamage = Damage where it is :clean | :left_flagged | :one_wrong
+
+fn RewindingDeck.played(self, spots: [Spot], start: Size) -> List<Spot> {
+  var played = List<Spot>()
+  for at in start..spots.size {
+    played.push(spots[at])
+    for rewind in @rewinds.filter(rewind => Int(rewind.place) % spots.size == at) {
+      replay = spots[max(at - rewind.distance, 0)..=at]
+
+      // Nothing gives away a rewind within a blue screen, or one that the counter doesn't show.
+      step = replay[0].counter - spots[at].counter
+      if replay.all(spot => spot.is_blue) or 0 <= step <= 1 { continue }
+      played.extend(replay)
+    }
+  }
+
+  played
+}
+
+test "wherever decks are rewound, the tape comes out as it is" (
+  tape: DrawnTape,
+  lost: [u8; 2],
+  decks: RewindingDecks,
+) {
+  // No capture has these frames. They're inside a recording, so they leave a gap in the counter.
+  all = tape.spots()
+  spots = all.filter(spot => {
+    is_inside = [-1, 1].all(side => all.get(spot.place + side)?.run == spot.run)
+    not (is_inside and lost.any(place => Int(place) % all.size == spot.place))
+  })
+
+  // The first deck plays the whole tape, and the others may start late.
+  expect_true_tape(List.filled_by(decks.size, index => {
+    deck = decks[index]
+    played = deck.played(spots, if index == 0 { 0 } else { Int(deck.start) % spots.size })
+    List.filled_by(played.size, at => {
+      damage: Damage = if played[at].is_blue { :clean } else { deck.damages[at % 3] }
+      (played[at], damage)
+    })
+  }))
+}
