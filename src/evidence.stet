@@ -4,6 +4,7 @@
 // a block is a *landmark* only if it's always seen at one counter, and any capture that has it
 // twice was showing the same place again.
 import ./catalog { Catalog, FrameId, unreadable }
+import ./format { Counter }
 import ./spans { Span }
 
 // Only blocks that are unflagged in both frames are compared.
@@ -65,13 +66,55 @@ fn add_pairs(edit pairs: Set<(FrameId, FrameId)>, catalog: Catalog, frames: [Fra
   }
 }
 
-// Returns the pairs that are in one capture, and aren't known to show one place twice.
+// Returns the pairs that are in one capture, and aren't known to be a stall or part of a replay.
 fn Evidence.lookalikes(self, pairs: [(FrameId, FrameId)]) -> List<(FrameId, FrameId)> {
-  stalls = spans.find(@catalog, max_rise: 0)
-  pairs.filter(((a, b)) => {
-    @catalog.entries[a].capture == @catalog.entries[b].capture
-      and (spans.around(stalls, a) != spans.around(stalls, b) or @compare(a, b) == :different)
-  })
+  unbroken = spans.find(@catalog, max_rise: 1)
+  passes = spans.find(@catalog, max_rise: Int.max_value())
+  var lengths = Map<(Span, Span), Int>(), found = List<(FrameId, FrameId)>()
+  for (a, b) in pairs {
+    if @catalog.entries[a].capture != @catalog.entries[b].capture { continue }
+
+    // A fall to 0 is likely to be a restart, so what follows it is compared beyond any gaps.
+    is_from_zero = @catalog.entries[spans.around(unbroken, b).start].counter == 0
+    context = if is_from_zero { passes[..] } else { unbroken[..] }
+    (earlier, later) = (spans.around(context, a), spans.around(context, b))
+    if @compare(a, b) == :different {
+      found.push((a, b))
+    } else if earlier != later {
+      length = lengths.get_or_insert_by((earlier, later), () => @replay_length(earlier, later))
+
+      // A blue screen that lasts for one frame is at just one counter too.
+      is_too_short = length == 0 or (length == 1 and (@is_plain(a) or @is_plain(b)))
+      if is_too_short { found.push((a, b)) }
+    }
+  }
+
+  found
+}
+
+// Counts the places that a later pass plays again. It's 0 if the two are different recordings.
+fn Evidence.replay_length(self, earlier: Span, later: Span) -> Int {
+  var same = Set<Counter>(), different = Set<Counter>(), since_same = Set<Counter>()
+  for (frame, likeness) in @overlap(later, earlier) {
+    counter = @catalog.entries[frame].counter
+    if likeness == :same {
+      same.add(counter)
+      since_same = Set()
+    } else if likeness == :different {
+      different.add(counter)
+      since_same.add(counter)
+    }
+  }
+
+  // Recordings may open with the same pictures, and then part ways. One frame may just be garbled.
+  only_begin_alike = @catalog.entries[later.start].counter == 0 and since_same.size > 1
+  if same.size <= different.size or only_begin_alike { 0 } else { same.size }
+}
+
+// Whether a frame is mostly one block over and over.
+fn Evidence.is_plain(self, frame: FrameId) -> Bool {
+  readable = @catalog.hashes_of(frame).filter(hash => hash != unreadable)
+  2 * Set.of(readable).size <= readable.size
 }
 
 // A block that both frames of a pair have is no longer a landmark, in any frame.
