@@ -68,16 +68,19 @@ fn add_pairs(edit pairs: Set<(FrameId, FrameId)>, catalog: Catalog, frames: [Fra
 
 // Returns the pairs that are in one capture, and aren't known to be a stall or part of a replay.
 fn Evidence.lookalikes(self, pairs: [(FrameId, FrameId)]) -> List<(FrameId, FrameId)> {
+  own = pairs.filter(((a, b)) => @catalog.entries[a].capture == @catalog.entries[b].capture)
   unbroken = spans.find(@catalog, max_rise: 1)
-  passes = spans.find(@catalog, max_rise: Int.max_value())
+  passes = @passes(unbroken, own)
   var lengths = Map<(Span, Span), Int>(), found = List<(FrameId, FrameId)>()
-  for (a, b) in pairs {
-    if @catalog.entries[a].capture != @catalog.entries[b].capture { continue }
+  for (a, b) in own {
+    var earlier = spans.around(unbroken, a), later = spans.around(unbroken, b)
 
-    // A fall to 0 is likely to be a restart, so what follows it is compared beyond any gaps.
-    is_from_zero = @catalog.entries[spans.around(unbroken, b).start].counter == 0
-    context = if is_from_zero { passes[..] } else { unbroken[..] }
-    (earlier, later) = (spans.around(context, a), spans.around(context, b))
+    // A fall to 0 is likely to be a restart, so what follows is compared beyond any gaps.
+    if earlier != later and @catalog.entries[later.start].counter == 0 {
+      earlier.end = spans.around(passes, a).end
+      later.end = spans.around(passes, b).end
+    }
+
     if @compare(a, b) == :different {
       found.push((a, b))
     } else if earlier != later {
@@ -90,6 +93,18 @@ fn Evidence.lookalikes(self, pairs: [(FrameId, FrameId)]) -> List<(FrameId, Fram
   }
 
   found
+}
+
+// Divides the captures where the counter falls, and where a rewind over a restart has raised it.
+fn Evidence.passes(self, unbroken: [Span], own: [(FrameId, FrameId)]) -> List<Span> {
+  var is_start = List.filled(@catalog.entries.size, false)
+  for span in spans.find(@catalog, max_rise: Int.max_value()) { is_start[span.start] = true }
+  linked = own.map(((a, b)) => (spans.around(unbroken, a), spans.around(unbroken, b)))
+  for (earlier, later) in Set.of(linked) {
+    if earlier != later and @replay_length(earlier, later) > 0 { is_start[later.start] = true }
+  }
+
+  spans.split(is_start)
 }
 
 // Counts the places that a later pass plays again. It's 0 if the two are different recordings.

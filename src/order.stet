@@ -2,10 +2,11 @@
 // so the runs and the counters together give the order of the tape.
 //
 // When a capture steps from one piece to another and its counter doesn't rise, it has passed a
-// restart. It may have skipped others, so each step only gives a minimum.
+// restart, unless it was rewound. It may have skipped others, so each step only gives a minimum.
 import graph { Graph }
 import ./catalog { Catalog, FrameId }
 import ./pieces { PieceId }
+import ./rewinds
 
 // Pieces whose order is known, because the captures lead from one to another.
 pub data Chain { runs: List<List<PieceId>> }
@@ -20,8 +21,8 @@ pub fn chains(catalog: Catalog, piece_of: [PieceId]) -> List<Chain> {
   frames = longest_capture_first(catalog)
   steps = steps_between(catalog, piece_of, frames, highest + 1)
 
-  // A capture that was rewound makes a cycle. The search follows the longest capture first, so it's
-  // another capture's step that ends up leading backward, and such steps are ignored.
+  // The steps can still make a cycle. The search follows the longest capture first, so it's a later
+  // step or another capture's that ends up leading backward, and such steps are ignored.
   starts: List<Int> = frames.map(frame => Int(piece_of[frame]))
   links = Graph.of_lists(steps.from.map(from => from.map(step => Int(step.other))))
 
@@ -62,14 +63,18 @@ fn steps_between(
     into: List.filled(piece_count, List<Step>()),
   }
 
+  rewound = rewinds.find(catalog, piece_of)
   for frame in frames {
     if frame == 0 { continue }
     (before, after) = (catalog.entries[frame - 1], catalog.entries[frame])
     (left, entered) = (piece_of[frame - 1], piece_of[frame])
     if before.capture != after.capture or left == entered { continue }
-    restarts = Int(after.counter <= before.counter)
-    steps.from[left].push(Step { other: entered, restarts })
-    steps.into[entered].push(Step { other: left, restarts })
+
+    // A rewind only shows that the piece it enters comes first.
+    (earlier, later) = if rewound.has(frame) { (entered, left) } else { (left, entered) }
+    restarts = Int(after.counter <= before.counter and not rewound.has(frame))
+    steps.from[earlier].push(Step { other: later, restarts })
+    steps.into[later].push(Step { other: earlier, restarts })
   }
 
   steps

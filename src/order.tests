@@ -36,3 +36,31 @@ test "captures with no piece in common make separate chains, the longest first" 
 test "a capture that goes backward doesn't disturb the longest one's order" {
   expect runs_of(["0:A 7:C 3:B", "0:A 1:A 3:B 7:C 0:D"]) == "ABC D"
 }
+
+test "a fall is no restart if a capture leads from there back to where it fell" {
+  expect runs_of(["26:B 27:B 22:A 23:A 26:B"]) == "AB"
+  expect runs_of(["26:B 27:B 28:B 22:A 23:A", "23:A 26:B"]) == "AB"
+  expect runs_of(["26:A 27:A 26:B 25:A"]) == "AB"
+  expect runs_of(["8:A 9:A 0:B 3:A 20:A"]) == "AB"
+}
+
+test "a rewind from the end of a run to 0 is no restart" {
+  expect runs_of(["0:A 2:B 3:B 0:A"]) == "AB"
+  expect runs_of(["0:A 2:B 3:B 0:A 2:B 3:B 0:C"]) == "AB C"
+  expect runs_of(["0:A 2:B 3:B", "3:B 0:A 2:B"]) == "AB"
+}
+
+test "a fall is a restart if nothing leads back" {
+  expect runs_of(["26:A 27:A 22:B 23:B"]) == "A B"
+}
+
+test "a rewind over a restart doesn't undo it" {
+  expect runs_of(["26:A 27:A 0:B 1:B 26:A 27:A 0:B"]) == "A B"
+  expect runs_of(["25:A 26:A 2:B 3:B 4:B", "0:B 1:B 26:A 27:A"]) == "A B"
+  expect runs_of(["0:A 9:A 0:B 5:B 0:A 9:A 0:B 5:B"]) == "A B"
+  expect runs_of(["3:A 5:A 0:B 3:C 5:A 0:D 3:C 4:C"]) == "A BCD"
+  expect runs_of(["27:A 0:B 2:C 27:A 0:D 2:C 27:A 0:E 2:C"]) == "A BCDE"
+  expect runs_of(["27:A 0:B 27:A 0:B 27:A 0:B"]) == "A B"
+  expect runs_of(["0:B 1:B 26:A 27:A 0:B 1:B 0:C", "27:A 0:B"]) == "A B C"
+  expect runs_of(["0:B 1:B 0:A 1:A 0:B 1:B 0:C", "0:A 1:A 0:B"]) == "A B C"
+}

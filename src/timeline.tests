@@ -71,6 +71,11 @@ test "the same counter twice is a restart if the blocks say so" {
   expect lined_up(["0:a 1:b 2:c 0:x 1:y 2:z", "0:a 1:b 1:- 2:z"]) == "0AB 1AB 2A / 0A 1AB 2AB"
 }
 
+test "a rewind over a restart isn't taken for a skip in a recording that begins alike" {
+  expect lined_up(["2:ab 3:cd 0:ef 2:ab 3:cd 0:ef 1:gh 2:ij 3:kl", "0:ef 1:gh"])
+    == "2AA 3AA / 0AAB 1AB 2A 3A"
+}
+
 test "no frames make no reels" { expect line_up(Catalog.new(1)) == [] }
 
 test "the check rejects a frame that's lost, repeated or under another counter" {
@@ -254,16 +259,39 @@ fn RewindingDeck.played(self, spots: [Spot], start: Size) -> List<Spot> {
   for at in start..spots.size {
     played.push(spots[at])
     for rewind in @rewinds.filter(rewind => Int(rewind.place) % spots.size == at) {
-      replay = spots[max(at - rewind.distance, 0)..=at]
-
-      // Nothing gives away a rewind within a blue screen, or one that the counter doesn't show.
-      step = replay[0].counter - spots[at].counter
-      if replay.all(spot => spot.is_blue) or 0 <= step <= 1 { continue }
-      played.extend(replay)
+      from = max(at - rewind.distance, 0)
+      if not @is_ambiguous(spots, start, from, at) { played.extend(spots[from..=at]) }
     }
   }
 
   played
+}
+
+// Whether going back from `at` to `from` could pass for playing on.
+fn RewindingDeck.is_ambiguous(self, spots: [Spot], start: Size, from: Size, at: Size) -> Bool {
+  // The counter doesn't show it, or rises by no more than it does at a gap on the way back.
+  step = spots[from].counter - spots[at].counter
+  lost = spots[at].place - spots[from].place - (at - from)
+  if 0 <= step <= 1 + lost { return true }
+
+  // It leaves or lands on a blue screen, with no picture to say which one.
+  if spots[start..=at].all(spot => spot.is_blue) or is_only_blue(spots[from..=at]) { return true }
+
+  // It goes back to what the capture hasn't shown, and only a lone blue screen leads on from there.
+  if from < start and any place in from..at { is_only_blue(spots[place..=at]) } { return true }
+
+  // It goes over a restart to what the capture hasn't shown, at a counter that another recording
+  // reaches too. That looks like a skip in one of two recordings that begin alike.
+  landing = spots[from]
+  step > 1
+    and from < start
+    and spots.any(spot => spot.run != landing.run and landing.counter <= spot.counter < 2580)
+}
+
+// Whether there's no picture before the first gap.
+fn is_only_blue(spots: [Spot]) -> Bool {
+  blue = spots.find_where(spot => not spot.is_blue) else return true
+  spots[blue].place != spots[0].place + blue
 }
 
 test "wherever decks are rewound, the tape comes out as it is" (

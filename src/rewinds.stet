@@ -1,0 +1,110 @@
+// Finds where a capture was rewound.
+//
+// The tape never comes back to a place, so if the captures lead from a piece round to the same
+// piece, one step on the way was a rewind. It needn't be where the counter fell, since a rewind
+// over a restart can raise it. It's the step that is hardest to explain as playing on.
+import graph { Graph }
+import ./catalog { Catalog, FrameId }
+import ./pieces { PieceId }
+
+// A step of one capture from a piece to another, where it lands on `frame`.
+type Jump {
+  frame: FrameId,
+  left: PieceId,
+  entered: PieceId,
+  // How far the counter rose, which may be negative.
+  rise: Int,
+  // The fewest frames that it skipped, if it went forward.
+  skipped: Int,
+  // Whether that would be over a restart, into a piece that its capture has shown before.
+  is_return: Bool,
+  // How many steps go from `left` to `entered`.
+  count: Int = 1,
+}
+
+fn Jump.is_fall(self) -> Bool { @rise <= 0 }
+
+// Returns the frames at which a capture enters another piece by a rewind.
+pub fn find(catalog: Catalog, piece_of: [PieceId]) -> Set<FrameId> {
+  highest = piece_of.max() else return Set()
+  suspects = weighed(on_falling_cycles(jumps(catalog, piece_of), highest + 1))
+  from = suspects.group_by(jump => jump.left)
+
+  // A jump is a rewind if the way back is all commoner steps, or failing that, all shorter ones.
+  var rare = Set<FrameId>(), long = Set<FrameId>()
+  for jump in suspects {
+    if jump.has_way_back(from, step => step.count > jump.count and not step.is_return) {
+      rare.add(jump.frame)
+    }
+  }
+
+  for jump in suspects {
+    if jump.has_way_back(from, step => step.is_shorter(jump) and not rare.has(step.frame)) {
+      long.add(jump.frame)
+    }
+  }
+
+  rare.union(long)
+}
+
+fn jumps(catalog: Catalog, piece_of: [PieceId]) -> List<Jump> {
+  entries = catalog.entries
+  var ranges = Map<PieceId, (Int, Int)>()
+  for frame, entry in entries {
+    edit range = ranges.get_or_insert(piece_of[frame], (entry.counter, entry.counter))
+    range = (min(range.0, entry.counter), max(range.1, entry.counter))
+  }
+
+  var found = List<Jump>(), shown = Set<(Int, PieceId)>()
+  for frame in 1..entries.size {
+    (before, after) = (entries[frame - 1], entries[frame])
+    (left, entered) = (piece_of[frame - 1], piece_of[frame])
+    if before.capture != after.capture or left == entered { continue }
+
+    // Going forward takes a restart unless the entered piece begins after the other one ends.
+    is_over_restart = ranges[entered].0 <= ranges[left].1
+    rise = after.counter - before.counter
+    skipped = if is_over_restart { ranges[left].1 + rise } else { rise - 1 }
+    is_return = is_over_restart and shown.has((after.capture, entered))
+    found.push(Jump { frame, left, entered, rise, skipped, is_return })
+    shown.add((before.capture, left))
+  }
+
+  found
+}
+
+// Keeps the jumps that are on a cycle, among pieces where the counter falls somewhere.
+fn on_falling_cycles(all: [Jump], piece_count: Size) -> List<Jump> {
+  var links = List.filled(piece_count, List<Int>())
+  for jump in all { links[jump.left].push(jump.entered) }
+  cycle_of = Graph.of_lists(links).strongly_connected_components().labels
+  on_cycles = all.filter(jump => cycle_of[jump.left] == cycle_of[jump.entered])
+  with_falls = Set.of(on_cycles.filter(jump => jump.is_fall()).map(jump => cycle_of[jump.left]))
+  on_cycles.filter(jump => with_falls.has(cycle_of[jump.left]))
+}
+
+// Counts the jumps between the same pieces. They only stay returns if all of them are.
+fn weighed(all: [Jump]) -> List<Jump> {
+  all.group_by(jump => (jump.left, jump.entered)).values().flat_map(alike => {
+    is_return = alike.all(jump => jump.is_return)
+    alike.map(jump => Jump { ..jump, is_return, count: alike.size })
+  })
+}
+
+// Whether steps of some kind lead from where it landed to where it began.
+fn Jump.has_way_back(self, from: Map<PieceId, List<Jump>>, allows: fn(Jump) -> Bool) -> Bool {
+  reached = graph.first_reachable(
+    [@entered],
+    piece => piece == @left,
+    piece => from[piece].filter(step => allows(step)).map(step => step.entered),
+  )
+
+  reached is not none
+}
+
+// A return counts as longer than any other step, and a tie goes to the commoner one.
+fn Jump.is_shorter(self, other: Jump) -> Bool {
+  // A fall would add a run, so the way back from it may have shorter rewinds of its own.
+  if other.is_fall() and @is_fall() and -@rise < other.skipped { return true }
+  (@is_return, @skipped, -@count) < (other.is_return, other.skipped, -other.count)
+}
