@@ -61,9 +61,13 @@ fn Pieces.join_stalled(edit self) {
 }
 
 // A strip between two gaps may have nothing to compare. It still belongs to a piece if its capture
-// leaves that piece and comes back to it, and the counter never falls on the way.
+// leaves that piece and comes back to it, and the counter never falls on the way, except by a short
+// rewind to or from the strip.
 fn Pieces.join_enclosed(edit self) {
-  for (outer, inner) in @enclosed_frames() { @join_unless_different(outer, inner) }
+  for (outer, inner) in @enclosed_frames() {
+    counter = @evidence.catalog.entries[inner].counter
+    if @by_id[@piece_of[outer]].copies.has(counter) { @join_unless_different(outer, inner) }
+  }
 }
 
 fn Pieces.join_unless_different(edit self, a: FrameId, b: FrameId) {
@@ -78,12 +82,16 @@ fn Pieces.enclosed_frames(self) -> List<(FrameId, FrameId)> {
   var visits = List<FrameId>()
   var latest_visit = Map<PieceId, Size>()
   for frame, entry in entries {
-    is_onward = frame > 0
-      and entries[frame - 1].capture == entry.capture
-      and entries[frame - 1].counter <= entry.counter
+    is_first = frame == 0 or entries[frame - 1].capture != entry.capture
+    is_onward = not is_first and entries[frame - 1].counter <= entry.counter
     piece = @piece_of[frame]
     if is_onward and piece == @piece_of[frame - 1] { continue }
-    if not is_onward { latest_visit = Map() }
+    if not is_onward {
+      // A fall that lands nearer to 0 than to where it fell may be a restart.
+      is_short = not is_first and entries[frame - 1].counter < 2 * entry.counter
+      latest_visit.retain((_, visit) => is_short and visit + 2 >= visits.size)
+    }
+
     if latest_visit.get(piece) is some(visit) {
       for inner in visits[visit + 1..] { pairs.push((frame, inner)) }
     }

@@ -104,7 +104,7 @@ fn Jump.has_way_back(self, from: Map<PieceId, List<Jump>>, allows: fn(Jump) -> B
 
 // A return counts as longer than any other step, and a tie goes to the commoner one.
 fn Jump.is_shorter(self, other: Jump) -> Bool {
-  // A fall would add a run, so the way back from it may have shorter rewinds of its own.
-  if other.is_fall() and @is_fall() and -@rise < other.skipped { return true }
+  // A fall would add a run, so the way back from it may have shorter rewinds, or garbled frames.
+  if other.is_fall() and @rise.abs() < other.skipped { return true }
   (@is_return, @skipped, -@count) < (other.is_return, other.skipped, -other.count)
 }

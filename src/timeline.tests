@@ -71,6 +71,20 @@ test "the same counter twice is a restart if the blocks say so" {
   expect lined_up(["0:a 1:b 2:c 0:x 1:y 2:z", "0:a 1:b 1:- 2:z"]) == "0AB 1AB 2A / 0A 1AB 2AB"
 }
 
+test "a rewind may land on or leave from a frame that has nothing to compare" {
+  expect lined_up(["25:a 26:b 27:c 25:- 27:c 0:d"]) == "25AA 26A 27AA / 0A"
+  expect lined_up(["25:a 27:- 25:a 26:b 27:c 0:d"]) == "25AA 26A 27AA / 0A"
+}
+
+test "a garbled frame in a stall or after a rewind is set aside, and adds no run" {
+  expect lined_up(["25:a 26:b 27:c 25:X 27:c 28:d"]) == "25A 26A 27AA 28A | 25A?"
+  expect lined_up(["25:a 26:b 26:X 26:b 27:c"]) == "25A 26AA 27A | 26A?"
+}
+
+test "a blue screen that a rewind leaves isn't mixed with the one before" {
+  expect lined_up(["0:B 1:B 2:a 3:b 0:B 2:a 3:b 0:B 1:B 2:c"]) == "0A 1A 2AA 3AA / 0AA 1A 2A"
+}
+
 test "a rewind over a restart isn't taken for a skip in a recording that begins alike" {
   expect lined_up(["2:ab 3:cd 0:ef 2:ab 3:cd 0:ef 1:gh 2:ij 3:kl", "0:ef 1:gh"])
     == "2AA 3AA / 0AAB 1AB 2A 3A"
