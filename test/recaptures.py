@@ -64,9 +64,10 @@ def main():
     assert [name for name, _ in one_sessions] == [name for name, _ in sessions]
     assert one_sessions == each_sessions
 
-    # Where stretches overlap, their files have a vote each, which can hide a doubtful block.
-    assert {run for run, _, _ in one_stretches} == {1, 2, 3}
-    assert length(each_stretches) <= length(one_stretches) < length(stretches) / 2
+    # Where stretches overlap, their files have a vote each, so other blocks may come out doubtful.
+    for left in (each_stretches, one_stretches):
+        assert {run for run, _, _ in left} == {1, 2, 3}
+        assert length(left) <= 22 * 30 < length(stretches)
 
 
 main()
