@@ -1,16 +1,5 @@
 # Notes
 
-## Open questions
-- **May a frame with nothing to compare be matched?** SPEC.md says that frames are never matched by
-  counter alone. Two copies of a frame may have no unflagged block in common, and those are the
-  ones that gain most from being combined. They are matched when the blocks of the frames around
-  them show that it's the same place on the tape, and never otherwise.
-- **Are two frames that mostly differ still copies?** Between two matched frames they are, and their
-  blocks go to the vote. At the edge of an overlap only the counter would say so, so they're kept
-  apart and listed as unmatched, and their blocks aren't marked as doubtful.
-- **Are two recordings on one day two sessions?** The camera gives only a date, so here they are one
-  session if they follow each other, even when the counter restarts between them.
-
 ## Rules that must always hold
 1. Every block that I get comes from the same position in one of my captures.
 2. An unflagged copy of a block always beats a flagged one.
@@ -21,16 +10,28 @@
 6. Every frame that's still damaged, doubtful or missing is in the list to capture again.
 7. My captures and earlier results are never overwritten, and a run that fails leaves no half
    result.
-8. A stall never adds a run or a session, doubles a frame, or makes frames count as missing.
+8. A stall, or a rewind that the blocks give away, never adds a run or a session, doubles a frame,
+   or makes frames count as missing.
 
 ## Other rules
 Lining up:
-- A capture is taken to be one pass over the tape. It may start late, stop early, skip and stall.
-  Give each stretch that's captured again a file of its own, or keep them in the tape's order.
+- A capture may start late, stop early, skip, stall and be rewound, even over a restart.
+- Two copies of a frame may have no unflagged block in common. They're matched when the blocks of
+  the frames around them show that it's the same place on the tape, or when they're a stall, and
+  never otherwise.
+- Two frames that mostly differ are still copies if they're between two matched frames, and their
+  blocks go to the vote. At the edge of an overlap they're kept apart and listed as unmatched, and
+  their blocks aren't marked as doubtful.
 - A counter that goes up by one is taken to mean the next frame on the tape, unless the blocks say
   otherwise.
 - The blocks say that a repeated counter isn't a stall if more of those that can be compared differ
   than agree, in that frame or where the frames around it overlap another capture.
+- Neither a blue screen nor a single plain frame shows that a capture was rewound.
+- If the counter falls to 0, and the pictures begin like an earlier recording's but then differ for
+  two frames or more, it's a restart.
+- If the captures lead round to a place again, the rewind is the step on the way that they take
+  least often, or else the one that would have skipped most. So a rewind over a restart that raises
+  the counter by no more than a gap nearby does can be mistaken for the gap.
 - Blocks that are seen at several places, such as a blue screen, can't link two captures. They only
   match frames that other blocks have already put in the same run.
 - Captures that share no frame with the longest one, even through others, get sessions of their own
@@ -41,15 +42,16 @@ Lining up:
 - Runs are counted from the first frame that was captured.
 
 Choosing:
-- Each capture has one vote, however often it shows a frame: its own copies are combined first, and
-  exact repeats in a row count as one copy. Naming a file twice is refused, but a copy of the file
-  counts as another capture.
+- When a capture's own copies are combined, exact repeats in a row count as one copy.
+- Naming a file twice is refused, but a copy of the file counts as another capture.
 - Without a majority, the bytes with most votes are kept. A tie goes to a copy that's marked good,
   and then to the capture that's named first, as does a choice among flagged copies.
 - A doubtful block in an input votes, but stays doubtful unless a good copy is in its majority.
 - A frame's date needs a majority of the copies that have one. Otherwise the frame is undated.
 
 Sessions:
+- Two recordings on one day are one session if they follow each other, even when the counter
+  restarts between them.
 - A date holds until the next date or restart, and the first date of a run holds from the restart.
   So if a session's first date was lost and the counter didn't restart, it begins late.
 - A run with no date is `undated`, unless it has the same date on both sides.

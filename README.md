@@ -23,8 +23,17 @@ prints the report. Here's part of it:
 From and To are readings of the tape counter, in hours, minutes, seconds and frames. Capture each
 stretch again with a few seconds on both sides, and then combine all the captures, old and new.
 
+Recaptures may be saved in a file each, or together in one file, which may go back and overlap. A
+file has one vote, however often it shows a frame: its own copies are combined first. Keep the
+stretches of one file roughly in the tape's order, since a jump back has to be told from a restart.
+
 A deck may stall. Two frames in a row in one capture that have the same counter are the same frame,
 even at counter 0 or with nothing to compare, unless the blocks say otherwise.
+
+A deck may be rewound. If the counter falls back, and the blocks show a place that this or another
+capture has too, it's no restart, and the place is written once. Where the blocks can't tell a
+rewind from a restart, as when all that's played again is flagged or a blue screen, it's taken for a
+restart.
 
 The folder after `--out` has to be new or empty. The exit code is 0 if it was written, even when
 there's damage to report, 1 if it couldn't be, and 2 for a wrong command line. Three captures of a
@@ -59,8 +68,10 @@ counter, or the program stops before it writes a session.
 
 ## What's only tested
 - **Which frames are copies of each other, and their order.** That includes never matching by counter
-  alone. It's tested on written cases, on generated tapes whose true positions are known, and by a
-  separate reader that checks each block of a combined sample.
+  alone, and telling stalls and rewinds from restarts. It's tested on written cases, on generated
+  tapes whose true positions are known, and by a separate reader that checks each block of a
+  combined sample.
+- That each capture has one vote.
 - Reading and writing files, passing the frames to the proved parts, and printing the report.
 - That nothing is overwritten, and that a kill, a power cut, a failing disk or a second run leaves
   the whole folder or none of it.
