@@ -24,8 +24,7 @@ From and To are readings of the tape counter, in hours, minutes, seconds and fra
 stretch again with a few seconds on both sides, and then combine all the captures, old and new.
 
 Recaptures may be saved in a file each, or together in one file, which may go back and overlap. A
-file has one vote, however often it shows a frame: its own copies are combined first. Keep the
-stretches of one file roughly in the tape's order, since a jump back has to be told from a restart.
+file has one vote, however often it shows a frame: its own copies are combined first.
 
 A deck may stall. Two frames in a row in one capture that have the same counter are the same frame,
 even at counter 0 or with nothing to compare, unless the blocks say otherwise.

@@ -16,7 +16,8 @@ type Jump {
   rise: Int,
   // The fewest frames that it skipped, if it went forward.
   skipped: Int,
-  // Whether that would be over a restart, into a piece that its capture has shown before.
+  // Whether it enters a piece that its capture has shown before, and that doesn't begin beyond
+  // the end of the other.
   is_return: Bool,
   // How many steps go from `left` to `entered`.
   count: Int = 1,
@@ -61,11 +62,11 @@ fn jumps(catalog: Catalog, piece_of: [PieceId]) -> List<Jump> {
     (left, entered) = (piece_of[frame - 1], piece_of[frame])
     if before.capture != after.capture or left == entered { continue }
 
-    // Going forward takes a restart unless the entered piece begins after the other one ends.
-    is_over_restart = ranges[entered].0 <= ranges[left].1
+    // Going forward takes a restart if the entered piece has begun by the counter that was left.
+    (first, last) = (ranges[entered].0, ranges[left].1)
     rise = after.counter - before.counter
-    skipped = if is_over_restart { ranges[left].1 + rise } else { rise - 1 }
-    is_return = is_over_restart and shown.has((after.capture, entered))
+    skipped = if first <= before.counter { last + rise } else { rise - 1 }
+    is_return = first <= last and shown.has((after.capture, entered))
     found.push(Jump { frame, left, entered, rise, skipped, is_return })
     shown.add((before.capture, left))
   }
@@ -83,11 +84,12 @@ fn on_falling_cycles(all: [Jump], piece_count: Size) -> List<Jump> {
   on_cycles.filter(jump => with_falls.has(cycle_of[jump.left]))
 }
 
-// Counts the jumps between the same pieces. They only stay returns if all of them are.
+// Counts the jumps between the same pieces, and reads them all as the likeliest of them.
 fn weighed(all: [Jump]) -> List<Jump> {
   all.group_by(jump => (jump.left, jump.entered)).values().flat_map(alike => {
     is_return = alike.all(jump => jump.is_return)
-    alike.map(jump => Jump { ..jump, is_return, count: alike.size })
+    skipped = alike.map(jump => jump.skipped).min() else panic("a group isn't empty")
+    alike.map(jump => Jump { ..jump, skipped, is_return, count: alike.size })
   })
 }
 

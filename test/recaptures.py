@@ -2,11 +2,12 @@
 """Captures the listed stretches of a sample again, as README.md advises, and combines them too.
 
 It mustn't matter whether they're saved in one file, which then goes back here and there, or in a
-file each.
+file each. Nor must their order in the one file.
 """
 import bisect
 import glob
 import os
+import random
 import re
 import subprocess
 
@@ -55,7 +56,10 @@ def main():
         recaptures.append(b"".join(frames[start : bisect.bisect(places, (run, last)) + MARGIN]))
 
     files = {f"in/stretch-{index}.tape": body for index, body in enumerate(recaptures)}
-    for path, body in [*files.items(), ("in/all.tape", b"".join(recaptures))]:
+    shuffled = recaptures[::-1]
+    random.Random(3).shuffle(shuffled)
+    together = {"in/all.tape": b"".join(recaptures), "in/shuffled.tape": b"".join(shuffled)}
+    for path, body in [*files.items(), *together.items()]:
         with open(path, "wb") as file:
             file.write(header + body)
 
@@ -63,6 +67,7 @@ def main():
     one_sessions, one_stretches = combine(three + ["in/all.tape"], "one")
     assert [name for name, _ in one_sessions] == [name for name, _ in sessions]
     assert one_sessions == each_sessions
+    assert combine(three + ["in/shuffled.tape"], "shuffled") == (one_sessions, one_stretches)
 
     # Where stretches overlap, their files have a vote each, so other blocks may come out doubtful.
     for left in (each_stretches, one_stretches):
