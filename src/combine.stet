@@ -1,7 +1,7 @@
 // Combines capture files, and writes a file for each session.
 import file_trees { TreeWriter }
 import ./capture { Capture }
-import ./catalog { Catalog }
+import ./catalog { Catalog, FrameId }
 import ./folder
 import ./format { Frame }
 import ./recapture { Outcome, Stretch }
@@ -106,21 +106,15 @@ fn Sources.write_reel(
   ReelSummary { files, stretches: recapture.find(outcomes), is_linked: reel.is_linked }
 }
 
-// A capture may repeat a frame, with the same mistakes. So its own copies are combined first, and
-// it gets one vote.
 fn Sources.best_frame(self, position: Position) -> Frame {
-  var votes = List<Frame>()
-  for own in position.copies.chunks_by(id => @catalog.entries[id].capture) {
-    frames = own.map(id => {
-      entry = @catalog.entries[id]
-      source = @captures[entry.capture]
-      source.frame(entry.record) else fail source.refusal(:changed)
-    })
+  by_capture = position.copies.chunks_by(id => @catalog.entries[id].capture)
+  vote.best_of_captures(by_capture.map(own => own.map(id => @read(id))))
+}
 
-    votes.push(if frames is [only] { only } else { vote.best_frame(frames) })
-  }
-
-  vote.best_frame(votes)
+fn Sources.read(self, id: FrameId) -> Frame {
+  entry = @catalog.entries[id]
+  source = @captures[entry.capture]
+  source.frame(entry.record) else fail source.refusal(:changed)
 }
 
 // This is the date that `best_frame` gives, without reading the files.

@@ -30,6 +30,51 @@ spec fn is_best_block(best: Block, copies: [Block]) -> Bool {
       == (any block in copies { block.mark == :good and has_majority(copies, block.bytes) })
 }
 
+// `shown` has each capture's own copies of one block. These count captures, and never copies.
+spec fn voting_captures(shown: [List<Block>]) -> Int {
+  shown.count(own => unflagged_copies(own) > 0)
+}
+
+spec fn backing_captures(shown: [List<Block>], bytes: [u8]) -> Int {
+  shown.count(own => has_majority(own, bytes))
+}
+
+spec fn is_best_of_captures(best: Block, shown: [List<Block>]) -> Bool {
+  (any own in shown { comes_from_a_copy(best, own) })
+    and (best.mark == :flagged) == (every own in shown { unflagged_copies(own) == 0 })
+    and (every own in shown {
+      every block in own {
+        if has_majority(own, block.bytes)
+            and 2 * backing_captures(shown, block.bytes) > voting_captures(shown) {
+          best.bytes == block.bytes and (if block.mark == :good { best.mark == :good })
+        }
+      }
+    })
+}
+
+proof fn each_capture_votes_once(votes: [Block], shown: [List<Block>], bytes: [u8]) {
+  require votes.size == shown.size
+  require every at in 0..shown.size { is_best_block(votes[at], shown[at]) }
+  claim unflagged_copies(votes) == voting_captures(shown)
+  claim agreeing_copies(votes, bytes) >= backing_captures(shown, bytes)
+}
+
+proof fn two_stages_choose_the_best(best: Block, votes: [Block], shown: [List<Block>]) {
+  require votes.size == shown.size
+  require every at in 0..shown.size { is_best_block(votes[at], shown[at]) }
+  require is_best_block(best, votes)
+  claim is_best_of_captures(best, shown)
+
+  prove every own in shown {
+    every block in own {
+      unflagged_copies(votes) == voting_captures(shown)
+        and agreeing_copies(votes, block.bytes) >= backing_captures(shown, block.bytes)
+    }
+  } by {
+    each_capture_votes_once(votes, shown, block.bytes)
+  }
+}
+
 proof fn no_copy_votes_twice(copies: [Block], first: [u8], second: [u8]) {
   claim first == second
     or agreeing_copies(copies, first) + agreeing_copies(copies, second) <= unflagged_copies(copies)
@@ -65,7 +110,7 @@ pub fn agreed_date(dates: [Date?]) -> Date? {
   known.first_where(date => 2 * known.count(other => other == date) > known.size)
 }
 
-pub fn best_frame(copies: [Frame]) -> Frame {
+fn best_frame(copies: [Frame]) -> Frame {
   require copies.size > 0
   require every frame in copies { frame.blocks.size == copies[0].blocks.size }
   claim result.counter == copies[0].counter and result.blocks.size == copies[0].blocks.size
@@ -81,4 +126,33 @@ pub fn best_frame(copies: [Frame]) -> Frame {
       index => best_block(copies.map(frame => frame.blocks[index])),
     ),
   }
+}
+
+// Takes each capture's copies of one frame. A capture may repeat a frame, with the same mistakes.
+// So its own copies are combined first, and it gets one vote.
+pub fn best_of_captures(captures: [List<Frame>]) -> Frame {
+  require captures.size > 0 and every own in captures { own.size > 0 }
+  require every own in captures {
+    every frame in own { frame.blocks.size == captures[0][0].blocks.size }
+  }
+
+  claim result.counter == captures[0][0].counter
+  claim result.blocks.size == captures[0][0].blocks.size
+  claim every index, block in result.blocks {
+    is_best_of_captures(block, captures.map(own => own.map(frame => frame.blocks[index])))
+  }
+
+  votes = captures.map(own => if own is [only] { only } else { best_frame(own) })
+  best = best_frame(votes)
+  prove every index, block in best.blocks {
+    is_best_of_captures(block, captures.map(own => own.map(frame => frame.blocks[index])))
+  } by {
+    two_stages_choose_the_best(
+      block,
+      votes.map(frame => frame.blocks[index]),
+      captures.map(own => own.map(frame => frame.blocks[index])),
+    )
+  }
+
+  best
 }

@@ -55,3 +55,20 @@ test "each block of a frame is chosen by itself" {
   expect best_frame(copies)
     == Frame { counter: 7, date: none, blocks: [block("a"), block("b"), block("c?")] }
 }
+
+// A slash divides one capture's copies from the next one's.
+fn best_of(captures: Str) -> Block {
+  frames = captures.split('/').map(own => {
+    own.words().map(word => Frame { counter: 7, date: none, blocks: [block(word)] })
+  })
+
+  best_of_captures(frames).blocks[0]
+}
+
+test "a capture has one vote, however often it shows a frame" {
+  expect best_of("x x x / a / a") == block("a")
+  expect best_of("a / x x x") == block("a?")
+  expect best_of("X X a / X") == block("a")
+  expect best_of("x a a / a / x") == block("a")
+  expect best_of("X Y / Z") == block("X")
+}
