@@ -1,5 +1,12 @@
 # Notes
 
+## Open questions
+- **May a doubtful vote settle a dispute?** Say that one capture has a block as `a`, another as `b`,
+  and a third shows it twice, once each way. Combining the third's copies first gives a doubtful
+  vote for whichever came first, which would make a majority that rule 3 says isn't there. So that
+  block is doubtful. But a block that's already doubtful in an input file, from an earlier
+  `combine`, still has a full vote.
+
 ## Rules that must always hold
 1. Every block that I get comes from the same position in one of my captures.
 2. An unflagged copy of a block always beats a flagged one.
@@ -43,6 +50,8 @@ Lining up:
 
 Choosing:
 - When a capture's own copies are combined, exact repeats in a row count as one copy.
+- A capture whose own copies of a block have no majority still votes for its bytes. But the block is
+  only good if it also has a majority without such captures.
 - Naming a file twice is refused, but a copy of the file counts as another capture.
 - Without a majority, the bytes with most votes are kept. A tie goes to a copy that's marked good,
   and then to the capture that's named first, as does a choice among flagged copies.

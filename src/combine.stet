@@ -108,7 +108,7 @@ fn Sources.write_reel(
 
 fn Sources.best_frame(self, position: Position) -> Frame {
   by_capture = position.copies.chunks_by(id => @catalog.entries[id].capture)
-  vote.best_of_captures(by_capture.map(own => own.map(id => @read(id))))
+  vote.best_frame(by_capture.map(own => own.map(id => @read(id))))
 }
 
 fn Sources.read(self, id: FrameId) -> Frame {

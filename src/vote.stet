@@ -39,40 +39,85 @@ spec fn backing_captures(shown: [List<Block>], bytes: [u8]) -> Int {
   shown.count(own => has_majority(own, bytes))
 }
 
+// A capture is split if its own copies have no majority. These are the others that have a vote.
+spec fn decided_captures(shown: [List<Block>]) -> Int {
+  shown.count(own => any block in own { block.mark != :flagged and has_majority(own, block.bytes) })
+}
+
+// What must never happen is that a disputed block passes for good, and isn't captured again.
+spec fn is_undisputed(bytes: [u8], shown: [List<Block>]) -> Bool {
+  2 * backing_captures(shown, bytes) > decided_captures(shown)
+}
+
+spec fn follows_most_captures(best: Block, shown: [List<Block>]) -> Bool {
+  every own in shown {
+    every block in own {
+      if has_majority(own, block.bytes)
+          and 2 * backing_captures(shown, block.bytes) > voting_captures(shown) {
+        best.bytes == block.bytes and (if block.mark == :good { best.mark == :good })
+      }
+    }
+  }
+}
+
 spec fn is_best_of_captures(best: Block, shown: [List<Block>]) -> Bool {
   (any own in shown { comes_from_a_copy(best, own) })
     and (best.mark == :flagged) == (every own in shown { unflagged_copies(own) == 0 })
-    and (every own in shown {
-      every block in own {
-        if has_majority(own, block.bytes)
-            and 2 * backing_captures(shown, block.bytes) > voting_captures(shown) {
-          best.bytes == block.bytes and (if block.mark == :good { best.mark == :good })
-        }
-      }
+    and follows_most_captures(best, shown)
+    and (if best.mark == :good {
+      is_undisputed(best.bytes, shown) and any own in shown { own.has(best) }
     })
 }
 
-proof fn each_capture_votes_once(votes: [Block], shown: [List<Block>], bytes: [u8]) {
-  require votes.size == shown.size
-  require every at in 0..shown.size { is_best_block(votes[at], shown[at]) }
-  claim unflagged_copies(votes) == voting_captures(shown)
-  claim agreeing_copies(votes, bytes) >= backing_captures(shown, bytes)
+spec fn are_votes_of(votes: [Block], shown: [List<Block>]) -> Bool {
+  votes.size == shown.size and every at in 0..shown.size { is_best_block(votes[at], shown[at]) }
 }
 
-proof fn two_stages_choose_the_best(best: Block, votes: [Block], shown: [List<Block>]) {
-  require votes.size == shown.size
-  require every at in 0..shown.size { is_best_block(votes[at], shown[at]) }
-  require is_best_block(best, votes)
-  claim is_best_of_captures(best, shown)
+proof fn each_capture_votes_once(votes: [Block], shown: [List<Block>], bytes: [u8]) {
+  require are_votes_of(votes, shown)
+  claim unflagged_copies(votes) == voting_captures(shown)
+  claim agreeing_copies(votes, bytes) >= backing_captures(shown, bytes)
+  claim decided_captures(shown) <= voting_captures(shown)
+  claim if every block in votes { block.mark != :doubtful } {
+    agreeing_copies(votes, bytes) == backing_captures(shown, bytes)
+  }
+}
 
-  prove every own in shown {
+proof fn most_captures_win(best: Block, votes: [Block], shown: [List<Block>]) {
+  require are_votes_of(votes, shown), is_best_block(best, votes)
+  claim follows_most_captures(best, shown)
+
+  prove every at, own in shown {
     every block in own {
-      unflagged_copies(votes) == voting_captures(shown)
-        and agreeing_copies(votes, block.bytes) >= backing_captures(shown, block.bytes)
+      if has_majority(own, block.bytes)
+          and 2 * backing_captures(shown, block.bytes) > voting_captures(shown) {
+        votes[at].bytes == block.bytes and has_majority(votes, votes[at].bytes)
+      }
     }
   } by {
     each_capture_votes_once(votes, shown, block.bytes)
   }
+}
+
+// The vote in two stages is right, unless it calls a disputed block good.
+proof fn two_stages_choose_the_best(best: Block, votes: [Block], shown: [List<Block>]) {
+  require are_votes_of(votes, shown), is_best_block(best, votes)
+  claim if best.mark == :good and not is_undisputed(best.bytes, shown) {
+    is_best_of_captures(Block { ..best, mark: :doubtful }, shown)
+      and any block in votes { block.mark == :doubtful }
+  } else {
+    is_best_of_captures(best, shown)
+  }
+
+  each_capture_votes_once(votes, shown, best.bytes)
+  prove any own in shown { comes_from_a_copy(best, own) }
+  prove (best.mark == :flagged) == (every own in shown { unflagged_copies(own) == 0 })
+  prove if best.mark == :good { votes.has(best) }
+  prove if best.mark == :good {
+    any own in shown { own.has(best) }
+  }
+
+  most_captures_win(best, votes, shown)
 }
 
 proof fn no_copy_votes_twice(copies: [Block], first: [u8], second: [u8]) {
@@ -104,33 +149,65 @@ fn best_block(copies: [Block]) -> Block {
   Block { mark: if is_disputed { :doubtful } else { winner.mark }, bytes: winner.bytes }
 }
 
+// A capture may repeat a frame, with the same mistakes. So its own copies are combined first, and
+// it gets one vote.
+fn best_block_at(captures: [List<Frame>], index: Size) -> Block {
+  proved require every own in captures {
+    every frame in own { index < frame.blocks.size }
+  }
+
+  claim is_best_of_captures(result, captures.map(own => own.map(frame => frame.blocks[index])))
+
+  votes = captures.map(own => {
+    if own is [only] { only.blocks[index] } else { best_block(blocks_at(own, index)) }
+  })
+
+  best = best_block(votes)
+  proof two_stages_choose_the_best(
+    best,
+    votes,
+    captures.map(own => own.map(frame => frame.blocks[index])),
+  )
+
+  // The vote of a capture that's split is always doubtful, so this is seldom worked out.
+  if best.mark == :good
+      and votes.any(block => block.mark == :doubtful)
+      and is_tipped(best, captures.map(own => blocks_at(own, index))) {
+    return Block { ..best, mark: :doubtful }
+  }
+
+  best
+}
+
+fn blocks_at(copies: [Frame], index: Size) -> List<Block> {
+  copies.map(frame => frame.blocks[index])
+}
+
+// Whether the winner owes its majority to captures whose own copies have none. Such a capture may
+// have voted for it just because it showed it first.
+fn is_tipped(winner: Block, shown: [List<Block>]) -> Bool {
+  require winner.mark != :flagged
+  claim result != is_undisputed(winner.bytes, shown)
+
+  backing = shown.count(own => wins_outright(own, winner))
+  decided = shown.count(own => own.any(block => wins_outright(own, block)))
+  2 * backing <= decided
+}
+
+fn wins_outright(copies: [Block], candidate: Block) -> Bool {
+  claim result == (candidate.mark != :flagged and has_majority(copies, candidate.bytes))
+
+  2 * votes_for(copies, candidate) > copies.count(block => block.mark != :flagged)
+}
+
 // Returns the date that more than half of the dated copies have.
 pub fn agreed_date(dates: [Date?]) -> Date? {
   known = dates.filter_map(date => date)
   known.first_where(date => 2 * known.count(other => other == date) > known.size)
 }
 
-fn best_frame(copies: [Frame]) -> Frame {
-  require copies.size > 0
-  require every frame in copies { frame.blocks.size == copies[0].blocks.size }
-  claim result.counter == copies[0].counter and result.blocks.size == copies[0].blocks.size
-  claim every index, block in result.blocks {
-    is_best_block(block, copies.map(frame => frame.blocks[index]))
-  }
-
-  Frame {
-    counter: copies[0].counter,
-    date: agreed_date(copies.map(frame => frame.date)),
-    blocks: List.filled_by(
-      copies[0].blocks.size,
-      index => best_block(copies.map(frame => frame.blocks[index])),
-    ),
-  }
-}
-
-// Takes each capture's copies of one frame. A capture may repeat a frame, with the same mistakes.
-// So its own copies are combined first, and it gets one vote.
-pub fn best_of_captures(captures: [List<Frame>]) -> Frame {
+// Takes each capture's copies of one frame.
+pub fn best_frame(captures: [List<Frame>]) -> Frame {
   require captures.size > 0 and every own in captures { own.size > 0 }
   require every own in captures {
     every frame in own { frame.blocks.size == captures[0][0].blocks.size }
@@ -142,17 +219,10 @@ pub fn best_of_captures(captures: [List<Frame>]) -> Frame {
     is_best_of_captures(block, captures.map(own => own.map(frame => frame.blocks[index])))
   }
 
-  votes = captures.map(own => if own is [only] { only } else { best_frame(own) })
-  best = best_frame(votes)
-  prove every index, block in best.blocks {
-    is_best_of_captures(block, captures.map(own => own.map(frame => frame.blocks[index])))
-  } by {
-    two_stages_choose_the_best(
-      block,
-      votes.map(frame => frame.blocks[index]),
-      captures.map(own => own.map(frame => frame.blocks[index])),
-    )
+  first = captures[0][0]
+  Frame {
+    counter: first.counter,
+    date: agreed_date(captures.map(own => agreed_date(own.map(frame => frame.date)))),
+    blocks: List.filled_by(first.blocks.size, index => best_block_at(captures, index)),
   }
-
-  best
 }

@@ -52,7 +52,7 @@ test "each block of a frame is chosen by itself" {
     Frame { counter: 7, date: none, blocks: words.words().map(word => block(word)) }
   })
 
-  expect best_frame(copies)
+  expect best_frame(copies.map(frame => [frame]))
     == Frame { counter: 7, date: none, blocks: [block("a"), block("b"), block("c?")] }
 }
 
@@ -62,7 +62,7 @@ fn best_of(captures: Str) -> Block {
     own.words().map(word => Frame { counter: 7, date: none, blocks: [block(word)] })
   })
 
-  best_of_captures(frames).blocks[0]
+  best_frame(frames).blocks[0]
 }
 
 test "a capture has one vote, however often it shows a frame" {
@@ -71,4 +71,12 @@ test "a capture has one vote, however often it shows a frame" {
   expect best_of("X X a / X") == block("a")
   expect best_of("x a a / a / x") == block("a")
   expect best_of("X Y / Z") == block("X")
+}
+
+test "a capture whose own copies disagree can't settle a dispute among the others" {
+  expect best_of("a b / a / b") == block("a?")
+  expect best_of("b a / a / b") == block("b?")
+  expect best_of("a x / a y / a / b / b") == block("a?")
+  expect best_of("a b / a / a / b") == block("a")
+  expect best_of("a b / a") == block("a")
 }
