@@ -35,3 +35,27 @@ pub fn Catalog.add(edit self, capture: Size, record: Size, frame: Frame) {
 pub fn Catalog.hashes_of(self, frame: FrameId) -> [u64] {
   @hashes[frame * @block_count..(frame + 1) * @block_count]
 }
+
+// Returns one list for each capture that has any of the frames.
+pub fn Catalog.by_capture(self, frames: [FrameId]) -> List<List<FrameId>> {
+  claim every frame in frames {
+    any own in result { own.has(frame) }
+  }
+
+  claim every own in result {
+    own.size > 0 and own == frames.filter(frame => @capture_of(frame) == @capture_of(own[0]))
+  }
+
+  claim every later in 0..result.size {
+    every earlier in 0..later {
+      @capture_of(result[earlier][0]) != @capture_of(result[later][0])
+    }
+  }
+
+  groups = frames.group_by(frame => @capture_of(frame))
+  prove every capture, own in groups { @capture_of(own[0]) == capture }
+  prove every at in 0..groups.size { @capture_of(groups.values()[at][0]) == groups.keys()[at] }
+  groups.values()
+}
+
+fn Catalog.capture_of(self, frame: FrameId) -> Size { @entries[frame].capture }

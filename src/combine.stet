@@ -1,5 +1,6 @@
 // Combines capture files, and writes a file for each session.
 import file_trees { TreeWriter }
+import time { Date }
 import ./capture { Capture }
 import ./catalog { Catalog, FrameId }
 import ./folder
@@ -107,21 +108,61 @@ fn Sources.write_reel(
 }
 
 fn Sources.best_frame(self, position: Position) -> Frame {
-  by_capture = position.copies.chunks_by(id => @catalog.entries[id].capture)
-  vote.best_frame(by_capture.map(own => own.map(id => @read(id))))
+  require every id in position.copies { id < @catalog.entries.size }
+  claim if succeeds and @stamp(position) returns stamp { result.date == stamp.date }
+  claim if succeeds {
+    any Sources.read_copies(_, ids) returned copies {
+      ids == @catalog.by_capture(position.copies) and vote.has_best_blocks(result, copies)
+    }
+  }
+
+  ids = @catalog.by_capture(position.copies)
+  prove every own in ids {
+    every id in own { id < @catalog.entries.size }
+  }
+
+  copies = @read_copies(ids)
+  prove every at in 0..ids.size {
+    copies[at].map(frame => frame.date) == ids[at].map(id => @catalog.entries[id].date)
+  }
+
+  prove if @dates(ids) returns dates { copies.map(own => own.map(frame => frame.date)) == dates }
+  vote.best_frame(copies)
 }
 
+fn Sources.read_copies(self, ids: [List<FrameId>]) -> List<List<Frame>> {
+  claim if succeeds {
+    result.size == ids.size and every index, own in ids { @are_read_from(result[index], own) }
+  }
+
+  ids.map(own => own.map(id => @read(id)))
+}
+
+spec fn Sources.are_read_from(self, frames: [Frame], ids: [FrameId]) -> Bool {
+  frames.size == ids.size and every at, id in ids {
+    (@catalog.entries.get(id) is some(entry) and frames[at].date == entry.date)
+      and any Sources.read(_, asked) returned frame { asked == id and frame == frames[at] }
+  }
+}
+
+// Reads a frame for the second time. The sessions were divided by what it held the first time.
 fn Sources.read(self, id: FrameId) -> Frame {
+  require id < @catalog.entries.size
+  claim if succeeds { result.date == @catalog.entries[id].date }
+
   entry = @catalog.entries[id]
   source = @captures[entry.capture]
-  source.frame(entry.record) else fail source.refusal(:changed)
+  frame = source.frame(entry.record) else fail source.refusal(:changed)
+  if frame.counter != entry.counter or frame.date != entry.date { fail source.refusal(:changed) }
+  frame
 }
 
-// This is the date that `best_frame` gives, without reading the files.
+// The sessions are divided before any frame is read again, so this uses the catalog alone.
 fn Sources.stamp(self, position: Position) -> Stamp {
-  entries = position.copies.map(id => @catalog.entries[id])
-  votes = entries
-    .chunks_by(entry => entry.capture)
-    .map(own => vote.agreed_date(own.map(entry => entry.date)))
-  Stamp { run: position.run, date: vote.agreed_date(votes) }
+  dates = @dates(@catalog.by_capture(position.copies))
+  Stamp { run: position.run, date: vote.best_date(dates) }
+}
+
+fn Sources.dates(self, ids: [List<FrameId>]) -> List<List<Date?>> {
+  ids.map(own => own.map(id => @catalog.entries[id].date))
 }

@@ -69,6 +69,15 @@ spec fn is_best_of_captures(best: Block, shown: [List<Block>]) -> Bool {
     })
 }
 
+pub spec fn has_best_blocks(best: Frame, captures: [List<Frame>]) -> Bool {
+  (every own in captures {
+    every frame in own { frame.blocks.size == best.blocks.size }
+  })
+    and (every index, block in best.blocks {
+      is_best_of_captures(block, captures.map(own => own.map(frame => frame.blocks[index])))
+    })
+}
+
 spec fn are_votes_of(votes: [Block], shown: [List<Block>]) -> Bool {
   votes.size == shown.size and every at in 0..shown.size { is_best_block(votes[at], shown[at]) }
 }
@@ -200,10 +209,49 @@ fn wins_outright(copies: [Block], candidate: Block) -> Bool {
   2 * votes_for(copies, candidate) > copies.count(block => block.mark != :flagged)
 }
 
+spec fn is_majority_date(date: Date?, dates: [Date?]) -> Bool {
+  date is not none
+    and 2 * dates.count(other => other == date) > dates.count(other => other is not none)
+}
+
+spec fn is_agreed_date(agreed: Date?, dates: [Date?]) -> Bool {
+  (agreed is none or is_majority_date(agreed, dates))
+    and (every date in dates {
+      if is_majority_date(date, dates) { agreed == date }
+    })
+}
+
+proof fn no_copy_has_two_dates(dates: [Date?], first: Date?, second: Date?) {
+  require first is not none and second is not none
+  claim first == second
+    or dates.count(other => other == first) + dates.count(other => other == second)
+      <= dates.count(other => other is not none)
+}
+
 // Returns the date that more than half of the dated copies have.
-pub fn agreed_date(dates: [Date?]) -> Date? {
-  known = dates.filter_map(date => date)
-  known.first_where(date => 2 * known.count(other => other == date) > known.size)
+fn agreed_date(dates: [Date?]) -> Date? {
+  claim is_agreed_date(result, dates)
+
+  dated = dates.count(date => date is not none)
+  at = try dates.find_where(date => {
+    date is not none and 2 * dates.count(other => other == date) > dated
+  })
+
+  prove every date in dates {
+    if is_majority_date(date, dates) { dates[at] == date }
+  } by {
+    no_copy_has_two_dates(dates, date, dates[at])
+  }
+
+  dates[at]
+}
+
+// Takes the dates of each capture's copies of one frame.
+pub fn best_date(captures: [List<Date?>]) -> Date? {
+  claim is_agreed_date(result, captures.map(own => agreed_date(own)))
+  claim result is none or any own in captures { own.has(result) }
+
+  agreed_date(captures.map(own => agreed_date(own)))
 }
 
 // Takes each capture's copies of one frame.
@@ -214,15 +262,13 @@ pub fn best_frame(captures: [List<Frame>]) -> Frame {
   }
 
   claim result.counter == captures[0][0].counter
-  claim result.blocks.size == captures[0][0].blocks.size
-  claim every index, block in result.blocks {
-    is_best_of_captures(block, captures.map(own => own.map(frame => frame.blocks[index])))
-  }
+  claim result.date == best_date(captures.map(own => own.map(frame => frame.date)))
+  claim has_best_blocks(result, captures)
 
   first = captures[0][0]
   Frame {
     counter: first.counter,
-    date: agreed_date(captures.map(own => agreed_date(own.map(frame => frame.date)))),
+    date: best_date(captures.map(own => own.map(frame => frame.date))),
     blocks: List.filled_by(first.blocks.size, index => best_block_at(captures, index)),
   }
 }

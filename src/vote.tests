@@ -80,3 +80,10 @@ test "a capture whose own copies disagree can't settle a dispute among the other
   expect best_of("a b / a / a / b") == block("a")
   expect best_of("a b / a") == block("a")
 }
+
+test "a capture has one vote for the date too" {
+  (first, second) = (Date.of(1994, 12, 25), Date.of(1995, 1, 1))
+  expect best_date([[second, second, second], [first], [none, first]]) == first
+  expect best_date([[second, second], [first]]) is none
+  expect best_date([[first, second], [second]]) == second
+}
