@@ -27,6 +27,7 @@ type Sources { captures: List<Capture>, catalog: Catalog }
 
 pub fn write_sessions(edit writer: TreeWriter, paths: [Path]) -> Summary {
   require paths.size > 0
+  claim never uses format.encode_frame except [Sources.write_session]
 
   captures = capture.open_all(paths)
   block_count = captures[0].shape.block_count
@@ -36,8 +37,7 @@ pub fn write_sessions(edit writer: TreeWriter, paths: [Path]) -> Summary {
   if sources.catalog.entries.is_empty() { fail NoFrames {} }
 
   reels = timeline.line_up(sources.catalog)
-  divisions =
-    reels.map(reel => sessions.divide(reel.positions.map(position => sources.stamp(position))))
+  divisions = reels.map(reel => sources.divide(reel))
   session_count = divisions.sum(division => division.size)
   var number = 0
   for index, reel in reels {
@@ -81,30 +81,90 @@ fn file_name(session: Session, number: Int, session_count: Int) -> Text {
   "{number.zero_pad(max("{session_count}".size, 2))}-{date}.tape"
 }
 
+spec fn Sources.belongs_under(self, position: Position, date: Date?) -> Bool {
+  @stamp(position) returns _ and (@stamp(position).date is none or @stamp(position).date == date)
+}
+
+spec fn Sources.has_one_date(self, reel: Reel, session: Session) -> Bool {
+  every at, position in reel.positions {
+    if session.start <= at < session.end { @belongs_under(position, session.date) }
+  }
+}
+
+fn Sources.divide(self, reel: Reel) -> List<Session> {
+  claim every session in result { @has_one_date(reel, session) }
+
+  sessions.divide(reel.positions.map(position => @stamp(position)))
+}
+
 fn Sources.write_reel(
   self,
   edit writer: TreeWriter,
   reel: Reel,
   take files: List<SessionFile>,
 ) -> ReelSummary {
+  proved require every file in files { @has_one_date(reel, file.session) }
+
   var outcomes = List<Outcome>()
-  for file in files {
-    folder.add_capture(edit writer, file.name, @captures[0].shape, add => {
-      for position in reel.positions[file.session.start..file.session.end] {
-        frame = @best_frame(position)
-        add(frame)
-        outcomes.push(Outcome {
-          run: position.run,
-          counter: frame.counter,
-          flagged: frame.count(:flagged),
-          doubtful: frame.count(:doubtful),
-          is_unmatched: position.is_unmatched,
-        })
-      }
-    })
+  for file in files { outcomes.append(@write_session(edit writer, reel, file)) }
+  ReelSummary { files, stretches: recapture.find(outcomes), is_linked: reel.is_linked }
+}
+
+spec fn describes(outcome: Outcome, position: Position, frame: Frame) -> Bool {
+  outcome.run == position.run
+    and outcome.is_unmatched == position.is_unmatched
+    and outcome.counter == frame.counter
+    and outcome.flagged == frame.blocks.count(block => block.mark == :flagged)
+    and outcome.doubtful == frame.blocks.count(block => block.mark == :doubtful)
+}
+
+fn Sources.write_session(
+  self,
+  edit writer: TreeWriter,
+  reel: Reel,
+  file: SessionFile,
+) -> List<Outcome> {
+  proved require @has_one_date(reel, file.session)
+
+  // What's written is what the vote gave, and has no other date than the session's.
+  claim before format.encode_frame(_, frame) {
+    last Sources.best_frame returned best and best == frame
   }
 
-  ReelSummary { files, stretches: recapture.find(outcomes), is_linked: reel.is_linked }
+  claim before format.encode_frame(_, frame) {
+    frame.date is none or frame.date == file.session.date
+  }
+
+  // Each position is written, and the list to capture again is told how it came out.
+  claim if succeeds {
+    format.encode_frame.calls.size == file.session.end - file.session.start
+  }
+
+  claim if succeeds {
+    result.size == file.session.end - file.session.start and every at, outcome in result {
+      any Sources.best_frame(_, position) returned frame {
+        reel.positions.get(file.session.start + at) == position
+          and describes(outcome, position, frame)
+      }
+    }
+  }
+
+  var outcomes = List<Outcome>()
+  folder.add_capture(edit writer, file.name, @captures[0].shape, add => {
+    for position in reel.positions[file.session.start..file.session.end] {
+      frame = @best_frame(position)
+      add(frame)
+      outcomes.push(Outcome {
+        run: position.run,
+        counter: frame.counter,
+        flagged: frame.count(:flagged),
+        doubtful: frame.count(:doubtful),
+        is_unmatched: position.is_unmatched,
+      })
+    }
+  })
+
+  outcomes
 }
 
 fn Sources.best_frame(self, position: Position) -> Frame {
