@@ -11,31 +11,37 @@ import ./spans { Span }
 pub type Likeness =
   | same       // More landmarks agree than blocks differ.
   | alike      // No block differs, but those that agree are seen elsewhere too.
-  | different  // More blocks differ than agree.
+  | different  // More blocks differ than agree, in the whole frame or in the part that moves.
   | unknown
+
+// Where else a block is seen.
+type Rarity =
+  | common  // At other counters, as a blue screen or a still background is. Or it's flagged.
+  | shared  // At one counter, but perhaps in two runs.
+  | landmark
 
 pub type Evidence {
   pub readonly catalog: read Catalog,
   // Pairs of frames that are the same.
   pub readonly anchors: List<(FrameId, FrameId)> = [],
   // For each frame, and each of its blocks.
-  is_landmark: List<Bool>,
+  rarities: List<Rarity>,
 }
 
 pub fn Evidence.gather(catalog: Catalog) -> Evidence {
-  var is_landmark = List.filled(catalog.entries.size * catalog.block_count, false)
+  var rarities = List.filled(catalog.entries.size * catalog.block_count, Rarity.common)
   var candidates = Set<(FrameId, FrameId)>()
   for index in 0..catalog.block_count {
     for _, frames in frames_by_hash(catalog, index) {
       counter = catalog.entries[frames[0]].counter
       if frames.any(frame => catalog.entries[frame].counter != counter) { continue }
-      for frame in frames { is_landmark[frame * catalog.block_count + index] = true }
+      for frame in frames { rarities[frame * catalog.block_count + index] = :landmark }
       add_pairs(edit candidates, catalog, frames)
     }
   }
 
   pairs = candidates.keys()
-  var evidence = Evidence { catalog, is_landmark }
+  var evidence = Evidence { catalog, rarities }
   evidence.drop_shared_landmarks(evidence.lookalikes(pairs))
   evidence.anchors = pairs.filter(((a, b)) => evidence.compare(a, b) == :same)
   evidence
@@ -127,7 +133,7 @@ fn Evidence.replay_length(self, earlier: Span, later: Span) -> Int {
 }
 
 // Whether a frame is mostly one block over and over.
-fn Evidence.is_plain(self, frame: FrameId) -> Bool {
+pub fn Evidence.is_plain(self, frame: FrameId) -> Bool {
   readable = @catalog.hashes_of(frame).filter(hash => hash != unreadable)
   2 * Set.of(readable).size <= readable.size
 }
@@ -144,26 +150,34 @@ fn Evidence.drop_shared_landmarks(edit self, pairs: [(FrameId, FrameId)]) {
   if shared.is_empty() { return }
   for frame in 0..@catalog.entries.size {
     for index, hash in @catalog.hashes_of(frame) {
-      if shared.has((index, hash)) { @is_landmark[frame * @catalog.block_count + index] = false }
+      edit rarity = @rarities[frame * @catalog.block_count + index]
+      if rarity == :landmark and shared.has((index, hash)) { rarity = :shared }
     }
   }
 }
 
 pub fn Evidence.compare(self, a: FrameId, b: FrameId) -> Likeness {
   (ours, theirs) = (@catalog.hashes_of(a), @catalog.hashes_of(b))
-  var agreeing = 0, landmarks = 0, differing = 0
+  var agreeing = 0, differing = 0, landmarks = 0, moving_agree = 0, moving_differ = 0
   for index, hash in ours {
     if hash == unreadable or theirs[index] == unreadable { continue }
+    rarity = @rarities[a * ours.size + index]
     if hash == theirs[index] {
       agreeing += 1
-      landmarks += Int(@is_landmark[a * ours.size + index])
+      landmarks += Int(rarity == :landmark)
+      moving_agree += Int(rarity != :common)
     } else {
       differing += 1
+      moving_differ += Int(rarity != :common and @rarities[b * ours.size + index] != :common)
     }
   }
 
   if landmarks > differing { return :same }
   if differing > agreeing { return :different }
+
+  // A still background agrees everywhere, and mustn't hide that what's in front of it differs. A
+  // single block may just be wrong.
+  if moving_differ > max(moving_agree, 1) { return :different }
   if agreeing > 0 and differing == 0 { :alike } else { :unknown }
 }
 

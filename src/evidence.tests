@@ -30,6 +30,12 @@ test "blocks that are seen elsewhere on the tape are no proof" {
   expect likeness("0:bbx 1:bby", "0:bbz") == :unknown
 }
 
+test "frames differ if what moves in front of a still background does" {
+  expect likeness("0:SSSab 1:SSScd", "0:SSSxy") == :different
+  expect likeness("0:SSSab 1:SSScd", "0:SSSay") == :unknown
+  expect likeness("0:BBBBB 1:BBBBB", "0:BBBxy") == :unknown
+}
+
 test "an anchor takes the same counter and the same blocks" {
   expect anchors(["0:ab 1:cd", "0:ab 1:xy", "0:a-"]) == [(0, 2), (0, 4), (2, 4)]
   expect anchors(["0:ab", "0:cd"]) == []

@@ -32,19 +32,24 @@ pub fn Pieces.assemble(evidence: Evidence) -> Pieces {
     pieces.piece_of.grow_to(strip.end, id)
   }
 
-  pieces.join_anchored()
+  // A lone blue screen may pass for a landmark, so a stall is the better evidence.
+  pieces.join_anchored(trusts_lone_plain_frame: false)
   pieces.join_stalled()
+  pieces.join_anchored(trusts_lone_plain_frame: true)
   pieces.join_enclosed()
   pieces
 }
 
 // Joins the pieces that share an anchor, unless the rest of their overlap speaks against it.
-fn Pieces.join_anchored(edit self) {
+fn Pieces.join_anchored(edit self, trusts_lone_plain_frame: Bool) {
   var refused = Set<(PieceId, PieceId)>()
   for (a, b) in @evidence.anchors {
     (ours, theirs) = (@piece_of[a], @piece_of[b])
     if ours == theirs or refused.has((ours, theirs)) { continue }
-    if strips.is_match(@overlap(ours, theirs)) {
+    overlap = @overlap(ours, theirs)
+    is_lone_and_plain = overlap.count(likeness => likeness == :same) == 1
+      and (@evidence.is_plain(a) or @evidence.is_plain(b))
+    if strips.is_match(overlap) and (trusts_lone_plain_frame or not is_lone_and_plain) {
       _ = @join(ours, theirs)
     } else {
       _ = refused.add((ours, theirs))

@@ -1,7 +1,7 @@
 // A *strip* is a stretch of one capture in which the counter goes up by one with each frame, or
 // stalls between two matched frames. Its frames are neighbors on the tape, so one matched frame
 // places all the others.
-import ./catalog { FrameId }
+import ./catalog { Catalog, FrameId }
 import ./evidence { Evidence, Likeness }
 import ./spans { Span }
 
@@ -29,7 +29,7 @@ pub fn find(evidence: Evidence) -> List<Span> {
   var cuts = List<FrameId>()
   for (ours, theirs) in compared {
     overlap = evidence.overlap(ours, theirs)
-    matched = matched_part(overlap) else continue
+    matched = matched_part(evidence.catalog, overlap) else continue
     for frame in matched.start + 1..matched.end { is_start[frame] = false }
 
     // What lines up has to be free of ends that don't. Frames that differ between two matches are
@@ -66,8 +66,22 @@ pub fn is_match(overlap: [Likeness]) -> Bool {
 }
 
 // If the overlap is a match, returns its frames from the first that's the same to the last.
-fn matched_part(overlap: [(FrameId, Likeness)]) -> Span? {
-  if not is_match(overlap.map(((_, likeness)) => likeness)) { return none }
+fn matched_part(catalog: Catalog, overlap: [(FrameId, Likeness)]) -> Span? {
+  if not is_match(by_counter(catalog, overlap)) { return none }
   same = overlap.filter(((_, likeness)) => likeness == :same)
   Span { start: same[0].0, end: same[same.size - 1].0 + 1 }
+}
+
+// A frame counts once, however long the deck stalled on it.
+fn by_counter(catalog: Catalog, overlap: [(FrameId, Likeness)]) -> List<Likeness> {
+  overlap.chunks_by(((frame, _)) => catalog.entries[frame].counter).map(stall => {
+    found = stall.map(((_, likeness)) => likeness)
+    if found.has(:same) {
+      Likeness.same
+    } else if found.has(:different) {
+      :different
+    } else {
+      found[0]
+    }
+  })
 }

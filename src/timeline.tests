@@ -1,3 +1,5 @@
+import random
+import ./drawing { Damage, Showing, Spot }
 import ./format { Block, Frame, Shape }
 import ./sample { Tape }
 import ./sketches { catalog_of }
@@ -57,6 +59,7 @@ test "captures line up at a frame that one of them stalled on" {
 }
 
 test "a stall beside a garbled frame changes nothing" {
+  expect lined_up(["0:a 1:b 1:b 2:c", "0:a 1:X 2:c"]) == "0AB 1AAB 2AB"
   expect lined_up(["0:a 1:X 1:- 2:c", "0:a 1:b 2:c"]) == "0AB 1AAB 2AB"
   expect lined_up(["0:a 1:b 2:- 2:X 3:d", "0:a 1:b 2:c 3:d"]) == "0AB 1AB 2AAB 3AB"
   expect lined_up(["0:a 1:b 1:- 2:c 3:d", "0:a 1:b 2:X"]) == "0AB 1AAB 2A 3A | 2B?"
@@ -88,6 +91,16 @@ test "a blue screen that a rewind leaves isn't mixed with the one before" {
 test "a rewind over a restart isn't taken for a skip in a recording that begins alike" {
   expect lined_up(["2:ab 3:cd 0:ef 2:ab 3:cd 0:ef 1:gh 2:ij 3:kl", "0:ef 1:gh"])
     == "2AA 3AA / 0AAB 1AB 2A 3A"
+}
+
+test "a still background doesn't hide that a capture has strayed into another recording" {
+  expect lined_up(["2:SSab 3:SScd 2:SSwx 3:SSyz 2:SSab"]) == "2AA 3A | 2A? 3A?"
+  expect lined_up(["0:SSab 1:SScd 2:SSef 0:SSuv 1:SSwx 2:SSyz", "0:SSab 1:SScd 1:SSwx 2:SSyz"])
+    == "0AB 1AB 2A / 0A 1AB 2AB"
+}
+
+test "a stall on a lone blue screen isn't matched with another recording's" {
+  expect lined_up(["0:-- 1:ab 0:BB 1:cd", "0:BB 0:B- 1:ab 0:-- 1:cd"]) == "0ABB 1AB / 0AB 1AB"
 }
 
 test "no frames make no reels" { expect line_up(Catalog.new(1)) == [] }
@@ -189,8 +202,7 @@ test "sample captures are lined up exactly as they were made" {
   expect true_positions(catalog, truth) == [truth.sorted().group_by(place => place).values()]
 }
 
-// A place on a drawn tape. The first run may have been captured from its middle.
-data Spot { place: Int, run: Int, counter: Int, is_blue: Bool }
+// The first run may have been captured from its middle.
 data Recording { blue_frames: BlueFrames, other_frames: OtherFrames }
 data DrawnTape { starts_late: Bool, recordings: [Recording; 3] }
 type BlueFrames = Int where 0 <= it <= 2
@@ -209,30 +221,10 @@ fn DrawnTape.spots(self) -> List<Spot> {
   spots
 }
 
-type Damage = clean | left_flagged | right_flagged | all_flagged | one_wrong
-
-fn Spot.shown(self, damage: Damage) -> Frame {
-  blocks = List.filled_by(4, index => {
-    is_flagged = damage == :all_flagged
-      or damage == (if index < 2 { Damage.left_flagged } else { :right_flagged })
-    picture: Text = if @is_blue { "blue" } else { "{@place}.{index}" }
-    content: Text = if damage == :one_wrong and index == 0 { "wrong {@place}" } else { picture }
-    Block { mark: if is_flagged { :flagged } else { :good }, bytes: copy content.bytes }
-  })
-
-  Frame { counter: @counter, date: none, blocks }
-}
-
 // Expects one reel, which has each place that was shown once, in order and in its true run.
-fn expect_true_tape(captures: [List<(Spot, Damage)>]) {
-  var catalog = Catalog.new(4), truth = List<Spot>()
-  for capture, showings in captures {
-    for record, (spot, damage) in showings {
-      catalog.add(capture, record, spot.shown(damage))
-      truth.push(spot)
-    }
-  }
-
+fn expect_true_tape(captures: [List<Showing>]) {
+  (catalog, showings) = drawing.catalog_and_truth(captures)
+  truth = showings.map(showing => showing.spot)
   found = line_up(catalog)
     .map(reel => reel.positions.map(at => (at.run, at.copies.map(frame => truth[frame].place))))
   in_order = truth.sorted_by(spot => spot.place)
@@ -240,8 +232,19 @@ fn expect_true_tape(captures: [List<(Spot, Damage)>]) {
   expect found == [by_place.map(spots => (spots[0].run, spots.map(spot => spot.place)))]
 }
 
+// No two showings of a place with these mostly differ.
+type SlightDamage = Damage where slight_damages.has(it)
+
+const slight_damages: List<Damage> = [
+  :clean,
+  :left_flagged,
+  :right_flagged,
+  :all_flagged,
+  :one_wrong,
+]
+
 // The frame at `place`, counted round the tape, is shown once for each damage.
-data Stall { place: u8, first: Damage, repeats: List<Damage> }
+data Stall { place: u8, first: SlightDamage, repeats: List<SlightDamage> }
 type StallingDecks = List<List<Stall>> where 1 <= it.size <= 3
 
 test "wherever decks stall, the tape comes out as it is" (tape: DrawnTape, decks: StallingDecks) {
@@ -254,7 +257,7 @@ test "wherever decks stall, the tape comes out as it is" (tape: DrawnTape, decks
       // Each recording ends with a frame that the captures can be lined up by.
       is_needed = spots.get(spot.place + 1)?.run != spot.run
       if damages.is_empty() or is_needed { damages.insert(damages.size / 2, :clean) }
-      damages.map(damage => (spot, damage))
+      damages.map(damage => Showing { spot, damage })
     })
   }))
 }
@@ -326,7 +329,52 @@ test "wherever decks are rewound, the tape comes out as it is" (
     played = deck.played(spots, if index == 0 { 0 } else { Int(deck.start) % spots.size })
     List.filled_by(played.size, at => {
       damage: Damage = if played[at].is_blue { :clean } else { deck.damages[at % 3] }
-      (played[at], damage)
+      Showing { spot: played[at], damage }
     })
   }))
+}
+
+// Expects that the chosen frames at each position are all from one place.
+fn expect_unmixed(captures: [List<Showing>], is_chosen: [Bool]) {
+  (catalog, truth) = drawing.catalog_and_truth(captures)
+  for reel in line_up(catalog) {
+    for position in reel.positions {
+      places = position.copies.filter(id => is_chosen[id]).map(id => truth[id].spot.place)
+      expect places.all(place => place == places[0])
+    }
+  }
+}
+
+// The cases that matter are rare, so each of a test's seeds gives many draws.
+const draws_per_seed = 100
+
+test "whatever decks do, the pictures of two places are never mixed" (seed: Int) {
+  var rng = random.new(seed)
+  for _ in 0..draws_per_seed {
+    tape = drawing.draw_tape(edit rng, most_pictures: 6)
+    captures = List.filled_by(rng.between(1, 3), _ => {
+      drawing.draw_damage(edit rng, drawing.draw_wandering(edit rng, tape), Damage.all)
+    })
+
+    showings = captures.flat_map(capture => capture)
+    if drawing.hides_a_backdrop(showings) { continue }
+    expect_unmixed(captures, showings.map(showing => showing.has_picture()))
+  }
+}
+
+test "given a clean capture, a damaged frame that leads to a picture is never mixed" (seed: Int) {
+  var rng = random.new(seed)
+  for _ in 0..draws_per_seed {
+    tape = drawing.draw_tape(edit rng, most_pictures: 6)
+    var captures = List.filled_by(rng.between(1, 2), _ => {
+      drawing.draw_damage(edit rng, drawing.draw_wandering(edit rng, tape), slight_damages)
+    })
+
+    captures.insert(rng.between(0, captures.size), drawing.draw_damage(edit rng, tape, [:clean]))
+    parts = captures.flat_map(capture => drawing.unbroken_parts(capture))
+    expect_unmixed(captures, parts.flat_map(part => {
+      has_picture = part.any(showing => showing.has_picture() and showing.damage == :clean)
+      part.map(showing => has_picture and not showing.spot.is_blue)
+    }))
+  }
 }
