@@ -138,12 +138,13 @@ pub fn Evidence.is_plain(self, frame: FrameId) -> Bool {
   2 * Set.of(readable).size <= readable.size
 }
 
-// A block that both frames of a pair have is no longer a landmark, in any frame.
+// A block that both frames of a pair have is no longer a landmark, in any frame. That goes for any
+// part of a frame too, since damage may have hidden some of a blue screen from the pair.
 fn Evidence.drop_shared_landmarks(edit self, pairs: [(FrameId, FrameId)]) {
-  var shared = Set<(Size, u64)>()
+  var shared = Set<u64>()
   for (a, b) in pairs {
     for index, hash in @catalog.hashes_of(a) {
-      if hash == @catalog.hashes_of(b)[index] { shared.add((index, hash)) }
+      if hash == @catalog.hashes_of(b)[index] { shared.add(hash) }
     }
   }
 
@@ -151,7 +152,7 @@ fn Evidence.drop_shared_landmarks(edit self, pairs: [(FrameId, FrameId)]) {
   for frame in 0..@catalog.entries.size {
     for index, hash in @catalog.hashes_of(frame) {
       edit rarity = @rarities[frame * @catalog.block_count + index]
-      if rarity == :landmark and shared.has((index, hash)) { rarity = :shared }
+      if rarity == :landmark and shared.has(hash) { rarity = :shared }
     }
   }
 }

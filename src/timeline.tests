@@ -103,6 +103,11 @@ test "a stall on a lone blue screen isn't matched with another recording's" {
   expect lined_up(["0:-- 1:ab 0:BB 1:cd", "0:BB 0:B- 1:ab 0:-- 1:cd"]) == "0ABB 1AB / 0AB 1AB"
 }
 
+test "two lone blue screens aren't matched by the part that each capture lost from one" {
+  expect lined_up(["0:BBB 1:abc 0:-BB 1:--- 2:def", "0:-BB 1:abc 0:BBB 1:--- 2:def"])
+    == "0AB 1AB / 0AB 1AB 2AB"
+}
+
 test "no frames make no reels" { expect line_up(Catalog.new(1)) == [] }
 
 test "the check rejects a frame that's lost, repeated or under another counter" {
