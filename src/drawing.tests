@@ -113,7 +113,7 @@ pub fn draw_damage(edit rng: Rng, played: [Spot], damages: [Damage]) -> List<Sho
 }
 
 // A deck that starts and stops anywhere, and stalls, skips and is rewound, also over restarts.
-pub fn draw_wandering(edit rng: Rng, tape: [Spot]) -> List<Spot> {
+pub fn draw_wandering(edit rng: Rng, tape: [Spot], may_hide_jumps: Bool) -> List<Spot> {
   var at = tape[if rng.chance(0.5) { 0 } else { rng.below(tape.size) }]
   var played: List<Spot> = [at]
   for _ in 0..rng.below(26) {
@@ -125,7 +125,7 @@ pub fn draw_wandering(edit rng: Rng, tape: [Spot]) -> List<Spot> {
     }
 
     next = tape.get(at.place + step) else continue
-    if is_hidden_jump(at, next) { continue }
+    if is_hidden_jump(at, next) and not may_hide_jumps { continue }
     played.push(next)
     at = next
   }
@@ -136,4 +136,23 @@ pub fn draw_wandering(edit rng: Rng, tape: [Spot]) -> List<Spot> {
 // Whether it lands in another run on the same counter or the next, as a stall or playing on would.
 fn is_hidden_jump(from: Spot, to: Spot) -> Bool {
   from.run != to.run and 0 <= to.counter - from.counter <= 1
+}
+
+// Whether NOTES.md has the program match frames across these hidden jumps.
+pub fn is_misleading(captures: [List<Showing>]) -> Bool {
+  var jumps = 0
+  for capture in captures {
+    for at in 1..capture.size {
+      (from, to) = (capture[at - 1], capture[at])
+      if not is_hidden_jump(from.spot, to.spot) { continue }
+
+      // With no pictures to tell them apart, this is by definition a stall.
+      has_pictures = from.has_picture() and to.has_picture()
+      if from.spot.counter == to.spot.counter and not has_pictures { return true }
+      jumps += 1
+    }
+  }
+
+  // Two can put strange frames between matched ones, where they pass for garbled copies.
+  jumps > 1
 }

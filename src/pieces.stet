@@ -3,7 +3,7 @@
 import ./catalog { Catalog, FrameId }
 import ./evidence { Evidence, Likeness }
 import ./format { Counter }
-import ./spans
+import ./spans { Span }
 import ./strips
 
 pub type PieceId = Size
@@ -18,9 +18,31 @@ pub type Pieces {
 }
 
 pub fn Pieces.assemble(evidence: Evidence) -> Pieces {
+  var all_strips = strips.find(evidence)
+  loop {
+    var pieces = Pieces.of_strips(evidence, all_strips)
+
+    // A lone blue screen may pass for a landmark, so a stall is the better evidence.
+    pieces.join_anchored(trusts_lone_plain_frame: false)
+    pieces.join_stalled()
+    pieces.join_anchored(trusts_lone_plain_frame: true)
+
+    // Two strips may have been joined through a third, though their own ends differ. That's rare,
+    // so it's simplest to cut those ends off and start again.
+    cuts = all_strips.flat_map(strip => strips.cuts(pieces.overlap_with_rest(strip)))
+    if cuts.is_empty() {
+      pieces.join_enclosed()
+      return pieces
+    }
+
+    all_strips = spans.cut(all_strips, cuts)
+  }
+}
+
+fn Pieces.of_strips(evidence: Evidence, all_strips: [Span]) -> Pieces {
   var pieces = Pieces { evidence }
   entries = evidence.catalog.entries
-  for id, strip in strips.find(evidence) {
+  for id, strip in all_strips {
     var copies = Map<Counter, List<FrameId>>()
     for frame in strip.frames() { copies.get_or_insert(entries[frame].counter, []).push(frame) }
     pieces.by_id[id] = Piece {
@@ -32,11 +54,6 @@ pub fn Pieces.assemble(evidence: Evidence) -> Pieces {
     pieces.piece_of.grow_to(strip.end, id)
   }
 
-  // A lone blue screen may pass for a landmark, so a stall is the better evidence.
-  pieces.join_anchored(trusts_lone_plain_frame: false)
-  pieces.join_stalled()
-  pieces.join_anchored(trusts_lone_plain_frame: true)
-  pieces.join_enclosed()
   pieces
 }
 
@@ -136,6 +153,33 @@ fn Pieces.overlap(self, a: PieceId, b: PieceId) -> List<Likeness> {
   var overlap = List<Likeness>()
   for counter in max(ours.first, theirs.first)..=min(ours.last, theirs.last) {
     overlap.push(@evidence.compare_copies(ours.copies[counter], theirs.copies[counter]))
+  }
+
+  overlap
+}
+
+// Compares each frame of a strip with the copies that other strips gave its piece. A copy that
+// differs outweighs one that matches, unless the strip would be left with no match at all.
+fn Pieces.overlap_with_rest(self, strip: Span) -> List<(FrameId, Likeness)> {
+  piece = @by_id[@piece_of[strip.start]]
+  var overlap = List<(FrameId, Likeness)>(), disputed = List<Size>()
+  for frame in strip.frames() {
+    var matches = false, differs = false
+    for other in piece.copies[@evidence.catalog.entries[frame].counter] {
+      if strip.start <= other < strip.end { continue }
+      match @evidence.compare(frame, other) {
+        :same => matches = true
+        :different => differs = true
+        :alike | :unknown => {}
+      }
+    }
+
+    if matches and differs { disputed.push(overlap.size) }
+    overlap.push((frame, if differs { :different } else if matches { :same } else { :unknown }))
+  }
+
+  if overlap.all(((_, likeness)) => likeness != :same) {
+    for at in disputed { overlap[at].1 = :same }
   }
 
   overlap

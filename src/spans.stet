@@ -29,6 +29,14 @@ pub fn split(is_start: [Bool]) -> List<Span> {
   spans
 }
 
+// Divides the spans further, so that each of `starts` begins one.
+pub fn cut(spans: [Span], starts: [FrameId]) -> List<Span> {
+  var is_start = List.filled(spans.last()?.end else 0, false)
+  for span in spans { is_start[span.start] = true }
+  for frame in starts { is_start[frame] = true }
+  split(is_start)
+}
+
 // Returns the span that holds a frame.
 pub fn around(spans: [Span], frame: FrameId) -> Span {
   spans[spans.partition_point(span => span.end <= frame)]

@@ -26,22 +26,16 @@ pub fn find(evidence: Evidence) -> List<Span> {
     if ours != theirs { compared.extend([(ours, theirs), (theirs, ours)]) }
   }
 
-  var cuts = List<FrameId>()
+  var all_cuts = List<FrameId>()
   for (ours, theirs) in compared {
     overlap = evidence.overlap(ours, theirs)
-    matched = matched_part(evidence.catalog, overlap) else continue
+    if not is_match(by_counter(evidence.catalog, overlap)) { continue }
+    matched = matched_part(overlap) else panic("a match has a frame that's the same")
     for frame in matched.start + 1..matched.end { is_start[frame] = false }
-
-    // What lines up has to be free of ends that don't. Frames that differ between two matches are
-    // just damaged, and are left to the vote.
-    for (frame, likeness) in overlap {
-      if likeness != :different { continue }
-      if frame < matched.start { cuts.push(matched.start) }
-      if frame >= matched.end { cuts.push(matched.end) }
-    }
+    all_cuts.append(cuts(overlap))
   }
 
-  for frame in cuts { is_start[frame] = true }
+  for frame in all_cuts { is_start[frame] = true }
   spans.split(is_start)
 }
 
@@ -65,11 +59,24 @@ pub fn is_match(overlap: [Likeness]) -> Bool {
   overlap.count(likeness => likeness == :same) > overlap.count(likeness => likeness == :different)
 }
 
-// If the overlap is a match, returns its frames from the first that's the same to the last.
-fn matched_part(catalog: Catalog, overlap: [(FrameId, Likeness)]) -> Span? {
-  if not is_match(by_counter(catalog, overlap)) { return none }
+// What lines up has to be free of ends that don't, so this returns the frames that should begin a
+// strip. Frames that differ between two matches are just damaged, and are left to the vote.
+pub fn cuts(overlap: [(FrameId, Likeness)]) -> List<FrameId> {
+  matched = matched_part(overlap) else return []
+  var found = List<FrameId>()
+  for (frame, likeness) in overlap {
+    if likeness != :different { continue }
+    if frame < matched.start { found.push_unique(matched.start) }
+    if frame >= matched.end { found.push_unique(matched.end) }
+  }
+
+  found
+}
+
+// Returns an overlap's frames from the first that's the same to the last.
+fn matched_part(overlap: [(FrameId, Likeness)]) -> Span? {
   same = overlap.filter(((_, likeness)) => likeness == :same)
-  Span { start: same[0].0, end: same[same.size - 1].0 + 1 }
+  Span { start: (try same.first()).0, end: (try same.last()).0 + 1 }
 }
 
 // A frame counts once, however long the deck stalled on it.

@@ -108,6 +108,13 @@ test "two lone blue screens aren't matched by the part that each capture lost fr
     == "0AB 1AB / 0AB 1AB 2AB"
 }
 
+test "ends that differ are kept apart even if a third capture joins the two" {
+  expect lined_up(["2:c 3:d", "0:a 1:b 2:c", "0:a 1:b 2:c 3:x"]) == "0BC 1BC 2ABC 3A | 3C?"
+
+  // The first capture's only match is garbled.
+  expect lined_up(["0:xyz 1:dXY", "1:d-- 2:ghi", "0:abc 1:def 2:ghi"]) == "0C 1ABC 2BC | 0A?"
+}
+
 test "no frames make no reels" { expect line_up(Catalog.new(1)) == [] }
 
 test "the check rejects a frame that's lost, repeated or under another counter" {
@@ -358,11 +365,12 @@ test "whatever decks do, the pictures of two places are never mixed" (seed: Int)
   for _ in 0..draws_per_seed {
     tape = drawing.draw_tape(edit rng, most_pictures: 6)
     captures = List.filled_by(rng.between(1, 3), _ => {
-      drawing.draw_damage(edit rng, drawing.draw_wandering(edit rng, tape), Damage.all)
+      played = drawing.draw_wandering(edit rng, tape, may_hide_jumps: true)
+      drawing.draw_damage(edit rng, played, Damage.all)
     })
 
     showings = captures.flat_map(capture => capture)
-    if drawing.hides_a_backdrop(showings) { continue }
+    if drawing.hides_a_backdrop(showings) or drawing.is_misleading(captures) { continue }
     expect_unmixed(captures, showings.map(showing => showing.has_picture()))
   }
 }
@@ -372,7 +380,8 @@ test "given a clean capture, a damaged frame that leads to a picture is never mi
   for _ in 0..draws_per_seed {
     tape = drawing.draw_tape(edit rng, most_pictures: 6)
     var captures = List.filled_by(rng.between(1, 2), _ => {
-      drawing.draw_damage(edit rng, drawing.draw_wandering(edit rng, tape), slight_damages)
+      played = drawing.draw_wandering(edit rng, tape, may_hide_jumps: false)
+      drawing.draw_damage(edit rng, played, slight_damages)
     })
 
     captures.insert(rng.between(0, captures.size), drawing.draw_damage(edit rng, tape, [:clean]))
