@@ -88,11 +88,26 @@ pub fn unbroken_parts(capture: [Showing]) -> List<List<Showing>> {
   parts
 }
 
+// Describes captures for a test that has failed. "2.5b" is a blue screen at counter 5 of run 2, and
+// s marks a still background.
+pub fn describe(captures: [List<Showing>]) -> Text {
+  captures.map(capture => capture.map(showing => showing.describe()).join(" ")).join(" | ")
+}
+
+fn Showing.describe(self) -> Text {
+  kind = if @spot.is_blue { "b" } else if @spot.still_blocks > 0 { "s" } else { "" }
+  damage: Text = if @damage == :clean { "" } else { "[{@damage.blocks}]" }
+  "{@spot.run}.{@spot.counter}{kind}{damage}"
+}
+
+// No other recording reaches this counter.
+const late_start = 2580
+
 // Three recordings. The first may have been captured from its middle.
 pub fn draw_tape(edit rng: Rng, most_pictures: Int) -> List<Spot> {
   var spots = List<Spot>()
   for run in 1..=3 {
-    first = if run == 1 and rng.chance(0.3) { 2580 } else { 0 }
+    first = if run == 1 and rng.chance(0.3) { late_start } else { 0 }
     blue_frames = rng.below(3)
     still_blocks = max(rng.below(4) - 1, 0)
     for counter in first..first + blue_frames + rng.between(2, most_pictures) {
@@ -155,4 +170,83 @@ pub fn is_misleading(captures: [List<Showing>]) -> Bool {
 
   // Two can put strange frames between matched ones, where they pass for garbled copies.
   jumps > 1
+}
+
+// A deck that plays from `start` to the end. It stalls, skips a frame or two of a recording, and is
+// rewound, also over restarts.
+pub fn draw_playing(edit rng: Rng, tape: [Spot], start: Int) -> List<Spot> {
+  var at = tape[start]
+  var played: List<Spot> = [at]
+  while at.place + 1 < tape.size {
+    step = match rng.below(20) {
+      0 | 1 => 0
+      2 => rng.between(2, 3)
+      3 => -rng.between(1, 8)
+      else => 1
+    }
+
+    next = tape.get(at.place + step) else continue
+    skips_restart = step > 1 and next.run != at.run
+    passes_for_skip = step < 0 and 0 <= next.counter - at.counter <= 3
+    if skips_restart or passes_for_skip { continue }
+    played.push(next)
+    at = next
+  }
+
+  played
+}
+
+// Returns the places where an unbroken part of any capture begins or ends.
+pub fn seams(captures: [List<Showing>]) -> Set<Int> {
+  parts = captures.flat_map(capture => unbroken_parts(capture))
+  Set.of(parts.flat_map(part => [part[0].spot.place, part[part.size - 1].spot.place]))
+}
+
+// Whenever a deck comes to one of the places, this makes one of its showings clean.
+pub fn clean_once(edit rng: Rng, edit captures: List<List<Showing>>, places: Set<Int>) {
+  for edit capture in captures {
+    var start = 0
+    for length in capture.chunks_by(showing => showing.spot.place).map(stall => stall.size) {
+      if places.has(capture[start].spot.place) {
+        capture[start + rng.below(length)].damage = :clean
+      }
+
+      start += length
+    }
+  }
+}
+
+// Whether the blocks give away each rewind of a capture, with the help of another capture.
+pub fn gives_rewinds_away(capture: [Showing], other: [Showing]) -> Bool {
+  parts = unbroken_parts(capture)
+  every at in 1..parts.size {
+    (left, entered) = (parts[at - 1], parts[at])
+    (from, to) = (left[left.size - 1].spot, entered[0].spot)
+    (earlier, later) = (parts[..at].flat_map(part => part), parts[at..].flat_map(part => part))
+    if to.place > from.place {
+      true
+    } else if shares_picture(entered, earlier) {
+      shares_picture(left, later) or shares_picture(left, other)
+    } else {
+      // It lands on new footage, so only the other capture can say which part comes first.
+      shares_picture(left, other)
+        and shares_picture(entered, other)
+        and rules_out_skip(other, from, to)
+    }
+  }
+}
+
+fn shares_picture(ours: [Showing], theirs: [Showing]) -> Bool {
+  ours.any(showing => not showing.spot.is_blue and theirs.any(their => their.spot == showing.spot))
+}
+
+// A rewind that raises the counter could be a skip in one of two recordings that begin alike. A
+// capture that's never rewound rules that out if it has another picture where the skip would begin.
+fn rules_out_skip(capture: [Showing], from: Spot, to: Spot) -> Bool {
+  to.counter < from.counter
+    or to.counter >= late_start
+    or (capture.map(showing => showing.spot.place).is_sorted() and capture.any(showing => {
+      showing.damage == :clean
+        and (showing.spot.run, showing.spot.counter) == (to.run, from.counter)
+    }))
 }

@@ -76,7 +76,7 @@ fn add_pairs(edit pairs: Set<(FrameId, FrameId)>, catalog: Catalog, frames: [Fra
 fn Evidence.lookalikes(self, pairs: [(FrameId, FrameId)]) -> List<(FrameId, FrameId)> {
   own = pairs.filter(((a, b)) => @catalog.entries[a].capture == @catalog.entries[b].capture)
   unbroken = spans.find(@catalog, max_rise: 1)
-  passes = @passes(unbroken, own)
+  passes = @without_false_gaps(@passes(unbroken, own), unbroken, own, pairs)
   var lengths = Map<(Span, Span), Int>(), found = List<(FrameId, FrameId)>()
   for (a, b) in own {
     var earlier = spans.around(unbroken, a), later = spans.around(unbroken, b)
@@ -111,6 +111,44 @@ fn Evidence.passes(self, unbroken: [Span], own: [(FrameId, FrameId)]) -> List<Sp
   }
 
   spans.split(is_start)
+}
+
+// A rewind over a restart can look like a gap. So this divides a pass at any gap where another
+// capture matches what follows, but came to it by way of other pictures.
+fn Evidence.without_false_gaps(
+  self,
+  passes: [Span],
+  unbroken: [Span],
+  own: [(FrameId, FrameId)],
+  pairs: [(FrameId, FrameId)],
+) -> List<Span> {
+  // It only matters for passes that share a picture, and most captures have none.
+  var replayed = Set<Span>()
+  for (a, b) in own {
+    (earlier, later) = (spans.around(passes, a), spans.around(passes, b))
+    if earlier != later { replayed.extend([earlier, later]) }
+  }
+
+  if replayed.is_empty() { return passes }
+
+  var compared = Set<(Span, Span)>()
+  for (a, b) in pairs {
+    for (ours, theirs) in [(a, b), (b, a)] {
+      pass = spans.around(passes, ours)
+      if not replayed.has(pass) { continue }
+      gap_end = spans.around(unbroken, ours).start
+      if gap_end > pass.start and @compare(ours, theirs) == :same {
+        compared.add((spans.around(unbroken, gap_end - 1), spans.around(passes, theirs)))
+      }
+    }
+  }
+
+  false_gaps = compared.filter(((before_gap, theirs)) => {
+    found = @overlap(before_gap, theirs).map(((_, likeness)) => likeness)
+    found.last_where(likeness => likeness is :same | :different) == :different
+  })
+
+  spans.cut(passes, false_gaps.map(((before_gap, _)) => before_gap.end))
 }
 
 // Counts the places that a later pass plays again. It's 0 if the two are different recordings.

@@ -64,3 +64,12 @@ test "a rewind over a restart doesn't undo it" {
   expect runs_of(["0:B 1:B 26:A 27:A 0:B 1:B 0:C", "27:A 0:B"]) == "A B C"
   expect runs_of(["0:B 1:B 0:A 1:A 0:B 1:B 0:C", "0:A 1:A 0:B"]) == "A B C"
 }
+
+test "a restart isn't taken for a rewind because some ways over it go through a scrap" {
+  expect runs_of(["27:A 0:B 2:B 27:A 0:C 2:B 27:A 0:D 2:B"]) == "A BCD"
+  expect runs_of(["0:A 3:A 0:C 2:B 6:B", "3:B 0:A 3:A 0:B 6:B"]) == "A BC"
+}
+
+test "if a fall and a gap would skip as much, the fall is the rewind" {
+  expect runs_of(["1:A 2:A 4:B", "4:B 5:B 1:A 2:A"]) == "AB"
+}

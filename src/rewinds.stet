@@ -28,7 +28,8 @@ fn Jump.is_fall(self) -> Bool { @rise <= 0 }
 // Returns the frames at which a capture enters another piece by a rewind.
 pub fn find(catalog: Catalog, piece_of: [PieceId]) -> Set<FrameId> {
   highest = piece_of.max() else return Set()
-  suspects = weighed(on_falling_cycles(jumps(catalog, piece_of), highest + 1))
+  all = jumps(catalog, piece_of)
+  suspects = weighed(on_falling_cycles(all, highest + 1), detours(all))
   from = suspects.group_by(jump => jump.left)
 
   // A jump is a rewind if the way back is all commoner steps, or failing that, all shorter ones.
@@ -84,12 +85,32 @@ fn on_falling_cycles(all: [Jump], piece_count: Size) -> List<Jump> {
   on_cycles.filter(jump => with_falls.has(cycle_of[jump.left]))
 }
 
-// Counts the jumps between the same pieces, and reads them all as the likeliest of them.
-fn weighed(all: [Jump]) -> List<Jump> {
+// A gap may cut a blue screen off, as a piece that nothing else leads to. This returns the ways
+// through such scraps, each as one jump.
+fn detours(all: [Jump]) -> List<Jump> {
+  into = all.group_by(jump => jump.entered)
+  from = all.group_by(jump => jump.left)
+  all.filter_map(first => {
+    var last = first
+    while into[last.entered].size == 1
+        and from.get(last.entered) is some([next])
+        and next.frame > last.frame
+        and not next.is_fall() {
+      last = next
+    }
+
+    if last == first { none } else { Jump { ..last, left: first.left } }
+  })
+}
+
+// Counts the ways between the same pieces, and reads their jumps all as the likeliest of them.
+fn weighed(all: [Jump], all_detours: [Jump]) -> List<Jump> {
+  ways = (all + all_detours).group_by(jump => (jump.left, jump.entered))
   all.group_by(jump => (jump.left, jump.entered)).values().flat_map(alike => {
-    is_return = alike.all(jump => jump.is_return)
+    own = ways[(alike[0].left, alike[0].entered)]
+    is_return = own.all(jump => jump.is_return)
     skipped = alike.map(jump => jump.skipped).min() else panic("a group isn't empty")
-    alike.map(jump => Jump { ..jump, skipped, is_return, count: alike.size })
+    alike.map(jump => Jump { ..jump, skipped, is_return, count: own.size })
   })
 }
 
@@ -104,9 +125,10 @@ fn Jump.has_way_back(self, from: Map<PieceId, List<Jump>>, allows: fn(Jump) -> B
   reached is not none
 }
 
-// A return counts as longer than any other step, and a tie goes to the commoner one.
+// A return counts as longer than any other step. A tie goes to the commoner one, and then to a gap.
 fn Jump.is_shorter(self, other: Jump) -> Bool {
   // A fall would add a run, so the way back from it may have shorter rewinds, or garbled frames.
   if other.is_fall() and @rise.abs() < other.skipped { return true }
-  (@is_return, @skipped, -@count) < (other.is_return, other.skipped, -other.count)
+  (@is_return, @skipped, -@count, @is_fall())
+    < (other.is_return, other.skipped, -other.count, other.is_fall())
 }

@@ -1,4 +1,4 @@
-import random
+import random { Rng }
 import ./drawing { Damage, Showing, Spot }
 import ./format { Block, Frame, Shape }
 import ./sample { Tape }
@@ -113,6 +113,13 @@ test "ends that differ are kept apart even if a third capture joins the two" {
 
   // The first capture's only match is garbled.
   expect lined_up(["0:xyz 1:dXY", "1:d-- 2:ghi", "0:abc 1:def 2:ghi"]) == "0C 1ABC 2BC | 0A?"
+}
+
+test "another capture shows that a gap was a rewind over a restart" {
+  expect lined_up(["0:a 1:b 2:c 3:d 0:e 1:f 2:g 3:h", "0:e 2:c 3:d 0:e 1:f 2:g 3:h"])
+    == "0A 1A 2AB 3AB / 0ABB 1AB 2AB 3AB"
+  expect lined_up(["0:a 1:b 2:c 0:e 1:f 2:g", "0:e 1:f 2:g 0:e 2:c 0:e 1:f 2:g"])
+    == "0A 1A 2AB / 0ABBB 1ABB 2ABB"
 }
 
 test "no frames make no reels" { expect line_up(Catalog.new(1)) == [] }
@@ -241,7 +248,9 @@ fn expect_true_tape(captures: [List<Showing>]) {
     .map(reel => reel.positions.map(at => (at.run, at.copies.map(frame => truth[frame].place))))
   in_order = truth.sorted_by(spot => spot.place)
   by_place = in_order.chunks_by(spot => spot.place)
-  expect found == [by_place.map(spots => (spots[0].run, spots.map(spot => spot.place)))]
+  true_reel = by_place.map(spots => (spots[0].run, spots.map(spot => spot.place)))
+  if found != [true_reel] { Console.print(drawing.describe(captures)) }
+  expect found == [true_reel]
 }
 
 // No two showings of a place with these mostly differ.
@@ -352,7 +361,8 @@ fn expect_unmixed(captures: [List<Showing>], is_chosen: [Bool]) {
   for reel in line_up(catalog) {
     for position in reel.positions {
       places = position.copies.filter(id => is_chosen[id]).map(id => truth[id].spot.place)
-      expect places.all(place => place == places[0])
+      if places.min() != places.max() { Console.print(drawing.describe(captures)) }
+      expect places.min() == places.max()
     }
   }
 }
@@ -390,5 +400,37 @@ test "given a clean capture, a damaged frame that leads to a picture is never mi
       has_picture = part.any(showing => showing.has_picture() and showing.damage == :clean)
       part.map(showing => has_picture and not showing.spot.is_blue)
     }))
+  }
+}
+
+// The first deck plays the whole tape, and the others may start late. Frames with nothing to
+// compare are rightly left unmatched at the edge of an overlap, so each visit to a seam has a clean
+// one.
+fn draw_captures(edit rng: Rng, tape: [Spot]) -> List<List<Showing>> {
+  // With either list, no two showings of a place mostly differ.
+  damages: List<Damage> = if rng.chance(0.5) {
+    slight_damages
+  } else {
+    [:left_flagged, :all_flagged, :one_wrong, :flagged_and_wrong]
+  }
+
+  loop {
+    var captures = List.filled_by(rng.between(1, 3), index => {
+      start = if index == 0 or rng.chance(0.5) { 0 } else { rng.below(tape.size) }
+      drawing.draw_damage(edit rng, drawing.draw_playing(edit rng, tape, start), damages)
+    })
+
+    drawing.clean_once(edit rng, edit captures, drawing.seams(captures))
+    if drawing.gives_rewinds_away(captures[0], other: [])
+        and captures[1..].all(capture => drawing.gives_rewinds_away(capture, other: captures[0])) {
+      return captures
+    }
+  }
+}
+
+test "when each deck stalls, skips and is rewound, the tape comes out as it is" (seed: Int) {
+  var rng = random.new(seed)
+  for _ in 0..draws_per_seed {
+    expect_true_tape(draw_captures(edit rng, drawing.draw_tape(edit rng, most_pictures: 16)))
   }
 }
