@@ -30,11 +30,15 @@ pub type Evidence {
 
 pub fn Evidence.gather(catalog: Catalog) -> Evidence {
   var rarities = List.filled(catalog.entries.size * catalog.block_count, Rarity.common)
-  var candidates = Set<(FrameId, FrameId)>()
+  var candidates = Set<(FrameId, FrameId)>(), common = Set<u64>()
   for index in 0..catalog.block_count {
-    for _, frames in frames_by_hash(catalog, index) {
+    for hash, frames in frames_by_hash(catalog, index) {
       counter = catalog.entries[frames[0]].counter
-      if frames.any(frame => catalog.entries[frame].counter != counter) { continue }
+      if frames.any(frame => catalog.entries[frame].counter != counter) {
+        common.add(hash)
+        continue
+      }
+
       for frame in frames { rarities[frame * catalog.block_count + index] = :landmark }
       add_pairs(edit candidates, catalog, frames)
     }
@@ -42,7 +46,8 @@ pub fn Evidence.gather(catalog: Catalog) -> Evidence {
 
   pairs = candidates.keys()
   var evidence = Evidence { catalog, rarities }
-  evidence.drop_shared_landmarks(evidence.lookalikes(pairs))
+  evidence.demote(common, :common)
+  evidence.demote(evidence.shared_blocks(evidence.lookalikes(pairs)), :shared)
   evidence.anchors = pairs.filter(((a, b)) => evidence.compare(a, b) == :same)
   evidence
 }
@@ -176,9 +181,8 @@ pub fn Evidence.is_plain(self, frame: FrameId) -> Bool {
   2 * Set.of(readable).size <= readable.size
 }
 
-// A block that both frames of a pair have is no longer a landmark, in any frame. That goes for any
-// part of a frame too, since damage may have hidden some of a blue screen from the pair.
-fn Evidence.drop_shared_landmarks(edit self, pairs: [(FrameId, FrameId)]) {
+// Returns the blocks that both frames of a pair have.
+fn Evidence.shared_blocks(self, pairs: [(FrameId, FrameId)]) -> Set<u64> {
   var shared = Set<u64>()
   for (a, b) in pairs {
     for index, hash in @catalog.hashes_of(a) {
@@ -186,11 +190,17 @@ fn Evidence.drop_shared_landmarks(edit self, pairs: [(FrameId, FrameId)]) {
     }
   }
 
-  if shared.is_empty() { return }
+  shared
+}
+
+// These blocks are no longer landmarks, in any frame. That goes for any part of a frame too, since
+// damage may have hidden some of a blue screen where it was found out.
+fn Evidence.demote(edit self, hashes: Set<u64>, to: Rarity) {
+  if hashes.is_empty() { return }
   for frame in 0..@catalog.entries.size {
     for index, hash in @catalog.hashes_of(frame) {
       edit rarity = @rarities[frame * @catalog.block_count + index]
-      if rarity == :landmark and shared.has(hash) { rarity = :shared }
+      if rarity == :landmark and hashes.has(hash) { rarity = to }
     }
   }
 }

@@ -122,6 +122,10 @@ test "another capture shows that a gap was a rewind over a restart" {
     == "0A 1A 2AB / 0ABBB 1ABB 2ABB"
 }
 
+test "a blue screen is no sign of a rewind, even if each part of it shows at just one counter" {
+  expect lined_up(["0:--B 1:BB- 2:abc 0:-BB 1:BB- 2:xyz"]) == "0A 1A 2A / 0A 1A 2A"
+}
+
 test "no frames make no reels" { expect line_up(Catalog.new(1)) == [] }
 
 test "the check rejects a frame that's lost, repeated or under another counter" {
