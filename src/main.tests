@@ -131,6 +131,14 @@ test "a repeat with one wrong block makes that block doubtful" with scenarios {
   })
 }
 
+test "a repeat that's mostly wrong is outvoted, and adds no run" with scenarios {
+  with_tool(() => {
+    whole = "2583:abcd@25 2584:efgh 2585:ijkl"
+    stalled = "2583:abcd@25 2584:efgh 2584:XY-h 2585:ijkl"
+    expect_combined([stalled, whole, whole], [(first_day, whole)])
+  })
+}
+
 test "a stall just before a restart adds no run" with scenarios {
   with_tool(() => {
     (first, second) = ("2586:abcd 2587:efgh@25", "0:mnop 1:qrst@26")

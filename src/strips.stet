@@ -15,28 +15,47 @@ pub fn find(evidence: Evidence) -> List<Span> {
       or entries[frame].counter != entries[frame - 1].counter + 1
   })
 
-  // These run on through stalls, so that a stall isn't taken for the edge of an overlap.
-  is_repeat = repeats(evidence)
-  uncut =
-    spans.split(List.filled_by(entries.size, frame => is_start[frame] and not is_repeat[frame]))
-
-  var compared = Set<(Span, Span)>()
-  for (a, b) in evidence.anchors {
-    (ours, theirs) = (spans.around(uncut, a), spans.around(uncut, b))
-    if ours != theirs { compared.extend([(ours, theirs), (theirs, ours)]) }
-  }
-
   var all_cuts = List<FrameId>()
-  for (ours, theirs) in compared {
+  uncut = through_stalls(evidence, is_start)
+  for (ours, theirs) in anchored_pairs(evidence, uncut, uncut) {
     overlap = evidence.overlap(ours, theirs)
-    if not is_match(by_counter(evidence.catalog, overlap)) { continue }
-    matched = matched_part(overlap) else panic("a match has a frame that's the same")
+    matched = matched_part(evidence.catalog, overlap) else continue
     for frame in matched.start + 1..matched.end { is_start[frame] = false }
     all_cuts.append(cuts(overlap))
   }
 
   for frame in all_cuts { is_start[frame] = true }
   spans.split(is_start)
+}
+
+// Returns spans that run on through stalls, so that a stall isn't taken for the edge of an overlap.
+fn through_stalls(evidence: Evidence, is_break: [Bool]) -> List<Span> {
+  is_repeat = repeats(evidence)
+  var is_start = List.filled_by(is_break.size, frame => is_break[frame] and not is_repeat[frame])
+  (sure, unbroken) = (spans.split(is_start), spans.find(evidence.catalog, max_rise: 1))
+  if sure.size == unbroken.size { return sure }
+
+  // A repeat that differs is just garbled, if another capture plays straight through and matches
+  // on both sides of it.
+  for (ours, theirs) in anchored_pairs(evidence, unbroken, sure) {
+    matched = matched_part(evidence.catalog, evidence.overlap(ours, theirs)) else continue
+    for frame in matched.start + 1..matched.end { is_start[frame] = false }
+  }
+
+  spans.split(is_start)
+}
+
+// Pairs each span of one division with those of another that it shares an anchor with.
+fn anchored_pairs(evidence: Evidence, first: [Span], second: [Span]) -> Set<(Span, Span)> {
+  var pairs = Set<(Span, Span)>()
+  for (a, b) in evidence.anchors {
+    for (own, other) in [(a, b), (b, a)] {
+      ours = spans.around(first, own)
+      if not (ours.start <= other < ours.end) { pairs.add((ours, spans.around(second, other))) }
+    }
+  }
+
+  pairs
 }
 
 // Says of each frame whether it has the counter of the one before, and no blocks against a stall.
@@ -62,7 +81,7 @@ pub fn is_match(overlap: [Likeness]) -> Bool {
 // What lines up has to be free of ends that don't, so this returns the frames that should begin a
 // strip. Frames that differ between two matches are just damaged, and are left to the vote.
 pub fn cuts(overlap: [(FrameId, Likeness)]) -> List<FrameId> {
-  matched = matched_part(overlap) else return []
+  matched = between_matches(overlap) else return []
   var found = List<FrameId>()
   for (frame, likeness) in overlap {
     if likeness != :different { continue }
@@ -73,8 +92,13 @@ pub fn cuts(overlap: [(FrameId, Likeness)]) -> List<FrameId> {
   found
 }
 
+// Returns none unless the overlap is a match.
+fn matched_part(catalog: Catalog, overlap: [(FrameId, Likeness)]) -> Span? {
+  if is_match(by_counter(catalog, overlap)) { between_matches(overlap) } else { none }
+}
+
 // Returns an overlap's frames from the first that's the same to the last.
-fn matched_part(overlap: [(FrameId, Likeness)]) -> Span? {
+fn between_matches(overlap: [(FrameId, Likeness)]) -> Span? {
   same = overlap.filter(((_, likeness)) => likeness == :same)
   Span { start: (try same.first()).0, end: (try same.last()).0 + 1 }
 }

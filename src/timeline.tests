@@ -126,6 +126,11 @@ test "a blue screen is no sign of a rewind, even if each part of it shows at jus
   expect lined_up(["0:--B 1:BB- 2:abc 0:-BB 1:BB- 2:xyz"]) == "0A 1A 2A / 0A 1A 2A"
 }
 
+test "a garbled repeat is no restart if another capture plays straight through" {
+  expect lined_up(["4:a 5:b 5:X 6:c", "4:a 5:b 6:c"]) == "4AB 5AAB 6AB"
+  expect lined_up(["4:a 5:X 5:Y 5:b 6:c", "4:a 5:b 6:c"]) == "4AB 5AAAB 6AB"
+}
+
 test "no frames make no reels" { expect line_up(Catalog.new(1)) == [] }
 
 test "the check rejects a frame that's lost, repeated or under another counter" {
@@ -436,5 +441,32 @@ test "when each deck stalls, skips and is rewound, the tape comes out as it is" 
   var rng = random.new(seed)
   for _ in 0..draws_per_seed {
     expect_true_tape(draw_captures(edit rng, drawing.draw_tape(edit rng, most_pictures: 16)))
+  }
+}
+
+test "where the first deck plays through, the others' frames may be mostly wrong" (seed: Int) {
+  var rng = random.new(seed)
+  for _ in 0..draws_per_seed {
+    tape = drawing.draw_tape(edit rng, most_pictures: 16)
+    var captures = draw_captures(edit rng, tape), matched = drawing.seams(captures)
+
+    // They're only copies between two matched frames.
+    for place in 1..tape.size - 1 {
+      is_played = captures[0].any(showing => showing.spot.place == place)
+      if not is_played or matched.has(place) or tape[place - 1].is_blue or rng.chance(0.7) {
+        continue
+      }
+
+      matched.extend([place - 1, place + 1])
+      for edit capture in captures[1..] {
+        for edit showing in capture {
+          if showing.spot.place == place { showing.damage = Damage.all[rng.below(Damage.all.size)] }
+        }
+      }
+    }
+
+    drawing.clean_once(edit rng, edit captures, matched)
+    rng.shuffle(edit captures)
+    expect_true_tape(captures)
   }
 }
