@@ -31,10 +31,15 @@ pub type Evidence {
 pub fn Evidence.gather(catalog: Catalog) -> Evidence {
   var rarities = List.filled(catalog.entries.size * catalog.block_count, Rarity.common)
   var candidates = Set<(FrameId, FrameId)>(), common = Set<u64>()
+
+  // The counter of each block that fills several parts of a frame, as a blue screen's does.
+  var repeated = Map<u64, Counter>()
   for index in 0..catalog.block_count {
     for hash, frames in frames_by_hash(catalog, index) {
       counter = catalog.entries[frames[0]].counter
-      if frames.any(frame => catalog.entries[frame].counter != counter) {
+      is_repeated = catalog.hashes_of(frames[0]).count(other => other == hash) > 1
+      if frames.any(frame => catalog.entries[frame].counter != counter)
+          or (is_repeated and repeated.get_or_insert(hash, counter) != counter) {
         common.add(hash)
         continue
       }

@@ -124,6 +124,7 @@ test "another capture shows that a gap was a rewind over a restart" {
 
 test "a blue screen is no sign of a rewind, even if each part of it shows at just one counter" {
   expect lined_up(["0:--B 1:BB- 2:abc 0:-BB 1:BB- 2:xyz"]) == "0A 1A 2A / 0A 1A 2A"
+  expect lined_up(["0:--BB 1:BB-- 2:abcd 0:--BB 1:BB-- 2:wxyz"]) == "0A 1A 2A / 0A 1A 2A"
 }
 
 test "a garbled repeat is no restart if another capture plays straight through" {
