@@ -32,12 +32,13 @@ pub fn Evidence.gather(catalog: Catalog) -> Evidence {
   var rarities = List.filled(catalog.entries.size * catalog.block_count, Rarity.common)
   var candidates = Set<(FrameId, FrameId)>(), common = Set<u64>()
 
-  // The counter of each block that fills several parts of a frame, as a blue screen's does.
+  // The counter of each block that's the same as its neighbor, as in a blue screen.
   var repeated = Map<u64, Counter>()
   for index in 0..catalog.block_count {
     for hash, frames in frames_by_hash(catalog, index) {
       counter = catalog.entries[frames[0]].counter
-      is_repeated = catalog.hashes_of(frames[0]).count(other => other == hash) > 1
+      hashes = catalog.hashes_of(frames[0])
+      is_repeated = hashes.get(index - 1) == hash or hashes.get(index + 1) == hash
       if frames.any(frame => catalog.entries[frame].counter != counter)
           or (is_repeated and repeated.get_or_insert(hash, counter) != counter) {
         common.add(hash)
@@ -202,10 +203,15 @@ fn Evidence.shared_blocks(self, pairs: [(FrameId, FrameId)]) -> Set<u64> {
 // damage may have hidden some of a blue screen where it was found out.
 fn Evidence.demote(edit self, hashes: Set<u64>, to: Rarity) {
   if hashes.is_empty() { return }
+
+  // Hardly any block is one of them, and its top bits say so sooner than the set does.
+  var is_possible = List.filled(1 << 12, false)
+  for hash in hashes { is_possible[Int(hash >> 52)] = true }
+
   for frame in 0..@catalog.entries.size {
     for index, hash in @catalog.hashes_of(frame) {
       edit rarity = @rarities[frame * @catalog.block_count + index]
-      if rarity == :landmark and hashes.has(hash) { rarity = to }
+      if rarity == :landmark and is_possible[Int(hash >> 52)] and hashes.has(hash) { rarity = to }
     }
   }
 }
