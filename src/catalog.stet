@@ -36,6 +36,11 @@ pub fn Catalog.hashes_of(self, frame: FrameId) -> [u64] {
   @hashes[frame * @block_count..(frame + 1) * @block_count]
 }
 
+// Whether every block is flagged.
+pub fn Catalog.is_unreadable(self, frame: FrameId) -> Bool {
+  @hashes_of(frame).all(hash => hash == unreadable)
+}
+
 // Returns one list for each capture that has any of the frames.
 pub fn Catalog.by_capture(self, frames: [FrameId]) -> List<List<FrameId>> {
   claim every frame in frames {

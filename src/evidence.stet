@@ -246,7 +246,7 @@ pub fn Evidence.compare_copies(self, ours: [FrameId], theirs: [FrameId]) -> Like
   var found = Likeness.unknown
   for other in theirs {
     // These shortcuts keep a long stall from comparing each of its frames with all the others.
-    if @catalog.hashes_of(other).all(hash => hash == unreadable) { continue }
+    if @catalog.is_unreadable(other) { continue }
     for frame in ours {
       match @compare(frame, other) {
         :same => return :same

@@ -29,7 +29,9 @@ pub fn Pieces.assemble(evidence: Evidence) -> Pieces {
 
     // Two strips may have been joined through a third, though their own ends differ. That's rare,
     // so it's simplest to cut those ends off and start again.
-    cuts = all_strips.flat_map(strip => strips.cuts(pieces.overlap_with_rest(strip)))
+    cuts = all_strips
+      .filter(strip => strip.end - strip.start > 1)
+      .flat_map(strip => strips.cuts(pieces.overlap_with_rest(strip)))
     if cuts.is_empty() {
       pieces.join_enclosed()
       return pieces
@@ -164,6 +166,9 @@ fn Pieces.overlap_with_rest(self, strip: Span) -> List<(FrameId, Likeness)> {
   piece = @by_id[@piece_of[strip.start]]
   var overlap = List<(FrameId, Likeness)>(), disputed = List<Size>()
   for frame in strip.frames() {
+    // A long stall may have thousands of these.
+    if @evidence.catalog.is_unreadable(frame) { continue }
+
     var matches = false, differs = false
     for other in piece.copies[@evidence.catalog.entries[frame].counter] {
       if strip.start <= other < strip.end { continue }
