@@ -52,22 +52,49 @@ pub fn decode_header(bytes: [u8]) -> Shape? {
   }
 }
 
+// Each block and its mark are where README.md says.
+spec fn holds_blocks(bytes: [u8], shape: Shape, frame: Frame) -> Bool {
+  frame.blocks.size == shape.block_count and every index, block in frame.blocks {
+    bytes.get(8 + index) == block.mark.code
+      and block.bytes.size == shape.block_size
+      and appears_at(bytes, block.bytes, 12 + shape.block_count + index * shape.block_size)
+  }
+}
+
 pub fn encode_frame(shape: Shape, frame: Frame) -> List<u8> {
   require shape.fits(frame)
+  claim holds_blocks(result, shape, frame)
 
   var bytes = List<u8>()
   bytes.reserve(shape.frame_size())
   bytes.put_be32(u32(frame.counter))
   bytes.put_be32(if frame.date is some(date) { date_digits(date) } else { 0 })
-  for block in frame.blocks { bytes.push(block.mark.code) }
+  for done, block in frame.blocks {
+    invariant bytes.size == 8 + done
+    invariant every at in 0..done { bytes[8 + at] == frame.blocks[at].mark.code }
+
+    bytes.push(block.mark.code)
+  }
+
   bytes.put_be32(crc.crc32(0, bytes))
-  for block in frame.blocks { bytes.extend(block.bytes) }
+  for done, block in frame.blocks {
+    invariant bytes.size == 12 + shape.block_count + done * shape.block_size
+    invariant every at in 0..shape.block_count { bytes[8 + at] == frame.blocks[at].mark.code }
+    invariant every at in 0..done {
+      appears_at(bytes, frame.blocks[at].bytes, 12 + shape.block_count + at * shape.block_size)
+    }
+
+    bytes.extend(block.bytes)
+  }
+
   bytes
 }
 
 // Returns none if the counter, the date or the marks are damaged. The blocks have no checksum, so
 // only another capture can show that one is wrong.
 pub fn decode_frame(shape: Shape, bytes: [u8]) -> Frame? {
+  claim if result is some(frame) { holds_blocks(bytes, shape, frame) }
+
   if bytes.size != shape.frame_size() { return none }
   checksum_offset = marks_offset + shape.block_count
   if bytes.be32(checksum_offset) != crc.crc32(0, bytes[..checksum_offset]) { return none }

@@ -1,6 +1,7 @@
 // The command line, and the exit codes.
 import cli
 import error
+import file_trees
 import io
 import system
 import ./capture
@@ -9,6 +10,15 @@ import ./folder
 import ./format { Shape, frames_per_second }
 import ./report
 import ./sample { Tape }
+
+// Captures are only read, and all that's written goes in one new folder.
+claim never uses files except [
+  files.read,
+  file_trees.save_tree_with,
+  file_trees.TreeWriter.add_file,
+]
+
+claim before folder.create(_, _) { not folder.create called }
 
 // Combines several flawed captures of one videotape.
 data Options { command: Command }
