@@ -192,16 +192,25 @@ fn Sources.best_frame(self, position: Position) -> Frame {
 
 fn Sources.read_copies(self, ids: [List<FrameId>]) -> List<List<Frame>> {
   claim if succeeds {
-    result.size == ids.size and every index, own in ids { @are_read_from(result[index], own) }
+    result.size == ids.size and every index, own in ids { @have_their_dates(result[index], own) }
+  }
+
+  claim if succeeds {
+    result.size == ids.size and every index, own in ids { are_read_from(result[index], own) }
   }
 
   ids.map(own => own.map(id => @read(id)))
 }
 
-spec fn Sources.are_read_from(self, frames: [Frame], ids: [FrameId]) -> Bool {
+spec fn Sources.have_their_dates(self, frames: [Frame], ids: [FrameId]) -> Bool {
   frames.size == ids.size and every at, id in ids {
-    (@catalog.entries.get(id) is some(entry) and frames[at].date == entry.date)
-      and any Sources.read(_, asked) returned frame { asked == id and frame == frames[at] }
+    @catalog.entries.get(id) is some(entry) and frames[at].date == entry.date
+  }
+}
+
+spec fn are_read_from(frames: [Frame], ids: [FrameId]) -> Bool {
+  frames.size == ids.size and every at, id in ids {
+    any Sources.read(_, asked) returned frame { asked == id and frame == frames[at] }
   }
 }
 
