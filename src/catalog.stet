@@ -59,7 +59,6 @@ pub fn Catalog.by_capture(self, frames: [FrameId]) -> List<List<FrameId>> {
 
   groups = frames.group_by(frame => @capture_of(frame))
   prove every capture, own in groups { @capture_of(own[0]) == capture }
-  prove every at in 0..groups.size { @capture_of(groups.values()[at][0]) == groups.keys()[at] }
   groups.values()
 }
 

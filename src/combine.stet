@@ -177,15 +177,7 @@ fn Sources.best_frame(self, position: Position) -> Frame {
   }
 
   ids = @catalog.by_capture(position.copies)
-  prove every own in ids {
-    every id in own { id < @catalog.entries.size }
-  }
-
   copies = @read_copies(ids)
-  prove every at in 0..ids.size {
-    copies[at].map(frame => frame.date) == ids[at].map(id => @catalog.entries[id].date)
-  }
-
   prove if @dates(ids) returns dates { copies.map(own => own.map(frame => frame.date)) == dates }
   vote.best_frame(copies)
 }

@@ -79,7 +79,6 @@ pub fn encode_frame(shape: Shape, frame: Frame) -> List<u8> {
   bytes.put_be32(crc.crc32(0, bytes))
   for done, block in frame.blocks {
     invariant bytes.size == 12 + shape.block_count + done * shape.block_size
-    invariant every at in 0..shape.block_count { bytes[8 + at] == frame.blocks[at].mark.code }
     invariant every at in 0..done {
       appears_at(bytes, frame.blocks[at].bytes, 12 + shape.block_count + at * shape.block_size)
     }

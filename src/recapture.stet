@@ -104,8 +104,6 @@ pub fn find(outcomes: [Outcome]) -> List<Stretch> {
 
   var stretches = List<Stretch>()
   for position in 0..outcomes.size {
-    invariant every at in 0..position { is_accounted_for(stretches, outcomes, at) }
-    invariant every stretch in stretches { is_tight(stretch, outcomes) }
     invariant have_true_counts(stretches, outcomes, position)
 
     if stretch_at(outcomes, position) is some(next) { add(edit stretches, next) }

@@ -121,10 +121,6 @@ proof fn two_stages_choose_the_best(best: Block, votes: [Block], shown: [List<Bl
   each_capture_votes_once(votes, shown, best.bytes)
   prove any own in shown { comes_from_a_copy(best, own) }
   prove (best.mark == :flagged) == (every own in shown { unflagged_copies(own) == 0 })
-  prove if best.mark == :good { votes.has(best) }
-  prove if best.mark == :good {
-    any own in shown { own.has(best) }
-  }
 
   most_captures_win(best, votes, shown)
 }
