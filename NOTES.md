@@ -6,6 +6,10 @@
   vote for whichever came first, which would make a majority that rule 3 says isn't there. So that
   block is doubtful. But a block that's already doubtful in an input file, from an earlier
   `combine`, still has a full vote.
+- **Is a repeat that's mostly wrong a restart?** The blocks say that it's no stall, so it's taken for
+  a restart, unless another capture plays straight through or the frames lead back to where they
+  were. At a high counter, a garbled repeat is far likelier than a restart that lands on the same
+  number, and this adds a run with many missing frames. Should it be set aside as unmatched instead?
 
 ## Rules that must always hold
 1. Every block that I get comes from the same position in one of my captures.
@@ -31,16 +35,22 @@ Lining up:
   their blocks aren't marked as doubtful.
 - A counter that goes up by one is taken to mean the next frame on the tape, unless the blocks say
   otherwise.
-- The blocks say that a repeated counter isn't a stall if more of those that can be compared differ
-  than agree, in that frame or where the frames around it overlap another capture.
+- Two frames mostly differ if more of the blocks that can be compared differ than agree. They also
+  do if that's so of two or more blocks in front of a still background.
+- The blocks say that a repeated counter isn't a stall if the frames mostly differ, there or where
+  the frames around it overlap another capture. But if another capture plays straight through, and
+  matches on both sides, the repeat is a garbled copy and goes to the vote.
 - Neither a blue screen nor a single plain frame shows that a capture was rewound.
 - If the counter falls to 0, and the pictures begin like an earlier recording's but then differ for
-  two frames or more, it's a restart.
+  two frames or more, it's a restart. So a rewind over a restart, to footage that its capture hasn't
+  shown, can pass for a skip, unless another capture has other pictures where the skip would begin.
 - If the captures lead round to a place again, the rewind is the step on the way that they take
   least often, or else the one that would have skipped most. So a rewind over a restart that raises
   the counter by no more than a gap nearby does can be mistaken for the gap.
 - Blocks that are seen at several places, such as a blue screen, can't link two captures. They only
-  match frames that other blocks have already put in the same run.
+  match frames that other blocks have already put in the same run. So a frame that shows nothing
+  else can be matched with another recording's, if its capture passed a restart that can't be seen,
+  or was rewound where the blocks can't tell.
 - Captures that share no frame with the longest one, even through others, get sessions of their own
   at the end. Their runs are shown as `?`.
 - Frames that can't be matched to others of the same run and counter are listed as unmatched. They

@@ -27,7 +27,8 @@ Recaptures may be saved in a file each, or together in one file, which may go ba
 file has one vote, however often it shows a frame: its own copies are combined first.
 
 A deck may stall. Two frames in a row in one capture that have the same counter are the same frame,
-even at counter 0 or with nothing to compare, unless the blocks say otherwise.
+even at counter 0 or with nothing to compare, unless the blocks say otherwise. A repeat that's mostly
+wrong, and not flagged, is taken for a restart unless the frames around it show that it isn't one.
 
 A deck may be rewound. If the counter falls back, and the blocks show a place that this or another
 capture has too, it's no restart, and the place is written once. Where the blocks can't tell a
@@ -52,25 +53,57 @@ be 0. Then come the frames, 30 for each second:
 | The rest | The blocks |
 
 ## What's proved
-- Given the copies of a frame, each block of the result is that same block of one of the copies.
+The proofs start from the copies that lining up gives for each position, as they're read back, and
+stop at the bytes of each frame and the list of stretches.
+
+Choosing, for every frame that's written to a session:
+- Each block is that same block of one of the position's copies. Blocks and their marks are read
+  from, and written to, the places in a frame that the format gives.
 - It comes from a flagged copy, and is flagged itself, only if every copy is flagged.
-- If more than half of the unflagged copies agree, they win. If there's no such majority, the block
-  is doubtful.
-- Dividing by date puts each position of the tape in exactly one session, and never puts one that
-  has a date under another date. Where the undated frames go is only tested.
+- Each capture has one vote. It backs the bytes that more than half of its own unflagged copies
+  have. If more than half of the captures that have an unflagged copy back the same bytes, they win,
+  and they're good if one of those copies is.
+- A block is only good if most of the captures that back anything back it. Any other block that
+  isn't flagged is doubtful.
+
+Sessions:
+- A frame's date is the one that most of its dated captures agree on, or else it has none. That's
+  also the date by which the sessions were divided.
+- Dividing puts each position in exactly one session. A session's file gets one frame for each of
+  its positions, and none that has another date than the session's.
+
+The list to capture again:
+- Each frame is reported to it with the counter and the marks that were written.
 - The stretches include every frame that came out flagged, doubtful or unmatched, and every gap in
-  the counter. That they include little else is only tested.
+  the counter.
+- Each stretch begins and ends with a fault, has no more than two seconds between faults, and has
+  the exact counts of its own frames.
+
+The program writes files only by creating one folder of them, at most once in a run.
 
 ## What's checked on every run
-Lining up has to put each frame that it's given at exactly one position, which has the frame's own
-counter, or the program stops before it writes a session.
+- Lining up has to put each frame that it's given at exactly one position, which has the frame's own
+  counter, or the program stops before it writes a session.
+- A frame has to have the same counter and date when it's read again, or the capture is refused. The
+  proof about dates relies on that check.
 
 ## What's only tested
 - **Which frames are copies of each other, and their order.** That includes never matching by counter
-  alone, and telling stalls and rewinds from restarts. It's tested on written cases, on generated
-  tapes whose true positions are known, and by a separate reader that checks each block of a
-  combined sample.
-- That each capture has one vote.
-- Reading and writing files, passing the frames to the proved parts, and printing the report.
+  alone, and telling stalls and rewinds from restarts. It's tested on written cases, by a separate
+  reader that checks each block of a combined sample, and on drawn tapes whose true positions are
+  known. Those have blue screens, still backgrounds, wrong blocks, stalls, skips and rewinds.
+  - With any of those, two frames that show different pictures are never mixed. The draws leave out
+    a background that's only seen at one counter, and jumps over a restart that pass for a stall or
+    for garbled frames.
+  - Frames that have lost their picture are only checked for mixing on tapes with no backgrounds,
+    beside a clean capture, or in the draws below. Blue screens are only checked in those below.
+  - The tape comes out exactly as it is if the blocks give each rewind away, each skip and rewind has
+    frames to compare at its ends, and another capture plays through any frame that's mostly wrong.
+    NOTES.md says what happens otherwise.
+- Which bytes are kept when there's no majority, and where undated frames go.
+- Finding each frame in its file, reading and writing its counter and date, and leaving out exact
+  repeats.
+- Giving each session a file with the right name, gathering what each reports for the list to
+  capture again, and printing the report.
 - That nothing is overwritten, and that a kill, a power cut, a failing disk or a second run leaves
   the whole folder or none of it.
