@@ -73,3 +73,7 @@ test "a restart isn't taken for a rewind because some ways over it go through a 
 test "if a fall and a gap would skip as much, the fall is the rewind" {
   expect runs_of(["1:A 2:A 4:B", "4:B 5:B 1:A 2:A"]) == "AB"
 }
+
+test "a rewind that's on two cycles is the only one" {
+  expect runs_of(["0:B 5:C 93:A 0:B 4:C", "93:A 0:D 4:C"]) == "A BCD"
+}

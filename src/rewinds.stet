@@ -33,20 +33,24 @@ pub fn find(catalog: Catalog, piece_of: [PieceId]) -> Set<FrameId> {
   from = suspects.group_by(jump => jump.left)
 
   // A jump is a rewind if the way back is all commoner steps, or failing that, all shorter ones.
-  var rare = Set<FrameId>(), long = Set<FrameId>()
+  var found = Set<FrameId>()
   for jump in suspects {
     if jump.has_way_back(from, step => step.count > jump.count and not step.is_return) {
-      rare.add(jump.frame)
+      found.add(jump.frame)
     }
   }
 
-  for jump in suspects {
-    if jump.has_way_back(from, step => step.is_shorter(jump) and not rare.has(step.frame)) {
-      long.add(jump.frame)
-    }
+  // Those that look like gaps come first, since one rewind over a restart explains all its cycles.
+  for is_gap in [true, false] {
+    long = suspects.filter(jump => {
+      is_gap == not (jump.is_fall() or jump.is_return)
+        and jump.has_way_back(from, step => step.is_shorter(jump) and not found.has(step.frame))
+    })
+
+    found.extend(long.map(jump => jump.frame))
   }
 
-  rare.union(long)
+  found
 }
 
 fn jumps(catalog: Catalog, piece_of: [PieceId]) -> List<Jump> {
