@@ -93,8 +93,8 @@ The program writes files only by creating one folder of them, at most once in a 
   reader that checks each block of a combined sample, and on drawn tapes whose true positions are
   known. Those have blue screens, still backgrounds, wrong blocks, stalls, skips and rewinds.
   - With any of those, two frames that show different pictures are never mixed. The draws leave out
-    a background that's only seen at one counter, and jumps over a restart that pass for a stall or
-    for garbled frames.
+    a background that's only seen at one counter, and jumps over a restart that neither the counter
+    nor the blocks give away.
   - Frames that have lost their picture are only checked for mixing on tapes with no backgrounds,
     beside a clean capture, or in the draws below. Blue screens are only checked in those below.
   - The tape comes out exactly as it is if the blocks give each rewind away, each skip and rewind has

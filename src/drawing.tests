@@ -164,12 +164,25 @@ pub fn is_misleading(captures: [List<Showing>]) -> Bool {
       // With no pictures to tell them apart, this is by definition a stall.
       has_pictures = from.has_picture() and to.has_picture()
       if from.spot.counter == to.spot.counter and not has_pictures { return true }
+
+      // Playing on is believed, unless a capture shows what's really next to one of the two.
+      is_refuted = shows_pair(captures, from.spot.place) or shows_pair(captures, to.spot.place - 1)
+      if from.spot.counter != to.spot.counter and not is_refuted { return true }
       jumps += 1
     }
   }
 
   // Two can put strange frames between matched ones, where they pass for garbled copies.
   jumps > 1
+}
+
+// Whether a capture plays straight from the picture at a place to the next one.
+fn shows_pair(captures: [List<Showing>], first: Int) -> Bool {
+  captures.flat_map(capture => unbroken_parts(capture)).any(part => {
+    [first, first + 1].all(place => {
+      part.any(showing => showing.spot.place == place and showing.has_picture())
+    })
+  })
 }
 
 // A deck that plays from `start` to the end. It stalls, skips a frame or two of a recording, and is

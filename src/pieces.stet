@@ -31,7 +31,7 @@ pub fn Pieces.assemble(evidence: Evidence) -> Pieces {
     // so it's simplest to cut those ends off and start again.
     cuts = all_strips
       .filter(strip => strip.end - strip.start > 1)
-      .flat_map(strip => strips.cuts(pieces.overlap_with_rest(strip)))
+      .flat_map(strip => pieces.cuts(strip, all_strips))
     if cuts.is_empty() {
       pieces.join_enclosed()
       return pieces
@@ -160,11 +160,10 @@ fn Pieces.overlap(self, a: PieceId, b: PieceId) -> List<Likeness> {
   overlap
 }
 
-// Compares each frame of a strip with the copies that other strips gave its piece. A copy that
-// differs outweighs one that matches, unless the strip would be left with no match at all.
-fn Pieces.overlap_with_rest(self, strip: Span) -> List<(FrameId, Likeness)> {
+// Compares a strip with the copies that other strips gave its piece, and says where to cut it.
+fn Pieces.cuts(self, strip: Span, all_strips: [Span]) -> List<FrameId> {
   piece = @by_id[@piece_of[strip.start]]
-  var overlap = List<(FrameId, Likeness)>(), disputed = List<Size>()
+  var overlap = List<(FrameId, Likeness)>(), disputed = List<Size>(), rivals = Set<Span>()
   for frame in strip.frames() {
     // A long stall may have thousands of these.
     if @evidence.catalog.is_unreadable(frame) { continue }
@@ -174,7 +173,10 @@ fn Pieces.overlap_with_rest(self, strip: Span) -> List<(FrameId, Likeness)> {
       if strip.start <= other < strip.end { continue }
       match @evidence.compare(frame, other) {
         :same => matches = true
-        :different => differs = true
+        :different => {
+          differs = true
+          rivals.add(spans.around(all_strips, other))
+        }
         :alike | :unknown => {}
       }
     }
@@ -183,11 +185,14 @@ fn Pieces.overlap_with_rest(self, strip: Span) -> List<(FrameId, Likeness)> {
     overlap.push((frame, if differs { :different } else if matches { :same } else { :unknown }))
   }
 
+  // A copy that differs outweighs one that matches, unless that leaves no match at all.
   if overlap.all(((_, likeness)) => likeness != :same) {
     for at in disputed { overlap[at].1 = :same }
   }
 
-  overlap
+  // Its two ends may match different strips, and a rival then shows where it changes over.
+  strips.cuts(overlap)
+    + rivals.keys().flat_map(rival => strips.cuts(@evidence.overlap(strip, rival)))
 }
 
 // The shorter piece moves into the longer one, so that no frame moves often. Returns the one

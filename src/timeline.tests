@@ -132,6 +132,11 @@ test "a garbled repeat is no restart if another capture plays straight through" 
   expect lined_up(["4:a 5:X 5:Y 5:b 6:c", "4:a 5:b 6:c"]) == "4AB 5AAAB 6AB"
 }
 
+test "a strip whose ends match two recordings is cut where one of them goes another way" {
+  expect lined_up(["0:abc 1:GH- 2:JKL", "0:abc 1:--f", "0:abc 1:def", "2:JKL"])
+    == "0ABC 1BC 1A? 2AD"
+}
+
 test "no frames make no reels" { expect line_up(Catalog.new(1)) == [] }
 
 test "the check rejects a frame that's lost, repeated or under another counter" {
