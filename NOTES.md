@@ -6,8 +6,8 @@
   vote for whichever came first, which would make a majority that rule 3 says isn't there. So that
   block is doubtful. But a block that's already doubtful in an input file, from an earlier
   `combine`, still has a full vote.
-- **Is a repeat that's mostly wrong a restart?** The blocks say that it's no stall, so it's taken for
-  a restart, unless another capture plays straight through or the frames lead back to where they
+- **Is a repeat that's mostly wrong a restart?** The blocks say that it's no stall, so it's taken
+  for a restart, unless another capture plays straight through or the frames lead back to where they
   were. At a high counter, a garbled repeat is far likelier than a restart that lands on the same
   number, and this adds a run with many missing frames. Should it be set aside as unmatched instead?
 
