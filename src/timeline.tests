@@ -476,3 +476,47 @@ test "where the first deck plays through, the others' frames may be mostly wrong
     expect_true_tape(captures)
   }
 }
+
+// A tape whose runs have these lengths, and no blue screens.
+fn long_tape(lengths: [Int]) -> List<Spot> {
+  var spots = List<Spot>()
+  for index, length in lengths {
+    for counter in 0..length {
+      spots.push(Spot { place: spots.size, run: index + 1, counter, is_blue: false })
+    }
+  }
+
+  spots
+}
+
+// Each capture is a list of stretches, such as "0-9 5-7", which gives their first and last places.
+fn expect_true_stretches(lengths: [Int], captures: [Str]) {
+  tape = long_tape(lengths)
+  expect_true_tape(captures.map(capture => {
+    capture.words().list().flat_map(stretch => {
+      [first, last] = stretch.split('-').filter_map(digits => digits.to_int())
+        else panic("a stretch has two numbers")
+      tape[first..=last].map(spot => Showing { spot, damage: :clean })
+    })
+  }))
+}
+
+test "recaptures that go back twice over a gap don't turn the tape round" {
+  expect_true_stretches(
+    [1000],
+    ["0-299 310-599 610-999", "400-500 100-200 800-900 400-500 100-200"],
+  )
+}
+
+test "a recapture of the tape's start, after one of its end, is no restart" {
+  (whole, recaptures) = each(("0-499 510-999", "900-999 0-100"), ("50-999", "900-999 0-20 25-150"))
+  expect_true_stretches([1000], [whole, recaptures])
+}
+
+test "a recapture that skips ahead isn't taken for a rewind because others go back" {
+  expect_true_stretches([300, 700], ["0-699 702-999", "800-900 100-200 800-900 100-200 400-500"])
+}
+
+test "a recapture that begins in a gap goes with the frames just after it" {
+  expect_true_stretches([400, 600], ["0-699 720-999", "50-150 705-708 725-800"])
+}
