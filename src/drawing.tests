@@ -89,9 +89,21 @@ pub fn unbroken_parts(capture: [Showing]) -> List<List<Showing>> {
 }
 
 // Describes captures for a test that has failed. "2.5b" is a blue screen at counter 5 of run 2, and
-// s marks a still background.
+// s marks a still background. A long stretch of clean frames is given by its ends.
 pub fn describe(captures: [List<Showing>]) -> Text {
-  captures.map(capture => capture.map(showing => showing.describe()).join(" ")).join(" | ")
+  captures
+    .map(capture => unbroken_parts(capture).map(part => describe_part(part)).join(" "))
+    .join(" | ")
+}
+
+fn describe_part(part: [Showing]) -> Text {
+  if part.size > 2
+      and part.all(showing => showing.damage == :clean and not showing.spot.is_blue)
+      and part[part.size - 1].spot.place - part[0].spot.place == part.size - 1 {
+    return "{part[0].describe()}..{part[part.size - 1].describe()}"
+  }
+
+  part.map(showing => showing.describe()).join(" ")
 }
 
 fn Showing.describe(self) -> Text {
@@ -262,4 +274,47 @@ fn rules_out_skip(capture: [Showing], from: Spot, to: Spot) -> Bool {
       showing.damage == :clean
         and (showing.spot.run, showing.spot.counter) == (to.run, from.counter)
     }))
+}
+
+// A tape whose runs have these lengths, and no blue screens.
+pub fn long_tape(lengths: [Int]) -> List<Spot> {
+  var spots = List<Spot>()
+  for index, length in lengths {
+    for counter in 0..length {
+      spots.push(Spot { place: spots.size, run: index + 1, counter, is_blue: false })
+    }
+  }
+
+  spots
+}
+
+// A deck that plays a stretch straight through, and now and then drops up to 20 frames.
+pub fn draw_dropouts(edit rng: Rng, stretch: [Spot]) -> List<Spot> {
+  var played = List<Spot>(), at = 0
+  while at < stretch.size {
+    played.push(stretch[at])
+    at += if rng.below(100) == 0 { rng.between(2, 21) } else { 1 }
+  }
+
+  played
+}
+
+// One file of recaptures in any order. Each has three seconds on both sides of a place, unless the
+// tape ends first.
+//
+// The other captures may lack the frames at a recapture's ends, and then only the counter places
+// those. So none begins just before a restart, or in another run where a dropout could have landed.
+pub fn draw_recaptures(edit rng: Rng, tape: [Spot]) -> List<Spot> {
+  var played = List<Spot>()
+  for _ in 0..rng.between(1, 8) {
+    place = rng.below(tape.size)
+    stretch = tape[max(place - 90, 0)..min(place + 90, tape.size)]
+    passes_for_dropout = played.last() is some(last)
+      and last.run != stretch[0].run
+      and 0 <= stretch[0].counter - last.counter <= 31
+    if passes_for_dropout or stretch[0].run != stretch[20].run { continue }
+    played.append(draw_dropouts(edit rng, stretch))
+  }
+
+  played
 }

@@ -477,21 +477,9 @@ test "where the first deck plays through, the others' frames may be mostly wrong
   }
 }
 
-// A tape whose runs have these lengths, and no blue screens.
-fn long_tape(lengths: [Int]) -> List<Spot> {
-  var spots = List<Spot>()
-  for index, length in lengths {
-    for counter in 0..length {
-      spots.push(Spot { place: spots.size, run: index + 1, counter, is_blue: false })
-    }
-  }
-
-  spots
-}
-
 // Each capture is a list of stretches, such as "0-9 5-7", which gives their first and last places.
 fn expect_true_stretches(lengths: [Int], captures: [Str]) {
-  tape = long_tape(lengths)
+  tape = drawing.long_tape(lengths)
   expect_true_tape(captures.map(capture => {
     capture.words().list().flat_map(stretch => {
       [first, last] = stretch.split('-').filter_map(digits => digits.to_int())
@@ -502,10 +490,8 @@ fn expect_true_stretches(lengths: [Int], captures: [Str]) {
 }
 
 test "recaptures that go back twice over a gap don't turn the tape round" {
-  expect_true_stretches(
-    [1000],
-    ["0-299 310-599 610-999", "400-500 100-200 800-900 400-500 100-200"],
-  )
+  whole = each("0-299 310-599 610-999", "0-249 350-599 700-999")
+  expect_true_stretches([1000], [whole, "400-500 100-200 800-900 400-500 100-200"])
 }
 
 test "a recapture of the tape's start, after one of its end, is no restart" {
@@ -519,4 +505,23 @@ test "a recapture that skips ahead isn't taken for a rewind because others go ba
 
 test "a recapture that begins in a gap goes with the frames just after it" {
   expect_true_stretches([400, 600], ["0-699 720-999", "50-150 705-708 725-800"])
+}
+
+test "a recapture that ends in a gap goes with the frames just before it" {
+  expect_true_stretches([200, 400], ["0-99 120-599", "300-400 0-95 105-108 400-590 300-590"])
+}
+
+test "whatever order a file has its recaptures in, the tape comes out as it is" (seed: Int) {
+  var rng = random.new(seed)
+  for _ in 0..5 {
+    tape = drawing.long_tape(List.filled_by(rng.between(2, 3), _ => rng.between(600, 900)))
+
+    // Someone pressed the buttons by hand.
+    var captures = List.filled_by(rng.between(1, 2), _ => {
+      drawing.draw_dropouts(edit rng, tape[rng.below(60)..tape.size - rng.below(60)])
+    })
+
+    captures.push(drawing.draw_recaptures(edit rng, tape))
+    expect_true_tape(captures.map(spots => spots.map(spot => Showing { spot, damage: :clean })))
+  }
 }
