@@ -44,9 +44,16 @@ Lining up:
 - If the counter falls to 0, and the pictures begin like an earlier recording's but then differ for
   two frames or more, it's a restart. So a rewind over a restart, to footage that its capture hasn't
   shown, can pass for a skip, unless another capture has other pictures where the skip would begin.
-- If the captures lead round to a place again, the rewind is the step on the way that they take
-  least often, or else the one that would have skipped most. So a rewind over a restart that raises
-  the counter by no more than a gap nearby does can be mistaken for the gap.
+- If the captures lead round to a place again, one step on the way was a rewind. A capture that
+  plays in one go for over ten seconds, and five more than another does, is believed over that
+  other. A skip of over five seconds ends such a play. Next, a dropout of up to a second, in over two
+  seconds of play, is believed over a fall or a longer skip.
+- Failing that, the rewind is the step that the captures take least often, or else the one that
+  would have skipped most. So a rewind over a restart that raises the counter by no more than a gap
+  nearby does can be mistaken for the gap.
+- Frames that only one capture has go in the run on the other side of a dropout, or else in the
+  earliest that they can. So where one recapture ends and the next begins, a few can land in the
+  wrong run.
 - Blocks that are seen at several places, such as a blue screen, can't link two captures. They only
   match frames that other blocks have already put in the same run. So a frame that shows nothing
   else can be matched with another recording's, if its capture passed a restart that can't be seen,

@@ -12,7 +12,7 @@ import ./rewinds
 pub data Chain { runs: List<List<PieceId>> }
 
 // `other` is the piece at the step's far end.
-type Step { other: PieceId, restarts: Int }
+type Step { other: PieceId, restarts: Int, is_dropout: Bool }
 type Steps { from: List<List<Step>>, into: List<List<Step>> }
 
 // The first chain is that of the longest capture.
@@ -64,6 +64,7 @@ fn steps_between(
   }
 
   rewound = rewinds.find(catalog, piece_of)
+  dropouts = rewinds.dropouts(catalog, piece_of)
   for frame in frames {
     if frame == 0 { continue }
     (before, after) = (catalog.entries[frame - 1], catalog.entries[frame])
@@ -73,8 +74,9 @@ fn steps_between(
     // A rewind only shows that the piece it enters comes first.
     (earlier, later) = if rewound.has(frame) { (entered, left) } else { (left, entered) }
     restarts = Int(after.counter <= before.counter and not rewound.has(frame))
-    steps.from[earlier].push(Step { other: later, restarts })
-    steps.into[later].push(Step { other: earlier, restarts })
+    is_dropout = dropouts.has(frame) and not rewound.has(frame)
+    steps.from[earlier].push(Step { other: later, restarts, is_dropout })
+    steps.into[later].push(Step { other: earlier, restarts, is_dropout })
   }
 
   steps
@@ -82,6 +84,9 @@ fn steps_between(
 
 // Numbers the runs of all the pieces that are linked to `start`, which is in run 0. What follows a
 // numbered piece goes as early as it can, and what leads to one goes as late as it can.
+//
+// A long skip may have passed a restart. So a piece beside a dropout then moves as near as it can
+// to the dropout's other side.
 fn spread_runs(
   start: PieceId,
   steps: Steps,
@@ -93,7 +98,7 @@ fn spread_runs(
   loop {
     numbered = run_of.size
     for piece in in_order {
-      if run_of.has(piece) { continue }
+      if run_of.has(piece) and not steps.into[piece].any(step => step.is_dropout) { continue }
       earliest = steps.into[piece]
         .filter(step => rank[step.other] < rank[piece])
         .filter_map(step => run_of.get(step.other).map(run => run + step.restarts))
@@ -101,7 +106,7 @@ fn spread_runs(
     }
 
     for piece in reverse in_order {
-      if run_of.has(piece) { continue }
+      if run_of.has(piece) and not steps.from[piece].any(step => step.is_dropout) { continue }
       latest = steps.from[piece]
         .filter(step => rank[step.other] > rank[piece])
         .filter_map(step => run_of.get(step.other).map(run => run - step.restarts))

@@ -5,7 +5,15 @@
 // over a restart can raise it. It's the step that is hardest to explain as playing on.
 import graph { Graph }
 import ./catalog { Catalog, FrameId }
+import ./format { frames_per_second }
 import ./pieces { PieceId }
+import ./spans
+
+// A deck that's playing seldom skips more than this.
+const longest_skip = 5 * frames_per_second
+
+// Two captures of one stretch may differ by this much, just by how the buttons were pressed.
+const clear_lead = 5 * frames_per_second
 
 // A step of one capture from a piece to another, where it lands on `frame`.
 type Jump {
@@ -21,36 +29,83 @@ type Jump {
   is_return: Bool,
   // How many steps go from `left` to `entered`.
   count: Int = 1,
+  // How many frames its capture plays in one go, with this step among them.
+  played: Int = 0,
 }
 
 fn Jump.is_fall(self) -> Bool { @rise <= 0 }
+
+// A short gap in some seconds of play. A rewind would hardly land just there, though it may well
+// land at the start of a run.
+fn Jump.is_dropout(self) -> Bool {
+  not @is_fall() and @skipped <= frames_per_second and @played > 2 * frames_per_second
+}
+
+// A capture that plays on and on knows the tape's order better than a file of short recaptures,
+// however often that goes back, and however much it then looks like a restart.
+fn Jump.outweighs(self, other: Jump) -> Bool {
+  @played > max(other.played, clear_lead) + clear_lead
+}
 
 // Returns the frames at which a capture enters another piece by a rewind.
 pub fn find(catalog: Catalog, piece_of: [PieceId]) -> Set<FrameId> {
   highest = piece_of.max() else return Set()
   all = jumps(catalog, piece_of)
-  suspects = weighed(on_falling_cycles(all, highest + 1), detours(all))
+
+  // These are settled first, so that a skip ahead can't find a way back by them.
+  plain = plain_rewinds(suspects_among(all, highest + 1))
+  rest = all.filter(jump => not plain.has(jump.frame))
+  plain.union(least_likely(suspects_among(rest, highest + 1)))
+}
+
+fn suspects_among(all: [Jump], piece_count: Size) -> List<Jump> {
+  weighed(on_falling_cycles(all, piece_count), detours(all))
+}
+
+// Finds the jumps whose way back is all dropouts, or steps of a longer play.
+fn plain_rewinds(suspects: [Jump]) -> Set<FrameId> {
+  from = suspects.group_by(jump => jump.left)
+  var found = Set<FrameId>()
+  for jump in suspects.sorted_by(jump => -jump.played) {
+    is_rewind = jump.has_way_back(from, step => {
+      not found.has(step.frame)
+        and (step.outweighs(jump) or (step.is_dropout() and not jump.is_dropout()))
+    })
+
+    if is_rewind { found.add(jump.frame) }
+  }
+
+  found
+}
+
+fn least_likely(suspects: [Jump]) -> Set<FrameId> {
   from = suspects.group_by(jump => jump.left)
 
   // A jump is a rewind if the way back is all commoner steps, or failing that, all shorter ones.
   var found = Set<FrameId>()
   for jump in suspects {
-    if jump.has_way_back(from, step => step.count > jump.count and not step.is_return) {
-      found.add(jump.frame)
-    }
+    if jump.has_way_back(from, step => step.is_commoner(jump)) { found.add(jump.frame) }
   }
 
   // Those that look like gaps come first, since one rewind over a restart explains all its cycles.
   for is_gap in [true, false] {
     long = suspects.filter(jump => {
       is_gap == not (jump.is_fall() or jump.is_return)
-        and jump.has_way_back(from, step => step.is_shorter(jump) and not found.has(step.frame))
+        and jump.has_way_back(
+          from,
+          step => (step.outweighs(jump) or step.is_shorter(jump)) and not found.has(step.frame),
+        )
     })
 
     found.extend(long.map(jump => jump.frame))
   }
 
   found
+}
+
+// Returns the frames at which a capture enters another piece after a dropout.
+pub fn dropouts(catalog: Catalog, piece_of: [PieceId]) -> Set<FrameId> {
+  Set.of(jumps(catalog, piece_of).filter(jump => jump.is_dropout()).map(jump => jump.frame))
 }
 
 fn jumps(catalog: Catalog, piece_of: [PieceId]) -> List<Jump> {
@@ -76,7 +131,22 @@ fn jumps(catalog: Catalog, piece_of: [PieceId]) -> List<Jump> {
     shown.add((before.capture, left))
   }
 
-  found
+  timed(catalog, found)
+}
+
+// Says how long the capture plays around each jump, without going back or skipping much.
+fn timed(catalog: Catalog, all: [Jump]) -> List<Jump> {
+  var is_start = List.filled(catalog.entries.size, false)
+  for span in spans.find(catalog, max_rise: longest_skip) { is_start[span.start] = true }
+  for jump in all {
+    is_start[jump.frame] = jump.is_return or jump.skipped > longest_skip
+  }
+
+  plays = spans.split(is_start)
+  all.map(jump => {
+    play = spans.around(plays, jump.frame)
+    Jump { ..jump, played: if play.start == jump.frame { 0 } else { play.end - play.start } }
+  })
 }
 
 // Keeps the jumps that are on a cycle, among pieces where the counter falls somewhere.
@@ -114,25 +184,35 @@ fn weighed(all: [Jump], all_detours: [Jump]) -> List<Jump> {
     own = ways[(alike[0].left, alike[0].entered)]
     is_return = own.all(jump => jump.is_return)
     skipped = alike.map(jump => jump.skipped).min() else panic("a group isn't empty")
-    alike.map(jump => Jump { ..jump, skipped, is_return, count: own.size })
+    played = alike.map(jump => jump.played).max() else panic("a group isn't empty")
+    alike.map(jump => Jump { ..jump, skipped, is_return, count: own.size, played })
   })
 }
 
-// Whether steps of some kind lead from where it landed to where it began.
+// Whether steps of some kind lead from where it landed to where it began. Those of a shorter play
+// don't count.
 fn Jump.has_way_back(self, from: Map<PieceId, List<Jump>>, allows: fn(Jump) -> Bool) -> Bool {
   reached = graph.first_reachable(
     [@entered],
     piece => piece == @left,
-    piece => from[piece].filter(step => allows(step)).map(step => step.entered),
+    piece => from[piece]
+      .filter(step => allows(step) and not @outweighs(step))
+      .map(step => step.entered),
   )
 
   reached is not none
 }
 
-// A return counts as longer than any other step. A tie goes to the commoner one, and then to a gap.
+// A file of recaptures may take a rewind several times, so one that skips more doesn't count.
+fn Jump.is_commoner(self, other: Jump) -> Bool {
+  @count > other.count and not @is_return and @skipped <= max(other.skipped, frames_per_second)
+}
+
+// A return counts as longer than any other step, and a dropout as shorter. A tie goes to the
+// commoner one, and then to a gap.
 fn Jump.is_shorter(self, other: Jump) -> Bool {
   // A fall would add a run, so the way back from it may have shorter rewinds, or garbled frames.
   if other.is_fall() and @rise.abs() < other.skipped { return true }
-  (@is_return, @skipped, -@count, @is_fall())
-    < (other.is_return, other.skipped, -other.count, other.is_fall())
+  (@is_return, not @is_dropout(), @skipped, -@count, @is_fall())
+    < (other.is_return, not other.is_dropout(), other.skipped, -other.count, other.is_fall())
 }
