@@ -256,6 +256,29 @@ test "a frame that's cut short is counted, and taken from another capture" with 
   })
 }
 
+// Expects the capture to give one session with these frames, and so many unreadable ones.
+fn expect_read(bytes: [u8], sketch: Str, unreadable: Str) {
+  write_file("a", bytes)
+  report = run_command("combine a --out out").stdout
+  expect read_file_bytes("out/{first_day}") == file_of(sketch)
+  expect report.lines().get(1)?.words().last() == unreadable
+}
+
+test "a frame that's cut short in the middle of a file doesn't hide those after it" with scenarios {
+  with_tool(() => {
+    first = file_of("0:abc@25 1:def")
+    rest = file_of("2:ghi 3:jkl")[format.header_size..]
+    expect_read(concat([first[..first.size - 1], rest]), "0:abc@25 2:ghi 3:jkl", unreadable: "1")
+  })
+}
+
+test "recaptures can be put in one file by joining their files" with scenarios {
+  with_tool(() => {
+    joined = file_of("0:abc@25 1:de-") + file_of("1:def 2:ghi")
+    expect_read(joined, "0:abc@25 1:def 2:ghi", unreadable: "0")
+  })
+}
+
 fn refusal(message: Str) -> CommandResult {
   CommandResult { exit_code: 1, stderr: "tapemend: {message}\n" }
 }
