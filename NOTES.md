@@ -90,4 +90,6 @@ The report:
 - Frames that are missing before the first captured frame, or at the end of a run, leave no trace
   and aren't listed.
 - A frame that's cut short, or whose counter, date or marks are damaged, is skipped and counted as
-  unreadable.
+  unreadable. Reading goes on at the next frame that has a right checksum, wherever that begins, and
+  the bytes on the way count as the frames that they would fill. Bytes that are added inside a
+  frame's blocks can't be seen, and are left to the vote.

@@ -23,8 +23,9 @@ prints the report. Here's part of it:
 From and To are readings of the tape counter, in hours, minutes, seconds and frames. Capture each
 stretch again with a few seconds on both sides, and then combine all the captures, old and new.
 
-Recaptures may be saved in a file each, or together in one file, which may go back and overlap. A
-file has one vote, however often it shows a frame: its own copies are combined first.
+Recaptures may be saved in a file each, or together in one file, which may go back and overlap.
+`cat` can join them. A file has one vote, however often it shows a frame: its own copies are combined
+first.
 
 A deck may stall. Two frames in a row in one capture that have the same counter are the same frame,
 even at counter 0 or with nothing to compare, unless the blocks say otherwise. A repeat that's mostly

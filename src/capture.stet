@@ -45,19 +45,59 @@ pub fn Capture.name(self) -> Str { @file.name }
 
 pub fn Capture.refusal(self, reason: Reason) -> Refusal { Refusal { name: @file.name, reason } }
 
-// Counts the frames in the file, including damaged ones and one that's cut short.
-pub fn Capture.record_count(self) -> Size {
-  (@when_opened.size - format.header_size).ceil_div(@shape.frame_size())
+// Passes on each frame that can be read, with where it starts in the file. Returns how many can't.
+//
+// Bytes may have been lost or added, so after any damage it searches for the next frame's head.
+pub fn Capture.each_frame<E>(self, handle: fn(Size, Frame) fails E) -> Int {
+  var start: Size = format.header_size, frame = @frame(start)
+  var read_up_to = start, unreadable = 0
+  while start < @when_opened.size {
+    end = start + @shape.frame_size()
+    following: Frame? = if frame is none { none } else { @frame(end) }
+    next = if following is none { @next_head(start + 1) } else { end }
+
+    // If another begins inside it, it was cut short.
+    if frame is some(whole) and next >= end {
+      unreadable += @frames_between(read_up_to, start)
+      handle(start, whole)
+      read_up_to = end
+    }
+
+    frame = if following is none { @frame(next) } else { following }
+    start = next
+  }
+
+  unreadable + @frames_between(read_up_to, @when_opened.size)
 }
 
-// Returns none if the frame is damaged or cut short.
-pub fn Capture.frame(self, record: Size) -> Frame? {
-  start = format.header_size + record * @shape.frame_size()
+// Returns the file's size if there are no more.
+fn Capture.next_head(self, from: Size) -> Size {
+  step = max(@shape.head_size(), 4096)
+  for start in from..@when_opened.size by step {
+    bytes = @bytes(start, min(step + @shape.head_size(), @when_opened.size - start))
+    if format.find_head(@shape, bytes) is some(at) { return start + at }
+  }
 
+  @when_opened.size
+}
+
+// Part of a frame counts as one, but the header of a file that was joined on doesn't.
+fn Capture.frames_between(self, start: Size, end: Size) -> Int {
+  header_start = end - format.header_size
+  is_joined = header_start >= start
+    and format.decode_header(@bytes(header_start, format.header_size)) == @shape
+  ((if is_joined { header_start } else { end }) - start).ceil_div(@shape.frame_size())
+}
+
+// Returns none if the frame is damaged, or the file ends first.
+pub fn Capture.frame(self, start: Size) -> Frame? {
   // This comes before the read, since a header may promise frames of gigabytes.
   if start + @shape.frame_size() > @when_opened.size { return none }
-  bytes = @file.read_exact(start, @shape.frame_size()) else fail @refusal(:changed)
-  format.decode_frame(@shape, bytes)
+  format.decode_frame(@shape, @bytes(start, @shape.frame_size()))
+}
+
+fn Capture.bytes(self, start: Size, size: Size) -> List<u8> {
+  @file.read_exact(start, size) else fail @refusal(:changed)
 }
 
 // A capture is read twice, and what was lined up has to be what's written.

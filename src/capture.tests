@@ -10,10 +10,23 @@ test "frames are read by their position, and damaged or partial ones are none" {
   io.save("a", bytes)
 
   capture = open("a")
-  expect capture.record_count() == 4
-  expect capture.frame(2) == frames_of("2:ef")[0]
-  expect capture.frame(0) == frames_of("0:ab")[0]
-  expect capture.frame(1) is none and capture.frame(3) is none
+  (first, size) = (format.header_size, capture.shape.frame_size())
+  expect capture.frame(first + 2 * size) == frames_of("2:ef")[0]
+  expect capture.frame(first) == frames_of("0:ab")[0]
+  expect capture.frame(first + size) is none and capture.frame(first + 3 * size) is none
+
+  var starts = List<Int>()
+  expect capture.each_frame((start, _) => starts.push(start)) == 2
+  expect starts == [first, first + 2 * size]
+}
+
+test "a frame is found after any amount of filler, which is never taken for one" {
+  filler = concat([[0xff; 4], [0; 6], [0xff; 4]]) + List.filled(each(4060..4100), u8(0))
+  io.save("a", concat([file_of("0:ab")[..format.header_size], "?", filler, file_of("7:cd")]))
+
+  var frames = List<Frame>()
+  _ = open("a").each_frame((_, frame) => frames.push(frame))
+  expect frames == frames_of("7:cd")
 }
 
 test "a file that isn't a capture is refused" {
@@ -23,7 +36,7 @@ test "a file that isn't a capture is refused" {
 
 test "a header that promises huge frames costs nothing" {
   io.save("a", concat(["TAPECAP1", [0xff; 40]]))
-  expect open("a").frame(0) is none
+  expect open("a").each_frame((_, _) => panic("it has no frame")) == 1
 }
 
 test "captures have to be different files with the same shape" {

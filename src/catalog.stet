@@ -7,7 +7,7 @@ import ./format { Counter, Dimension, Frame }
 // A frame's position in the catalog.
 pub type FrameId = Size
 
-// `record` is the frame's position in its capture's file.
+// `record` is where the frame starts in its capture's file.
 pub data Entry { capture: Size, record: Size, counter: Counter, date: Date? }
 
 // It stands in for the hash of a flagged block. Real hashes are odd.

@@ -60,19 +60,14 @@ pub fn write_sessions(edit writer: TreeWriter, paths: [Path]) -> Summary {
 // exact repeats are left out, since copies of one position are all compared with each other.
 fn Sources.scan(edit self, index: Size) -> CaptureSummary {
   var summary = CaptureSummary { name: @captures[index].name() }, previous: Frame? = none
-  for record in 0..@captures[index].record_count() {
-    frame = @captures[index].frame(record) else {
-      summary.unreadable_frames += 1
-      continue
-    }
-
+  unreadable_frames = @captures[index].each_frame((record, frame) => {
     summary.frames += 1
     summary.flagged_blocks += frame.count(:flagged)
     if frame != previous { @catalog.add(index, record, frame) }
     previous = frame
-  }
+  })
 
-  summary
+  CaptureSummary { ..summary, unreadable_frames }
 }
 
 // The names are numbered, so that they sort in the tape's order and a date can come up twice.

@@ -28,6 +28,9 @@ pub data Frame { counter: Counter, date: Date?, blocks: List<Block> }
 
 pub fn Frame.count(self, mark: Mark) -> Int { @blocks.count(block => block.mark == mark) }
 
+// A frame's *head* is all that comes before its blocks.
+pub fn Shape.head_size(self) -> Int { marks_offset + @block_count + checksum_size }
+
 pub fn Shape.frame_size(self) -> Int {
   marks_offset + checksum_size + @block_count * (1 + @block_size)
 }
@@ -112,6 +115,26 @@ pub fn decode_frame(shape: Shape, bytes: [u8]) -> Frame? {
 
   Frame { counter: try bytes.be32(0), date, blocks }
 }
+
+// Returns where the first undamaged head begins, among bytes that may be anything.
+pub fn find_head(shape: Shape, bytes: [u8]) -> Size? {
+  checksum_offset = marks_offset + shape.block_count
+  for start in 0..=bytes.size - shape.head_size() {
+    head = bytes[start..start + shape.head_size()]
+    checksum = head[checksum_offset..]
+
+    // Filler is passed over first. Zeros would each cost a checksum, and some of 0xff passes it.
+    if checksum.all(byte => is_mark(byte)) or checksum.all(byte => byte == 0xff) { continue }
+    if head[marks_offset..checksum_offset].find_last_where(byte => not is_mark(byte)) is none
+        and checksum.be32(0) == crc.crc32(0, head[..checksum_offset]) {
+      return start
+    }
+  }
+
+  none
+}
+
+fn is_mark(byte: u8) -> Bool { Mark.all.any(mark => mark.code == byte) }
 
 // 25 December 1994 is 19941225.
 fn date_digits(date: Date) -> u32 { u32(date.year * 10_000 + date.month * 100 + date.day) }
