@@ -29,7 +29,7 @@ type Jump {
   is_return: Bool,
   // How many steps go from `left` to `entered`.
   count: Int = 1,
-  // How many frames its capture plays in one go, with this step among them.
+  // How many places its capture plays in one go, with this step among them.
   played: Int = 0,
 }
 
@@ -131,11 +131,11 @@ fn jumps(catalog: Catalog, piece_of: [PieceId]) -> List<Jump> {
     shown.add((before.capture, left))
   }
 
-  timed(catalog, found)
+  timed(catalog, piece_of, found)
 }
 
 // Says how long the capture plays around each jump, without going back or skipping much.
-fn timed(catalog: Catalog, all: [Jump]) -> List<Jump> {
+fn timed(catalog: Catalog, piece_of: [PieceId], all: [Jump]) -> List<Jump> {
   var is_start = List.filled(catalog.entries.size, false)
   for span in spans.find(catalog, max_rise: longest_skip) { is_start[span.start] = true }
   for jump in all {
@@ -143,9 +143,15 @@ fn timed(catalog: Catalog, all: [Jump]) -> List<Jump> {
   }
 
   plays = spans.split(is_start)
+  var lengths = Map<FrameId, Int>()
   all.map(jump => {
     play = spans.around(plays, jump.frame)
-    Jump { ..jump, played: if play.start == jump.frame { 0 } else { play.end - play.start } }
+    if play.start == jump.frame { return jump }
+    played = lengths.get_or_insert_by(play.start, () => {
+      Set.of(play.frames().map(frame => (piece_of[frame], catalog.entries[frame].counter))).size
+    })
+
+    Jump { ..jump, played }
   })
 }
 

@@ -88,6 +88,12 @@ test "a blue screen that a rewind leaves isn't mixed with the one before" {
   expect lined_up(["0:B 1:B 2:a 3:b 0:B 2:a 3:b 0:B 1:B 2:c"]) == "0A 1A 2AA 3AA / 0AA 1A 2A"
 }
 
+test "many short rewinds over a restart don't add up to a long play" {
+  rewound = "6:e 7:f 0:B ".repeat(25)
+  expect lined_up(["0:B 1:B 2:a 0:B 2:b 3:c 4:d 5:g {rewound} 2:h"])
+    .starts_with("0A 1A 2A / 0A 2A ")
+}
+
 test "a rewind over a restart isn't taken for a skip in a recording that begins alike" {
   expect lined_up(["2:ab 3:cd 0:ef 2:ab 3:cd 0:ef 1:gh 2:ij 3:kl", "0:ef 1:gh"])
     == "2AA 3AA / 0AAB 1AB 2A 3A"
