@@ -1,0 +1,54 @@
+#!/usr/bin/env python3
+"""Long captures that are worn in one way all through. Each takes seconds.
+
+One would take minutes if its repeats, or its gaps, were all compared with each other.
+"""
+import os
+import random
+import struct
+import subprocess
+import zlib
+
+BLOCKS, HALF_AN_HOUR = 24, 30 * 60 * 30
+HEADER = b"TAPECAP1" + struct.pack(">HH", BLOCKS, 8)
+rng = random.Random(1)
+
+
+def picture(counter):
+    return [struct.pack(">II", counter, index) for index in range(BLOCKS)]
+
+
+def frame(counter, blocks, flagged=0.0):
+    marks = [rng.random() < flagged for _ in blocks] if flagged else [False] * BLOCKS
+    head = struct.pack(">II", counter, 0) + bytes(marks)
+    shown = [rng.randbytes(8) if mark else block for mark, block in zip(marks, blocks)]
+    return b"".join([head, struct.pack(">I", zlib.crc32(head)), *shown])
+
+
+def clean(counters):
+    return [frame(counter, picture(counter)) for counter in counters]
+
+
+def check(name, captures, tape):
+    paths = [f"{name}-{index}" for index in range(len(captures))]
+    for path, frames in zip(paths, captures):
+        with open(path, "wb") as file:
+            file.write(b"".join([HEADER, *frames]))
+
+    command = [os.environ["PROGRAM"], "combine", *paths, "--out", name]
+    subprocess.run(command, stdout=subprocess.DEVNULL, check=True, timeout=30)
+    assert sorted(os.listdir(name)) == ["01-undated.tape", "report.txt"], name
+    with open(f"{name}/01-undated.tape", "rb") as file:
+        assert file.read() == b"".join([HEADER, *tape]), name
+
+
+def main():
+    tape = clean(range(10))
+    stall = [frame(4, picture(4), flagged=0.2) for _ in range(HALF_AN_HOUR)]
+    check("stall", [tape[:4] + stall + tape[5:]] * 2, tape)
+
+    every_other = clean(range(0, 4 * HALF_AN_HOUR, 2))
+    check("gaps", [every_other], every_other)
+
+
+main()
