@@ -11,6 +11,7 @@ import zlib
 
 BLOCKS, HALF_AN_HOUR = 24, 30 * 60 * 30
 HEADER = b"TAPECAP1" + struct.pack(">HH", BLOCKS, 8)
+BLUE = [b"B" * 8] * BLOCKS
 rng = random.Random(1)
 
 
@@ -18,10 +19,13 @@ def picture(counter):
     return [struct.pack(">II", counter, index) for index in range(BLOCKS)]
 
 
-def frame(counter, blocks, flagged=0.0):
+def frame(counter, blocks, flagged=0.0, wrong=0.0):
     marks = [rng.random() < flagged for _ in blocks] if flagged else [False] * BLOCKS
     head = struct.pack(">II", counter, 0) + bytes(marks)
-    shown = [rng.randbytes(8) if mark else block for mark, block in zip(marks, blocks)]
+    shown = [
+        rng.randbytes(8) if mark or (wrong and rng.random() < wrong) else block
+        for mark, block in zip(marks, blocks)
+    ]
     return b"".join([head, struct.pack(">I", zlib.crc32(head)), *shown])
 
 
@@ -42,13 +46,22 @@ def check(name, captures, tape):
         assert file.read() == b"".join([HEADER, *tape]), name
 
 
-def main():
-    tape = clean(range(10))
-    stall = [frame(4, picture(4), flagged=0.2) for _ in range(HALF_AN_HOUR)]
-    check("stall", [tape[:4] + stall + tape[5:]] * 2, tape)
+def stalls():
+    for shown, blocks in [("picture", picture(4)), ("blue", BLUE)]:
+        tape = clean(range(4)) + [frame(4, blocks), frame(5, BLUE)] + clean(range(6, 10))
+        for wrong in (0.0, 0.01):
+            stall = [frame(4, blocks, 0.2, wrong) for _ in range(HALF_AN_HOUR)]
+            stalled = tape[:4] + stall + tape[5:]
+            for others, captures in enumerate([[], [tape], [stalled]]):
+                check(f"stall-{shown}-{wrong}-{others}", [stalled, *captures], tape)
 
-    every_other = clean(range(0, 4 * HALF_AN_HOUR, 2))
-    check("gaps", [every_other], every_other)
+
+def gaps():
+    tape = clean(range(4 * HALF_AN_HOUR))
+    check("gaps", [tape[::2]], tape[::2])
+    check("gaps-rewound", [tape[::2] + tape[:6:2]], tape[::2])
+    check("gaps-filled", [tape[::2], tape], tape)
 
 
-main()
+stalls()
+gaps()
