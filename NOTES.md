@@ -40,6 +40,8 @@ Lining up:
 - The blocks say that a repeated counter isn't a stall if the frames mostly differ, there or where
   the frames around it overlap another capture. But if another capture plays straight through, and
   matches on both sides, the repeat is a garbled copy and goes to the vote.
+- After its first second, a stall is lined up by its last frame, and those that mostly differ or are
+  the clearest yet. All its repeats go to the vote.
 - Neither a blue screen nor a single plain frame shows that a capture was rewound.
 - If the counter falls to 0, and the pictures begin like an earlier recording's but then differ for
   two frames or more, it's a restart. So a rewind over a restart, to footage that its capture hasn't

@@ -32,6 +32,15 @@ pub fn Catalog.add(edit self, capture: Size, record: Size, frame: Frame) {
   }
 }
 
+// Returns a catalog of just these frames, which have to be in order.
+pub fn Catalog.only(self, frames: [FrameId]) -> Catalog {
+  Catalog {
+    block_count: @block_count,
+    entries: frames.map(frame => @entries[frame]),
+    hashes: frames.flat_map(frame => copy @hashes_of(frame)),
+  }
+}
+
 pub fn Catalog.hashes_of(self, frame: FrameId) -> [u64] {
   @hashes[frame * @block_count..(frame + 1) * @block_count]
 }

@@ -4,6 +4,7 @@ import ./evidence { Evidence }
 import ./format { Counter }
 import ./order
 import ./pieces { Piece, Pieces }
+import ./stalls
 
 pub data Position {
   run: Int,  // The first is 1.
@@ -25,8 +26,32 @@ pub fn line_up(catalog: Catalog) -> List<Reel> {
   claim uses_each_frame_once(catalog, result)
 
   evidence = Evidence.gather(catalog)
+  spare = stalls.spare_repeats(evidence)
+  reels = if spare.is_empty() { arrange(evidence) } else { arrange_without(catalog, spare) }
+  if not uses_each_frame_once(catalog, reels) { panic("lining up lost or misplaced a frame") }
+  reels
+}
+
+// Lines up the other frames, and then puts each spare repeat with the frame that it repeats.
+fn arrange_without(catalog: Catalog, spare: Map<FrameId, List<FrameId>>) -> List<Reel> {
+  left_out = Set.of(spare.values().flat_map(repeats => repeats))
+  all = List.filled_by(catalog.entries.size, frame => FrameId(frame))
+  kept = all.filter(frame => not left_out.has(frame))
+  shorter = catalog.only(kept)
+  var reels = arrange(Evidence.gather(shorter))
+  for edit reel in reels {
+    for edit position in reel.positions {
+      frames = position.copies.map(frame => kept[frame])
+      position.copies = (frames + frames.filter_map(frame => spare.get(frame)).join([])).sorted()
+    }
+  }
+
+  reels
+}
+
+fn arrange(evidence: Evidence) -> List<Reel> {
   var pieces = Pieces.assemble(evidence), reels = List<Reel>(), set_aside = List<Reel>()
-  for index, chain in order.chains(catalog, pieces.piece_of) {
+  for index, chain in order.chains(evidence.catalog, pieces.piece_of) {
     var main = Reel { positions: [], is_linked: index == 0 }
     for at, run in chain.runs {
       var reached = -1
@@ -46,7 +71,6 @@ pub fn line_up(catalog: Catalog) -> List<Reel> {
   }
 
   reels.append(set_aside)
-  if not uses_each_frame_once(catalog, reels) { panic("lining up lost or misplaced a frame") }
   reels
 }
 

@@ -304,6 +304,28 @@ test "wherever decks stall, the tape comes out as it is" (tape: DrawnTape, decks
   }))
 }
 
+test "a long stall is lined up as a short one is" (
+  tape: DrawnTape,
+  place: u8,
+  damages: [SlightDamage; 3],
+) {
+  spots = tape.spots()
+  whole = spots.map(spot => Showing { spot, damage: :clean })
+  at = Int(place) % spots.size
+
+  // Its only clean showing comes late.
+  stall = List.filled_by(80, repeat => {
+    Showing { spot: spots[at], damage: if repeat == 60 { :clean } else { damages[repeat % 3] } }
+  })
+
+  expect_true_tape([whole[..at] + stall + whole[at + 1..], whole])
+}
+
+test "a restart at the end of a long stall is still a restart" {
+  (first, second) = ("0:ab 0:a- ".repeat(20), "0:xy 0:-y ".repeat(20))
+  expect lined_up([first + second]) == "0{"A".repeat(40)} / 0{"A".repeat(40)}"
+}
+
 // On first reaching `place`, the deck goes back, perhaps over a restart, and plays on from there.
 data Rewind { place: u8, distance: Distance }
 data RewindingDeck { start: u8, rewinds: List<Rewind>, damages: [MildDamage; 3] }

@@ -86,13 +86,33 @@ fn votes_for(copies: [Block], candidate: Block) -> Int {
   copies.count(block => block.mark != :flagged and block.bytes == candidate.bytes)
 }
 
+// Returns the votes for each copy.
+fn tally(copies: [Block]) -> List<Int> {
+  claim result == copies.map(block => votes_for(copies, block))
+
+  // A few are quicker to compare than to hash, but a stall may give thousands.
+  if copies.size <= 8 { return copies.map(block => votes_for(copies, block)) }
+
+  var counts = Map<List<u8>, Int>()
+  for done, block in copies {
+    invariant every bytes: List<u8> {
+      (counts.get(bytes) else 0) == agreeing_copies(copies[..done], bytes)
+    }
+
+    if block.mark != :flagged { counts.get_or_insert(block.bytes, 0) += 1 }
+  }
+
+  copies.map(block => if block.mark == :flagged { 0 } else { counts[block.bytes] })
+}
+
 // The copy with most votes wins, then one that's marked good, and then the first.
 fn best_block(copies: [Block]) -> Block {
   require copies.size > 0
   claim is_best_block(result, copies)
 
-  winner = copies.max_by(block => 2 * votes_for(copies, block) + Int(block.mark == :good))
-    else panic("there's at least one copy")
+  votes = tally(copies)
+  scores = List.filled_by(copies.size, at => 2 * votes[at] + Int(copies[at].mark == :good))
+  winner = copies[scores.find_max_by(score => score) else panic("there's at least one copy")]
   prove every block in copies {
     if has_majority(copies, block.bytes) { block.bytes == winner.bytes }
   } by {
@@ -145,8 +165,16 @@ fn is_tipped(winner: Block, shown: [List<Block>]) -> Bool {
   claim result != is_undisputed(winner.bytes, shown)
 
   backing = shown.count(own => wins_outright(own, winner))
-  decided = shown.count(own => own.any(block => wins_outright(own, block)))
+  decided = shown.count(own => is_decided(own))
   2 * backing <= decided
+}
+
+fn is_decided(copies: [Block]) -> Bool {
+  claim result
+    == any block in copies { block.mark != :flagged and has_majority(copies, block.bytes) }
+
+  voters = copies.count(block => block.mark != :flagged)
+  tally(copies).any(votes => 2 * votes > voters)
 }
 
 fn wins_outright(copies: [Block], candidate: Block) -> Bool {
