@@ -62,14 +62,14 @@ fn suspects_among(all: [Jump], piece_count: Size) -> List<Jump> {
   weighed(on_falling_cycles(all, piece_count), detours(all))
 }
 
-// Finds the jumps whose way back is all dropouts, or steps of a longer play.
+// Finds the jumps whose way back is all dropouts, or steps of a longer play. A worn tape has too
+// many dropouts to search from each, and few are on a cycle once these are gone.
 fn plain_rewinds(suspects: [Jump]) -> Set<FrameId> {
   from = suspects.group_by(jump => jump.left)
   var found = Set<FrameId>()
-  for jump in suspects.sorted_by(jump => -jump.played) {
+  for jump in suspects.filter(jump => not jump.is_dropout()).sorted_by(jump => -jump.played) {
     is_rewind = jump.has_way_back(from, step => {
-      not found.has(step.frame)
-        and (step.outweighs(jump) or (step.is_dropout() and not jump.is_dropout()))
+      (step.outweighs(jump) or step.is_dropout()) and not found.has(step.frame)
     })
 
     if is_rewind { found.add(jump.frame) }
@@ -170,17 +170,19 @@ fn on_falling_cycles(all: [Jump], piece_count: Size) -> List<Jump> {
 fn detours(all: [Jump]) -> List<Jump> {
   into = all.group_by(jump => jump.entered)
   from = all.group_by(jump => jump.left)
-  all.filter_map(first => {
-    var last = first
-    while into[last.entered].size == 1
-        and from.get(last.entered) is some([next])
-        and next.frame > last.frame
-        and not next.is_fall() {
-      last = next
-    }
 
-    if last == first { none } else { Jump { ..last, left: first.left } }
-  })
+  // The last jump of the way that each begins. Going backward, the rest of the way is known.
+  var ends = Map<FrameId, Jump>()
+  for jump in reverse all {
+    if into[jump.entered].size == 1
+        and from.get(jump.entered) is some([next])
+        and next.frame > jump.frame
+        and not next.is_fall() {
+      ends[jump.frame] = ends.get(next.frame) else next
+    }
+  }
+
+  all.filter_map(first => ends.get(first.frame).map(last => Jump { ..last, left: first.left }))
 }
 
 // Counts the ways between the same pieces, and reads their jumps all as the likeliest of them.

@@ -62,6 +62,12 @@ def gaps():
     check("gaps-rewound", [tape[::2] + tape[:6:2]], tape[::2])
     check("gaps-filled", [tape[::2], tape], tape)
 
+    # Two captures have their own gaps, and the shorter one is rewound at the end.
+    shown = [[at for at in range(len(tape)) if rng.random() < part] for part in (0.6, 0.5)]
+    longer, shorter = ([tape[at] for at in places] for places in shown)
+    either = [tape[at] for at in sorted(set().union(*shown))]
+    check("gaps-uneven", [longer, shorter + shorter[:90]], either)
+
 
 stalls()
 gaps()
