@@ -39,6 +39,11 @@ expect_exit 1 "$PROGRAM" combine demo/capture-1.tape --out demo
 expect_text err 'already exists'
 cmp demo/capture-1.tape again/capture-1.tape
 
+# The exit code says whether the folder was written, even if the report can't be printed.
+"$PROGRAM" combine demo/capture-*.tape --out unprinted > /dev/full 2> err
+cmp three/report.txt unprinted/report.txt
+expect_text err 'report.txt'
+
 ln demo/capture-1.tape link.tape
 expect_exit 1 "$PROGRAM" combine demo/capture-1.tape link.tape --out twice
 expect_text err 'named twice'
