@@ -57,7 +57,12 @@ fn write_combined(captures: CaptureFiles, options: CombineOptions) {
     writer.add_file("report.txt", fill: add => add(text))
   })
 
-  io.with_stdout(print => print(text))
+  // The folder is whole by now, so the run hasn't failed.
+  io.write_stdout(text) catch e {
+    if e.reason != :closed {
+      io.print_error("tapemend: {e.unquoted()}, so see report.txt")
+    }
+  }
 }
 
 fn write_sample(options: SampleOptions) {
