@@ -80,7 +80,8 @@ The list to capture again:
 - Each stretch begins and ends with a fault, has no more than two seconds between faults, and has
   the exact counts of its own frames.
 
-The program writes files only by creating one folder of them, at most once in a run.
+The program writes files only by creating one folder of them, at most once in a run, and never asks
+to replace a folder that has anything in it.
 
 ## What's checked on every run
 - Lining up has to put each frame that it's given at exactly one position, which has the frame's own

@@ -18,6 +18,12 @@ claim never uses files except [
   file_trees.TreeWriter.add_file,
 ]
 
+claim never uses file_trees.save_tree_with except [folder.create]
+
+claim before file_trees.save_tree_with(_, options, _) {
+  not options.replace_target and not file_trees.save_tree_with called
+}
+
 claim before folder.create(_, _) { not folder.create called }
 
 // Combines several flawed captures of one videotape.
