@@ -1,6 +1,20 @@
 # Notes
 
 ## Open questions
+- **Should a session have both versions of a frame that can't be matched?** On a worn patch, one
+  capture may have a wholly flagged frame where another has a good one, with no frame nearby that
+  both show without a gap. Only the counter says that they're copies, so both stay in the session,
+  or the good one goes in `unmatched`, and they're listed. The two-hour sample has five such frames
+  in its sessions. Should a session keep just the clearer one, and set the other aside?
+- **Should a frame that mostly differs at the edge of an overlap be doubtful?** It's listed, but the
+  version in the session is marked good. That's the one whose piece goes on furthest, even if two
+  other captures agree on the other.
+- **When may the report say that nothing needs to be captured again?** It does so when a capture
+  ends in unreadable frames, however many, and when two captures share nothing, so that the footage
+  between them is missing. Only the tables above that line show it. Should it warn instead?
+- **Can a capture's counter be off?** The counter is taken to be on the tape. A capture that has the
+  same pictures at other counters makes them look like a still scene, so even the other captures
+  can't be linked there, and each is written by itself.
 - **May a doubtful vote settle a dispute?** Say that one capture has a block as `a`, another as `b`,
   and a third shows it twice, once each way. Combining the third's copies first gives a doubtful
   vote for whichever came first, which would make a majority that rule 3 says isn't there. So that
@@ -9,7 +23,8 @@
 - **Is a repeat that's mostly wrong a restart?** The blocks say that it's no stall, so it's taken
   for a restart, unless another capture plays straight through or the frames lead back to where they
   were. At a high counter, a garbled repeat is far likelier than a restart that lands on the same
-  number, and this adds a run with many missing frames. Should it be set aside as unmatched instead?
+  number, and this adds a run with many missing frames, even on a run's last frame where two other
+  captures go straight on to the restart. Should it be set aside as unmatched instead?
 
 ## Rules that must always hold
 1. Every block that I get comes from the same position in one of my captures.
@@ -55,7 +70,8 @@ Lining up:
   nearby does can be mistaken for the gap.
 - Frames that only one capture has go in the run on the other side of a dropout, or else in the
   earliest that they can. So where one recapture ends and the next begins, a few can land in the
-  wrong run.
+  wrong run. So can a recapture of the tape's start that no other capture has, if it then skips over
+  a second.
 - Blocks that are seen at several places, such as a blue screen, can't link two captures. They only
   match frames that other blocks have already put in the same run. So a frame that shows nothing
   else can be matched with another recording's, if its capture passed a restart that can't be seen,
@@ -89,8 +105,8 @@ Sessions:
 The report:
 - Faults in one run that are at most two seconds apart make one stretch, which is listed under the
   session that it begins in.
-- Frames that are missing before the first captured frame, or at the end of a run, leave no trace
-  and aren't listed.
+- Frames that are missing before the first captured frame, or at the end of a run, aren't
+  listed, even if a capture has unreadable frames there.
 - A frame that's cut short, or whose counter, date or marks are damaged, is skipped and counted as
   unreadable. Reading goes on at the next frame that has a right checksum, wherever that begins, and
   the bytes on the way count as the frames that they would fill. Bytes that are added inside a

@@ -36,9 +36,11 @@ capture has too, it's no restart, and the place is written once. Where the block
 rewind from a restart, as when all that's played again is flagged or a blue screen, it's taken for a
 restart.
 
-The folder after `--out` has to be new or empty. The exit code is 0 if it was written, even when
-there's damage to report, 1 if it couldn't be, and 2 for a wrong command line. Three captures of a
-two-hour sample (2 GB) take about 8 seconds and 270 MB of memory.
+The folder after `--out` has to be new or empty, and can't be `.` or a link. The exit code is 0 if it
+was written, even when there's damage to report, 1 if it couldn't be, and 2 for a wrong command line.
+A run that's interrupted leaves a hidden folder beside it, `.partial-tree-of-NAME`, which the next
+run with that `--out` removes. Three captures of a two-hour sample (2 GB) take about 8 seconds and
+280 MB of memory.
 
 ## The format
 Captures and sessions have the same format. Numbers are unsigned and big-endian. A file begins with
@@ -102,9 +104,12 @@ to replace a folder that has anything in it.
   - The tape comes out exactly as it is if the blocks give each rewind away, each skip and rewind has
     frames to compare at its ends, and another capture plays through any frame that's mostly wrong.
     NOTES.md says what happens otherwise.
+  - So it does with a file of recaptures in any order, beside a capture of nearly the whole tape.
+    Those draws have clean frames, no blue screens and no dropout of over 20 frames. No recapture in
+    them begins just before a restart, or in another run at a counter that a dropout could give.
 - Which bytes are kept when there's no majority, and where undated frames go.
-- Finding each frame in its file, reading and writing its counter and date, and leaving out exact
-  repeats.
+- Finding each frame in its file, also after bytes were lost or added, reading and writing its
+  counter and date, and leaving out exact repeats.
 - Giving each session a file with the right name, gathering what each reports for the list to
   capture again, and printing the report.
 - That nothing is overwritten, and that a kill, a power cut, a failing disk or a second run leaves
