@@ -29,7 +29,7 @@ type Jump {
   is_return: Bool,
   // How many steps go from `left` to `entered`.
   count: Int = 1,
-  // How many places its capture plays in one go, with this step among them.
+  // How many frames its capture plays in one go, with this step among them.
   played: Int = 0,
 }
 
@@ -142,16 +142,19 @@ fn timed(catalog: Catalog, piece_of: [PieceId], all: [Jump]) -> List<Jump> {
     is_start[jump.frame] = jump.is_return or jump.skipped > longest_skip
   }
 
+  // A rewind may pass for a short skip, but it comes round to a place that was just played.
+  var shown = Set<(PieceId, Int)>()
+  for frame, entry in catalog.entries {
+    place = (piece_of[frame], entry.counter)
+    if shown.has(place) and piece_of[frame - 1] != piece_of[frame] { is_start[frame] = true }
+    if is_start[frame] { shown = Set() }
+    shown.add(place)
+  }
+
   plays = spans.split(is_start)
-  var lengths = Map<FrameId, Int>()
   all.map(jump => {
     play = spans.around(plays, jump.frame)
-    if play.start == jump.frame { return jump }
-    played = lengths.get_or_insert_by(play.start, () => {
-      Set.of(play.frames().map(frame => (piece_of[frame], catalog.entries[frame].counter))).size
-    })
-
-    Jump { ..jump, played }
+    Jump { ..jump, played: if play.start == jump.frame { 0 } else { play.end - play.start } }
   })
 }
 

@@ -92,6 +92,7 @@ test "many short rewinds over a restart don't add up to a long play" {
   rewound = "6:e 7:f 0:B ".repeat(25)
   expect lined_up(["0:B 1:B 2:a 0:B 2:b 3:c 4:d 5:g {rewound} 2:h"])
     .starts_with("0A 1A 2A / 0A 2A ")
+  expect lined_up(["0:B {"2:a 0:B ".repeat(70)} 1:b 2:c 3:d 0:B 1:B 2:e"]).starts_with("0A 2A")
 }
 
 test "a rewind over a restart isn't taken for a skip in a recording that begins alike" {
