@@ -46,3 +46,8 @@ test "captures differ from each other, and the seed repeats them" {
   expect captured(minute, 0) != captured(minute, 1)
   expect captured(minute, 0) != captured(Tape { ..minute, seed: 2 }, 0)
 }
+
+test "even the longest tape has a date for each recording" {
+  tape = Tape { ..minute, frame_count: 0xffff_ffff }
+  expect tape.recordings().sum(recording => recording.frame_count) == tape.frame_count
+}
