@@ -4,6 +4,7 @@ import time { Date }
 import ./format { Block, Counter, Frame, Shape, frames_per_second }
 
 const longest_recording = 10 * 60 * frames_per_second
+const first_date = Date { year: 1994, month: 12, day: 25 }
 const frames_between_dates = 2 * frames_per_second
 
 // After a restart the camera shows a blue screen, so different places on the tape look the same.
@@ -22,7 +23,7 @@ const wear_stream = 2
 
 fn Tape.recordings(self) -> List<Recording> {
   var rng = random.stream(@seed, recordings_stream), recordings = List<Recording>()
-  var date = Date { year: 1994, month: 12, day: 25 }, frames_left: Int = @frame_count
+  var date = first_date, frames_left: Int = @frame_count
   longest = min(@frame_count / 3, longest_recording) + 1
   while frames_left > 0 {
     length = rng.between(longest.ceil_div(2), longest)
@@ -30,8 +31,9 @@ fn Tape.recordings(self) -> List<Recording> {
     restarts_counter = recordings.size <= 1 or rng.chance(0.5)
     recordings.push(Recording { date, frame_count, restarts_counter })
     frames_left -= frame_count
-    date =
-      date.plus_days(rng.between(1, 40)) else panic("the longest tape ends before the year 9999")
+
+    // The longest tapes run past the year 9999, and start again.
+    date = date.plus_days(rng.between(1, 40)) else first_date
   }
 
   recordings
