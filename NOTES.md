@@ -63,8 +63,8 @@ Lining up:
   shown, can pass for a skip, unless another capture has other pictures where the skip would begin.
 - If the captures lead round to a place again, one step on the way was a rewind. A capture that
   plays in one go for over ten seconds, and five more than another does, is believed over that
-  other. A skip of over five seconds ends such a play. Next, a dropout of up to a second, in over two
-  seconds of play, is believed over a fall or a longer skip.
+  other. A skip of over five seconds ends such a play. Next, a dropout of up to a second, in over
+  two seconds of play, is believed over a fall or a longer skip.
 - Failing that, the rewind is the step that the captures take least often, or else the one that
   would have skipped most. So a rewind over a restart that raises the counter by no more than a gap
   nearby does can be mistaken for the gap.

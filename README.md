@@ -24,23 +24,24 @@ From and To are readings of the tape counter, in hours, minutes, seconds and fra
 stretch again with a few seconds on both sides, and then combine all the captures, old and new.
 
 Recaptures may be saved in a file each, or together in one file, which may go back and overlap.
-`cat` can join them. A file has one vote, however often it shows a frame: its own copies are combined
-first.
+`cat` can join them. A file has one vote, however often it shows a frame: its own copies are
+combined first.
 
 A deck may stall. Two frames in a row in one capture that have the same counter are the same frame,
-even at counter 0 or with nothing to compare, unless the blocks say otherwise. A repeat that's mostly
-wrong, and not flagged, is taken for a restart unless the frames around it show that it isn't one.
+even at counter 0 or with nothing to compare, unless the blocks say otherwise. A repeat that's
+mostly wrong, and not flagged, is taken for a restart unless the frames around it show that it isn't
+one.
 
 A deck may be rewound. If the counter falls back, and the blocks show a place that this or another
 capture has too, it's no restart, and the place is written once. Where the blocks can't tell a
 rewind from a restart, as when all that's played again is flagged or a blue screen, it's taken for a
 restart.
 
-The folder after `--out` has to be new or empty, and can't be `.` or a link. The exit code is 0 if it
-was written, even when there's damage to report, 1 if it couldn't be, and 2 for a wrong command line.
-A run that's interrupted leaves a hidden folder beside it, `.partial-tree-of-NAME`, which the next
-run with that `--out` removes. Three captures of a two-hour sample (2 GB) take about 8 seconds and
-280 MB of memory.
+The folder after `--out` has to be new or empty, and can't be `.` or a link. The exit code is 0 if
+it was written, even when there's damage to report, 1 if it couldn't be, and 2 for a wrong command
+line. A run that's interrupted leaves a hidden folder beside it, `.partial-tree-of-NAME`, which the
+next run with that `--out` removes. Three captures of a two-hour sample (2 GB) take about 8 seconds
+and 280 MB of memory.
 
 ## The format
 Captures and sessions have the same format. Numbers are unsigned and big-endian. A file begins with
@@ -92,18 +93,19 @@ to replace a folder that has anything in it.
   proof about dates relies on that check.
 
 ## What's only tested
-- **Which frames are copies of each other, and their order.** That includes never matching by counter
-  alone, and telling stalls and rewinds from restarts. It's tested on written cases, by a separate
-  reader that checks each block of a combined sample, and on drawn tapes whose true positions are
-  known. Those have blue screens, still backgrounds, wrong blocks, stalls, skips and rewinds.
+- **Which frames are copies of each other, and their order.** That includes never matching by
+  counter alone, and telling stalls and rewinds from restarts. It's tested on written cases, by a
+  separate reader that checks each block of a combined sample, and on drawn tapes whose true
+  positions are known. Those have blue screens, still backgrounds, wrong blocks, stalls, skips and
+  rewinds.
   - With any of those, two frames that show different pictures are never mixed. The draws leave out
     a background that's only seen at one counter, and jumps over a restart that neither the counter
     nor the blocks give away.
   - Frames that have lost their picture are only checked for mixing on tapes with no backgrounds,
     beside a clean capture, or in the draws below. Blue screens are only checked in those below.
-  - The tape comes out exactly as it is if the blocks give each rewind away, each skip and rewind has
-    frames to compare at its ends, and another capture plays through any frame that's mostly wrong.
-    NOTES.md says what happens otherwise.
+  - The tape comes out exactly as it is if the blocks give each rewind away, each skip and rewind
+    has frames to compare at its ends, and another capture plays through any frame that's mostly
+    wrong. NOTES.md says what happens otherwise.
   - So it does with a file of recaptures in any order, beside a capture of nearly the whole tape.
     Those draws have clean frames, no blue screens and no dropout of over 20 frames. No recapture in
     them begins just before a restart, or in another run at a counter that a dropout could give.
