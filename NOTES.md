@@ -6,20 +6,9 @@
   both show without a gap. Only the counter says that they're copies, so both stay in the session,
   or the good one goes in `unmatched`, and they're listed. The two-hour sample has five such frames
   in its sessions. Should a session keep just the clearer one, and set the other aside?
-- **Should a frame that mostly differs at the edge of an overlap be doubtful?** It's listed, but the
-  version in the session is marked good. That's the one whose piece goes on furthest, even if two
-  other captures agree on the other.
 - **When may the report say that nothing needs to be captured again?** It does so when a capture
   ends in unreadable frames, however many, and when two captures share nothing, so that the footage
   between them is missing. Only the tables above that line show it. Should it warn instead?
-- **Can a capture's counter be off?** The counter is taken to be on the tape. A capture that has the
-  same pictures at other counters makes them look like a still scene, so even the other captures
-  can't be linked there, and each is written by itself.
-- **May a doubtful vote settle a dispute?** Say that one capture has a block as `a`, another as `b`,
-  and a third shows it twice, once each way. Combining the third's copies first gives a doubtful
-  vote for whichever came first, which would make a majority that rule 3 says isn't there. So that
-  block is doubtful. But a block that's already doubtful in an input file, from an earlier
-  `combine`, still has a full vote.
 - **Is a repeat that's mostly wrong a restart?** The blocks say that it's no stall, so it's taken
   for a restart, unless another capture plays straight through or the frames lead back to where they
   were. At a high counter, a garbled repeat is far likelier than a restart that lands on the same
@@ -90,6 +79,7 @@ Choosing:
 - Naming a file twice is refused, but a copy of the file counts as another capture.
 - Without a majority, the bytes with most votes are kept. A tie goes to a copy that's marked good,
   and then to the capture that's named first, as does a choice among flagged copies.
+- A frame's blocks don't become doubtful because a frame that can't be matched to it differs.
 - A doubtful block in an input votes, but stays doubtful unless a good copy is in its majority.
 - A frame's date needs a majority of the copies that have one. Otherwise the frame is undated.
 

@@ -37,6 +37,9 @@ capture has too, it's no restart, and the place is written once. Where the block
 rewind from a restart, as when all that's played again is flagged or a blue screen, it's taken for a
 restart.
 
+The counter is on the tape, so every capture has to read the same one. A capture whose counter is
+off keeps the others from being lined up, and should be left out.
+
 The folder after `--out` has to be new or empty, and can't be `.` or a link. The exit code is 0 if
 it was written, even when there's damage to report, 1 if it couldn't be, and 2 for a wrong command
 line. A run that's interrupted leaves a hidden folder beside it, `.partial-tree-of-NAME`, which the
