@@ -3,7 +3,8 @@ import server/scenarios {
   CommandResult, read_file, read_file_bytes, run_command, write_file, main_host,
   check_all_or_nothing, check_concurrent,
 }
-import ./sketches { file_of }
+import ./format { Block }
+import ./sketches { file_of, frames_of }
 
 fn with_tool(scene: fn()) { scenarios.run(main, autostart: false, scene) }
 
@@ -276,6 +277,103 @@ test "recaptures can be put in one file by joining their files" with scenarios {
   with_tool(() => {
     joined = file_of("0:abc@25 1:de-") + file_of("1:def 2:ghi")
     expect_read(joined, "0:abc@25 1:def 2:ghi", unreadable: "0")
+  })
+}
+
+const wide_shape = Shape { block_count: 26, block_size: 2 }
+
+// In these sketches a letter is a whole picture of 26 blocks, and "7:a/0-2" has three flagged.
+fn wide_file(sketch: Str) -> List<u8> {
+  format.encode_header(wide_shape) + sketch.words().list().flat_map(word => wide_frame(word))
+}
+
+fn wide_frame(word: Str) -> List<u8> {
+  (narrow, range) = word.cut('/')
+  ends = (range else "").split('-').filter_map(digits => digits.to_int())
+  frame = frames_of(narrow)[0]
+  blocks = List.filled_by(wide_shape.block_count, index => Block {
+    mark: if ends is [first, last] and first <= index <= last { :flagged } else { :good },
+    bytes: frame.blocks[0].bytes + [u8(index)],
+  })
+
+  format.encode_frame(wide_shape, format.Frame { ..frame, blocks })
+}
+
+// Combines c1.tape, c2.tape and so on. Expects the report to name just these files, and to have
+// these lines after them, leaving out the headings of the list to capture again.
+fn expect_wide(sketches: [Str], files: [(Str, Str)], ending: [Str]) {
+  names = List.filled_by(sketches.size, at => "c{at + 1}.tape")
+  for at, sketch in sketches { write_file(names[at], wide_file(sketch)) }
+  result = run_command("combine {names.join(" ")} --out out")
+  expect result.exit_code == 0 and read_file("out/report.txt") == result.stdout
+
+  rows = result.stdout.lines().map(line => line.words().list().join(" "))
+  first_file = sketches.size + 3
+  for at, (name, sketch) in files {
+    expect rows[first_file + at].starts_with("{name} ")
+    expect read_file_bytes("out/{name}") == wide_file(sketch)
+  }
+
+  rest = rows[first_file + files.size..].filter(
+    row => not row.starts_with("Worth capturing") and row != "Session Run From To Why"
+  )
+  expect rest.join("\n") == "\n" + ending.join("\n")
+}
+
+const opening = "2580:a 2581:b@25 2582:c@25"
+
+test "a frame that only the counter links is in the session once" with scenarios {
+  with_tool(() => {
+    expect_wide(
+      [
+        "{opening} 2583:d/1-25 2586:g 2587:h@25",
+        "2580:a 2581:b@25 2583:d@25/0-1 2584:e@25 2587:h@25",
+      ],
+      [
+        (first_day, "{opening} 2583:d@25/0-1 2584:e@25 2586:g 2587:h@25"),
+        ("unmatched/02-undated.tape", "2583:d/1-25"),
+      ],
+      [
+        "{first_day} 1 0:01:26:03 0:01:26:05 1 missing frame, 2 flagged blocks",
+        "unmatched/02-undated.tape 1 0:01:26:03 0:01:26:03 1 unmatched frame, 25 flagged blocks",
+      ],
+    )
+  })
+}
+
+test "the session gets the clearer version of a frame" with scenarios {
+  with_tool(() => {
+    expect_wide(
+      [
+        "{opening} 2583:d/1-25 2585:f 2586:g 2587:h@25",
+        "2580:a 2581:b@25 2583:d@25/0-1 2586:g 2587:h@25",
+      ],
+      [
+        (first_day, "{opening} 2583:d@25/0-1 2585:f 2586:g 2587:h@25"),
+        ("unmatched/02-undated.tape", "2583:d/1-25"),
+      ],
+      [
+        "{first_day} 1 0:01:26:03 0:01:26:04 1 missing frame, 2 flagged blocks",
+        "unmatched/02-undated.tape 1 0:01:26:03 0:01:26:03 1 unmatched frame, 25 flagged blocks",
+      ],
+    )
+  })
+}
+
+test "two captures that agree beat a garbled frame at the edge of their overlap" with scenarios {
+  with_tool(() => {
+    shorter = "{opening} 2583:d 2584:e@25/6-6"
+    expect_wide(
+      ["{opening} 2583:d 2584:X@25 2585:f 2586:g 2587:h@25", shorter, shorter],
+      [
+        (first_day, "{shorter} 2585:f 2586:g 2587:h@25"),
+        ("unmatched/02-1994-12-25.tape", "2584:X@25"),
+      ],
+      [
+        "{first_day} 1 0:01:26:04 0:01:26:04 1 flagged block",
+        "unmatched/02-1994-12-25.tape 1 0:01:26:04 0:01:26:04 1 unmatched frame",
+      ],
+    )
   })
 }
 
