@@ -14,6 +14,10 @@ pub data Position {
   is_unmatched: Bool = false,
 }
 
+fn Position.is_before(self, other: Position) -> Bool {
+  (@run, @counter) < (other.run, other.counter)
+}
+
 // Positions in the order of the tape. If a reel isn't linked to the longest capture, nothing says
 // where on the tape it is, and its runs are only counted from its own start.
 //
@@ -24,6 +28,7 @@ pub data Reel { positions: List<Position>, is_linked: Bool, is_set_aside: Bool =
 // are set aside.
 pub fn line_up(catalog: Catalog) -> List<Reel> {
   claim uses_each_frame_once(catalog, result)
+  claim every reel in result { has_each_place_once(reel.positions) }
 
   evidence = Evidence.gather(catalog)
   spare = stalls.spare_repeats(evidence)
@@ -100,4 +105,9 @@ fn uses_each_frame_once(catalog: Catalog, reels: [Reel]) -> Bool {
   }
 
   not is_used.has(false)
+}
+
+// Each position has a later run or counter than the one before, so no frame is shown twice.
+fn has_each_place_once(positions: [Position]) -> Bool {
+  every at in 1..positions.size { positions[at - 1].is_before(positions[at]) }
 }

@@ -429,6 +429,44 @@ test "whatever decks do, the pictures of two places are never mixed" (seed: Int)
   }
 }
 
+// A point for each block that a capture has unflagged in any of the frames.
+fn true_points(frames: [FrameId], catalog: Catalog, truth: [Showing]) -> Int {
+  var seen = Set<(Int, Int)>()
+  for frame in frames {
+    for index, fault in truth[frame].damage.blocks.bytes {
+      if fault != '-' { seen.add((catalog.entries[frame].capture, index)) }
+    }
+  }
+
+  seen.size
+}
+
+test "whatever decks do, the sessions get the best version of each frame, and no other" (
+  seed: Int,
+) {
+  var rng = random.new(seed)
+  for _ in 0..draws_per_seed {
+    tape = drawing.draw_tape(edit rng, most_pictures: 6)
+    captures = List.filled_by(rng.between(1, 3), _ => {
+      played = drawing.draw_wandering(edit rng, tape, may_hide_jumps: true)
+      drawing.draw_damage(edit rng, played, Damage.all)
+    })
+
+    (catalog, truth) = drawing.catalog_and_truth(captures)
+    all = line_up(catalog)
+      .filter(reel => reel.is_linked)
+      .flat_map(reel => reel.positions.map(at => (at, reel.is_set_aside)))
+    for _, rivals in all.group_by(((at, _)) => (at.run, at.counter)) {
+      are_set_aside = rivals
+        .sorted_by(((at, _)) => (-true_points(at.copies, catalog, truth), at.copies.sorted()))
+        .map(((_, is_set_aside)) => is_set_aside)
+      expected = List.filled_by(rivals.size, rank => rank > 0)
+      if are_set_aside != expected { Console.print(drawing.describe(captures)) }
+      expect are_set_aside == expected
+    }
+  }
+}
+
 test "given a clean capture, a damaged frame that leads to a picture is never mixed" (seed: Int) {
   var rng = random.new(seed)
   for _ in 0..draws_per_seed {
