@@ -1,11 +1,6 @@
 # Notes
 
 ## Open questions
-- **Should a session have both versions of a frame that can't be matched?** On a worn patch, one
-  capture may have a wholly flagged frame where another has a good one, with no frame nearby that
-  both show without a gap. Only the counter says that they're copies, so both stay in the session,
-  or the good one goes in `unmatched`, and they're listed. The two-hour sample has five such frames
-  in its sessions. Should a session keep just the clearer one, and set the other aside?
 - **When may the report say that nothing needs to be captured again?** It does so when a capture
   ends in unreadable frames, however many, and when two captures share nothing, so that the footage
   between them is missing. Only the tables above that line show it. Should it warn instead?
@@ -20,13 +15,15 @@
 2. An unflagged copy of a block always beats a flagged one.
 3. When good copies disagree without a majority, the block is marked as doubtful.
 4. Frames are never matched by counter alone, so two different moments are never mixed.
-5. No footage is lost: every frame that can be read goes into exactly one session, and a session
-   never holds two dates.
+5. No footage is lost: every frame that can be read goes into exactly one session, which may be in
+   `unmatched`, and a session never holds two dates.
 6. Every frame that's still damaged, doubtful or missing is in the list to capture again.
 7. My captures and earlier results are never overwritten, and a run that fails leaves no half
    result.
 8. A stall, or a rewind that the blocks give away, never adds a run or a session, doubles a frame,
    or makes frames count as missing.
+9. The sessions that are lined up together never hold two frames of one run and counter.
+10. Versions of a frame are never mixed, and each is in a session or in `unmatched`.
 
 ## Other rules
 Lining up:
@@ -35,8 +32,7 @@ Lining up:
   the frames around them show that it's the same place on the tape, or when they're a stall, and
   never otherwise.
 - Two frames that mostly differ are still copies if they're between two matched frames, and their
-  blocks go to the vote. At the edge of an overlap they're kept apart and listed as unmatched, and
-  their blocks aren't marked as doubtful.
+  blocks go to the vote. At the edge of an overlap they're versions.
 - A counter that goes up by one is taken to mean the next frame on the tape, unless the blocks say
   otherwise.
 - Two frames mostly differ if more of the blocks that can be compared differ than agree. They also
@@ -67,10 +63,13 @@ Lining up:
   or was rewound where the blocks can't tell.
 - Captures that share no frame with the longest one, even through others, get sessions of their own
   at the end. Their runs are shown as `?`.
-- Frames that can't be matched to others of the same run and counter are listed as unmatched. They
-  go in the folder `unmatched`, unless they lead on to frames that nothing else has. Then both
-  versions stay in the session.
 - Runs are counted from the first frame that was captured.
+
+Versions:
+- A block that's doubtful in an input isn't flagged, so it scores.
+- Each counter is scored by itself. Versions that lose at counters in a row share a file in
+  `unmatched` if they were lined up as one stretch, and have one date. The files are in the tape's
+  order.
 
 Choosing:
 - When a capture's own copies are combined, exact repeats in a row count as one copy.
@@ -79,7 +78,6 @@ Choosing:
 - Naming a file twice is refused, but a copy of the file counts as another capture.
 - Without a majority, the bytes with most votes are kept. A tie goes to a copy that's marked good,
   and then to the capture that's named first, as does a choice among flagged copies.
-- A frame's blocks don't become doubtful because a frame that can't be matched to it differs.
 - A doubtful block in an input votes, but stays doubtful unless a good copy is in its majority.
 - A frame's date needs a majority of the copies that have one. Otherwise the frame is undated.
 

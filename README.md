@@ -27,6 +27,12 @@ Recaptures may be saved in a file each, or together in one file, which may go ba
 `cat` can join them. A file has one vote, however often it shows a frame: its own copies are
 combined first.
 
+Frames of one run and counter that can't be matched are *versions*. The session gets exactly one,
+whole, and its blocks don't become doubtful because another version differs. A version scores a
+point for each block that a capture has unflagged in it, once for each capture, and the most points
+win. A tie goes to the capture that's named first, and then to the earlier in that file. The other
+versions go in the folder `unmatched`, and are listed as unmatched frames.
+
 A deck may stall. Two frames in a row in one capture that have the same counter are the same frame,
 even at counter 0 or with nothing to compare, unless the blocks say otherwise. A repeat that's
 mostly wrong, and not flagged, is taken for a restart unless the frames around it show that it isn't
@@ -91,7 +97,8 @@ to replace a folder that has anything in it.
 
 ## What's checked on every run
 - Lining up has to put each frame that it's given at exactly one position, which has the frame's own
-  counter, or the program stops before it writes a session.
+  counter, or the program stops before it writes a session. So no version is lost.
+- It also stops if the sessions that are lined up together would have a run and counter twice.
 - A frame has to have the same counter and date when it's read again, or the capture is refused. The
   proof about dates relies on that check.
 

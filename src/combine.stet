@@ -102,12 +102,12 @@ fn Sources.write_reel(
 
   var outcomes = List<Outcome>()
   for file in files { outcomes.append(@write_session(edit writer, reel, file)) }
-  ReelSummary { files, stretches: recapture.find(outcomes), is_linked: reel.is_linked }
+  ReelSummary { files, stretches: recapture.find(outcomes), is_linked: reel.chain == 0 }
 }
 
-spec fn describes(outcome: Outcome, position: Position, frame: Frame) -> Bool {
+spec fn describes(outcome: Outcome, reel: Reel, position: Position, frame: Frame) -> Bool {
   outcome.run == position.run
-    and outcome.is_unmatched == position.is_unmatched
+    and outcome.is_unmatched == reel.is_set_aside
     and outcome.counter == frame.counter
     and outcome.flagged == frame.blocks.count(block => block.mark == :flagged)
     and outcome.doubtful == frame.blocks.count(block => block.mark == :doubtful)
@@ -139,7 +139,7 @@ fn Sources.write_session(
     result.size == file.session.end - file.session.start and every at, outcome in result {
       any Sources.best_frame(_, position) returned frame {
         reel.positions.get(file.session.start + at) == position
-          and describes(outcome, position, frame)
+          and describes(outcome, reel, position, frame)
       }
     }
   }
@@ -154,7 +154,7 @@ fn Sources.write_session(
         counter: frame.counter,
         flagged: frame.count(:flagged),
         doubtful: frame.count(:doubtful),
-        is_unmatched: position.is_unmatched,
+        is_unmatched: reel.is_set_aside,
       })
     }
   })

@@ -128,8 +128,7 @@ fn Pieces.enclosed_frames(self) -> List<(FrameId, FrameId)> {
 }
 
 // A blue screen has no landmarks. So given the pieces of one run, this joins those whose blocks
-// agree and never differ. It returns the pieces that are left, in order of their first counters. A
-// tie goes to the longer piece, then to the one with more copies, and then to the earlier capture.
+// agree and never differ. It returns the pieces that are left.
 pub fn Pieces.join_lookalikes(edit self, run: [PieceId]) -> List<PieceId> {
   var open = List<PieceId>()
   for id in run.sorted_by(piece => @by_id[piece].first) {
@@ -143,10 +142,7 @@ pub fn Pieces.join_lookalikes(edit self, run: [PieceId]) -> List<PieceId> {
     if lookalike is some(at) { open[at] = @join(open[at], id) } else { open.push(id) }
   }
 
-  run.filter(piece => @by_id.has(piece)).sorted_by(id => {
-    piece = @by_id[id]
-    (piece.first, -piece.last, -piece.copies.values().sum(frames => frames.size), id)
-  })
+  run.filter(piece => @by_id.has(piece))
 }
 
 // Compares two pieces at each counter that both have.

@@ -5,35 +5,37 @@ import ./format { Counter }
 import ./order
 import ./pieces { Piece, Pieces }
 import ./stalls
+import ./versions
 
 pub data Position {
   run: Int,  // The first is 1.
   counter: Counter,
-  copies: List<FrameId>,
-  // Other frames have this run and counter too, but their blocks don't show them to be copies.
-  is_unmatched: Bool = false,
+  copies: List<FrameId>,  // In the catalog's order.
 }
 
-fn Position.is_before(self, other: Position) -> Bool {
-  (@run, @counter) < (other.run, other.counter)
-}
+// Places sort in the order of the tape.
+pub fn Position.place(self) -> (Int, Counter) { (@run, @counter) }
 
-// Positions in the order of the tape. If a reel isn't linked to the longest capture, nothing says
-// where on the tape it is, and its runs are only counted from its own start.
+// Positions in the order of the tape. Reels of one `chain` were lined up together. Chain 0 is the
+// longest capture's. Nothing says where another is, and its runs are counted from its own start.
 //
-// One that's set aside has only counters that another reel has too, and couldn't be matched to it.
-pub data Reel { positions: List<Position>, is_linked: Bool, is_set_aside: Bool = false }
+// One that's set aside has only versions that lost to those in its chain's main reel.
+pub data Reel { positions: List<Position>, chain: Size, is_set_aside: Bool = false }
 
-// The first reel is the tape itself. Then come any that aren't linked to it, and last those that
-// are set aside.
+// Returns the main reel of each chain, in order, and then those that are set aside.
 pub fn line_up(catalog: Catalog) -> List<Reel> {
   claim uses_each_frame_once(catalog, result)
   claim every reel in result { has_each_place_once(reel.positions) }
 
   evidence = Evidence.gather(catalog)
   spare = stalls.spare_repeats(evidence)
-  reels = if spare.is_empty() { arrange(evidence) } else { arrange_without(catalog, spare) }
+  pieces = if spare.is_empty() { arrange(evidence) } else { arrange_without(catalog, spare) }
+  reels = versions.keep_best(catalog, pieces)
   if not uses_each_frame_once(catalog, reels) { panic("lining up lost or misplaced a frame") }
+  if not reels.all(reel => has_each_place_once(reel.positions)) {
+    panic("lining up doubled a frame")
+  }
+
   reels
 }
 
@@ -54,41 +56,24 @@ fn arrange_without(catalog: Catalog, spare: Map<FrameId, List<FrameId>>) -> List
   reels
 }
 
+// Returns a reel for each piece. Those of one chain may overlap.
 fn arrange(evidence: Evidence) -> List<Reel> {
-  var pieces = Pieces.assemble(evidence), reels = List<Reel>(), set_aside = List<Reel>()
+  var pieces = Pieces.assemble(evidence), reels = List<Reel>()
   for index, chain in order.chains(evidence.catalog, pieces.piece_of) {
-    var main = Reel { positions: [], is_linked: index == 0 }
     for at, run in chain.runs {
-      var reached = -1
       for id in pieces.join_lookalikes(run) {
-        piece = pieces.by_id[id]
-        positions = positions_in(piece, at + 1, reached)
-        if piece.last <= reached {
-          set_aside.push(Reel { positions, is_linked: main.is_linked, is_set_aside: true })
-        } else {
-          main.positions.append(positions)
-          reached = piece.last
-        }
+        reels.push(Reel { positions: positions_in(pieces.by_id[id], at + 1), chain: index })
       }
     }
-
-    reels.push(main)
   }
 
-  reels.append(set_aside)
   reels
 }
 
-// Earlier pieces of the run cover the counters up to `reached`.
-fn positions_in(piece: Piece, run: Int, reached: Int) -> List<Position> {
+fn positions_in(piece: Piece, run: Int) -> List<Position> {
   List.filled_by(piece.copies.size, at => {
     counter = piece.first + at
-    Position {
-      run,
-      counter,
-      copies: piece.copies[counter].sorted(),
-      is_unmatched: counter <= reached,
-    }
+    Position { run, counter, copies: piece.copies[counter].sorted() }
   })
 }
 
@@ -109,5 +94,5 @@ fn uses_each_frame_once(catalog: Catalog, reels: [Reel]) -> Bool {
 
 // Each position has a later run or counter than the one before, so no frame is shown twice.
 fn has_each_place_once(positions: [Position]) -> Bool {
-  every at in 1..positions.size { positions[at - 1].is_before(positions[at]) }
+  every at in 1..positions.size { positions[at - 1].place() < positions[at].place() }
 }

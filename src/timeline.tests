@@ -17,7 +17,7 @@ fn lined_up(sketches: [Str]) -> Text {
             .map(position => {
               letters =
                 position.copies.map(frame => "{Char(u8(65 + catalog.entries[frame].capture))}")
-              "{position.counter}{letters.join("")}{if position.is_unmatched { "?" } else { "" }}"
+              "{position.counter}{letters.join("")}{if reel.is_set_aside { "?" } else { "" }}"
             })
             .join(" ")
         })
@@ -44,8 +44,33 @@ test "frames that fit nowhere are kept, but set aside" {
   expect lined_up(["0:a 1:b", "0:x 1:y"]) == "0A 1A | 0B 1B"
 }
 
-test "pieces that overlap without matching both stay in the tape" {
-  expect lined_up(["0:a 1:b 2:- 4:e", "0:a 2:c 3:d 4:e"]) == "0AB 1A 2A 2B? 3B 4AB"
+test "where pieces overlap without matching, only the worse version is set aside" {
+  expect lined_up(["0:a 1:b 2:- 4:e", "0:a 2:c 3:d 4:e"]) == "0AB 1A 2B 3B 4AB | 2A?"
+}
+
+test "each counter has its own best version, and no reel that's set aside has a gap" {
+  expect lined_up(["0:a 2:c 3:- 4:e 5:f 9:j", "0:a 2:- 3:d 4:- 5:- 9:j"])
+    == "0AB 2A 3B 4A 5A 9AB | 2B? | 3A? | 4B? 5B?"
+}
+
+test "a tie between versions goes to the capture that's named first" {
+  expect lined_up(["0:a 1:b 2:x", "0:a 1:b 2:c 3:d"]) == "0AB 1AB 2A 3B | 2B?"
+}
+
+test "a capture scores once for each block that any of its copies has unflagged" {
+  start = "0:abc 1:def"
+  expect lined_up(["{start} 2:gh- 2:gh-", "{start} 2:xyz"]) == "0AB 1AB 2B | 2AA?"
+  expect lined_up(["{start} 2:xy-", "{start} 2:gh- 2:-hi"]) == "0AB 1AB 2BB | 2A?"
+  expect lined_up(["{start} 2:xy-", "{start} 2:g?h?i?"]) == "0AB 1AB 2B | 2A?"
+
+  // Only a repeat that's left out of lining up has the last block.
+  stall = "2:gh- ".repeat(40) + "2:--i 2:gh-"
+  expect lined_up(["{start} 2:xy-", "{start} {stall}"]) == "0AB 1AB 2{"B".repeat(42)} | 2A?"
+}
+
+test "captures that aren't linked to the rest have versions of their own" {
+  expect lined_up(["0:a 1:b 2:c 3:d", "0:p 1:q 2:r", "0:p 1:q 2:X"])
+    == "0A 1A 2A 3A | 0BC 1BC 2B | 2C?"
 }
 
 test "a deck that stalls on a frame hasn't restarted its counter" {
@@ -119,7 +144,7 @@ test "ends that differ are kept apart even if a third capture joins the two" {
   expect lined_up(["2:c 3:d", "0:a 1:b 2:c", "0:a 1:b 2:c 3:x"]) == "0BC 1BC 2ABC 3A | 3C?"
 
   // The first capture's only match is garbled.
-  expect lined_up(["0:xyz 1:dXY", "1:d-- 2:ghi", "0:abc 1:def 2:ghi"]) == "0C 1ABC 2BC | 0A?"
+  expect lined_up(["0:xyz 1:dXY", "1:d-- 2:ghi", "0:abc 1:def 2:ghi"]) == "0A 1ABC 2BC | 0C?"
 }
 
 test "another capture shows that a gap was a rewind over a restart" {
@@ -141,7 +166,7 @@ test "a garbled repeat is no restart if another capture plays straight through" 
 
 test "a strip whose ends match two recordings is cut where one of them goes another way" {
   expect lined_up(["0:abc 1:GH- 2:JKL", "0:abc 1:--f", "0:abc 1:def", "2:JKL"])
-    == "0ABC 1BC 1A? 2AD"
+    == "0ABC 1BC 2AD | 1A?"
 }
 
 test "no frames make no reels" { expect line_up(Catalog.new(1)) == [] }
@@ -155,8 +180,14 @@ test "the check rejects a frame that's lost, repeated or under another counter" 
     (1, [0, 1][..], false),
   )
   position = Position { run: 1, counter, copies: copies.map(frame => FrameId(frame)) }
-  expect uses_each_frame_once(catalog, [Reel { positions: [position], is_linked: true }])
-    == is_right
+  expect uses_each_frame_once(catalog, [Reel { positions: [position], chain: 0 }]) == is_right
+}
+
+test "the check rejects a place that's doubled or out of order" {
+  (run, counter, is_right) =
+    each((2, 6, true), (3, 0, true), (2, 5, false), (2, 4, false), (1, 6, false))
+  first = Position { run: 2, counter: 5, copies: [] }
+  expect has_each_place_once([first, Position { run, counter, copies: [] }]) == is_right
 }
 
 // Returns the true position of each copy, for each position of each reel.
@@ -453,12 +484,17 @@ test "whatever decks do, the sessions get the best version of each frame, and no
     })
 
     (catalog, truth) = drawing.catalog_and_truth(captures)
-    all = line_up(catalog)
-      .filter(reel => reel.is_linked)
-      .flat_map(reel => reel.positions.map(at => (at, reel.is_set_aside)))
-    for _, rivals in all.group_by(((at, _)) => (at.run, at.counter)) {
+    var by_place = Map<(Int, Int, Int), List<(List<FrameId>, Bool)>>()
+    for reel in line_up(catalog) {
+      for at in reel.positions {
+        place = (reel.chain, at.run, at.counter)
+        by_place.get_or_insert(place, []).push((at.copies.sorted(), reel.is_set_aside))
+      }
+    }
+
+    for _, rivals in by_place {
       are_set_aside = rivals
-        .sorted_by(((at, _)) => (-true_points(at.copies, catalog, truth), at.copies.sorted()))
+        .sorted_by(((copies, _)) => (-true_points(copies, catalog, truth), copies[0]))
         .map(((_, is_set_aside)) => is_set_aside)
       expected = List.filled_by(rivals.size, rank => rank > 0)
       if are_set_aside != expected { Console.print(drawing.describe(captures)) }
