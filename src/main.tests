@@ -377,6 +377,34 @@ test "two captures that agree beat a garbled frame at the edge of their overlap"
   })
 }
 
+const eight_frames = "{opening} 2583:d 2584:e@25 2585:f 2586:g 2587:h@25"
+
+test "a garbled repeat in the only capture adds no run" with scenarios {
+  with_tool(() => {
+    expect_wide(
+      ["{opening} 2583:d 2584:e@25 2584:X@25 2585:f 2586:g 2587:h@25"],
+      [(first_day, eight_frames), ("unmatched/02-1994-12-25.tape", "2584:X@25")],
+      ["unmatched/02-1994-12-25.tape 1 0:01:26:04 0:01:26:04 1 unmatched frame"],
+    )
+  })
+}
+
+test "a garbled repeat of a run's last frame adds no run" with scenarios {
+  with_tool(() => {
+    second = "0:p 1:q@26 2:r@26 3:s"
+    whole = "{eight_frames} {second}"
+    expect_wide(
+      [whole, whole, "{eight_frames} 2587:X@25 {second}"],
+      [
+        (first_day, eight_frames),
+        (second_day, second),
+        ("unmatched/03-1994-12-25.tape", "2587:X@25"),
+      ],
+      ["unmatched/03-1994-12-25.tape 1 0:01:26:07 0:01:26:07 1 unmatched frame"],
+    )
+  })
+}
+
 fn refusal(message: Str) -> CommandResult {
   CommandResult { exit_code: 1, stderr: "tapemend: {message}\n" }
 }
