@@ -580,6 +580,74 @@ test "where the first deck plays through, the others' frames may be mostly wrong
   }
 }
 
+// Expects each frame in its true run, whether it's kept or set aside.
+fn expect_true_runs(captures: [List<Showing>]) {
+  (catalog, truth) = drawing.catalog_and_truth(captures)
+  is_right = line_up(catalog).all(reel => {
+    reel.chain == 0 and reel.positions.all(at => at.copies.all(id => truth[id].spot.run == at.run))
+  })
+
+  if not is_right { Console.print(drawing.describe(captures)) }
+  expect is_right
+}
+
+// Picks a frame, and if it's allowed, adds a repeat that mostly differs, before or after it.
+fn add_garbled_repeat(edit rng: Rng, edit captures: List<List<Showing>>, allows: fn(Spot) -> Bool) {
+  edit capture = captures[rng.below(captures.size)]
+  at = rng.below(capture.size)
+  spot = capture[at].spot
+  if spot.counter > 0 and capture[at].damage == :clean and allows(spot) {
+    damage: Damage = if rng.chance(0.5) { :mostly_wrong } else { :all_wrong }
+    capture.insert(at + rng.below(2), Showing { spot, damage })
+  }
+}
+
+test "however many repeats are garbled, each frame is in its true run" (seed: Int) {
+  var rng = random.new(seed)
+  for _ in 0..draws_per_seed {
+    tape = drawing.draw_tape(edit rng, most_pictures: 6)
+    var captures = List.filled(rng.between(1, 3), drawing.draw_damage(edit rng, tape, [:clean]))
+    for _ in 0..rng.between(1, 8) { add_garbled_repeat(edit rng, edit captures, _ => true) }
+    expect_true_runs(captures)
+  }
+}
+
+test "a garbled repeat adds no run, though decks also stall, skip and are rewound" (seed: Int) {
+  var rng = random.new(seed)
+  for _ in 0..draws_per_seed {
+    var captures = draw_captures(edit rng, drawing.draw_tape(edit rng, most_pictures: 16))
+
+    // These tapes are so short that one or two frames at a seam may be all that places a part.
+    seams = drawing.seams(captures)
+    add_garbled_repeat(edit rng, edit captures, spot => {
+      not [-1, 0, 1].any(side => seams.has(spot.place + side))
+    })
+
+    expect_true_runs(captures)
+  }
+}
+
+test "a skip to the same counter of the next run is a restart, if others show it" (seed: Int) {
+  var rng = random.new(seed)
+  for _ in 0..draws_per_seed {
+    tape = drawing.long_tape([20, 20])
+    counter = rng.between(5, 14)
+    skipping = tape[..=counter] + tape[20 + counter..]
+
+    // The other capture has either run or both, and may drop a frame just beside the repeat.
+    (start, end) = [(0, 20), (20, 40), (0, 40)][rng.below(3)]
+    var captures = [skipping, copy tape[start..end]].map(spots => {
+      lost = counter + [-2, -1, 1, 2, 20][rng.below(5)]
+      drawing.draw_damage(edit rng, spots.filter(spot => spot.counter != lost), [:clean])
+    })
+
+    // Any nearer, and either repeat could be the restart.
+    add_garbled_repeat(edit rng, edit captures, spot => (spot.counter - counter).abs() > 4)
+    rng.shuffle(edit captures)
+    expect_true_runs(captures)
+  }
+}
+
 // Each capture is a list of stretches, such as "0-9 5-7", which gives their first and last places.
 fn expect_true_stretches(lengths: [Int], captures: [Str]) {
   tape = drawing.long_tape(lengths)
@@ -627,4 +695,19 @@ test "whatever order a file has its recaptures in, the tape comes out as it is" 
     captures.push(drawing.draw_recaptures(edit rng, tape))
     expect_true_tape(captures.map(spots => spots.map(spot => Showing { spot, damage: :clean })))
   }
+}
+
+test "garbled repeats add no run to a file of recaptures, even at their ends" (seed: Int) {
+  var rng = random.new(seed)
+  tape = drawing.long_tape(List.filled_by(rng.between(2, 3), _ => rng.between(600, 900)))
+  played = [drawing.draw_dropouts(edit rng, tape), drawing.draw_recaptures(edit rng, tape)]
+  var captures = played
+    .filter(spots => not spots.is_empty())
+    .map(spots => spots.map(spot => Showing { spot, damage: :clean }))
+  seams = drawing.seams(captures)
+  for attempt in 0..500 {
+    add_garbled_repeat(edit rng, edit captures, spot => attempt < 20 or seams.has(spot.place))
+  }
+
+  expect_true_runs(captures)
 }
