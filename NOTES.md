@@ -4,11 +4,8 @@
 - **When may the report say that nothing needs to be captured again?** It does so when a capture
   ends in unreadable frames, however many, and when two captures share nothing, so that the footage
   between them is missing. Only the tables above that line show it. Should it warn instead?
-- **Is a repeat that's mostly wrong a restart?** The blocks say that it's no stall, so it's taken
-  for a restart, unless another capture plays straight through or the frames lead back to where they
-  were. At a high counter, a garbled repeat is far likelier than a restart that lands on the same
-  number, and this adds a run with many missing frames, even on a run's last frame where two other
-  captures go straight on to the restart. Should it be set aside as unmatched instead?
+- **How many other frames show that a repeat is a restart?** One that differs may just be garbled
+  too, so it takes two, or a capture that passes a restart on its way from one side to the other.
 
 ## Rules that must always hold
 1. Every block that I get comes from the same position in one of my captures.
@@ -37,9 +34,13 @@ Lining up:
   otherwise.
 - Two frames mostly differ if more of the blocks that can be compared differ than agree. They also
   do if that's so of two or more blocks in front of a still background.
-- The blocks say that a repeated counter isn't a stall if the frames mostly differ, there or where
-  the frames around it overlap another capture. But if another capture plays straight through, and
-  matches on both sides, the repeat is a garbled copy and goes to the vote.
+- A repeated counter isn't an ordinary stall if the frames mostly differ, there or where the frames
+  around it overlap another capture. If another capture plays straight through, and matches on both
+  sides, the repeat goes to the vote all the same. Otherwise it's a restart at counter 0.
+- Above 0 it's only a restart if its two sides, with what's matched to them or is a dropout away,
+  mostly differ at two counters of other frames, or if the captures play from one side to the other
+  by way of a restart. A dropout or a restart that may be a rewind doesn't count. Of two repeats
+  that could each be the restart, it's the later in its file, or the one in the later capture.
 - After its first second, a stall is lined up by its last frame, and those that mostly differ or are
   the clearest yet. All its repeats go to the vote.
 - Neither a blue screen nor a single plain frame shows that a capture was rewound.
@@ -70,6 +71,7 @@ Versions:
 - Each counter is scored by itself. Versions that lose at counters in a row share a file in
   `unmatched` if they were lined up as one stretch, and have one date. The files are in the tape's
   order.
+- Once a counter has 30 versions, further lone frames of a blue screen are only compared with those.
 
 Choosing:
 - When a capture's own copies are combined, exact repeats in a row count as one copy.

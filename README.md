@@ -35,8 +35,9 @@ versions go in the folder `unmatched`, and are listed as unmatched frames.
 
 A deck may stall. Two frames in a row in one capture that have the same counter are the same frame,
 even at counter 0 or with nothing to compare, unless the blocks say otherwise. A repeat that's
-mostly wrong, and not flagged, is taken for a restart unless the frames around it show that it isn't
-one.
+mostly wrong, and not flagged, goes to the vote if another capture plays straight through it.
+Otherwise the two frames are versions, unless the counter is 0 or the blocks of other frames show
+that they're in different runs. So a real restart that lands on the same counter can be missed.
 
 A deck may be rewound. If the counter falls back, and the blocks show a place that this or another
 capture has too, it's no restart, and the place is written once. Where the blocks can't tell a

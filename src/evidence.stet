@@ -155,7 +155,7 @@ fn Evidence.without_false_gaps(
   }
 
   false_gaps = compared.filter(((before_gap, theirs)) => {
-    found = @overlap(before_gap, theirs).map(((_, likeness)) => likeness)
+    found = @telling_overlap(before_gap, theirs).map(((_, likeness)) => likeness)
     found.last_where(likeness => likeness is :same | :different) == :different
   })
 
@@ -165,7 +165,7 @@ fn Evidence.without_false_gaps(
 // Counts the places that a later pass plays again. It's 0 if the two are different recordings.
 fn Evidence.replay_length(self, earlier: Span, later: Span) -> Int {
   var same = Set<Counter>(), different = Set<Counter>(), since_same = Set<Counter>()
-  for (frame, likeness) in @overlap(later, earlier) {
+  for (frame, likeness) in @telling_overlap(later, earlier) {
     counter = @catalog.entries[frame].counter
     if likeness == :same {
       same.add(counter)
@@ -264,4 +264,23 @@ pub fn Evidence.compare_copies(self, ours: [FrameId], theirs: [FrameId]) -> Like
 pub fn Evidence.overlap(self, ours: Span, theirs: Span) -> List<(FrameId, Likeness)> {
   spans.side_by_side(@catalog, ours, theirs)
     .map(((frame, others)) => (frame, @compare_copies(others.frames(), [frame])))
+}
+
+// The same, without the differences that a garbled repeat explains. Those don't speak against the
+// rest of an overlap.
+pub fn Evidence.telling_overlap(self, ours: Span, theirs: Span) -> List<(FrameId, Likeness)> {
+  var is_explained = Map<Counter, Bool>()
+  spans.side_by_side(@catalog, ours, theirs).filter_map(((frame, others)) => {
+    counter = @catalog.entries[frame].counter
+    likeness = @compare_copies(others.frames(), [frame])
+    is_garbled = likeness == :different
+      and counter > 0
+      and is_explained.get_or_insert_by(counter, () => @have_agreeing_repeats(frame, others.start))
+    if is_garbled { none } else { (frame, likeness) }
+  })
+}
+
+fn Evidence.have_agreeing_repeats(self, a: FrameId, b: FrameId) -> Bool {
+  (ours, theirs) = (spans.stall_at(@catalog, a).frames(), spans.stall_at(@catalog, b).frames())
+  ours.any(frame => theirs.any(other => @compare(frame, other) is :same | :alike))
 }

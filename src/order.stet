@@ -3,6 +3,7 @@
 //
 // When a capture steps from one piece to another and its counter doesn't rise, it has passed a
 // restart, unless it was rewound. It may have skipped others, so each step only gives a minimum.
+// The two sides of a garbled repeat come here as one piece.
 import graph { Graph }
 import ./catalog { Catalog, FrameId }
 import ./pieces { PieceId }

@@ -2,7 +2,7 @@
 // piece, frames that have the same counter are copies of each other.
 import ./catalog { Catalog, FrameId }
 import ./evidence { Evidence, Likeness }
-import ./format { Counter }
+import ./format { Counter, frames_per_second }
 import ./spans { Span }
 import ./strips
 
@@ -139,7 +139,12 @@ pub fn Pieces.join_lookalikes(edit self, run: [PieceId]) -> List<PieceId> {
       overlap.has(:alike) and not overlap.has(:different)
     })
 
-    if lookalike is some(at) { open[at] = @join(open[at], id) } else { open.push(id) }
+    // A garbled stall may give thousands of single frames, which is too many for all pairs.
+    if lookalike is some(at) {
+      open[at] = @join(open[at], id)
+    } else if @by_id[id].last > first or open.size < frames_per_second {
+      open.push(id)
+    }
   }
 
   run.filter(piece => @by_id.has(piece))

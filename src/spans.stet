@@ -42,6 +42,18 @@ pub fn around(spans: [Span], frame: FrameId) -> Span {
   spans[spans.partition_point(span => span.end <= frame)]
 }
 
+// Returns a frame and those around it in its capture that have its counter.
+pub fn stall_at(catalog: Catalog, frame: FrameId) -> Span {
+  entries = catalog.entries
+  own = (entries[frame].capture, entries[frame].counter)
+  before = entries[..frame].find_last_where(entry => (entry.capture, entry.counter) != own)
+  length = entries[frame..].find_where(entry => (entry.capture, entry.counter) != own)
+  Span {
+    start: before.map(at => at + 1) else 0,
+    end: length.map(size => frame + size) else entries.size,
+  }
+}
+
 // Returns the frames of `ours` whose counter `theirs` has too, each with their frames that have it.
 pub fn side_by_side(catalog: Catalog, ours: Span, theirs: Span) -> List<(FrameId, Span)> {
   start = showings(catalog, ours, catalog.entries[theirs.start].counter).start

@@ -18,10 +18,9 @@ pub fn find(evidence: Evidence) -> List<Span> {
   var all_cuts = List<FrameId>()
   uncut = through_stalls(evidence, is_start)
   for (ours, theirs) in anchored_pairs(evidence, uncut, uncut) {
-    overlap = evidence.overlap(ours, theirs)
-    matched = matched_part(evidence.catalog, overlap) else continue
+    matched = matched_part(evidence.catalog, evidence.telling_overlap(ours, theirs)) else continue
     for frame in matched.start + 1..matched.end { is_start[frame] = false }
-    all_cuts.append(cuts(overlap))
+    all_cuts.append(cuts(evidence.overlap(ours, theirs)))
   }
 
   for frame in all_cuts { is_start[frame] = true }

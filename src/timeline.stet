@@ -4,6 +4,7 @@ import ./evidence { Evidence }
 import ./format { Counter }
 import ./order
 import ./pieces { Piece, Pieces }
+import ./repeats
 import ./stalls
 import ./versions
 
@@ -59,9 +60,11 @@ fn arrange_without(catalog: Catalog, spare: Map<FrameId, List<FrameId>>) -> List
 // Returns a reel for each piece. Those of one chain may overlap.
 fn arrange(evidence: Evidence) -> List<Reel> {
   var pieces = Pieces.assemble(evidence), reels = List<Reel>()
-  for index, chain in order.chains(evidence.catalog, pieces.piece_of) {
+  labels = repeats.bridge(evidence, pieces)
+  by_label = pieces.by_id.keys().sorted().group_by(id => labels[id])
+  for index, chain in order.chains(evidence.catalog, pieces.piece_of.map(id => labels[id])) {
     for at, run in chain.runs {
-      for id in pieces.join_lookalikes(run) {
+      for id in pieces.join_lookalikes(run.flat_map(label => by_label[label])) {
         reels.push(Reel { positions: positions_in(pieces.by_id[id], at + 1), chain: index })
       }
     }

@@ -35,8 +35,8 @@ test "frames with no good block in common are matched through their neighbors" {
 }
 
 test "a blue screen is matched within its own run" {
-  expect lined_up(["0:x 1:y 0:b 1:b 2:b 0:b 1:b 2:z", "0:x 1:y 1:b 2:b 0:b 2:z"])
-    == "0AB 1AB / 0A 1AB 2AB / 0AB 1A 2AB"
+  expect lined_up(["1:x 2:y 0:b 1:b 2:b 0:b 1:b 2:z", "1:x 2:y 1:b 2:b 0:b 2:z"])
+    == "1AB 2AB / 0A 1AB 2AB / 0AB 1A 2AB"
 }
 
 test "frames that fit nowhere are kept, but set aside" {
@@ -93,10 +93,40 @@ test "a stall beside a garbled frame changes nothing" {
 test "the same counter twice is a restart if the blocks say so" {
   expect lined_up(["0:a 0:b 0:-"]) == "0A / 0AA"
   expect lined_up(["0:a 0:- 0:b"]) == "0AA / 0A"
-  expect lined_up(["0:a 1:b 1:y 2:z", "0:a 1:b 1:y 2:z"]) == "0AB 1AB / 1AB 2AB"
 
   // The second capture skips a restart. Its flagged frame is given away by the next one.
   expect lined_up(["0:a 1:b 2:c 0:x 1:y 2:z", "0:a 1:b 1:- 2:z"]) == "0AB 1AB 2A / 0A 1AB 2AB"
+}
+
+test "a repeat above 0 that nothing else speaks of gives versions, and the first wins a tie" {
+  expect lined_up(["0:a 1:b 1:y 2:z", "0:a 1:b 1:y 2:z"]) == "0AB 1AB 2AB | 1AB?"
+  kept = line_up(catalog_of(["4:ab 5:c- 5:XY 5:VW 6:de"]))[0].positions
+  expect kept.map(position => position.copies) == [[0], [2], [4]]
+}
+
+test "a repeat is a restart if two other frames differ between its sides, even beyond a dropout" {
+  skipping = "4:a 5:b 5:w 6:x 7:y 8:z"
+  expect lined_up([skipping, "4:a 5:b 6:c 7:d"]) == "4AB 5AB 6B 7B / 5A 6A 7A 8A"
+  expect lined_up([skipping, "4:a 7:d 8:e"]) == "4AB 5A 7B 8B / 5A 6A 7A 8A"
+  expect lined_up(["3:p {skipping}", "3:u 4:v 5:w"]) == "3A 4A 5A / 3B 4B 5AB 6A 7A 8A"
+  expect lined_up([skipping, "4:a 5:b 6:c"]) == "4AB 5AB 6A 7A 8A | 5A? | 6B?"
+}
+
+test "a repeat is a restart if another capture passes one between its sides" {
+  whole = "86:a 87:b 0:p 87:y 88:z"
+  expect lined_up([whole, "86:a 87:b 87:y 88:z"]) == "86AB 87AB / 0A 87AB 88AB"
+  expect lined_up([whole, "86:a 87:b 87:X 87:y 88:z"]) == "86AB 87AB / 0A 87AB 88AB | 87B?"
+}
+
+test "a garbled repeat doesn't keep the frames beside it from matching" {
+  expect lined_up(["4:a 5:b 5:X 6:c", "4:a 5:b 5:Y 6:c"]) == "4AB 5AB 6AB | 5A? | 5B?"
+  expect lined_up(["7:a 8:b 0:p 8:X 8:b 0:p 1:q"]) == "7A 8AA / 0AA 1A | 8A?"
+}
+
+test "a skip or a rewind into another run is no evidence against a garbled repeat" {
+  expect lined_up(["0:a 1:b 5:c 5:X 6:d 0:p 1:q 6:d 0:p 1:q"]) == "0A 1A 5A 6AA / 0AA 1AA | 5A?"
+  expect lined_up(["4:a 5:b 30:c 50:d 51:e 0:p 50:q 51:r", "4:a 5:b 5:X 50:q 51:r"])
+    == "4AB 5AB 30A 50A 51A / 0A 50AB 51AB | 5B?"
 }
 
 test "a rewind may land on or leave from a frame that has nothing to compare" {

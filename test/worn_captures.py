@@ -3,6 +3,7 @@
 
 One would take minutes if its repeats, or its gaps, were all compared with each other.
 """
+import glob
 import os
 import random
 import struct
@@ -33,7 +34,7 @@ def clean(counters):
     return [frame(counter, picture(counter)) for counter in counters]
 
 
-def check(name, captures, tape):
+def check(name, captures, tape, set_aside=0):
     paths = [f"{name}-{index}" for index in range(len(captures))]
     for path, frames in zip(paths, captures):
         with open(path, "wb") as file:
@@ -41,7 +42,9 @@ def check(name, captures, tape):
 
     command = [os.environ["PROGRAM"], "combine", *paths, "--out", name]
     subprocess.run(command, stdout=subprocess.DEVNULL, check=True, timeout=30)
-    assert sorted(os.listdir(name)) == ["01-undated.tape", "report.txt"], name
+    folders = ["unmatched"] if set_aside else []
+    assert sorted(os.listdir(name)) == ["01-undated.tape", "report.txt", *folders], name
+    assert len(glob.glob(f"{name}/unmatched/*")) == set_aside, name
     with open(f"{name}/01-undated.tape", "rb") as file:
         assert file.read() == b"".join([HEADER, *tape]), name
 
@@ -54,6 +57,12 @@ def stalls():
             stalled = tape[:4] + stall + tape[5:]
             for others, captures in enumerate([[], [tape], [stalled]]):
                 check(f"stall-{shown}-{wrong}-{others}", [stalled, *captures], tape)
+
+
+def garbled_stall():
+    tape = clean(range(10))
+    stall = [frame(4, picture(4), wrong=1.0) for _ in range(HALF_AN_HOUR)]
+    check("garbled", [tape[:5] + stall + tape[5:]], tape, set_aside=len(stall))
 
 
 def gaps():
@@ -70,4 +79,5 @@ def gaps():
 
 
 stalls()
+garbled_stall()
 gaps()
