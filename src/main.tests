@@ -283,11 +283,13 @@ test "recaptures can be put in one file by joining their files" with scenarios {
 const wide_shape = Shape { block_count: 26, block_size: 2 }
 
 // In these sketches a letter is a whole picture of 26 blocks, and "7:a/0-2" has three flagged.
+// # is a frame that can't be read.
 fn wide_file(sketch: Str) -> List<u8> {
   format.encode_header(wide_shape) + sketch.words().list().flat_map(word => wide_frame(word))
 }
 
 fn wide_frame(word: Str) -> List<u8> {
+  if word == "#" { return List.filled(wide_shape.frame_size(), u8('#')) }
   (narrow, range) = word.cut('/')
   ends = (range else "").split('-').filter_map(digits => digits.to_int())
   frame = frames_of(narrow)[0]
@@ -401,6 +403,43 @@ test "a garbled repeat of a run's last frame adds no run" with scenarios {
         ("unmatched/03-1994-12-25.tape", "2587:X@25"),
       ],
       ["unmatched/03-1994-12-25.tape 1 0:01:26:07 0:01:26:07 1 unmatched frame"],
+    )
+  })
+}
+
+test "the report warns of a session that wasn't placed, and of an unreadable start" with scenarios {
+  with_tool(() => {
+    (first, second) = ("{opening} 2583:d 2584:e@25/6-6", "2586:g 2587:h@25")
+    expect_wide(
+      ["# # {first}", second],
+      [(first_day, first), ("02-1994-12-25.tape", second)],
+      [
+        "{first_day} 1 0:01:26:04 0:01:26:04 1 flagged block",
+        "",
+        "Footage may be missing: 02-1994-12-25.tape couldn't be placed.",
+        "Footage may be missing: c1.tape begins with unreadable frames.",
+      ],
+    )
+  })
+}
+
+test "the report warns of an unreadable tail that no capture covers" with scenarios {
+  with_tool(() => {
+    longer = "{opening} 2583:d 2584:e@25 2585:f 2586:g"
+    expect_wide(
+      ["{opening} 2583:d 2584:e@25 # # #", longer],
+      [(first_day, longer)],
+      ["Footage may be missing: c1.tape ends with unreadable frames."],
+    )
+  })
+}
+
+test "unreadable ends that another capture covers need no warning" with scenarios {
+  with_tool(() => {
+    expect_wide(
+      ["# # 2582:c@25 2583:d 2584:e@25 # # #", eight_frames],
+      [(first_day, eight_frames)],
+      ["Nothing needs to be captured again."],
     )
   })
 }
