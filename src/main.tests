@@ -444,6 +444,75 @@ test "unreadable ends that another capture covers need no warning" with scenario
   })
 }
 
+// A capture of up to 8 places, with unreadable frames around them. If it has garbled ends, its
+// first and last readable frames are repeats that go in `unmatched`.
+data Excerpt { start: Few, length: Few, leading: Few, trailing: Few, has_garbled_ends: Bool }
+type Few = Int where 0 <= it <= 8
+
+fn Excerpt.end(self) -> Int { @start + @length }
+
+fn Excerpt.sketch(self, index: Int) -> Text {
+  var words = "# ".repeat(@leading)
+  for place in @start..@end() {
+    counter = if place < 6 { 2580 + place } else { place - 6 }
+    garbled: Text = if @has_garbled_ends and counter > 0 { "{counter}:{index}@25/0-3 " } else { "" }
+    if place == @start { words.add(garbled) }
+    words.add("{counter}:{Char(u8(97 + place))}@25 ")
+    if place == @end() - 1 { words.add(garbled) }
+  }
+
+  words + "# ".repeat(@trailing)
+}
+
+// Returns the first place and the end of each stretch that overlapping excerpts make.
+fn linked_stretches(excerpts: [Excerpt]) -> List<(Int, Int)> {
+  var found = List<(Int, Int)>()
+  for next in excerpts.filter(excerpt => excerpt.length > 0).sorted_by(excerpt => excerpt.start) {
+    if edit found.last() is some(latest) and next.start < latest.1 {
+      latest.1 = max(latest.1, next.end())
+    } else {
+      found.push((next.start, next.end()))
+    }
+  }
+
+  found
+}
+
+test "the report warns just where footage may be missing" (excerpts: [Excerpt; 3]) with scenarios {
+  stretches = linked_stretches(excerpts)
+  var expected = List<Text>()
+  for number in 2..=stretches.size {
+    expected.push("0{number}-1994-12-25.tape couldn't be placed")
+  }
+
+  for index, excerpt in excerpts {
+    if excerpt.length == 0 { continue }
+    (start, end) = stretches[stretches.partition_point(stretch => stretch.1 <= excerpt.start)]
+    if excerpt.start - excerpt.leading < start {
+      expected.push("{index} begins with unreadable frames")
+    }
+
+    if excerpt.end() + excerpt.trailing > end {
+      expected.push("{index} ends with unreadable frames")
+    }
+  }
+
+  with_tool(() => {
+    for index, excerpt in excerpts { write_file("{index}", wide_file(excerpt.sketch(index))) }
+    result = run_command("combine 0 1 2 --out out")
+    if stretches.is_empty() {
+      expect result == refusal("the captures have no frame that can be read")
+      return
+    }
+
+    warnings = expected.map(warning => "Footage may be missing: {warning}.\n")
+    expect result.stdout.count("Footage") == warnings.size
+    if warnings.size > 0 { expect result.stdout.ends_with("\n\n" + warnings.join("")) }
+    expect result.stdout.contains("Nothing needs")
+      == (warnings.is_empty() and not result.stdout.contains("Worth capturing"))
+  })
+}
+
 fn refusal(message: Str) -> CommandResult {
   CommandResult { exit_code: 1, stderr: "tapemend: {message}\n" }
 }
