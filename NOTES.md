@@ -1,11 +1,11 @@
 # Notes
 
 ## Open questions
-- **When may the report say that nothing needs to be captured again?** It does so when a capture
-  ends in unreadable frames, however many, and when two captures share nothing, so that the footage
-  between them is missing. Only the tables above that line show it. Should it warn instead?
 - **How many other frames show that a repeat is a restart?** One that differs may just be garbled
   too, so it takes two, or a capture that passes a restart on its way from one side to the other.
+- **Should unreadable frames in the middle of a file warn too?** Only a file's two ends do. So
+  unreadable frames just before a restart, or at the end of a recapture that others follow in one
+  file, can still leave the report saying that nothing needs to be captured again.
 
 ## Rules that must always hold
 1. Every block that I get comes from the same position in one of my captures.
@@ -21,6 +21,8 @@
    or makes frames count as missing.
 9. The sessions that are lined up together never hold two frames of one run and counter.
 10. Versions of a frame are never mixed, and each is in a session or in `unmatched`.
+11. The report says that nothing needs to be captured again only if it has no stretch and no
+    warning.
 
 ## Other rules
 Lining up:
@@ -95,8 +97,10 @@ Sessions:
 The report:
 - Faults in one run that are at most two seconds apart make one stretch, which is listed under the
   session that it begins in.
-- Frames that are missing before the first captured frame, or at the end of a run, aren't
-  listed, even if a capture has unreadable frames there.
+- Frames that are missing before the first captured frame, or at the end of a run, make no stretch.
+  They only get a warning if they're unreadable frames at the start or the end of a file.
+- A capture whose first or last readable frame is in `unmatched` is measured from the place of the
+  version that was kept.
 - A frame that's cut short, or whose counter, date or marks are damaged, is skipped and counted as
   unreadable. Reading goes on at the next frame that has a right checksum, wherever that begins, and
   the bytes on the way count as the frames that they would fill. Bytes that are added inside a

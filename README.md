@@ -23,6 +23,18 @@ prints the report. Here's part of it:
 From and To are readings of the tape counter, in hours, minutes, seconds and frames. Capture each
 stretch again with a few seconds on both sides, and then combine all the captures, old and new.
 
+The report ends with a warning wherever footage may be missing, and then never says that nothing
+needs to be captured again:
+
+    Footage may be missing: 02-1994-04-28.tape couldn't be placed.
+    Footage may be missing: c1.tape begins with unreadable frames.
+    Footage may be missing: c1.tape ends with unreadable frames.
+
+The first is for each session outside `unmatched` that couldn't be lined up with the rest. Then come
+the captures, in the order named. One gets a warning if it has more unreadable frames before its
+first readable one, or after its last, than the sessions lined up with that frame have on that side
+of it. A capture with no readable frame gets none.
+
 Recaptures may be saved in a file each, or together in one file, which may go back and overlap.
 `cat` can join them. A file has one vote, however often it shows a frame: its own copies are
 combined first.
@@ -92,6 +104,8 @@ The list to capture again:
   the counter.
 - Each stretch begins and ends with a fault, has no more than two seconds between faults, and has
   the exact counts of its own frames.
+- The line "Nothing needs to be captured again" is made just when the report is given no stretch and
+  no warning. Finding the warnings is only tested.
 
 The program writes files only by creating one folder of them, at most once in a run, and never asks
 to replace a folder that has anything in it.

@@ -13,6 +13,10 @@ pub table Reason | message: Str {
   changed        | "it changed while it was being read"
 }
 
+// Counts the frames that can't be read: all of them, those before the first that can, and those
+// after the last.
+pub data Unreadable { total: Int = 0, leading: Int = 0, trailing: Int = 0 }
+
 pub type Capture { pub readonly shape: Shape, file: io.File, when_opened: io.Stat }
 
 // Opens files that can be combined with each other.
@@ -48,9 +52,9 @@ pub fn Capture.refusal(self, reason: Reason) -> Refusal { Refusal { name: @file.
 // Passes on each frame that can be read, with where it starts in the file. Returns how many can't.
 //
 // Bytes may have been lost or added, so after any damage it searches for the next frame's head.
-pub fn Capture.each_frame<E>(self, handle: fn(Size, Frame) fails E) -> Int {
+pub fn Capture.each_frame<E>(self, handle: fn(Size, Frame) fails E) -> Unreadable {
   var start: Size = format.header_size, frame = @frame(start)
-  var read_up_to = start, unreadable = 0
+  var read_up_to = start, unreadable = Unreadable {}
   while start < @when_opened.size {
     end = start + @shape.frame_size()
     following: Frame? = if frame is none { none } else { @frame(end) }
@@ -58,7 +62,8 @@ pub fn Capture.each_frame<E>(self, handle: fn(Size, Frame) fails E) -> Int {
 
     // If another begins inside it, it was cut short.
     if frame is some(whole) and next >= end {
-      unreadable += @frames_between(read_up_to, start)
+      unreadable.total += @frames_between(read_up_to, start)
+      if read_up_to == format.header_size { unreadable.leading = unreadable.total }
       handle(start, whole)
       read_up_to = end
     }
@@ -67,7 +72,8 @@ pub fn Capture.each_frame<E>(self, handle: fn(Size, Frame) fails E) -> Int {
     start = next
   }
 
-  unreadable + @frames_between(read_up_to, @when_opened.size)
+  trailing = @frames_between(read_up_to, @when_opened.size)
+  Unreadable { ..unreadable, total: unreadable.total + trailing, trailing }
 }
 
 // Returns the file's size if there are no more.

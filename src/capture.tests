@@ -16,7 +16,8 @@ test "frames are read by their position, and damaged or partial ones are none" {
   expect capture.frame(first + size) is none and capture.frame(first + 3 * size) is none
 
   var starts = List<Int>()
-  expect capture.each_frame((start, _) => starts.push(start)) == 2
+  expect capture.each_frame((start, _) => starts.push(start))
+    == Unreadable { total: 2, trailing: 1 }
   expect starts == [first, first + 2 * size]
 }
 
@@ -36,7 +37,7 @@ test "a file that isn't a capture is refused" {
 
 test "a header that promises huge frames costs nothing" {
   io.save("a", concat(["TAPECAP1", [0xff; 40]]))
-  expect open("a").each_frame((_, _) => panic("it has no frame")) == 1
+  expect open("a").each_frame((_, _) => panic("it has no frame")).total == 1
 }
 
 test "captures have to be different files with the same shape" {

@@ -1,7 +1,7 @@
 // Combines capture files, and writes a file for each session.
 import file_trees { TreeWriter }
 import time { Date }
-import ./capture { Capture }
+import ./capture { Capture, Unreadable }
 import ./catalog { Catalog, FrameId }
 import ./folder
 import ./format { Frame }
@@ -9,6 +9,7 @@ import ./recapture { Outcome, Stretch }
 import ./sessions { Session, Stamp }
 import ./timeline { Position, Reel }
 import ./vote
+import ./warnings { Warning }
 
 pub type NoFrames {}
 
@@ -16,12 +17,17 @@ pub data CaptureSummary {
   name: Text,
   frames: Int = 0,
   flagged_blocks: Int = 0,
-  unreadable_frames: Int = 0,
+  unreadable: Unreadable = Unreadable {},
 }
 
 pub data SessionFile { name: Text, session: Session }
 pub data ReelSummary { files: List<SessionFile>, stretches: List<Stretch>, is_linked: Bool }
-pub data Summary { captures: List<CaptureSummary>, reels: List<ReelSummary> }
+
+pub data Summary {
+  captures: List<CaptureSummary>,
+  reels: List<ReelSummary>,
+  warnings: List<Warning>,
+}
 
 type Sources { captures: List<Capture>, catalog: Catalog }
 
@@ -32,7 +38,7 @@ pub fn write_sessions(edit writer: TreeWriter, paths: [Path]) -> Summary {
   captures = capture.open_all(paths)
   block_count = captures[0].shape.block_count
   var sources = Sources { captures, catalog: Catalog.new(block_count) }
-  var summary = Summary { captures: [], reels: [] }
+  var summary = Summary { captures: [], reels: [], warnings: [] }
   for index in 0..paths.size { summary.captures.push(sources.scan(index)) }
   if sources.catalog.entries.is_empty() { fail NoFrames {} }
 
@@ -49,7 +55,19 @@ pub fn write_sessions(edit writer: TreeWriter, paths: [Path]) -> Summary {
       files.push(SessionFile { name: place + file_name(session, number, session_count), session })
     }
 
+    if reel.chain > 0 and not reel.is_set_aside {
+      for file in files {
+        summary.warnings.push(Warning { name: file.name, cause: :unplaced })
+      }
+    }
+
     summary.reels.push(sources.write_reel(edit writer, reel, files))
+  }
+
+  for index, source in summary.captures {
+    for cause in warnings.at_ends(sources.catalog, reels, index, source.unreadable) {
+      summary.warnings.push(Warning { name: source.name, cause })
+    }
   }
 
   for source in sources.captures { source.require_unchanged() }
@@ -60,14 +78,14 @@ pub fn write_sessions(edit writer: TreeWriter, paths: [Path]) -> Summary {
 // exact repeats are left out, since copies of one position are all compared with each other.
 fn Sources.scan(edit self, index: Size) -> CaptureSummary {
   var summary = CaptureSummary { name: @captures[index].name() }, previous: Frame? = none
-  unreadable_frames = @captures[index].each_frame((record, frame) => {
+  unreadable = @captures[index].each_frame((record, frame) => {
     summary.frames += 1
     summary.flagged_blocks += frame.count(:flagged)
     if frame != previous { @catalog.add(index, record, frame) }
     previous = frame
   })
 
-  CaptureSummary { ..summary, unreadable_frames }
+  CaptureSummary { ..summary, unreadable }
 }
 
 // The names are numbered, so that they sort in the tape's order and a date can come up twice.

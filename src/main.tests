@@ -229,6 +229,8 @@ test "the report lists what's damaged, doubtful, missing and unmatched" with sce
       03-undated.tape              ?  0:00:00:07  0:00:00:07  1 flagged block
       unmatched/04-undated.tape    2  0:00:03:11  0:00:03:11  1 unmatched frame
 
+      Footage may be missing: 03-undated.tape couldn't be placed.
+
       """
     expect result == CommandResult { stdout: expected }
     expect read_file("out/report.txt") == expected
@@ -441,6 +443,17 @@ test "unreadable ends that another capture covers need no warning" with scenario
       [(first_day, eight_frames)],
       ["Nothing needs to be captured again."],
     )
+  })
+}
+
+test "each session that wasn't placed gets a warning, but its other versions don't" with scenarios {
+  with_tool(() => {
+    report = combine_sketches(["0:a 1:b 2:c 3:d 4:e", "7:p@25 7:X 0:q@26"]).stdout
+    expect report.lines().last_items(3) == [
+      "",
+      "Footage may be missing: 02-1994-12-25.tape couldn't be placed.",
+      "Footage may be missing: 03-1994-12-26.tape couldn't be placed.",
+    ]
   })
 }
 

@@ -3,19 +3,31 @@ import unicode
 import ./combine { CaptureSummary, ReelSummary, Summary }
 import ./format { frames_per_second }
 import ./recapture { Faults }
+import ./warnings { Warning }
 
 pub fn render(summary: Summary) -> Text {
-  [
-    captures_part(summary.captures),
-    sessions_part(summary.reels),
-    recapture_part(summary.reels),
-  ].join("\n")
+  // Someone may throw the tape away on the strength of that line.
+  claim (all_clear called)
+    == (summary.warnings.size == 0 and every reel in summary.reels { reel.stretches.size == 0 })
+
+  has_stretches = summary.reels.any(reel => not reel.stretches.is_empty())
+  var parts: List<Text> = [captures_part(summary.captures), sessions_part(summary.reels)]
+  if has_stretches { parts.push(recapture_part(summary.reels)) }
+  if not summary.warnings.is_empty() {
+    parts.push(warnings_part(summary.warnings))
+  } else if not has_stretches {
+    parts.push(all_clear())
+  }
+
+  parts.join("\n")
 }
+
+fn all_clear() -> Text { "Nothing needs to be captured again.\n" }
 
 fn captures_part(captures: [CaptureSummary]) -> Text {
   var rows: List<List<Text>> = [["Capture", "Frames", "Flagged blocks", "Unreadable frames"]]
   for capture in captures {
-    counts = [capture.frames, capture.flagged_blocks, capture.unreadable_frames]
+    counts = [capture.frames, capture.flagged_blocks, capture.unreadable.total]
     rows.push([capture.name] + counts.map(count => count.with_commas()))
   }
 
@@ -36,8 +48,6 @@ fn sessions_part(reels: [ReelSummary]) -> Text {
 }
 
 fn recapture_part(reels: [ReelSummary]) -> Text {
-  if reels.all(reel => reel.stretches.is_empty()) { return "Nothing needs to be captured again.\n" }
-
   var rows: List<List<Text>> = [["Session", "Run", "From", "To", "Why"]]
   for reel in reels {
     for stretch in reel.stretches {
@@ -55,6 +65,13 @@ fn recapture_part(reels: [ReelSummary]) -> Text {
 
   "Worth capturing again (a new run begins each time the counter restarts):\n"
     + unicode.format_table(rows, [:left, :right])
+}
+
+// As a table of one column, it shows an odd character in a name as the other tables do.
+fn warnings_part(warnings: [Warning]) -> Text {
+  rows: List<List<Text>> =
+    warnings.map(warning => ["Footage may be missing: {warning.name} {warning.cause.message}."])
+  unicode.format_table(rows, [])
 }
 
 fn describe(faults: Faults) -> Text {
