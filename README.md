@@ -92,6 +92,10 @@ Choosing, for every frame that's written to a session:
 - A block is only good if most of the captures that back anything back it. Any other block that
   isn't flagged is doubtful.
 
+Versions:
+- Of the versions that it's given for a frame, the choice takes the first that has the most points.
+  Gathering them, putting them in order and counting their points are only tested.
+
 Sessions:
 - A frame's date is the one that most of its dated captures agree on, or else it has none. That's
   also the date by which the sessions were divided.
@@ -134,6 +138,10 @@ to replace a folder that has anything in it.
   - So it does with a file of recaptures in any order, beside a capture of nearly the whole tape.
     Those draws have clean frames, no blue screens and no dropout of over 20 frames. No recapture in
     them begins just before a restart, or in another run at a counter that a dropout could give.
+  - With garbled repeats above counter 0, each frame is in its true run. That's drawn for whole
+    captures, for files of recaptures, and for short tapes with skips and rewinds, though there the
+    repeat is never at or beside one of those or a restart. A real restart on the same counter is
+    drawn with no garbled repeat within four frames of it.
 - Which bytes are kept when there's no majority, and where undated frames go.
 - Finding each frame in its file, also after bytes were lost or added, reading and writing its
   counter and date, and leaving out exact repeats.
