@@ -42,10 +42,11 @@ def check(name, captures, tape, set_aside=0):
 
     command = [os.environ["PROGRAM"], "combine", *paths, "--out", name]
     subprocess.run(command, stdout=subprocess.DEVNULL, check=True, timeout=30)
-    folders = ["unmatched"] if set_aside else []
-    assert sorted(os.listdir(name)) == ["01-undated.tape", "report.txt", *folders], name
+    session, *others = sorted(os.listdir(name))
+    assert session == "1".zfill(max(len(str(1 + set_aside)), 2)) + "-undated.tape", name
+    assert others == (["report.txt", "unmatched"] if set_aside else ["report.txt"]), name
     assert len(glob.glob(f"{name}/unmatched/*")) == set_aside, name
-    with open(f"{name}/01-undated.tape", "rb") as file:
+    with open(f"{name}/{session}", "rb") as file:
         assert file.read() == b"".join([HEADER, *tape]), name
 
 
