@@ -34,6 +34,15 @@ def length(stretches):
     return sum(last + 1 - first for _, first, last in stretches)
 
 
+def outermost(stretches):
+    """Leaves out a stretch that's inside another, as the row of an unmatched version often is."""
+
+    def is_inside(a, b):
+        return a != b and a[0] == b[0] and b[1] <= a[1] and a[2] <= b[2]
+
+    return [a for a in stretches if not any(is_inside(a, b) for b in stretches)]
+
+
 def main():
     options = ["--seconds", "1200", "--seed", "3", "--captures", "4"]
     subprocess.run([PROGRAM, "sample", "--out", "in", *options], check=True)
@@ -51,7 +60,7 @@ def main():
         places.append((run, at))
 
     recaptures = []
-    for run, first, last in stretches:
+    for run, first, last in outermost(stretches):
         start = max(bisect.bisect_left(places, (run, first)) - MARGIN, 0)
         recaptures.append(b"".join(frames[start : bisect.bisect(places, (run, last)) + MARGIN]))
 
