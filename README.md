@@ -63,7 +63,7 @@ The folder after `--out` has to be new or empty, and can't be `.` or a link. The
 it was written, even when there's damage to report, 1 if it couldn't be, and 2 for a wrong command
 line. A run that's interrupted leaves a hidden folder beside it, `.partial-tree-of-NAME`, which the
 next run with that `--out` removes. Three captures of a two-hour sample (2 GB) take about 8 seconds
-and 280 MB of memory.
+and 290 MB of memory.
 
 ## The format
 Captures and sessions have the same format. Numbers are unsigned and big-endian. A file begins with

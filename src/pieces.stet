@@ -77,7 +77,7 @@ fn Pieces.join_anchored(edit self, trusts_lone_plain_frame: Bool) {
 }
 
 // A deck that stalls gives one frame several times, often with new damage. That may end a strip,
-// but it's only a restart if the blocks differ, there or anywhere else that the two pieces overlap.
+// but the pieces are one unless their blocks differ, there or anywhere else that they overlap.
 fn Pieces.join_stalled(edit self) {
   for stall in spans.find(@evidence.catalog, max_rise: 0) {
     for frame in stall.start + 1..stall.end { @join_unless_different(frame - 1, frame) }
