@@ -1,11 +1,7 @@
 # Notes
 
 ## Open questions
-- **How many other frames show that a repeat is a restart?** One that differs may just be garbled
-  too, so it takes two, or a capture that passes a restart on its way from one side to the other.
-- **Should unreadable frames in the middle of a file warn too?** Only a file's two ends do. So
-  unreadable frames just before a restart, or at the end of a recapture that others follow in one
-  file, can still leave the report saying that nothing needs to be captured again.
+None.
 
 ## Rules that must always hold
 1. Every block that I get comes from the same position in one of my captures.
@@ -22,7 +18,11 @@
 9. The sessions that are lined up together never hold two frames of one run and counter.
 10. Versions of a frame are never mixed, and each is in a session or in `unmatched`.
 11. The report says that nothing needs to be captured again only if it has no stretch and no
-    warning.
+    warning. A plan never says so.
+12. A plan never takes longer than my minutes, and no second is in two passes.
+13. Every stretch that's counted as reached lies in one pass, whole, with its margins.
+14. No other choice that fits reaches more damage.
+15. A plan works from the stretches that `combine` would list, and writes no file.
 
 ## Other rules
 Lining up:
@@ -105,3 +105,9 @@ The report:
   unreadable. Reading goes on at the next frame that has a right checksum, wherever that begins, and
   the bytes on the way count as the frames that they would fill. Bytes that are added inside a
   frame's blocks can't be seen, and are left to the vote.
+
+Plans:
+- One readable frame in or beside a stretch is a try, even if all its blocks are flagged. A file is
+  one try, however many recaptures it holds. Frames with run `?` are no try of any stretch.
+- A pass may play over a stretch that's left out. Its damage isn't counted as reached.
+- A plan that can't be printed exits with 1, unless its reader has just stopped, as `head` does.

@@ -33,7 +33,8 @@ needs to be captured again:
 The first is for each session outside `unmatched` that couldn't be lined up with the rest. Then come
 the captures, in the order named. One gets a warning if it has more unreadable frames before its
 first readable one, or after its last, than the sessions lined up with that frame have on that side
-of it. A capture with no readable frame gets none.
+of it. A capture with no readable frame gets none. Footage that's lost just before a restart,
+whether it's unreadable or skipped, can go without a stretch or a warning.
 
 Recaptures may be saved in a file each, or together in one file, which may go back and overlap.
 `cat` can join them. A file has one vote, however often it shows a frame: its own copies are
