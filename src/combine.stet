@@ -29,23 +29,44 @@ pub data Summary {
   warnings: List<Warning>,
 }
 
-type Sources { captures: List<Capture>, catalog: Catalog }
+type Sources { captures: List<Capture>, catalog: Catalog, scanned: List<CaptureSummary> = [] }
 
 pub fn write_sessions(edit writer: TreeWriter, paths: [Path]) -> Summary {
   require paths.size > 0
   claim never uses format.encode_frame except [Sources.write_session]
 
+  sources = Sources.open(paths)
+  reels = timeline.line_up(sources.catalog)
+  var written = List<ReelSummary>()
+  for index, files in sources.session_files(reels) {
+    written.push(sources.write_reel(edit writer, reels[index], files))
+  }
+
+  sources.finish(reels, written)
+}
+
+fn Sources.open(paths: [Path]) -> Sources {
   captures = capture.open_all(paths)
   block_count = captures[0].shape.block_count
   var sources = Sources { captures, catalog: Catalog.new(block_count) }
-  var summary = Summary { captures: [], reels: [], warnings: [] }
-  for index in 0..paths.size { summary.captures.push(sources.scan(index)) }
-  if sources.catalog.entries.is_empty() { fail NoFrames {} }
+  for index in 0..paths.size {
+    scanned = sources.scan(index)
+    sources.scanned.push(scanned)
+  }
 
-  reels = timeline.line_up(sources.catalog)
-  divisions = reels.map(reel => sources.divide(reel))
+  if sources.catalog.entries.is_empty() { fail NoFrames {} }
+  sources
+}
+
+// Returns each reel's sessions, with their names.
+fn Sources.session_files(self, reels: [Reel]) -> List<List<SessionFile>> {
+  claim result.size == reels.size and every index, files in result {
+    every file in files { @has_one_date(reels[index], file.session) }
+  }
+
+  divisions = reels.map(reel => @divide(reel))
   session_count = divisions.sum(division => division.size)
-  var number = 0
+  var named = List<List<SessionFile>>(), number = 0
   for index, reel in reels {
     // These are mostly scraps of a frame or two, which would clutter the sessions.
     place: Text = if reel.is_set_aside { "unmatched/" } else { "" }
@@ -55,23 +76,28 @@ pub fn write_sessions(edit writer: TreeWriter, paths: [Path]) -> Summary {
       files.push(SessionFile { name: place + file_name(session, number, session_count), session })
     }
 
-    if reel.chain > 0 and not reel.is_set_aside {
-      for file in files {
-        summary.warnings.push(Warning { name: file.name, cause: :unplaced })
-      }
-    }
-
-    summary.reels.push(sources.write_reel(edit writer, reel, files))
+    named.push(files)
   }
 
-  for index, source in summary.captures {
-    for cause in warnings.at_ends(sources.catalog, reels, index, source.unreadable) {
-      summary.warnings.push(Warning { name: source.name, cause })
+  named
+}
+
+// Adds the warnings. It has to come after the last read, since it refuses a capture that changed.
+fn Sources.finish(self, reels: [Reel], take summaries: List<ReelSummary>) -> Summary {
+  var found = List<Warning>()
+  for index, reel in reels {
+    if reel.chain == 0 or reel.is_set_aside { continue }
+    for file in summaries[index].files { found.push(Warning { name: file.name, cause: :unplaced }) }
+  }
+
+  for index, source in @scanned {
+    for cause in warnings.at_ends(@catalog, reels, index, source.unreadable) {
+      found.push(Warning { name: source.name, cause })
     }
   }
 
-  for source in sources.captures { source.require_unchanged() }
-  summary
+  for source in @captures { source.require_unchanged() }
+  Summary { captures: @scanned, reels: summaries, warnings: found }
 }
 
 // Adds a capture's frames to the catalog. A paused deck may repeat a frame thousands of times, and
