@@ -1,0 +1,82 @@
+// Each need is five seconds long, and is given by its first second and its damage.
+fn needs_at(spots: [(Int, Int)]) -> List<Need> {
+  spots.map(((first, damage)) => Need { first, last: first + 4, damage })
+}
+
+test "two stretches that share a pass can beat the worst one" {
+  expect best(needs_at([(0, 10), (100, 6), (103, 6)]), 20, 49) == [false, true, true]
+}
+
+test "a choice may take all the seconds, but no more" {
+  needs = needs_at([(0, 1), (100, 2)])
+  expect best(needs, 20, 50) == [true, true]
+  expect best(needs, 20, each(25, 49)) == [false, true]
+  expect best(needs, 20, 24) == [false, false]
+  expect best([], 20, 60) == []
+}
+
+test "a tie goes to the least time, and then to the earliest stretch" {
+  expect best(needs_at([(0, 1), (2, 1), (100, 2)]), 20, 30) == [false, false, true]
+  expect best(needs_at([(0, 1), (100, 2), (200, 2)]), 20, 30) == [false, true, false]
+}
+
+// The numbers are small, so that there are many ties.
+type Few = Int where 0 <= it <= 5
+data Step { gap: Few, length: Few, extra_damage: Few }
+type Steps = List<Step> where it.size <= 9
+
+// Needs may begin or end together, as they do at the tape's ends.
+fn needs_of(steps: [Step]) -> List<Need> {
+  var first = 0, last = 0
+  steps.map(step => {
+    first += step.gap * step.gap / 2
+    last = max(last, first + step.length)
+    Need { first, last, damage: 1 + step.extra_damage / 2 }
+  })
+}
+
+// The ticket's rule for a choice's time, a second at a time.
+fn slow_time(chosen: [Need], cue: Int) -> Int {
+  var needed = Set<Int>()
+  for need in chosen {
+    for second in need.first..=need.last { needed.add(second) }
+  }
+
+  seconds = needed.keys().sorted()
+  var total = 0
+  for at, second in seconds {
+    is_same_pass = at > 0 and second - seconds[at - 1] - 1 <= cue
+    total += if is_same_pass { second - seconds[at - 1] } else { cue + 1 }
+  }
+
+  total
+}
+
+data Candidate { choice: List<Bool>, damage: Int, time: Int }
+
+// Returns every choice, with the best first.
+fn ranked_choices(needs: [Need], cue: Int) -> List<Candidate> {
+  var all = List<Candidate>()
+  for bits in reverse 0..(1 << needs.size) {
+    choice = List.filled_by(needs.size, at => (bits >> (needs.size - 1 - at)) % 2 == 1)
+    chosen = List.filled_by(needs.size, at => at).filter(at => choice[at]).map(at => needs[at])
+    damage = chosen.sum(need => need.damage)
+    all.push(Candidate { choice, damage, time: slow_time(chosen, cue) })
+  }
+
+  all.sorted_by(candidate => (-candidate.damage, candidate.time))
+}
+
+test "it's the best of all choices, in any number of seconds" (steps: Steps, cue: Few) {
+  needs = needs_of(steps)
+  ranked = ranked_choices(needs, cue)
+  for seconds in 0..=ranked[0].time + 1 {
+    expect best(needs, cue, seconds) == ranked.first_where(other => other.time <= seconds)?.choice
+  }
+}
+
+test "among many equal stretches, the earliest are chosen" {
+  count = each(15, 16, 17, 100)
+  needs = needs_at(List.filled_by(count, at => (100 * at, 1)))
+  expect best(needs, 5, 10 * count - 11) == List.filled_by(count, at => at < count - 2)
+}
