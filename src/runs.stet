@@ -1,0 +1,34 @@
+// Lays the runs end to end, so that each second of the tape has one number, counted from 0.
+import ./format { Counter, frames_per_second }
+import ./timeline { Position }
+
+// What the deck shows: a run, and a whole second of its counter.
+pub data Reading { run: Int, second: Int }
+
+// Run n has the seconds from `bounds[n - 1]`, up to but not including `bounds[n]`.
+pub type Runs { bounds: List<Size> }
+
+// A run lasts from 0:00:00 through the second of its last frame.
+pub fn Runs.of(positions: [Position]) -> Runs {
+  var bounds: List<Size> = [0]
+  for run in positions.chunks_by(position => position.run) {
+    last = run[run.size - 1]
+    if last.run != bounds.size { panic("every run has a frame") }
+    bounds.push(bounds[last.run - 1] + last.counter / frames_per_second + 1)
+  }
+
+  Runs { bounds }
+}
+
+pub fn Runs.last_second(self) -> Int { @bounds[@bounds.size - 1] - 1 }
+
+pub fn Runs.second_of(self, run: Int, counter: Counter) -> Int {
+  @bounds[run - 1] + counter / frames_per_second
+}
+
+pub fn Runs.reading_at(self, second: Size) -> Reading {
+  require second <= @last_second()
+
+  run = @bounds.partition_point(bound => bound <= second)
+  Reading { run, second: second - @bounds[run - 1] }
+}
