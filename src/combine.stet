@@ -23,11 +23,19 @@ pub data CaptureSummary {
 pub data SessionFile { name: Text, session: Session }
 pub data ReelSummary { files: List<SessionFile>, stretches: List<Stretch>, is_linked: Bool }
 
+// A stretch is listed under the session that it begins in.
+pub fn ReelSummary.session_of(self, stretch: Stretch) -> Str {
+  @files[@files.partition_point(file => file.session.end <= stretch.position)].name
+}
+
 pub data Summary {
   captures: List<CaptureSummary>,
   reels: List<ReelSummary>,
   warnings: List<Warning>,
 }
+
+// What combining would report, and the frames behind it. The summary has the same reels.
+pub data Survey { summary: Summary, reels: List<Reel>, catalog: Catalog }
 
 type Sources { captures: List<Capture>, catalog: Catalog, scanned: List<CaptureSummary> = [] }
 
@@ -43,6 +51,24 @@ pub fn write_sessions(edit writer: TreeWriter, paths: [Path]) -> Summary {
   }
 
   sources.finish(reels, written)
+}
+
+// Does all that `write_sessions` does, except to write them.
+pub fn survey(paths: [Path]) -> Survey {
+  require paths.size > 0
+
+  sources = Sources.open(paths)
+  reels = timeline.line_up(sources.catalog)
+  var surveyed = List<ReelSummary>()
+  for index, files in sources.session_files(reels) {
+    reel = reels[index]
+    outcomes =
+      reel.positions.map(position => outcome_of(reel, position, sources.best_frame(position)))
+    surveyed.push(summarize(reel, files, outcomes))
+  }
+
+  summary = sources.finish(reels, surveyed)
+  Survey { summary, reels, catalog: sources.catalog }
 }
 
 fn Sources.open(paths: [Path]) -> Sources {
@@ -146,6 +172,10 @@ fn Sources.write_reel(
 
   var outcomes = List<Outcome>()
   for file in files { outcomes.append(@write_session(edit writer, reel, file)) }
+  summarize(reel, files, outcomes)
+}
+
+fn summarize(reel: Reel, take files: List<SessionFile>, outcomes: [Outcome]) -> ReelSummary {
   ReelSummary { files, stretches: recapture.find(outcomes), is_linked: reel.chain == 0 }
 }
 
@@ -155,6 +185,16 @@ spec fn describes(outcome: Outcome, reel: Reel, position: Position, frame: Frame
     and outcome.counter == frame.counter
     and outcome.flagged == frame.blocks.count(block => block.mark == :flagged)
     and outcome.doubtful == frame.blocks.count(block => block.mark == :doubtful)
+}
+
+fn outcome_of(reel: Reel, position: Position, frame: Frame) -> Outcome {
+  Outcome {
+    run: position.run,
+    counter: frame.counter,
+    flagged: frame.count(:flagged),
+    doubtful: frame.count(:doubtful),
+    is_unmatched: reel.is_set_aside,
+  }
 }
 
 fn Sources.write_session(
@@ -193,13 +233,7 @@ fn Sources.write_session(
     for position in reel.positions[file.session.start..file.session.end] {
       frame = @best_frame(position)
       add(frame)
-      outcomes.push(Outcome {
-        run: position.run,
-        counter: frame.counter,
-        flagged: frame.count(:flagged),
-        doubtful: frame.count(:doubtful),
-        is_unmatched: reel.is_set_aside,
-      })
+      outcomes.push(outcome_of(reel, position, frame))
     }
   })
 

@@ -8,6 +8,7 @@ import ./capture
 import ./combine
 import ./folder
 import ./format { Shape, frames_per_second }
+import ./plan
 import ./report
 import ./sample { Tape }
 
@@ -31,6 +32,7 @@ data Options { command: Command }
 
 type Command =
   | combine(captures: CaptureFiles, CombineOptions)  // write the best of the captures, by session
+  | plan(captures: CaptureFiles, plan.Settings)      // choose what to capture again in your time
   | sample(SampleOptions)                            // make up a tape, and flawed captures of it
 
 data CombineOptions {
@@ -71,6 +73,14 @@ fn write_combined(captures: CaptureFiles, options: CombineOptions) {
   }
 }
 
+fn print_plan(captures: CaptureFiles, settings: plan.Settings) {
+  claim never uses files except [files.read]
+
+  survey = combine.survey(captures.map(file => file.path()))
+  text = report.render_plan(plan.make(survey, settings), survey.summary.warnings)
+  io.write_stdout(text) catch io.Error { reason: :closed, .. } {}
+}
+
 fn write_sample(options: SampleOptions) {
   tape = Tape {
     seed: options.seed,
@@ -96,6 +106,7 @@ fn write_sample(options: SampleOptions) {
 fn run(command: Command) {
   match command {
     :combine(captures, options) => write_combined(captures, options)
+    :plan(captures, settings) => print_plan(captures, settings)
     :sample(options) => write_sample(options)
   }
 }

@@ -570,3 +570,143 @@ test "two runs that name one folder don't mix their sessions" with scenarios {
     check_concurrent("combine a --out out", "combine b --out out", busy: ["busy"])
   })
 }
+
+fn printed(lines: [Str]) -> CommandResult { CommandResult { stdout: lines.join("\n") + "\n" } }
+
+const plan_heading = "Session             Run  From     Run  To       Damage"
+const none_left_out = "Stretches left out: 0 given up, 0 not lined up"
+
+test "plan makes the most of a minute with a sample" with scenarios {
+  set_time_limit(120s)
+  with_tool(() => {
+    expect run_command("sample --out demo --seed 3") == CommandResult {}
+    command = "plan demo/capture-1.tape demo/capture-2.tape demo/capture-3.tape --minutes 1"
+    expect run_command(command) == printed([
+      plan_heading,
+      "01-1994-12-25.tape    1  0:00:26    3  0:00:06     145",
+      "",
+      "Damage reached: 145 of 265",
+      "Time: 0:01:00",
+      "Time to reach it all: 0:02:21",
+      none_left_out,
+    ])
+
+    expect run_command("{command} --margin 4 --cue 5") == printed([
+      plan_heading,
+      "01-1994-12-25.tape    1  0:00:00    1  0:00:05      31",
+      "01-1994-12-25.tape    1  0:00:25    1  0:00:33      59",
+      "03-1995-02-11.tape    2  0:00:24    3  0:00:07      67",
+      "04-1995-02-20.tape    3  0:00:24    3  0:00:37      66",
+      "",
+      "Damage reached: 223 of 265",
+      "Time: 0:00:58",
+      "Time to reach it all: 0:01:52",
+      none_left_out,
+    ])
+  })
+}
+
+// Writes the captures as c1.tape, c2.tape and so on, and plans for them.
+fn plan_wide(sketches: [Str], options: Str) -> CommandResult {
+  names = List.filled_by(sketches.size, at => "c{at + 1}.tape")
+  for at, sketch in sketches { write_file(names[at], wide_file(sketch)) }
+  run_command("plan {names.join(" ")} {options}")
+}
+
+// Each run lasts a second. The second, fourth and seventh have a frame's worth of damage.
+const seven_runs = """
+  0:a 1:b@30 2:c@30 3:d  0:e 1:f@30 3:g  0:h 1:i@30 2:j@30 3:k  0:l 1:m/0-12 2:n/0-12 3:o
+  0:p 1:q@30 2:r@30 3:s  0:t 1:u@30 2:v@30 3:w  0:x 2:y@30 3:z
+  """
+
+test "a plan's tie goes to the least time, as where a margin stops at the end" with scenarios {
+  with_tool(() => {
+    expect plan_wide([seven_runs], "--minutes 1 --margin 1 --cue 57") == printed([
+      plan_heading,
+      "01-1994-12-30.tape    6  0:00:00    7  0:00:00      26",
+      "",
+      "Damage reached: 26 of 78",
+      "Time: 0:00:59",
+      "Time to reach it all: 0:01:04",
+      none_left_out,
+    ])
+  })
+}
+
+test "a pass crosses restarts, and may fill the minutes exactly" with scenarios {
+  with_tool(() => {
+    expect plan_wide([seven_runs], "--minutes 1 --margin 1 --cue 55") == printed([
+      plan_heading,
+      "01-1994-12-30.tape    1  0:00:00    5  0:00:00      52",
+      "",
+      "Damage reached: 52 of 78",
+      "Time: 0:01:00",
+      "Time to reach it all: 0:01:02",
+      none_left_out,
+    ])
+  })
+}
+
+test "a plan with no pass has no table, and still ends with the warnings" with scenarios {
+  with_tool(() => {
+    sketches = ["0:a 1:b/0-3 2:c@30 3:d # #", "2580:e 2581:f/0-4 2582:g@28"]
+    expect plan_wide(sketches, "--minutes 1 --cue 60") == printed([
+      "Damage reached: 0 of 4",
+      "Time: 0:00:00",
+      "Time to reach it all: 0:01:01",
+      "Stretches left out: 0 given up, 1 not lined up",
+      "",
+      "Footage may be missing: 02-1994-12-28.tape couldn't be placed.",
+      "Footage may be missing: c1.tape ends with unreadable frames.",
+    ])
+  })
+}
+
+test "a clean tape's plan has just the four lines, at any limit of the options" with scenarios {
+  with_tool(() => {
+    options = each("--minutes 1 --margin 1 --cue 0", "--minutes 600 --margin 60 --cue 600")
+    expect plan_wide([eight_frames], options) == printed([
+      "Damage reached: 0 of 0",
+      "Time: 0:00:00",
+      "Time to reach it all: 0:00:00",
+      none_left_out,
+    ])
+  })
+}
+
+test "plan refuses a wrong option, and names it" with scenarios {
+  with_tool(() => {
+    (options, name) = each(
+      ("", "--minutes"),
+      ("--minutes 0", "--minutes"),
+      ("--minutes 601", "--minutes"),
+      ("--minutes 1.5", "--minutes"),
+      ("--minutes 1 --margin 0", "--margin"),
+      ("--minutes 1 --margin 61", "--margin"),
+      ("--minutes 1 --cue -1", "--cue"),
+      ("--minutes 1 --cue 601", "--cue"),
+      ("--minutes 1 --out out", "--out"),
+    )
+    result = plan_wide([eight_frames], options)
+    expect result.exit_code == 2 and result.stdout == "" and result.stderr.contains(name)
+  })
+}
+
+test "plan refuses the captures that combine does, and writes nothing" with scenarios {
+  with_tool(() => {
+    write_file("a", file_of("0:a-"))
+    write_file("wide", file_of("0:abc"))
+    write_file("empty", file_of("0:ab")[..format.header_size])
+    write_file("letter", "Dear Grandma, thank you")
+    before = names_in(".")
+
+    for names in ["a b", "a letter", "a wide", "a a", "empty"] {
+      result = run_command("plan {names} --minutes 1")
+      expect result.exit_code == 1 and result == run_command("combine {names} --out out")
+    }
+
+    expect run_command("plan --minutes 1").exit_code == 2
+    expect run_command("plan a --minutes 1").exit_code == 0
+    expect names_in(".") == before
+  })
+}

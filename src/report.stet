@@ -2,6 +2,7 @@
 import unicode
 import ./combine { CaptureSummary, ReelSummary, Summary }
 import ./format { frames_per_second }
+import ./plan { Plan, Row }
 import ./recapture { Faults }
 import ./warnings { Warning }
 
@@ -51,10 +52,9 @@ fn recapture_part(reels: [ReelSummary]) -> Text {
   var rows: List<List<Text>> = [["Session", "Run", "From", "To", "Why"]]
   for reel in reels {
     for stretch in reel.stretches {
-      file = reel.files[reel.files.partition_point(file => file.session.end <= stretch.position)]
       run: Text = if reel.is_linked { "{stretch.run}" } else { "?" }
       rows.push([
-        file.name,
+        reel.session_of(stretch),
         run,
         timecode(stretch.first),
         timecode(stretch.last),
@@ -65,6 +65,44 @@ fn recapture_part(reels: [ReelSummary]) -> Text {
 
   "Worth capturing again (a new run begins each time the counter restarts):\n"
     + unicode.format_table(rows, [:left, :right])
+}
+
+pub fn render_plan(plan: Plan, warnings: [Warning]) -> Text {
+  claim all_clear never called
+
+  var parts = List<Text>()
+  if not plan.rows.is_empty() { parts.push(passes_part(plan.rows)) }
+  parts.push(totals_part(plan))
+  if not warnings.is_empty() { parts.push(warnings_part(warnings)) }
+  parts.join("\n")
+}
+
+fn passes_part(passes: [Row]) -> Text {
+  var rows: List<List<Text>> = [["Session", "Run", "From", "Run", "To", "Damage"]]
+  for pass in passes {
+    rows.push([
+      pass.session,
+      "{pass.from.run}",
+      clock_time(pass.from.second),
+      "{pass.to.run}",
+      clock_time(pass.to.second),
+      pass.damage.with_commas(),
+    ])
+  }
+
+  unicode.format_table(rows, [:left, :right, :left, :right, :left, :right])
+}
+
+fn totals_part(plan: Plan) -> Text {
+  reached = plan.rows.sum(row => row.damage)
+  (given_up, not_lined_up) = (plan.given_up.with_commas(), plan.not_lined_up.with_commas())
+  """
+    Damage reached: {reached.with_commas()} of {plan.total_damage.with_commas()}
+    Time: {clock_time(plan.time)}
+    Time to reach it all: {clock_time(plan.time_for_all)}
+    Stretches left out: {given_up} given up, {not_lined_up} not lined up
+
+    """
 }
 
 // As a table of one column, it shows an odd character in a name as the other tables do.
@@ -90,9 +128,11 @@ fn describe(faults: Faults) -> Text {
 
 // Hours, minutes, seconds and frames, as a deck shows its counter.
 fn timecode(frames: Int) -> Text {
-  seconds = frames / frames_per_second
-  parts = [seconds / 60 % 60, seconds % 60, frames % frames_per_second]
-  "{seconds / 3600}:{parts.map(part => part.zero_pad(2)).join(":")}"
+  "{clock_time(frames / frames_per_second)}:{(frames % frames_per_second).zero_pad(2)}"
+}
+
+fn clock_time(seconds: Int) -> Text {
+  "{seconds / 3600}:{(seconds / 60 % 60).zero_pad(2)}:{(seconds % 60).zero_pad(2)}"
 }
 
 expect timecode(0) == "0:00:00:00"
