@@ -647,6 +647,43 @@ test "a pass crosses restarts, and may fill the minutes exactly" with scenarios 
   })
 }
 
+test "a frame beside a stretch is a try, even in unmatched" with scenarios {
+  with_tool(() => {
+    sketches = [
+      "0:a 1:b/0-8 2:c@30 3:d  0:e 1:f@30 2:g/0-2 3:h  0:i@30/0-6 1:j@30 2:k@30 3:l",
+      "2:c@30 3:d 0:e",
+      "1:J@30 2:k@30 3:l",
+    ]
+
+    expect plan_wide(sketches, "--minutes 5 --tries 2") == printed([
+      plan_heading,
+      "01-1994-12-30.tape    1  0:00:00    3  0:00:00       3",
+      "",
+      "Damage reached: 3 of 3",
+      "Time: 0:00:23",
+      "Time to reach it all: 0:00:23",
+      "Stretches left out: 2 given up, 1 not lined up",
+    ])
+  })
+}
+
+test "a capture is one try if it comes within a counter of the stretch" with scenarios {
+  with_tool(() => {
+    (other, tries) = each(
+      ("0:a 1:b", 1),
+      ("0:a 1:b 2:c", 2),
+      ("4:e 5:f 6:g", 2),
+      ("5:f 6:g", 1),
+      ("0:a 1:b 5:f 6:g", 1),
+      ("1:b 2:c 3:d/0-0 4:e 1:b 2:c 3:d/0-0 4:e", 2),
+      ("2:X 3:Y 4:Z", 1),
+    )
+    sketches = ["0:a 1:b 2:c 3:d/0-0 4:e 5:f 6:g", other]
+    expect plan_wide(sketches, "--minutes 1 --tries {tries}").stdout.contains(": 1 given up")
+    expect plan_wide(sketches, "--minutes 1 --tries {tries + 1}").stdout.contains(": 0 given up")
+  })
+}
+
 test "a plan with no pass has no table, and still ends with the warnings" with scenarios {
   with_tool(() => {
     sketches = ["0:a 1:b/0-3 2:c@30 3:d # #", "2580:e 2581:f/0-4 2582:g@28"]
@@ -685,6 +722,7 @@ test "plan refuses a wrong option, and names it" with scenarios {
       ("--minutes 1 --margin 61", "--margin"),
       ("--minutes 1 --cue -1", "--cue"),
       ("--minutes 1 --cue 601", "--cue"),
+      ("--minutes 1 --tries 0", "--tries"),
       ("--minutes 1 --out out", "--out"),
     )
     result = plan_wide([eight_frames], options)

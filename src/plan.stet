@@ -1,4 +1,5 @@
 // Plans the time at the deck, from the stretches that combining would list.
+import cli
 import ./choice
 import ./combine { Survey }
 import ./format { Dimension }
@@ -10,10 +11,16 @@ pub data Settings {
   minutes: Minutes,    // the time that you have at the deck
   margin: Margin = 3,  // the seconds to capture on each side of a stretch
   cue: Cue = 20,       // the seconds that it takes to find a spot
+  tries: Tries?,       // give up on a stretch that N or more captures have tried
+}
+
+pub Settings is cli.Cli {
+  minutes as "--minutes M", margin as "--margin S", cue as "--cue S"
 }
 
 pub type Minutes = Int where 1 <= it <= 600
 pub type Margin = Int where 1 <= it <= 60
+pub type Tries = Int where it >= 1
 
 // A pass, as it's found on the deck.
 pub data Row { session: Text, from: Reading, to: Reading, damage: Int }
@@ -24,7 +31,7 @@ pub data Plan {
   total_damage: Int,
   time: Int,
   time_for_all: Int,
-  given_up: Int = 0,
+  given_up: Int,
   not_lined_up: Int,
 }
 
@@ -32,7 +39,7 @@ pub fn make(survey: Survey, settings: Settings) -> Plan {
   // The other reels are in `unmatched`, or have no known runs.
   lined_up = survey.summary.reels[0]
   runs = Runs.of(survey.reels[0].positions)
-  stretches = lined_up.stretches
+  stretches = worth_trying(survey, settings.tries)
   needs =
     stretches.map(stretch => need_of(stretch, runs, settings.margin, survey.catalog.block_count))
   chosen = choice.best(needs, settings.cue, settings.minutes * 60)
@@ -47,8 +54,40 @@ pub fn make(survey: Survey, settings: Settings) -> Plan {
     total_damage: needs.sum(need => need.damage),
     time: passes.time(planned, settings.cue),
     time_for_all: passes.time_for_all(needs, settings.cue),
+    given_up: lined_up.stretches.size - stretches.size,
     not_lined_up: survey.summary.reels[1..].sum(reel => reel.stretches.size),
   }
+}
+
+type Sighting { place: (Int, Int), capture: Size }
+
+// A capture has tried a stretch if it has a frame in it or next to it, even one that was set aside.
+fn worth_trying(survey: Survey, tries: Tries?) -> List<Stretch> {
+  stretches = survey.summary.reels[0].stretches
+  limit = tries else return stretches
+  all = sightings(survey)
+  stretches.filter(stretch => {
+    start = all.partition_point(seen => seen.place < (stretch.run, stretch.first - 1))
+    end = all.partition_point(seen => seen.place <= (stretch.run, stretch.last + 1))
+    Set.of(all[start..end].map(seen => seen.capture)).size < limit
+  })
+}
+
+// Returns one for each frame whose run is known, in the tape's order.
+fn sightings(survey: Survey) -> List<Sighting> {
+  var found = List<Sighting>()
+  for reel in survey.reels {
+    if reel.chain > 0 { continue }
+    for position in reel.positions {
+      for frame in position.copies {
+        capture = survey.catalog.entries[frame].capture
+        found.push(Sighting { place: position.place(), capture })
+      }
+    }
+  }
+
+  found.sort_by(seen => seen.place)
+  found
 }
 
 fn need_of(stretch: Stretch, runs: Runs, margin: Margin, block_count: Dimension) -> Need {
