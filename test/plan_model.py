@@ -1,0 +1,124 @@
+#!/usr/bin/env python3
+"""Works out plans for a sample from what combine wrote, by the rules in README.md, and compares.
+
+Its search shares no idea with the program's. It goes forward, and keeps the best choice for each
+time taken and each second at which the latest pass ends.
+"""
+import glob
+import os
+import re
+import subprocess
+
+PROGRAM = os.environ["PROGRAM"]
+HEADER_SIZE, FRAME_SIZE, BLOCKS = 12, 3108, 24
+WEIGHTS = {"missing": BLOCKS, "flagged": 1, "doubtful": 1}
+SETTINGS = [(1, 1, 0, 4), (2, 3, 20, 3), (4, 25, 5, 3), (4, 2, 150, 4), (8, 3, 20, 4)]
+
+
+def run(*args):
+    return subprocess.check_output([PROGRAM, *map(str, args)], text=True)
+
+
+def places(paths):
+    """Returns each frame's run and counter. A sample's counter only falls at a restart."""
+    found = [(1, 0)]
+    for path in paths:
+        with open(path, "rb") as file:
+            file.seek(HEADER_SIZE)
+            for frame in iter(lambda: file.read(FRAME_SIZE), b""):
+                at = int.from_bytes(frame[:4], "big")
+                found.append((found[-1][0] + (at < found[-1][1]), at))
+    return found[1:]
+
+
+def counter(timecode):
+    hours, minutes, seconds, frames = map(int, timecode.split(":"))
+    return ((hours * 60 + minutes) * 60 + seconds) * 30 + frames
+
+
+def clock(seconds):
+    return f"{seconds // 3600}:{seconds // 60 % 60:02}:{seconds % 60:02}"
+
+
+def with_need(passes, need, cue):
+    """A need and a pass are each a session, a first second, a last second and their damage."""
+    if passes and need[1] - passes[-1][2] - 1 <= cue:
+        session, first, last, damage = passes[-1]
+        return passes[:-1] + [(session, first, max(last, need[2]), damage + need[3])]
+    return passes + [need]
+
+
+def time(passes, cue):
+    return sum(cue + last - first + 1 for _, first, last, _ in passes)
+
+
+def damage(passes):
+    return sum(each[3] for each in passes)
+
+
+def best_passes(needs, cue, seconds):
+    ranked = [(0, 0, [], [])]
+    for need in needs:
+        kept = {}
+        for _, _, choice, passes in ranked:
+            for is_chosen, after in ((False, passes), (True, with_need(passes, need, cue))):
+                key = (time(after, cue), after[-1][2] if after else None)
+                rank = (damage(after), -key[0], choice + [is_chosen], after)
+                if key[0] <= seconds:
+                    kept[key] = max(kept.get(key, rank), rank)
+        ranked = kept.values()
+    return max(ranked)[3]
+
+
+def expected_plan(rows, readings, captured, minutes, margin, cue, tries):
+    needs, given_up, not_lined_up = [], 0, 0
+    for session, number, start, end, why in rows:
+        if session.startswith("unmatched/") or number == "?":
+            not_lined_up += 1
+            continue
+        number, first, last = int(number), counter(start), counter(end)
+        near = {(number, at) for at in range(first - 1, last + 2)}
+        if sum(bool(near & own) for own in captured) >= tries:
+            given_up += 1
+            continue
+        counts = re.findall(r"(\d+) (\w+)", why.replace(",", ""))
+        needs.append((
+            session,
+            max(readings.index((number, first // 30)) - margin, 0),
+            min(readings.index((number, last // 30)) + margin, len(readings) - 1),
+            sum(int(count) * WEIGHTS[kind] for count, kind in counts),
+        ))
+
+    everything = []
+    for need in needs:
+        everything = with_need(everything, need, cue)
+
+    passes = best_passes(needs, cue, minutes * 60)
+    shown = [f"{number} {clock(second)}" for number, second in readings]
+    table = [f"{name} {shown[first]} {shown[last]} {own:,}" for name, first, last, own in passes]
+    return (["Session Run From Run To Damage", *table, ""] if table else []) + [
+        f"Damage reached: {damage(passes):,} of {damage(needs):,}",
+        f"Time: {clock(time(passes, cue))}",
+        f"Time to reach it all: {clock(time(everything, cue))}",
+        f"Stretches left out: {given_up} given up, {not_lined_up} not lined up",
+    ]
+
+
+def main():
+    run("sample", "--out", "in", "--seconds", 900, "--seed", 3)
+    captures = sorted(glob.glob("in/capture-*.tape"))
+    report = run("combine", *captures, "--out", "out")
+    rows = re.findall(r"^(\S+\.tape) +([\d?]+) +([\d:]{10}) +([\d:]{10}) +(.*)", report, re.M)
+    last_counters = dict(places(sorted(glob.glob("out/*.tape"))))
+    readings = [(n, at) for n, last in last_counters.items() for at in range(last // 30 + 1)]
+    captured = [set(places([path])) for path in captures]
+    assert len(rows) > 50 and len(last_counters) > 1
+
+    for minutes, margin, cue, tries in SETTINGS:
+        options = ["--minutes", minutes, "--margin", margin, "--cue", cue, "--tries", tries]
+        plan = [" ".join(line.split()) for line in run("plan", *captures, *options).splitlines()]
+        expected = expected_plan(rows, readings, captured, minutes, margin, cue, tries)
+        assert plan == expected, (options, plan, expected)
+
+
+main()
