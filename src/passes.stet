@@ -15,12 +15,74 @@ pub fn are_in_order(needs: [Need]) -> Bool {
   }
 }
 
-// A *choice* says of each need whether it's chosen.
+// What a choice comes to. `last` is the second at which its latest pass ends.
+pub spec data Tally { damage: Int, time: Int, last: Int? }
+
+// A *choice* says of each need whether it's chosen. Here it may stop short of the later needs.
+pub spec fn tally(needs: [Need], choice: [Bool], cue: Int) -> Tally {
+  is_chosen = choice.last() else return Tally { damage: 0, time: 0, last: none }
+  before = tally(needs, choice[..choice.size - 1], cue)
+  need = needs.get(choice.size - 1) else return before
+  if not is_chosen { return before }
+  Tally {
+    damage: before.damage + need.damage,
+    time: before.time + time_after(before.last, need, cue),
+    last: need.last,
+  }
+}
+
+// A need makes the latest pass longer if it's close enough, and otherwise has one of its own.
+pub spec fn time_after(last: Int?, need: Need, cue: Int) -> Int {
+  if last is some(end) and need.first <= end + 1 + cue {
+    need.last - end
+  } else {
+    cue + need.last + 1 - need.first
+  }
+}
+
+pub spec fn total_time(passes: [Pass], cue: Int) -> Int {
+  passes.sum(pass => cue + pass.last + 1 - pass.first)
+}
+
+pub spec fn total_damage(passes: [Pass]) -> Int { passes.sum(pass => pass.damage) }
+
+// They're in order, with more than the cue between them, so no second is in two.
+pub spec fn are_apart(passes: [Pass], cue: Int) -> Bool {
+  every later, pass in passes {
+    pass.first <= pass.last and every at in 0..later { passes[at].last + 1 + cue < pass.first }
+  }
+}
+
+pub spec fn hold_chosen(passes: [Pass], needs: [Need], choice: [Bool]) -> Bool {
+  every at, need in needs {
+    if choice.get(at) == true {
+      any pass in passes { pass.first <= need.first and need.last <= pass.last }
+    }
+  }
+}
+
 pub fn group(needs: [Need], choice: [Bool], cue: Cue) -> List<Pass> {
   require choice.size == needs.size, are_in_order(needs)
+  claim are_apart(result, cue)
+  claim hold_chosen(result, needs, choice)
+  claim total_time(result, cue) == tally(needs, choice, cue).time
+  claim total_damage(result) == tally(needs, choice, cue).damage
 
   var passes = List<Pass>()
   for at, need in needs {
+    invariant are_apart(passes, cue)
+    invariant hold_chosen(passes, needs, choice[..at])
+    invariant total_time(passes, cue) == tally(needs, choice[..at], cue).time
+    invariant total_damage(passes) == tally(needs, choice[..at], cue).damage
+    invariant if passes.last() is some(latest) {
+      tally(needs, choice[..at], cue).last == latest.last
+        and at > 0
+        and latest.first <= needs[at - 1].first
+        and latest.last <= needs[at - 1].last
+    } else {
+      tally(needs, choice[..at], cue).last is none
+    }
+
     if not choice[at] { continue }
     if edit passes.last() is some(latest) and need.first - latest.last - 1 <= cue {
       latest.last = need.last
@@ -34,6 +96,8 @@ pub fn group(needs: [Need], choice: [Bool], cue: Cue) -> List<Pass> {
 }
 
 pub fn time(passes: [Pass], cue: Cue) -> Int {
+  claim result == total_time(passes, cue)
+
   passes.sum(pass => cue + pass.last - pass.first + 1)
 }
 
