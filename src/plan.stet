@@ -3,7 +3,7 @@ import cli
 import ./choice
 import ./combine { Survey }
 import ./format { Dimension }
-import ./passes { Cue, Need }
+import ./passes { Cue, Need, Pass }
 import ./recapture { Stretch }
 import ./runs { Reading, Runs }
 
@@ -35,15 +35,24 @@ pub data Plan {
   not_lined_up: Int,
 }
 
+spec fn is_before(a: Reading, b: Reading) -> Bool { (a.run, a.second) < (b.run, b.second) }
+
 pub fn make(survey: Survey, settings: Settings) -> Plan {
+  claim result.time <= settings.minutes * 60
+
+  // No reading of the deck is in two passes.
+  claim every later, row in result.rows {
+    not is_before(row.to, row.from)
+      and every at in 0..later { is_before(result.rows[at].to, row.from) }
+  }
+
   // The other reels are in `unmatched`, or have no known runs.
   lined_up = survey.summary.reels[0]
   runs = Runs.of(survey.reels[0].positions)
   stretches = worth_trying(survey, settings.tries)
   needs =
     stretches.map(stretch => need_of(stretch, runs, settings.margin, survey.catalog.block_count))
-  chosen = choice.best(needs, settings.cue, settings.minutes * 60)
-  planned = passes.group(needs, chosen, settings.cue)
+  planned = best_passes(needs, settings.cue, settings.minutes * 60)
   Plan {
     rows: planned.map(pass => Row {
       session: lined_up.session_of(stretches[pass.opener]),
@@ -57,6 +66,20 @@ pub fn make(survey: Survey, settings: Settings) -> Plan {
     given_up: lined_up.stretches.size - stretches.size,
     not_lined_up: survey.summary.reels[1..].sum(reel => reel.stretches.size),
   }
+}
+
+fn best_passes(needs: [Need], cue: Cue, seconds: Size) -> List<Pass> {
+  claim passes.total_time(result, cue) <= seconds and passes.are_apart(result, cue)
+
+  // The damage that's counted is that of needs which the passes hold, and no choice has more.
+  claim any chosen: List<Bool> {
+    passes.hold_chosen(result, needs, chosen)
+      and passes.total_damage(result) == passes.tally(needs, chosen, cue).damage
+      and passes.total_time(result, cue) == passes.tally(needs, chosen, cue).time
+      and choice.is_best(chosen, needs, cue, seconds)
+  }
+
+  passes.group(needs, choice.best(needs, cue, seconds), cue)
 }
 
 type Sighting { place: (Int, Int), capture: Size }
@@ -91,6 +114,14 @@ fn sightings(survey: Survey) -> List<Sighting> {
 }
 
 fn need_of(stretch: Stretch, runs: Runs, margin: Margin, block_count: Dimension) -> Need {
+  // It has just the seconds of the tape that are in the stretch, or within the margin of it.
+  claim every second: Int {
+    (result.first <= second <= result.last)
+      == (0 <= second <= runs.last_second()
+        and second + margin >= runs.second_of(stretch.run, stretch.first)
+        and second - margin <= runs.second_of(stretch.run, stretch.last))
+  }
+
   faults = stretch.faults
   Need {
     first: max(runs.second_of(stretch.run, stretch.first) - margin, 0),

@@ -7,6 +7,17 @@ pub data Reading { run: Int, second: Int }
 
 // Run n has the seconds from `bounds[n - 1]`, up to but not including `bounds[n]`.
 pub type Runs { bounds: List<Size> }
+  claim @bounds.first() == 0 and every later, bound in @bounds {
+    every at in 0..later { @bounds[at] < bound }
+  }
+
+// The reading is within its run, and is that second of the tape.
+pub spec fn Runs.shows(self, reading: Reading, second: Int) -> Bool {
+  0 < reading.run < @bounds.size
+    and reading.second >= 0
+    and @bounds[reading.run - 1] + reading.second == second
+    and second < @bounds[reading.run]
+}
 
 // A run lasts from 0:00:00 through the second of its last frame.
 pub fn Runs.of(positions: [Position]) -> Runs {
@@ -28,6 +39,7 @@ pub fn Runs.second_of(self, run: Int, counter: Counter) -> Int {
 
 pub fn Runs.reading_at(self, second: Size) -> Reading {
   require second <= @last_second()
+  claim @shows(result, second)
 
   run = @bounds.partition_point(bound => bound <= second)
   Reading { run, second: second - @bounds[run - 1] }
