@@ -748,3 +748,53 @@ test "plan refuses the captures that combine does, and writes nothing" with scen
     expect names_in(".") == before
   })
 }
+
+test "a stretch that's longer than the minutes is passed over, however long" with scenarios {
+  with_tool(() => {
+    expect plan_wide(["0:a@25 4294967295:b 0:c@25 1:d/0-0"], "--minutes 600") == printed([
+      "Session             Run  From         Run  To       Damage",
+      "01-1994-12-25.tape    1  39768:12:54    2  0:00:00       1",
+      "",
+      "Damage reached: 1 of 111,669,149,645",
+      "Time: 0:00:24",
+      "Time to reach it all: 39768:13:18",
+      none_left_out,
+    ])
+  })
+}
+
+// Any frames in any order, so they have restarts, rewinds and versions, and may not line up.
+data Scrap { counter: Few, picture: Few, flagged: Few }
+
+fn Scrap.sketch(self) -> Text { "{@counter}:{@picture % 3}/3-{@flagged}" }
+
+test "a plan has the damage and the warnings of the report" (drawn: [List<Scrap>; 2])
+    with scenarios {
+  with_tool(() => {
+    sketches = drawn.map(scraps => scraps.map(scrap => scrap.sketch()).join(" "))
+    result = plan_wide([sketches[0], sketches[1] + " #"], "--minutes 600 --tries 3")
+    combined = run_command("combine c1.tape c2.tape --out out")
+    expect (result.exit_code, result.stderr) == (combined.exit_code, combined.stderr)
+    if result.exit_code != 0 { return }
+
+    var damage = 0, left_out = 0, warnings = ""
+    for line in combined.stdout.lines() {
+      words = line.words().list()
+      if line.starts_with("Footage") { warnings.add("{line}\n") }
+      if words.size < 7 or not words[2].starts_with("0:") { continue }
+      if line.starts_with("unmatched/") or words[1] == "?" {
+        left_out += 1
+        continue
+      }
+
+      for fault in words[4..].chunks(3) {
+        count = fault[0].to_int() else panic("a fault begins with its count")
+        damage += if fault[1] == "missing" { 26 * count } else { count }
+      }
+    }
+
+    expect result.stdout.contains("reached: {damage.with_commas()} of {damage.with_commas()}\n")
+    ending: Text = if warnings == "" { "" } else { "\n{warnings}" }
+    expect result.stdout.ends_with(": 0 given up, {left_out} not lined up\n{ending}")
+  })
+}

@@ -44,6 +44,10 @@ cmp demo/capture-1.tape again/capture-1.tape
 cmp three/report.txt unprinted/report.txt
 expect_text err 'report.txt'
 
+# A plan is nothing but what it prints.
+expect_exit 1 sh -c '"$PROGRAM" plan demo/capture-*.tape --minutes 1 > /dev/full'
+expect_text err 'tapemend: '
+
 ln demo/capture-1.tape link.tape
 expect_exit 1 "$PROGRAM" combine demo/capture-1.tape link.tape --out twice
 expect_text err 'named twice'
