@@ -50,11 +50,9 @@ pub fn best(needs: [Need], cue: Cue, seconds: Size) -> List<Bool> {
   var choice = List<Bool>()
   for at, need in needs {
     invariant choice.size == at and 0 <= left
-    invariant every outlook in saved { is_right(outlook, needs, cue) }
     invariant wanted == most(needs, cue, at, deck_before(needs, at, choice.last() == true), left)
     invariant tally(needs, choice, cue).damage + wanted == top
     invariant tally(needs, choice, cue).time + left <= least
-    invariant if choice.last() == true { tally(needs, choice, cue).last == needs[at - 1].last }
 
     cost = added_time(needs, cue, at, is_rolling: choice.last() == true)
     after = Window { low: max(left - cost, 0), high: left }
@@ -90,9 +88,6 @@ fn outlook_from(
   var outlook = saved.pop() else panic("the tape's end is saved until it's asked for")
   var most_spent: Size = needs[start..outlook.start].sum(need => time_alone(need, cue))
   while outlook.start != start {
-    invariant is_right(outlook, needs, cue) and every each in saved { is_right(each, needs, cue) }
-    invariant outlook.window.low <= window.low or outlook == (old saved).last()
-
     most_spent -= time_alone(needs[outlook.start - 1], cue)
     earlier = outlook.earlier(Window { ..window, low: max(window.low - most_spent, 0) }, needs, cue)
     if outlook.start - start < stride or (needs.size - outlook.start) % stride == 0 {

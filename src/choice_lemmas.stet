@@ -68,8 +68,10 @@ proof fn no_choice_beats_most(needs: [Need], cue: Int, choice: [Bool], seconds: 
 
   if choice.size > 0 {
     shorter = choice[..choice.size - 1]
-    before = tally(needs, shorter, cue)
     no_choice_beats_most(needs, cue, shorter, seconds)
+
+    // This is why it's enough to know whether the need just before was chosen.
+    before = tally(needs, shorter, cue)
     playing_over_gains_nothing(needs, cue, shorter.size, before.last, seconds - before.time)
   }
 }

@@ -70,8 +70,6 @@ pub fn group(needs: [Need], choice: [Bool], cue: Cue) -> List<Pass> {
 
   var passes = List<Pass>()
   for at, need in needs {
-    invariant are_apart(passes, cue)
-    invariant hold_chosen(passes, needs, choice[..at])
     invariant total_time(passes, cue) == tally(needs, choice[..at], cue).time
     invariant total_damage(passes) == tally(needs, choice[..at], cue).damage
     invariant if passes.last() is some(latest) {
