@@ -2,6 +2,7 @@
 
 Combines several flawed captures of one family videotape. It lines them up, takes the best copy of
 each block, writes a file for each recording session, and lists the stretches worth capturing again.
+It can also plan which of those to capture in the time that you have.
 
     stet build -o tmp/tapemend
     tmp/tapemend sample --out tmp/demo
@@ -66,6 +67,55 @@ line. A run that's interrupted leaves a hidden folder beside it, `.partial-tree-
 next run with that `--out` removes. Three captures of a two-hour sample (2 GB) take about 8 seconds
 and 290 MB of memory.
 
+## Planning your time at the deck
+    tapemend plan CAPTURES... --minutes M [--margin S] [--cue S] [--tries N]
+
+| Option | What it is | Range | Default |
+|-|-|-|-|
+| `--minutes` | The time that you have | 1 to 600 | |
+| `--margin` | The seconds to capture on each side of a stretch | 1 to 60 | 3 |
+| `--cue` | The seconds that it takes to find a spot | 0 to 600 | 20 |
+| `--tries` | Give up on a stretch that this many captures have tried | 1 or more | Never give up |
+
+A round has four steps.
+
+1. **Plan.** `tapemend plan capture-*.tape --minutes 1 --cue 5` prints this for the sample:
+
+       Session             Run  From     Run  To       Damage
+       01-1994-12-25.tape    1  0:00:00    1  0:00:08     131
+       01-1994-12-25.tape    1  0:00:22    1  0:00:28      23
+       02-1995-01-15.tape    2  0:00:11    2  0:00:17      16
+       02-1995-01-15.tape    2  0:00:26    3  0:00:10       9
+
+       Damage reached: 179 of 185
+       Time: 0:01:00
+       Time to reach it all: 0:01:41
+       Stretches left out: 0 given up, 0 not lined up
+
+2. **Capture.** Each row is a *pass*. Find its first second, and capture through the end of its
+   last, which may be in a later run. Save the passes in a file each, or together as `again-1.tape`.
+3. **Combine** the old and the new: `tapemend combine capture-*.tape again-*.tape --out round-1`.
+4. **Plan again:** `tapemend plan capture-*.tape again-*.tape --minutes 1 --cue 5 --tries 4`. Some
+   damage is on the tape for good. The first three captures count as tries, so 4 gives up on what
+   they and the new one have all failed to mend.
+
+A stretch's *damage* is its flagged and doubtful blocks, plus a frame's blocks for each missing
+frame. A plan chooses the stretches with the most damage in all whose passes fit in the minutes. A
+tie goes to the least time, and then to the choice with the earliest stretch on which they differ.
+
+Plans count whole seconds. Each run lasts from 0:00:00 through the second of its last frame, and the
+runs lie end to end. A stretch needs each second that it touches, and its margins, which cross
+restarts but stop at the tape's ends. Chosen stretches share a pass if their needs have at most the
+cue between them. A pass takes the cue and all its seconds, and shows its first stretch's session.
+
+Stretches under `unmatched` or with run `?` are left out as *not lined up*. Others may be *given
+up*. A capture has tried a stretch if it has any frame of that run, even in `unmatched`, from one
+counter before the stretch to one after. The total damage and "it all" cover what isn't left out.
+
+`plan` reads and refuses captures as `combine` does, ends with the same warnings, and writes no
+file. It takes about as long, even for 600 minutes of an 11-hour tape with a stretch every two
+seconds. The choosing itself takes up to a second for each 10,000 stretches.
+
 ## The format
 Captures and sessions have the same format. Numbers are unsigned and big-endian. A file begins with
 `TAPECAP1`, the blocks in a frame (2 bytes) and the bytes in a block (2 bytes), neither of which may
@@ -112,6 +162,12 @@ The list to capture again:
 - The line "Nothing needs to be captured again" is made just when the report is given no stretch and
   no warning. Finding the warnings is only tested.
 
+A plan, from the stretches that aren't left out:
+- It takes no longer than the minutes, and no second is in two passes.
+- Each stretch whose damage is counted lies in one pass, whole, with its margins.
+- No other choice that fits reaches more damage, or as much in less time.
+- It writes no file, and never says that nothing needs to be captured again.
+
 The program writes files only by creating one folder of them, at most once in a run, and never asks
 to replace a folder that has anything in it.
 
@@ -121,6 +177,7 @@ to replace a folder that has anything in it.
 - It also stops if the sessions that are lined up together would have a run and counter twice.
 - A frame has to have the same counter and date when it's read again, or the capture is refused. The
   proof about dates relies on that check.
+- A plan's stretches have to be in the tape's order, which its proofs rely on.
 
 ## What's only tested
 - **Which frames are copies of each other, and their order.** That includes never matching by
@@ -148,5 +205,9 @@ to replace a folder that has anything in it.
   counter and date, and leaving out exact repeats.
 - Giving each session a file with the right name, gathering what each reports for the list to
   capture again, and printing the report.
+- For a plan: that it has the stretches of `combine`, which are left out, their damage, how long
+  each run is and so which seconds a stretch touches, the tie that goes to the earliest stretch, and
+  printing it. Choices are compared with a ranking of every choice, and a sample's whole plans with
+  those that a separate script works out from what `combine` wrote.
 - That nothing is overwritten, and that a kill, a power cut, a failing disk or a second run leaves
   the whole folder or none of it.
