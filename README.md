@@ -206,8 +206,9 @@ to replace a folder that has anything in it.
 - Giving each session a file with the right name, gathering what each reports for the list to
   capture again, and printing the report.
 - For a plan: that it has the stretches of `combine`, which are left out, their damage, how long
-  each run is and so which seconds a stretch touches, the tie that goes to the earliest stretch, and
-  printing it. Choices are compared with a ranking of every choice, and a sample's whole plans with
-  those that a separate script works out from what `combine` wrote.
+  each run is and so which seconds a stretch touches, that the margin is the one asked for, the tie
+  that goes to the earliest stretch, and printing each pass with its own session, From and To.
+  Choices are compared with a ranking of every choice, and a sample's whole plans with those that a
+  separate script works out from what `combine` wrote.
 - That nothing is overwritten, and that a kill, a power cut, a failing disk or a second run leaves
   the whole folder or none of it.

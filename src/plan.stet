@@ -46,6 +46,13 @@ pub fn make(survey: Survey, settings: Settings) -> Plan {
       and every at in 0..later { is_before(result.rows[at].to, row.from) }
   }
 
+  // The rows are the best passes for all of the minutes.
+  claim any best_passes(_, cue, seconds) returned best {
+    cue == settings.cue
+      and seconds == settings.minutes * 60
+      and result.rows.map(row => row.damage) == best.map(pass => pass.damage)
+  }
+
   // The other reels are in `unmatched`, or have no known runs.
   lined_up = survey.summary.reels[0]
   runs = Runs.of(survey.reels[0].positions)
