@@ -23,6 +23,7 @@ None.
 13. Every stretch that's counted as reached lies in one pass, whole, with its margins.
 14. No other choice that fits reaches more damage.
 15. A plan works from the stretches that `combine` would list, and writes no file.
+16. No pass has a second that I asked to avoid.
 
 ## Other rules
 Lining up:
@@ -110,4 +111,11 @@ Plans:
 - One readable frame in or beside a stretch is a try, even if all its blocks are flagged. A file is
   one try, however many recaptures it holds. Frames with run `?` are no try of any stretch.
 - A pass may play over a stretch that's left out. Its damage isn't counted as reached.
+- A margin is never cut short for a spot. A stretch is avoided if it or its margins have a second of
+  one, even in the next run or the one before.
+- Stretches with a spot between them never share a pass, however close they are, and each pass takes
+  the whole cue. That goes for the time to reach it all too.
+- A spot's run and hours may have leading zeros, and any number of digits.
+- Of several spots that aren't on the tape, the message shows the first, as it was typed. Frames
+  with run `?` don't put a spot on the tape.
 - A plan that can't be printed exits with 1, unless its reader has just stopped, as `head` does.
