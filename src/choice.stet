@@ -150,5 +150,6 @@ fn time_alone(need: Need, cue: Cue) -> Size { cue + need.last - need.first + 1 }
 
 fn added_time(needs: [Need], cue: Cue, at: Size, is_rolling: Bool) -> Size {
   alone = time_alone(needs[at], cue)
-  if is_rolling and at > 0 { min(alone, needs[at].last - needs[at - 1].last) } else { alone }
+  can_play_on = is_rolling and at > 0 and needs[at].clear_from <= needs[at - 1].last
+  if can_play_on { min(alone, needs[at].last - needs[at - 1].last) } else { alone }
 }

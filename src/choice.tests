@@ -1,10 +1,18 @@
 // Each need is five seconds long, and is given by its first second and its damage.
-fn needs_at(spots: [(Int, Int)]) -> List<Need> {
-  spots.map(((first, damage)) => Need { first, last: first + 4, damage })
+fn needs_at(starts: [(Int, Int)]) -> List<Need> {
+  starts.map(((first, damage)) => Need { first, last: first + 4, damage })
 }
 
 test "two stretches that share a pass can beat the worst one" {
   expect best(needs_at([(0, 10), (100, 6), (103, 6)]), 20, 49) == [false, true, true]
+}
+
+test "two stretches that fit in one pass may not with a spot between them" {
+  var needs = needs_at([(0, 10), (100, 6), (106, 6)])
+  expect best(needs, 20, 49) == [false, true, true]
+
+  needs[2].clear_from = 106
+  expect best(needs, 20, 49) == [true, false, false]
 }
 
 test "a choice may take all the seconds, but no more" {
@@ -36,7 +44,7 @@ fn needs_of(steps: [Step]) -> List<Need> {
 }
 
 // The ticket's rule for a choice's time, a second at a time.
-fn slow_time(chosen: [Need], cue: Int) -> Int {
+fn slow_time(chosen: [Need], cue: Int, avoided: [Int]) -> Int {
   var needed = Set<Int>()
   for need in chosen {
     for second in need.first..=need.last { needed.add(second) }
@@ -45,7 +53,9 @@ fn slow_time(chosen: [Need], cue: Int) -> Int {
   seconds = needed.keys().sorted()
   var total = 0
   for at, second in seconds {
-    is_same_pass = at > 0 and second - seconds[at - 1] - 1 <= cue
+    is_same_pass = at > 0
+      and second - seconds[at - 1] - 1 <= cue
+      and not avoided.any(spot => seconds[at - 1] < spot < second)
     total += if is_same_pass { second - seconds[at - 1] } else { cue + 1 }
   }
 
@@ -55,13 +65,13 @@ fn slow_time(chosen: [Need], cue: Int) -> Int {
 data Candidate { choice: List<Bool>, damage: Int, time: Int }
 
 // Returns every choice, with the best first.
-fn ranked_choices(needs: [Need], cue: Int) -> List<Candidate> {
+fn ranked_choices(needs: [Need], cue: Int, avoided: [Int] = []) -> List<Candidate> {
   var all = List<Candidate>()
   for bits in reverse 0..(1 << needs.size) {
     choice = List.filled_by(needs.size, at => (bits >> (needs.size - 1 - at)) % 2 == 1)
     chosen = List.filled_by(needs.size, at => at).filter(at => choice[at]).map(at => needs[at])
     damage = chosen.sum(need => need.damage)
-    all.push(Candidate { choice, damage, time: slow_time(chosen, cue) })
+    all.push(Candidate { choice, damage, time: slow_time(chosen, cue, avoided) })
   }
 
   all.sorted_by(candidate => (-candidate.damage, candidate.time))
@@ -72,6 +82,33 @@ test "it's the best of all choices, in any number of seconds" (steps: Steps, cue
   ranked = ranked_choices(needs, cue)
   for seconds in 0..=ranked[0].time + 1 {
     expect best(needs, cue, seconds) == ranked.first_where(other => other.time <= seconds)?.choice
+  }
+}
+
+test "it's the best of all choices that play no spot" (steps: Steps, cue: Few, gaps: [Few?; 9]) {
+  // A need may have a spot of one second soon after it.
+  drawn = needs_of(steps)
+  var avoided = List<Int>()
+  for at, need in drawn {
+    if gaps[at] is some(gap) { avoided.push(need.last + 1 + gap / 2) }
+  }
+
+  var needs = drawn.filter(need => not avoided.any(spot => need.first <= spot <= need.last))
+  for edit need in needs {
+    if avoided.filter(spot => spot < need.first).max() is some(nearest) {
+      need.clear_from = nearest + 1
+    }
+  }
+
+  // A spot only matters in a gap that's within the cue.
+  long_cue = 3 * cue
+  ranked = ranked_choices(needs, long_cue, avoided)
+  for seconds in 0..=ranked[0].time + 1 {
+    choice = best(needs, long_cue, seconds)
+    expect choice == ranked.first_where(other => other.time <= seconds)?.choice
+    for pass in passes.group(needs, choice, long_cue) {
+      expect not avoided.any(spot => pass.first <= spot <= pass.last)
+    }
   }
 }
 

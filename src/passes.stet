@@ -1,17 +1,22 @@
 // Groups the chosen stretches into passes of the deck. Seconds are counted along the whole tape.
 
 // The seconds that a stretch needs, with its margins. It includes both `first` and `last`.
-pub data Need { first: Size, last: Size, damage: Int } where first <= last, damage > 0
+// `clear_from` is the second after the nearest spot before it, so its pass can't begin any earlier.
+pub data Need { first: Size, last: Size, damage: Int, clear_from: Size = 0 }
+  where clear_from <= first <= last, damage > 0
 
-// It includes both `first` and `last`. `opener` is the index of its first need.
-pub data Pass { first: Size, last: Size, damage: Int, opener: Size }
+// It includes both `first` and `last`. `opener` is the index of its first need, and `clear_from` is
+// that need's.
+pub data Pass { first: Size, last: Size, damage: Int, opener: Size, clear_from: Size = 0 }
 
-// The seconds that it takes to find a spot.
+// The seconds that it takes to find a pass's start.
 pub type Cue = Int where 0 <= it <= 600
 
 pub fn are_in_order(needs: [Need]) -> Bool {
   every at in 1..needs.size {
-    needs[at - 1].first <= needs[at].first and needs[at - 1].last <= needs[at].last
+    needs[at - 1].first <= needs[at].first
+      and needs[at - 1].last <= needs[at].last
+      and needs[at - 1].clear_from <= needs[at].clear_from
   }
 }
 
@@ -31,9 +36,10 @@ pub spec fn tally(needs: [Need], choice: [Bool], cue: Int) -> Tally {
   }
 }
 
-// A need makes the latest pass longer if it's close enough, and otherwise has one of its own.
+// A need makes the latest pass longer if it's close enough, with no spot between them. Otherwise it
+// has one of its own.
 pub spec fn time_after(last: Int?, need: Need, cue: Int) -> Int {
-  if last is some(end) and need.first <= end + 1 + cue {
+  if last is some(end) and need.first <= end + 1 + cue and need.clear_from <= end {
     need.last - end
   } else {
     cue + need.last + 1 - need.first
@@ -46,10 +52,12 @@ pub spec fn total_time(passes: [Pass], cue: Int) -> Int {
 
 pub spec fn total_damage(passes: [Pass]) -> Int { passes.sum(pass => pass.damage) }
 
-// They're in order, with more than the cue between them, so no second is in two.
+// They're in order, with a spot or more than the cue between them, so no second is in two.
 pub spec fn are_apart(passes: [Pass], cue: Int) -> Bool {
   every later, pass in passes {
-    pass.first <= pass.last and every at in 0..later { passes[at].last + 1 + cue < pass.first }
+    pass.clear_from <= pass.first <= pass.last and every at in 0..later {
+      passes[at].last + 1 + cue < pass.first or passes[at].last < pass.clear_from
+    }
   }
 }
 
@@ -82,11 +90,19 @@ pub fn group(needs: [Need], choice: [Bool], cue: Cue) -> List<Pass> {
     }
 
     if not choice[at] { continue }
-    if edit passes.last() is some(latest) and need.first - latest.last - 1 <= cue {
+    if edit passes.last() is some(latest)
+        and need.first - latest.last - 1 <= cue
+        and need.clear_from <= latest.last {
       latest.last = need.last
       latest.damage += need.damage
     } else {
-      passes.push(Pass { first: need.first, last: need.last, damage: need.damage, opener: at })
+      passes.push(Pass {
+        first: need.first,
+        last: need.last,
+        damage: need.damage,
+        opener: at,
+        clear_from: need.clear_from,
+      })
     }
   }
 

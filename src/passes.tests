@@ -23,3 +23,19 @@ test "a pass takes the cue, and its seconds with both ends" {
   expect time_for_all(three, 600) == 600 + 23
   expect time_for_all([], 600) == 0
 }
+
+test "needs with a spot between them have a pass each, and each takes the cue" {
+  // The spot is second 7.
+  needs: List<Need> = [
+    Need { first: 0, last: 6, damage: 1 },
+    Need { first: 8, last: 14, damage: 20, clear_from: 8 },
+    Need { first: 16, last: 22, damage: 300, clear_from: 8 },
+  ]
+
+  expect group(needs, [true, true, true], 600) == [
+    Pass { first: 0, last: 6, damage: 1, opener: 0 },
+    Pass { first: 8, last: 22, damage: 320, opener: 1, clear_from: 8 },
+  ]
+
+  expect time_for_all(needs, 600) == (600 + 7) + (600 + 15)
+}
