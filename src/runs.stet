@@ -5,6 +5,9 @@ import ./timeline { Position }
 // What the deck shows: a run, and a whole second of its counter.
 pub data Reading { run: Int, second: Int }
 
+// Seconds of the tape, including both `first` and `last`.
+pub data Extent { first: Size, last: Size } where first <= last
+
 // Run n has the seconds from `bounds[n - 1]`, up to but not including `bounds[n]`.
 pub type Runs { bounds: List<Size> }
   claim @bounds.first() == 0 and every later, bound in @bounds {
@@ -32,6 +35,11 @@ pub fn Runs.of(positions: [Position]) -> Runs {
 }
 
 pub fn Runs.last_second(self) -> Int { @bounds[@bounds.size - 1] - 1 }
+
+// Returns none if the tape has no such run.
+pub fn Runs.extent_of(self, run: Size) -> Extent? {
+  Extent { first: try @bounds.get(run - 1), last: (try @bounds.get(run)) - 1 }
+}
 
 pub fn Runs.second_of(self, run: Int, counter: Counter) -> Int {
   @bounds[run - 1] + counter / frames_per_second
