@@ -11,6 +11,7 @@ import ./format { Shape, frames_per_second }
 import ./plan
 import ./report
 import ./sample { Tape }
+import ./spots
 
 // Captures are only read, and all that's written goes in one new folder.
 claim never uses files except [
@@ -117,6 +118,7 @@ fn main() -> u8 {
     message: Text = match e {
       capture.Refusal(refusal) => "{refusal.name}: {refusal.reason.message}"
       combine.NoFrames(_) => "the captures have no frame that can be read"
+      spots.NotOnTape(missing) => "--avoid {missing.spot} is not on the tape"
       io.Error(failure) => failure.unquoted()
       error.Error(failure) => failure.operator_message()
     }

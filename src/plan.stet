@@ -6,16 +6,18 @@ import ./format { Dimension }
 import ./passes { Cue, Need, Pass }
 import ./recapture { Stretch }
 import ./runs { Reading, Runs }
+import ./spots { Spot }
 
 pub data Settings {
   minutes: Minutes,    // the time that you have at the deck
   margin: Margin = 3,  // the seconds to capture on each side of a stretch
-  cue: Cue = 20,       // the seconds that it takes to find a spot
+  cue: Cue = 20,       // the seconds that it takes to find a pass's start
   tries: Tries?,       // give up on a stretch that N or more captures have tried
+  avoid: List<Spot>,   // never play these seconds of a run, as in 3,0:00:08,0:00:09
 }
 
 pub Settings is cli.Cli {
-  minutes as "--minutes M", margin as "--margin S", cue as "--cue S"
+  minutes as "--minutes M", margin as "--margin S", cue as "--cue S", avoid as "--avoid RUN,FROM,TO"
 }
 
 pub type Minutes = Int where 1 <= it <= 600
@@ -25,7 +27,7 @@ pub type Tries = Int where it >= 1
 // A pass, as it's found on the deck.
 pub data Row { session: Text, from: Reading, to: Reading, damage: Int }
 
-// The times are in seconds.
+// The times are in seconds. `avoided` is none if no spot was named.
 pub data Plan {
   rows: List<Row>,
   total_damage: Int,
@@ -33,32 +35,43 @@ pub data Plan {
   time_for_all: Int,
   given_up: Int,
   not_lined_up: Int,
+  avoided: Int?,
 }
 
 spec fn is_before(a: Reading, b: Reading) -> Bool { (a.run, a.second) < (b.run, b.second) }
 
 pub fn make(survey: Survey, settings: Settings) -> Plan {
-  claim result.time <= settings.minutes * 60
+  claim if succeeds { result.time <= settings.minutes * 60 }
 
   // No reading of the deck is in two passes.
-  claim every later, row in result.rows {
-    not is_before(row.to, row.from)
-      and every at in 0..later { is_before(result.rows[at].to, row.from) }
+  claim if succeeds {
+    every later, row in result.rows {
+      not is_before(row.to, row.from)
+        and every at in 0..later { is_before(result.rows[at].to, row.from) }
+    }
   }
 
   // The rows are the best passes for all of the minutes.
-  claim any best_passes(_, cue, seconds) returned best {
-    cue == settings.cue
-      and seconds == settings.minutes * 60
-      and result.rows.map(row => row.damage) == best.map(pass => pass.damage)
+  claim if succeeds {
+    any best_passes(_, cue, seconds) returned best {
+      cue == settings.cue
+        and seconds == settings.minutes * 60
+        and result.rows.map(row => row.damage) == best.map(pass => pass.damage)
+    }
   }
 
   // The other reels are in `unmatched`, or have no known runs.
   lined_up = survey.summary.reels[0]
   runs = Runs.of(survey.reels[0].positions)
-  stretches = worth_trying(survey, settings.tries)
-  needs =
-    stretches.map(stretch => need_of(stretch, runs, settings.margin, survey.catalog.block_count))
+  avoided = settings.avoid.map(spot => spot.locate(runs))
+  wanted = worth_trying(survey, settings.tries)
+  var stretches = List<Stretch>(), needs = List<Need>()
+  for stretch in wanted {
+    need = need_of(stretch, runs, settings.margin, survey.catalog.block_count)
+    needs.push(spots.within_reach(need, avoided) else continue)
+    stretches.push(stretch)
+  }
+
   planned = best_passes(needs, settings.cue, settings.minutes * 60)
   Plan {
     rows: planned.map(pass => Row {
@@ -70,8 +83,9 @@ pub fn make(survey: Survey, settings: Settings) -> Plan {
     total_damage: needs.sum(need => need.damage),
     time: passes.time(planned, settings.cue),
     time_for_all: passes.time_for_all(needs, settings.cue),
-    given_up: lined_up.stretches.size - stretches.size,
+    given_up: lined_up.stretches.size - wanted.size,
     not_lined_up: survey.summary.reels[1..].sum(reel => reel.stretches.size),
+    avoided: if avoided.is_empty() { none } else { wanted.size - stretches.size },
   }
 }
 

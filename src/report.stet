@@ -96,11 +96,12 @@ fn passes_part(passes: [Row]) -> Text {
 fn totals_part(plan: Plan) -> Text {
   reached = plan.rows.sum(row => row.damage)
   (given_up, not_lined_up) = (plan.given_up.with_commas(), plan.not_lined_up.with_commas())
+  avoided: Text = if plan.avoided is some(count) { ", {count.with_commas()} avoided" } else { "" }
   """
     Damage reached: {reached.with_commas()} of {plan.total_damage.with_commas()}
     Time: {clock_time(plan.time)}
     Time to reach it all: {clock_time(plan.time_for_all)}
-    Stretches left out: {given_up} given up, {not_lined_up} not lined up
+    Stretches left out: {given_up} given up, {not_lined_up} not lined up{avoided}
 
     """
 }
