@@ -23,6 +23,11 @@ def timed(*args):
     return output, sum(os.times()[2:4]) - sum(before[2:4])
 
 
+def seconds(clock):
+    hours, minutes, rest = map(int, clock.split(":"))
+    return (hours * 60 + minutes) * 60 + rest
+
+
 def main():
     with open("long.tape", "wb") as file:
         file.write(b"TAPECAP1" + struct.pack(">HH", 2, 4))
@@ -41,6 +46,18 @@ def main():
         "Time to reach it all: 11:00:20",
         "Stretches left out: 0 given up, 0 not lined up",
     ], plan
+
+    # With a spot in each minute, there's still more to capture than there's time for.
+    clocks = [f"{minute // 60}:{minute % 60:02}:30" for minute in range(11 * 60)]
+    spots = [f"--avoid=1,{clock},{clock}" for clock in clocks]
+    plan, planning = timed("plan", "long.tape", "--minutes", "600", *spots)
+    assert planning < 2 * combining, (planning, combining)
+
+    # A pass plays no spot if the next one from its start comes after its end.
+    passes = [line.split() for line in plan.splitlines()[1:-5]]
+    assert len(passes) > 400, plan
+    for _, _, start, _, end, _ in passes:
+        assert seconds(start) + (30 - seconds(start)) % 60 > seconds(end), (start, end)
 
 
 main()
