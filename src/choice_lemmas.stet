@@ -46,9 +46,13 @@ proof fn more_time_never_hurts(
 // Playing over a need takes as long as choosing it.
 proof fn playing_over_gains_nothing(needs: [Need], cue: Int, at: Int, last: Int?, left: Int) {
   require passes.are_in_order(needs), 0 <= at < needs.size, cue >= 0
+  require if last is some(end) { end <= needs[at].last }
   claim most(needs, cue, at + 1, last, left) <= most(needs, cue, at, last, left)
 
-  if needs.get(at + 1) is some(next) and last is some(end) and next.first <= end + 1 + cue {
+  if needs.get(at + 1) is some(next)
+      and last is some(end)
+      and next.first <= end + 1 + cue
+      and next.clear_from <= end {
     both = passes.time_after(last, needs[at], cue) + passes.time_after(needs[at].last, next, cue)
     more_time_never_hurts(needs, cue, at + 2, next.last, left - (next.last - end), left - both)
   }

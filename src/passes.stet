@@ -5,9 +5,8 @@
 pub data Need { first: Size, last: Size, damage: Int, clear_from: Size = 0 }
   where clear_from <= first <= last, damage > 0
 
-// It includes both `first` and `last`. `opener` is the index of its first need, and `clear_from` is
-// that need's.
-pub data Pass { first: Size, last: Size, damage: Int, opener: Size, clear_from: Size = 0 }
+// It includes both `first` and `last`. `opener` is the index of its first need.
+pub data Pass { first: Size, last: Size, damage: Int, opener: Size }
 
 // The seconds that it takes to find a pass's start.
 pub type Cue = Int where 0 <= it <= 600
@@ -53,10 +52,11 @@ pub spec fn total_time(passes: [Pass], cue: Int) -> Int {
 pub spec fn total_damage(passes: [Pass]) -> Int { passes.sum(pass => pass.damage) }
 
 // They're in order, with a spot or more than the cue between them, so no second is in two.
-pub spec fn are_apart(passes: [Pass], cue: Int) -> Bool {
+pub spec fn are_apart(passes: [Pass], needs: [Need], cue: Int) -> Bool {
   every later, pass in passes {
-    pass.clear_from <= pass.first <= pass.last and every at in 0..later {
-      passes[at].last + 1 + cue < pass.first or passes[at].last < pass.clear_from
+    pass.first <= pass.last and every at in 0..later {
+      passes[at].last + 1 + cue < pass.first
+        or any need in needs { passes[at].last < need.clear_from <= pass.first }
     }
   }
 }
@@ -71,7 +71,7 @@ pub spec fn hold_chosen(passes: [Pass], needs: [Need], choice: [Bool]) -> Bool {
 
 pub fn group(needs: [Need], choice: [Bool], cue: Cue) -> List<Pass> {
   require choice.size == needs.size, are_in_order(needs)
-  claim are_apart(result, cue)
+  claim are_apart(result, needs, cue)
   claim hold_chosen(result, needs, choice)
   claim total_time(result, cue) == tally(needs, choice, cue).time
   claim total_damage(result) == tally(needs, choice, cue).damage
@@ -96,13 +96,7 @@ pub fn group(needs: [Need], choice: [Bool], cue: Cue) -> List<Pass> {
       latest.last = need.last
       latest.damage += need.damage
     } else {
-      passes.push(Pass {
-        first: need.first,
-        last: need.last,
-        damage: need.damage,
-        opener: at,
-        clear_from: need.clear_from,
-      })
+      passes.push(Pass { first: need.first, last: need.last, damage: need.damage, opener: at })
     }
   }
 

@@ -34,7 +34,7 @@ test "needs with a spot between them have a pass each, and each takes the cue" {
 
   expect group(needs, [true, true, true], 600) == [
     Pass { first: 0, last: 6, damage: 1, opener: 0 },
-    Pass { first: 8, last: 22, damage: 320, opener: 1, clear_from: 8 },
+    Pass { first: 8, last: 22, damage: 320, opener: 1 },
   ]
 
   expect time_for_all(needs, 600) == (600 + 7) + (600 + 15)

@@ -90,7 +90,7 @@ pub fn make(survey: Survey, settings: Settings) -> Plan {
 }
 
 fn best_passes(needs: [Need], cue: Cue, seconds: Size) -> List<Pass> {
-  claim passes.total_time(result, cue) <= seconds and passes.are_apart(result, cue)
+  claim passes.total_time(result, cue) <= seconds and passes.are_apart(result, needs, cue)
 
   // The damage that's counted is that of needs which the passes hold, and no choice has more.
   claim any chosen: List<Bool> {
