@@ -69,9 +69,21 @@ pub spec fn hold_chosen(passes: [Pass], needs: [Need], choice: [Bool]) -> Bool {
   }
 }
 
+// A need shows that no spot has this second.
+pub spec fn is_clear(second: Int, needs: [Need]) -> Bool {
+  any need in needs { need.clear_from <= second <= need.last }
+}
+
+pub spec fn are_clear(passes: [Pass], needs: [Need]) -> Bool {
+  every pass in passes {
+    every second in pass.first..=pass.last { is_clear(second, needs) }
+  }
+}
+
 pub fn group(needs: [Need], choice: [Bool], cue: Cue) -> List<Pass> {
   require choice.size == needs.size, are_in_order(needs)
   claim are_apart(result, needs, cue)
+  claim are_clear(result, needs)
   claim hold_chosen(result, needs, choice)
   claim total_time(result, cue) == tally(needs, choice, cue).time
   claim total_damage(result) == tally(needs, choice, cue).damage

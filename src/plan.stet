@@ -5,7 +5,7 @@ import ./combine { Survey }
 import ./format { Dimension }
 import ./passes { Cue, Need, Pass }
 import ./recapture { Stretch }
-import ./runs { Reading, Runs }
+import ./runs { Extent, Reading, Runs }
 import ./spots { Spot }
 
 pub data Settings {
@@ -40,6 +40,10 @@ pub data Plan {
 
 spec fn is_before(a: Reading, b: Reading) -> Bool { (a.run, a.second) < (b.run, b.second) }
 
+spec fn keeps_off(row: Row, spot: Spot) -> Bool {
+  is_before(row.to, spot.start()) or is_before(Reading { run: spot.run, second: spot.to }, row.from)
+}
+
 pub fn make(survey: Survey, settings: Settings) -> Plan {
   claim if succeeds { result.time <= settings.minutes * 60 }
 
@@ -48,6 +52,13 @@ pub fn make(survey: Survey, settings: Settings) -> Plan {
     every later, row in result.rows {
       not is_before(row.to, row.from)
         and every at in 0..later { is_before(result.rows[at].to, row.from) }
+    }
+  }
+
+  // No pass has a reading that's in a spot.
+  claim if succeeds {
+    every row in result.rows {
+      every spot in settings.avoid { keeps_off(row, spot) }
     }
   }
 
@@ -67,12 +78,16 @@ pub fn make(survey: Survey, settings: Settings) -> Plan {
   wanted = worth_trying(survey, settings.tries)
   var stretches = List<Stretch>(), needs = List<Need>()
   for stretch in wanted {
+    invariant every kept in needs { not spots.has_any(avoided, kept.clear_from, kept.last) }
+
     need = need_of(stretch, runs, settings.margin, survey.catalog.block_count)
     needs.push(spots.within_reach(need, avoided) else continue)
     stretches.push(stretch)
   }
 
   planned = best_passes(needs, settings.cue, settings.minutes * 60)
+  proof clear_passes_miss_spots(planned, needs, avoided)
+  prove every at, spot in settings.avoid { spot.is_at(avoided[at], runs) }
   Plan {
     rows: planned.map(pass => Row {
       session: lined_up.session_of(stretches[pass.opener]),
@@ -91,6 +106,7 @@ pub fn make(survey: Survey, settings: Settings) -> Plan {
 
 fn best_passes(needs: [Need], cue: Cue, seconds: Size) -> List<Pass> {
   claim passes.total_time(result, cue) <= seconds and passes.are_apart(result, needs, cue)
+  claim passes.are_clear(result, needs)
 
   // The damage that's counted is that of needs which the passes hold, and no choice has more.
   claim any chosen: List<Bool> {
@@ -101,6 +117,19 @@ fn best_passes(needs: [Need], cue: Cue, seconds: Size) -> List<Pass> {
   }
 
   passes.group(needs, choice.best(needs, cue, seconds), cue)
+}
+
+proof fn clear_passes_miss_spots(planned: [Pass], needs: [Need], avoided: [Extent]) {
+  require passes.are_clear(planned, needs), every pass in planned { pass.first <= pass.last }
+  require every need in needs { not spots.has_any(avoided, need.clear_from, need.last) }
+  claim every pass in planned { not spots.has_any(avoided, pass.first, pass.last) }
+
+  // If they had a second in common, the later of their first seconds would be one.
+  prove every pass in planned {
+    every extent in avoided {
+      if extent.first <= pass.last { passes.is_clear(max(pass.first, extent.first), needs) }
+    }
+  }
 }
 
 type Sighting { place: (Int, Int), capture: Size }
