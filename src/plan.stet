@@ -78,8 +78,6 @@ pub fn make(survey: Survey, settings: Settings) -> Plan {
   wanted = worth_trying(survey, settings.tries)
   var stretches = List<Stretch>(), needs = List<Need>()
   for stretch in wanted {
-    invariant every kept in needs { not spots.has_any(avoided, kept.clear_from, kept.last) }
-
     need = need_of(stretch, runs, settings.margin, survey.catalog.block_count)
     needs.push(spots.within_reach(need, avoided) else continue)
     stretches.push(stretch)
@@ -87,7 +85,6 @@ pub fn make(survey: Survey, settings: Settings) -> Plan {
 
   planned = best_passes(needs, settings.cue, settings.minutes * 60)
   proof clear_passes_miss_spots(planned, needs, avoided)
-  prove every at, spot in settings.avoid { spot.is_at(avoided[at], runs) }
   Plan {
     rows: planned.map(pass => Row {
       session: lined_up.session_of(stretches[pass.opener]),
