@@ -69,13 +69,15 @@ and 290 MB of memory.
 
 ## Planning your time at the deck
     tapemend plan CAPTURES... --minutes M [--margin S] [--cue S] [--tries N]
+                  [--avoid RUN,FROM,TO]...
 
 | Option | What it is | Range | Default |
 |-|-|-|-|
 | `--minutes` | The time that you have | 1 to 600 | |
 | `--margin` | The seconds to capture on each side of a stretch | 1 to 60 | 3 |
-| `--cue` | The seconds that it takes to find a spot | 0 to 600 | 20 |
+| `--cue` | The seconds that it takes to find a pass's start | 0 to 600 | 20 |
 | `--tries` | Give up on a stretch that this many captures have tried | 1 or more | Never give up |
+| `--avoid` | A spot that the deck mustn't play. It may be repeated | On the tape | None |
 
 A round has four steps.
 
@@ -106,15 +108,34 @@ tie goes to the least time, and then to the choice with the earliest stretch on 
 Plans count whole seconds. Each run lasts from 0:00:00 through the second of its last frame, and the
 runs lie end to end. A stretch needs each second that it touches, and its margins, which cross
 restarts but stop at the tape's ends. Chosen stretches share a pass if their needs have at most the
-cue between them. A pass takes the cue and all its seconds, and shows its first stretch's session.
+cue between them, and no spot. A pass takes the cue and all its seconds, and shows its first
+stretch's session.
 
 Stretches under `unmatched` or with run `?` are left out as *not lined up*. Others may be *given
-up*. A capture has tried a stretch if it has any frame of that run, even in `unmatched`, from one
-counter before the stretch to one after. The total damage and "it all" cover what isn't left out.
+up*, or else *avoided*. A capture has tried a stretch if it has any frame of that run, even in
+`unmatched`, from one counter before the stretch to one after. The total damage and "it all" cover
+what isn't left out.
 
 `plan` reads and refuses captures as `combine` does, ends with the same warnings, and writes no
 file. It takes about as long, even for 600 minutes of an 11-hour tape with a stretch every two
 seconds. The choosing itself takes up to a second for each 10,000 stretches.
+
+### Keeping the deck off a spot
+If playing a crease clogs the heads, name it with `--avoid`. `--avoid 3,0:00:08,0:00:09` is a
+*spot*: those whole seconds of run 3, both included. Write the times as a plan prints them. Spots
+may come in any order and may overlap, and each stops at its run's end, however late its TO is.
+
+No pass has a second of a spot. A stretch is avoided if it or its margins have one, so a smaller
+`--margin` gets closer. Stretches on either side of a spot get separate passes, so wind from one to
+the next. With `--avoid 1,0:00:00,0:00:01`, the plan above ends like this:
+
+    Damage reached: 50 of 55
+    Time: 0:00:57
+    Time to reach it all: 0:01:39
+    Stretches left out: 0 given up, 0 not lined up, 1 avoided
+
+A spot in any other form, with a run below 1 or with FROM after TO, exits with 2. If the tape has no
+such run, or FROM is after that run's last second, it exits with 1 and prints no plan.
 
 ## The format
 Captures and sessions have the same format. Numbers are unsigned and big-endian. A file begins with
@@ -165,8 +186,14 @@ The list to capture again:
 A plan, from the stretches that aren't left out:
 - It takes no longer than the minutes, and no second is in two passes.
 - Each stretch whose damage is counted lies in one pass, whole, with its margins.
-- No other choice that fits reaches more damage, or as much in less time.
+- No pass has a second of a spot.
+- No other choice that fits reaches more damage, or as much in less time, where stretches with a
+  spot between them can't share a pass.
 - It writes no file, and never says that nothing needs to be captured again.
+
+A spot, once it's been read from the command line:
+- It's refused as not on the tape just when the tape doesn't have its first second.
+- It puts a stretch out of reach just when the stretch or its margins have one of its seconds.
 
 The program writes files only by creating one folder of them, at most once in a run, and never asks
 to replace a folder that has anything in it.
@@ -209,6 +236,8 @@ to replace a folder that has anything in it.
   each run is and so which seconds a stretch touches, that the margin is the one asked for, the tie
   that goes to the earliest stretch, and printing each pass with its own session, From and To.
   Choices are compared with a ranking of every choice, and a sample's whole plans with those that a
-  separate script works out from what `combine` wrote.
+  separate script works out from what `combine` wrote, both with spots and without.
+- Reading a spot's run and times, counting the avoided stretches, and that a plan without `--avoid`
+  is as it was before there was such an option.
 - That nothing is overwritten, and that a kill, a power cut, a failing disk or a second run leaves
   the whole folder or none of it.
