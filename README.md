@@ -193,7 +193,8 @@ A plan, from the stretches that aren't left out:
 
 A spot, once it's been read from the command line:
 - It's refused as not on the tape just when the tape doesn't have its first second.
-- It puts a stretch out of reach just when the stretch or its margins have one of its seconds.
+- It puts a stretch out of reach just when the stretch or its margins have one of its seconds. That
+  all the other stretches go on to the choice is only tested.
 
 The program writes files only by creating one folder of them, at most once in a run, and never asks
 to replace a folder that has anything in it.
