@@ -151,8 +151,10 @@ be 0. Then come the frames, 30 for each second:
 | The rest | The blocks |
 
 ## What's proved
-The proofs start from the copies that lining up gives for each position, as they're read back, and
-stop at the bytes of each frame and the list of stretches.
+A *position* is one frame's place on the tape, and its *copies* are the captured frames that lining
+up puts there. Finding frames in their files and lining them up are only tested, and every proof
+takes them on trust. If they go wrong, the rules below still hold, but footage can be in the wrong
+session, and a run can have the wrong number. What's printed is only tested too.
 
 Choosing, for every frame that's written to a session:
 - Each block is that same block of one of the position's copies. Blocks and their marks are read
@@ -161,8 +163,8 @@ Choosing, for every frame that's written to a session:
 - Each capture has one vote. It backs the bytes that more than half of its own unflagged copies
   have. If more than half of the captures that have an unflagged copy back the same bytes, they win,
   and they're good if one of those copies is.
-- A block is only good if most of the captures that back anything back it. Any other block that
-  isn't flagged is doubtful.
+- A block is only good if more captures back its bytes than back other bytes. One that's neither
+  good nor flagged is doubtful.
 
 Versions:
 - Of the versions that it's given for a frame, the choice takes the first that has the most points.
@@ -177,24 +179,30 @@ Sessions:
 The list to capture again:
 - Each frame is reported to it with the counter and the marks that were written.
 - The stretches include every frame that came out flagged, doubtful or unmatched, and every gap in
-  the counter.
+  the counter. Frames that are lost before the first captured one, or at a run's end, leave no gap.
 - Each stretch begins and ends with a fault, has no more than two seconds between faults, and has
   the exact counts of its own frames.
 - The line "Nothing needs to be captured again" is made just when the report is given no stretch and
   no warning. Finding the warnings is only tested.
 
-A plan, from the stretches that aren't left out:
-- It takes no longer than the minutes, and no second is in two passes.
+The passes that a plan chooses:
+- They take no longer than the minutes.
 - Each stretch whose damage is counted lies in one pass, whole, with its margins.
-- No pass has a second of a spot.
-- No other choice that fits reaches more damage, or as much in less time, where stretches with a
-  spot between them can't share a pass.
+- No other choice that fits reaches more damage, or as much in less time. In any choice, stretches
+  with a spot between them need separate passes.
+
+Those three are proved for the stretches and margins that the choice is given. It's only tested that
+it's given the right ones, and that each row's From and To are the ends of its chosen pass.
+
+The plan itself:
+- No second is in two rows, and no row has a second of a spot. That goes by the run numbers of this
+  plan. New captures can change them, so check a spot's run in each round.
 - It writes no file, and never says that nothing needs to be captured again.
 
 A spot, once it's been read from the command line:
-- It's refused as not on the tape just when the tape doesn't have its first second.
-- It puts a stretch out of reach just when the stretch or its margins have one of its seconds. That
-  all the other stretches go on to the choice is only tested.
+- It's found to be not on the tape just when there's no such run, or its FROM is after the last
+  captured second of that run. That `plan` then exits with 1, and otherwise goes on, is only tested.
+- It puts a stretch out of reach just when the stretch or its margins have one of its seconds.
 
 The program writes files only by creating one folder of them, at most once in a run, and never asks
 to replace a folder that has anything in it.
@@ -235,7 +243,7 @@ to replace a folder that has anything in it.
   capture again, and printing the report.
 - For a plan: that it has the stretches of `combine`, which are left out, their damage, how long
   each run is and so which seconds a stretch touches, that the margin is the one asked for, the tie
-  that goes to the earliest stretch, and printing each pass with its own session, From and To.
+  that goes to the earliest stretch, each pass's session, and the totals under the table.
   Choices are compared with a ranking of every choice, and a sample's whole plans with those that a
   separate script works out from what `combine` wrote, both with spots and without.
 - Reading a spot's run and times, counting the avoided stretches, and that a plan without `--avoid`
