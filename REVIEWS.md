@@ -118,3 +118,96 @@ Each of these was seen, and follows from a rule or a limit that's written down.
    different dates, it's written once, as `undated`, and the report gives the all-clear.
 8. **Should the all-clear appear when the first captured frame is late?** It does for captures that
    begin at 0:00:20, as it does when a run's end was skipped.
+
+## 2027-01-08, at ba1b178
+A second review of the same code, which looked where the first didn't. Three more bugs were found,
+all in lining up whole captures that have dropouts. The bugs and questions are numbered on from above.
+
+### What was tried
+- 3,000 samples of 1 to 30 seconds, with 1 to 12 captures, against their originals. No frames were
+  mixed or out of order. Only one-second samples had sessions that couldn't be placed.
+- About 8,000 made-up tapes with three whole captures, at three levels of wear. These held: frames of
+  one or two blocks, runs that are all blue or still, a counter shown in the picture, noise at
+  restarts, stalls, captures in several parts, and a deck that hides errors with the previous frame.
+  Recordings that open alike gave bug 5, and joined captures gave bug 6. Two tapes with very short
+  runs and long dropouts had a few frames in the wrong run, as NOTES.md allows.
+- Stray dates and counters, swapped frames, and captures that skip a whole run.
+- 21 spellings of `--out`, odd file names, pipes, a full output, and extreme seeds. All were right.
+- The speed of 15 awkward inputs, such as 200 runs, 100 captures and long pauses. Only a stuck counter
+  took minutes (question 13). A worn blue screen gave bug 7. Nothing panicked.
+
+*Clean tape* is as above, with 8 blocks to a frame. Run 1 is dated January, run 2 February, and run 3
+March. Frames are named by their counters, and each capture is whole except as stated.
+
+### Bug 5. Two recordings that open with the same title are taken for one
+**Input.** A clean tape with two runs of 20 seconds, except that both open with the same moving title,
+in frames 0 to 29. Three captures each lack two frames of run 2: 0 and 40, 15 and 35, and 15 and 25.
+
+**Right answer.** Two sessions of 20 seconds, and nothing to capture again. That's what it gives without
+the title, or without the dropouts. NOTES.md says that it's a restart if the counter falls to 0 and
+the pictures "begin like an earlier recording's but then differ".
+
+**What it did.** It wrote January's session alone. February has none: 574 of its frames are in
+`unmatched`, and are listed to capture again under run 1, though they're clean.
+
+**A second input.** On the same tape, the first capture begins at frame 5, and has one flagged block in
+run 2's frame 5. The other two begin at frame 6, and the third lacks run 2's frame 24.
+
+**What it did.** It wrote three sessions, and gave the all-clear. The first is `01-1994-02-01.tape`,
+which has February's first frames, and then January's up to 0:00:01:29, under the wrong date. There
+should be two sessions, each with its own frames.
+
+With damage like the sample's, 10 of 500 draws of that tape came out as the second input does. With a
+dropout about every second, 97 of 150 tapes with such a title came out wrong, and none without it.
+
+### Bug 6. One dropped frame after a rewind moves the tape's start to its end
+**Input.** A clean tape with runs of 60 and 20 seconds. One file plays from run 1's frame 600 to the
+end, and then the whole tape again, without run 1's frame 600. Another capture begins at frame 750.
+
+**Right answer.** Two sessions, of 60 and 20 seconds, as when the two plays are in a file each. The
+blocks give the rewind away (rule 8), and NOTES.md puts frames that only one capture has "in the run
+on the other side of a dropout". Its exception is for a skip of over a second.
+
+**What it did.** It wrote 40 seconds of January, then February, and then January's first 20 seconds as
+a third session. It said "Nothing needs to be captured again." Dropping frame 599 does the same, as
+does dropping 595 to 604.
+
+It also happens with samples, for seeds 42 and 70 of the first 300:
+
+    tapemend sample --out d --seed 42
+    cat d/capture-1.tape d/capture-2.tape > j.tape
+    tapemend combine j.tape d/capture-3.tape --out o
+
+Christmas loses its first 15 frames to `05-undated.tape`. The report lists six missing frames of a
+run 3 that doesn't exist, and no longer lists the four that are missing at run 1 0:00:00:21 (rule 6).
+
+### Bug 7. One garbled frame in a still picture keeps all its neighbors from being combined
+**Input.** A clean tape with one run of 40 seconds, except that frames 150 to 1049 show one still
+picture. The first capture has block 0 flagged in frames 390 to 419. The second has block 1 flagged
+in those, lacks frames 210 and 990, and has every block of frame 690 wrong but not flagged.
+
+**Right answer.** No flagged block, no `unmatched`, and 8 doubtful blocks at frame 690, as with moving
+pictures. Without the garbled frame, it mends all the flagged blocks. NOTES.md says that frames which
+mostly differ go to the vote if they're between matched frames (and see rules 2 and 3).
+
+**What it did.** The session keeps 30 flagged blocks that the other capture has unflagged, nine seconds
+from the garbled frame. 779 frames go in `unmatched`, and 26 seconds are listed to capture again. If
+the captures are named the other way round, the session gets the garbled frame, marked good.
+
+### For the owner to decide
+Each of these was seen. All but the last follow from a rule or a limit that's written down.
+
+9. **Should a lost date be worth capturing again?** If the counter runs on into a new recording, and
+   every capture lost the date of its first frame, two seconds go in the previous day's session. The
+   report gives the all-clear.
+10. **Should one capture's stray date divide a session?** One of three captures has a wrong date on a
+    frame that the others have undated. The session is cut in three, with 20 frames under that date,
+    even if every block of that copy is flagged. The report gives the all-clear.
+11. **Should a long stretch of other pictures, under another date, make a run of its own?** There are
+    three runs of 30 seconds. One capture skips all of run 2, and the other begins in it. February
+    then has no session: its 26 seconds are in `unmatched`, as versions of run 1.
+12. **Should a plan take part of a stretch that's longer than the minutes?** Six minutes with one
+    flagged block in each second are one stretch, so `--minutes 5` plans no pass, and doesn't say why.
+13. **Can a camera's counter stick?** The format says that it goes up. If it stays at 0 for 15 minutes
+    of footage, three captures of 2 MB each come out right, but take three minutes. If it sticks above
+    0 for five minutes, `unmatched` gets 9,000 files of one frame each.
