@@ -526,6 +526,16 @@ test "the report warns just where footage may be missing" (excerpts: [Excerpt; 3
   })
 }
 
+test "a frame that's wrong between two matches is outvoted, wherever a third capture ends"
+    with scenarios {
+  with_tool(() => {
+    whole = "10:STUab@25 11:STUcd 12:STUef 13:STUgh 14:STUij"
+    third = each("10:STUab@25 11:STUcd 12:S-Uef", "12:S-Uef 13:STUgh 14:STUij")
+    garbled = "10:STUab@25 11:STUcd 12:ST-XY 13:STUgh 14:STUij"
+    expect_combined([whole, third, garbled], [(first_day, whole)])
+  })
+}
+
 fn refusal(message: Str) -> CommandResult {
   CommandResult { exit_code: 1, stderr: "tapemend: {message}\n" }
 }
