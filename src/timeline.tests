@@ -741,3 +741,24 @@ test "garbled repeats add no run to a file of recaptures, even at their ends" (s
 
   expect_true_runs(captures)
 }
+
+test "a frame between two matches goes to the vote, whatever stretches others have" (seed: Int) {
+  var rng = random.new(seed)
+  for _ in 0..draws_per_seed {
+    still_blocks = 2 * rng.below(2)
+    tape = drawing.long_tape([12]).map(spot => Spot { ..spot, still_blocks })
+    whole = drawing.draw_damage(edit rng, tape, [:clean])
+    var captures: List<List<Showing>> = [whole, whole]
+    for _ in 0..rng.between(1, 3) {
+      captures[0][rng.between(1, 10)].damage = Damage.all[rng.below(Damage.all.size)]
+    }
+
+    for _ in 0..rng.between(1, 3) {
+      start = rng.below(tape.size)
+      captures.push(copy whole[start..rng.between(start + 1, tape.size)])
+    }
+
+    rng.shuffle(edit captures)
+    expect_true_tape(captures)
+  }
+}
