@@ -32,7 +32,8 @@ Lining up:
   the frames around them show that it's the same place on the tape, or when they're a stall, and
   never otherwise.
 - Two frames that mostly differ are still copies if they're between two matched frames, and their
-  blocks go to the vote. At the edge of an overlap they're versions.
+  blocks go to the vote, wherever a third capture begins or ends. Otherwise, at the edge of an
+  overlap, they're versions.
 - A counter that goes up by one is taken to mean the next frame on the tape, unless the blocks say
   otherwise.
 - Two frames mostly differ if more of the blocks that can be compared differ than agree. They also

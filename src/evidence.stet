@@ -14,6 +14,9 @@ pub type Likeness =
   | different  // More blocks differ than agree, in the whole frame or in the part that moves.
   | unknown
 
+// Some frames of one capture, each with how it compares to another's.
+pub type Overlap = List<(FrameId, Likeness)>
+
 // Where else a block is seen.
 type Rarity =
   | common  // At other counters, as a blue screen or a still background is. Or it's flagged.

@@ -169,17 +169,16 @@ fn Pieces.cuts(self, strip: Span, all_strips: [Span]) -> List<FrameId> {
     // A long stall may have thousands of these.
     if @evidence.catalog.is_unreadable(frame) { continue }
 
-    var matches = false, differs = false
+    var matches = false, differs = false, unmatched = List<FrameId>()
     for other in piece.copies[@evidence.catalog.entries[frame].counter] {
       if strip.start <= other < strip.end { continue }
-      match @evidence.compare(frame, other) {
-        :same => matches = true
-        :different => {
-          differs = true
-          rivals.add(spans.around(all_strips, other))
-        }
-        :alike | :unknown => {}
-      }
+      likeness = @evidence.compare(frame, other)
+      if likeness == :same { matches = true } else { unmatched.push(other) }
+      if likeness == :different { differs = true }
+    }
+
+    if differs {
+      rivals.extend(unmatched.map(other => spans.around(all_strips, other)))
     }
 
     if matches and differs { disputed.push(overlap.size) }
@@ -192,8 +191,7 @@ fn Pieces.cuts(self, strip: Span, all_strips: [Span]) -> List<FrameId> {
   }
 
   // Its two ends may match different strips, and a rival then shows where it changes over.
-  strips.cuts(overlap)
-    + rivals.keys().flat_map(rival => strips.cuts(@evidence.overlap(strip, rival)))
+  strips.cuts([overlap]) + strips.cuts(rivals.map(rival => @evidence.overlap(strip, rival)))
 }
 
 // The shorter piece moves into the longer one, so that no frame moves often. Returns the one

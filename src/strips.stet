@@ -2,7 +2,7 @@
 // stalls between two matched frames. Its frames are neighbors on the tape, so one matched frame
 // places all the others.
 import ./catalog { Catalog, FrameId }
-import ./evidence { Evidence, Likeness }
+import ./evidence { Evidence, Likeness, Overlap }
 import ./spans { Span }
 
 // A capture can skip over a restart and land on just the next number. Its counter then hides the
@@ -15,15 +15,18 @@ pub fn find(evidence: Evidence) -> List<Span> {
       or entries[frame].counter != entries[frame - 1].counter + 1
   })
 
-  var all_cuts = List<FrameId>()
+  var overlaps = Map<Span, List<Overlap>>()
   uncut = through_stalls(evidence, is_start)
   for (ours, theirs) in anchored_pairs(evidence, uncut, uncut) {
     matched = matched_part(evidence.catalog, evidence.telling_overlap(ours, theirs)) else continue
     for frame in matched.start + 1..matched.end { is_start[frame] = false }
-    all_cuts.append(cuts(evidence.overlap(ours, theirs)))
+    overlaps.get_or_insert(ours, []).push(evidence.overlap(ours, theirs))
   }
 
-  for frame in all_cuts { is_start[frame] = true }
+  for _, own in overlaps {
+    for frame in cuts(own) { is_start[frame] = true }
+  }
+
   spans.split(is_start)
 }
 
@@ -77,13 +80,26 @@ pub fn is_match(overlap: [Likeness]) -> Bool {
   overlap.count(likeness => likeness == :same) > overlap.count(likeness => likeness == :different)
 }
 
-// What lines up has to be free of ends that don't, so this returns the frames that should begin a
-// strip. Frames that differ between two matches are just damaged, and are left to the vote.
-pub fn cuts(overlap: [(FrameId, Likeness)]) -> List<FrameId> {
+// What lines up has to be free of ends that don't. So given a strip's overlaps with others, this
+// returns the frames that should begin a strip. A frame that any of them has between two matches is
+// just damaged, and is left to the vote, even if another overlap ends there.
+pub fn cuts(overlaps: [Overlap]) -> List<FrameId> {
+  var damaged = Set<FrameId>()
+  for overlap in overlaps {
+    matched = between_matches(overlap) else continue
+    for (frame, likeness) in overlap {
+      if likeness != :same and matched.start <= frame < matched.end { damaged.add(frame) }
+    }
+  }
+
+  overlaps.flat_map(overlap => cuts_at_ends(overlap, damaged))
+}
+
+fn cuts_at_ends(overlap: [(FrameId, Likeness)], damaged: Set<FrameId>) -> List<FrameId> {
   matched = between_matches(overlap) else return []
   var found = List<FrameId>()
   for (frame, likeness) in overlap {
-    if likeness != :different { continue }
+    if likeness != :different or damaged.has(frame) { continue }
     if frame < matched.start { found.push_unique(matched.start) }
     if frame >= matched.end { found.push_unique(matched.end) }
   }
