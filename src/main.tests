@@ -3,6 +3,7 @@ import server/scenarios {
   CommandResult, read_file, read_file_bytes, run_command, write_file, main_host,
   check_all_or_nothing, check_concurrent,
 }
+import time { Date }
 import ./format { Block }
 import ./sketches { file_of, frames_of }
 
@@ -533,6 +534,60 @@ test "a frame that's wrong between two matches is outvoted, wherever a third cap
     third = each("10:STUab@25 11:STUcd 12:S-Uef", "12:S-Uef 13:STUgh 14:STUij")
     garbled = "10:STUab@25 11:STUcd 12:ST-XY 13:STUgh 14:STUij"
     expect_combined([whole, third, garbled], [(first_day, whole)])
+  })
+}
+
+// A file of stretches of a clean tape. "2:30-59" is frames 30 to 59 of run 2, which is dated
+// February. Every run opens with the same `title_frames`.
+fn stretches_file(stretches: Str, title_frames: Int = 0) -> List<u8> {
+  shape = Shape { block_count: 4, block_size: 6 }
+  var file = format.encode_header(shape)
+  for stretch in stretches.words() {
+    numbers = stretch.replace(":", "-")
+    [run, first, last] = numbers.split('-').filter_map(digits => digits.to_int())
+      else panic("a stretch has three numbers")
+    for counter in first..=last {
+      picture = "{if counter < title_frames { 0 } else { run }}{counter.zero_pad(4)}"
+      blocks =
+        List.filled_by(4, index => Block { mark: :good, bytes: concat([picture, "{index}"]) })
+      date: Date? = if counter % 10 == 0 { Date { year: 1994, month: run, day: 1 } } else { none }
+      file.append(format.encode_frame(shape, format.Frame { counter, date, blocks }))
+    }
+  }
+
+  file
+}
+
+// Writes the captures as the files 1, 2 and so on, and returns those names.
+fn write_stretches(captures: [Str], title_frames: Int = 0) -> Text {
+  for at, stretches in captures {
+    write_file("{at + 1}", stretches_file(stretches, title_frames))
+  }
+
+  List.filled_by(captures.size, at => "{at + 1}").join(" ")
+}
+
+// Expects a session for each run of the tape, with just its frames, and the all-clear.
+fn expect_restored(captures: [Str], tape: Str, title_frames: Int = 0) {
+  report = run_command("combine {write_stretches(captures, title_frames)} --out out").stdout
+  runs = tape.words().list()
+  names = List.filled_by(runs.size, at => "0{at + 1}-1994-0{at + 1}-01.tape")
+  expect names_in("out") == names + ["report.txt"]
+  for at, run in runs {
+    expect read_file_bytes("out/{names[at]}") == stretches_file(run, title_frames)
+  }
+
+  expect report.ends_with("Nothing needs to be captured again.\n")
+}
+
+test "a frame that's dropped where a file first began doesn't move the tape's start"
+    with scenarios {
+  with_tool(() => {
+    (other, replayed, tape) = each(
+      ("1:75-119 2:0-59", "1:60-119 2:0-59 1:0-59 1:61-119 2:0-59", "1:0-119 2:0-59"),
+      ("1:750-1799 2:0-599", "1:600-1799 2:0-599 1:0-599 1:601-1799 2:0-599", "1:0-1799 2:0-599"),
+    )
+    expect_restored([other, replayed], tape)
   })
 }
 
