@@ -318,3 +318,19 @@ pub fn draw_recaptures(edit rng: Rng, tape: [Spot]) -> List<Spot> {
 
   played
 }
+
+// Two to four recordings of a few seconds. They may all open with a blue screen, or share a
+// background.
+pub fn draw_recordings(edit rng: Rng) -> List<Spot> {
+  lengths = List.filled_by(rng.between(2, 4), _ => {
+    if rng.chance(0.7) { 30 * rng.between(3, 5) } else { rng.between(90, 150) }
+  })
+
+  blue_frames = if rng.chance(0.3) { 12 } else { 0 }
+  still_blocks = if rng.chance(0.3) { 2 } else { 0 }
+  long_tape(lengths).map(spot => Spot { ..spot, is_blue: spot.counter < blue_frames, still_blocks })
+}
+
+pub fn undamaged(captures: [List<Spot>]) -> List<List<Showing>> {
+  captures.map(spots => spots.map(spot => Showing { spot, damage: :clean }))
+}

@@ -762,3 +762,22 @@ test "a frame between two matches goes to the vote, whatever stretches others ha
     expect_true_tape(captures)
   }
 }
+
+// These tapes have hundreds of frames.
+const long_draws_per_seed = 5
+
+test "wherever a replay has a dropout, the tape's opening stays with its run" (seed: Int) {
+  var rng = random.new(seed)
+  for _ in 0..long_draws_per_seed {
+    tape = drawing.draw_recordings(edit rng)
+    start = rng.between(1, 60)
+    (gap, length) = (rng.between(1, 55), rng.between(1, 30))
+    var captures: List<List<Spot>> = [tape[start..] + tape[..gap] + tape[gap + length..]]
+    for _ in 0..rng.below(3) {
+      captures.push(copy tape[rng.between(start, tape.size - 30)..])
+    }
+
+    rng.shuffle(edit captures)
+    expect_true_tape(drawing.undamaged(captures))
+  }
+}
