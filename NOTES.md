@@ -58,14 +58,16 @@ Lining up:
 - Failing that, the rewind is the step that the captures take least often, or else the one that
   would have skipped most. So a rewind over a restart that raises the counter by no more than a gap
   nearby does can be mistaken for the gap.
+- A file that goes back, and then has only dropouts of up to a second on its way to a place that it
+  has shown, was rewound where it went back. It has to play for a second from there.
 - Frames that only one capture has go in the run on the other side of a dropout, or else in the
   earliest that they can. So where one recapture ends and the next begins, a few can land in the
   wrong run. So can a recapture of the tape's start that no other capture has, if it then skips over
   a second.
 - Blocks that are seen at several places, such as a blue screen, can't link two captures. They only
-  match frames that other blocks have already put in the same run. So a frame that shows nothing
-  else can be matched with another recording's, if its capture passed a restart that can't be seen,
-  or was rewound where the blocks can't tell.
+  match frames that other blocks, or a dropout in a run's opening, have already put in the same run.
+  So a frame that shows nothing else can be matched with another recording's, if its capture passed
+  a restart that can't be seen, or was rewound where the blocks can't tell.
 - Captures that share no frame with the longest one, even through others, get sessions of their own
   at the end. Their runs are shown as `?`.
 - Runs are counted from the first frame that was captured.

@@ -25,6 +25,7 @@ type Rarity =
 
 pub type Evidence {
   pub readonly catalog: read Catalog,
+  pub readonly plays: List<Span>,
   // Pairs of frames that are the same.
   pub readonly anchors: List<(FrameId, FrameId)> = [],
   // For each frame, and each of its blocks.
@@ -54,7 +55,7 @@ pub fn Evidence.gather(catalog: Catalog) -> Evidence {
   }
 
   pairs = candidates.keys()
-  var evidence = Evidence { catalog, rarities }
+  var evidence = Evidence { catalog, plays: spans.plays(catalog), rarities }
   evidence.demote(common, :common)
   evidence.demote(evidence.shared_blocks(evidence.lookalikes(pairs)), :shared)
   evidence.anchors = pairs.filter(((a, b)) => evidence.compare(a, b) == :same)

@@ -34,6 +34,7 @@ pub fn Pieces.assemble(evidence: Evidence) -> Pieces {
       .flat_map(strip => pieces.cuts(strip, all_strips))
     if cuts.is_empty() {
       pieces.join_enclosed()
+      pieces.join_openings()
       return pieces
     }
 
@@ -91,6 +92,24 @@ fn Pieces.join_enclosed(edit self) {
   for (outer, inner) in @enclosed_frames() {
     counter = @evidence.catalog.entries[inner].counter
     if @by_id[@piece_of[outer]].copies.has(counter) { @join_unless_different(outer, inner) }
+  }
+}
+
+// A dropout may cut off a run's opening that has no landmarks, such as a title. If the capture goes
+// on into a piece that has some of that opening too, and looks like it there, the two are one.
+fn Pieces.join_openings(edit self) {
+  catalog = @evidence.catalog
+  for play in @evidence.plays {
+    opens_run = catalog.entries[play.start].counter <= spans.longest_dropout
+    if not (opens_run and spans.lasts_a_second(catalog, play)) { continue }
+    for frame in reverse play.start + 1..play.end {
+      (opening, rest) = (@piece_of[frame - 1], @piece_of[frame])
+      if opening != rest
+          and catalog.entries[frame].counter > catalog.entries[frame - 1].counter + 1
+          and @overlap(opening, rest).has(:alike) {
+        @join_unless_different(frame - 1, frame)
+      }
+    }
   }
 }
 

@@ -7,7 +7,7 @@ import graph { Graph }
 import ./catalog { Catalog, FrameId }
 import ./format { frames_per_second }
 import ./pieces { PieceId }
-import ./spans
+import ./spans { longest_dropout }
 
 // A deck that's playing seldom skips more than this.
 const longest_skip = 5 * frames_per_second
@@ -38,7 +38,7 @@ fn Jump.is_fall(self) -> Bool { @rise <= 0 }
 // A short gap in some seconds of play. A rewind would hardly land just there, though it may well
 // land at the start of a run.
 fn Jump.is_dropout(self) -> Bool {
-  not @is_fall() and @skipped <= frames_per_second and @played > 2 * frames_per_second
+  not @is_fall() and @skipped <= longest_dropout and @played > 2 * frames_per_second
 }
 
 // A capture that plays on and on knows the tape's order better than a file of short recaptures,
@@ -131,7 +131,29 @@ fn jumps(catalog: Catalog, piece_of: [PieceId]) -> List<Jump> {
     shown.add((before.capture, left))
   }
 
-  timed(catalog, piece_of, found)
+  timed(catalog, piece_of, with_early_returns(catalog, found))
+}
+
+// A jump is a return too if only dropouts lie between it and a piece that its capture has shown.
+fn with_early_returns(catalog: Catalog, all: [Jump]) -> List<Jump> {
+  plays = spans.plays(catalog)
+  var found = List<Jump>(), shown = Set<(Size, PieceId)>()
+  for own in all.chunks_by(jump => spans.around(plays, jump.frame)) {
+    (first, play) = (own[0], spans.around(plays, own[0].frame))
+    capture = catalog.entries[play.start].capture
+    shown.add((capture, first.left))
+
+    gaps = own[1..]
+    end = gaps.find_where(gap => gap.is_return or gap.skipped > longest_dropout) else gaps.size
+    returns_early = first.frame == play.start
+      and spans.lasts_a_second(catalog, play)
+      and gaps[..end].any(gap => shown.has((capture, gap.entered)))
+    found.push(Jump { ..first, is_return: first.is_return or returns_early })
+    found.extend(gaps)
+    shown.extend(gaps.map(gap => (capture, gap.left)))
+  }
+
+  found
 }
 
 // Says how long the capture plays around each jump, without going back or skipping much.

@@ -1,6 +1,9 @@
 // A *span* is some frames in a row of one capture, among which the counter never falls.
 import ./catalog { Catalog, FrameId }
-import ./format { Counter }
+import ./format { Counter, frames_per_second }
+
+// A gap of up to this many frames is a *dropout*.
+pub const longest_dropout = frames_per_second
 
 // It holds the frames from `start`, up to but not including `end`.
 pub data Span { start: FrameId, end: FrameId }
@@ -17,6 +20,15 @@ pub fn find(catalog: Catalog, max_rise: Int) -> List<Span> {
       or entries[frame].capture != entries[frame - 1].capture
       or not (0 <= entries[frame].counter - entries[frame - 1].counter <= max_rise)
   }))
+}
+
+// A *play* goes on through stalls and dropouts.
+pub fn plays(catalog: Catalog) -> List<Span> { find(catalog, max_rise: longest_dropout + 1) }
+
+// In a play that's shorter than this, a gap may as well be a rewind over a restart as a dropout.
+pub fn lasts_a_second(catalog: Catalog, play: Span) -> Bool {
+  (first, last) = (catalog.entries[play.start], catalog.entries[play.end - 1])
+  last.counter + 1 - first.counter >= frames_per_second
 }
 
 pub fn split(is_start: [Bool]) -> List<Span> {
