@@ -591,6 +591,20 @@ test "a frame that's dropped where a file first began doesn't move the tape's st
   })
 }
 
+test "whole captures give the tape's order, whatever a file of recaptures does" with scenarios {
+  with_tool(() => {
+    (whole, recaptures) = each(
+      ("1:0-119 2:0-59", "2:0-59 1:30-89 2:0-29 2:0-59 1:90-119 2:0-59"),
+      ("1:0-899 2:0-299 3:0-599", "2:270-299 3:0-599 1:30-449 3:240-599 1:630-899 1:390-689"),
+    )
+    expect_restored([whole, whole, whole, recaptures], whole)
+  })
+}
+
+test "if recaptures look just as whole, the dates give the order" with scenarios {
+  with_tool(() => expect_restored(["2:0-59 1:0-59", "1:0-59 2:0-59"], "1:0-59 2:0-59"))
+}
+
 fn refusal(message: Str) -> CommandResult {
   CommandResult { exit_code: 1, stderr: "tapemend: {message}\n" }
 }
