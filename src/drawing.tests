@@ -1,5 +1,6 @@
 // Draws small tapes, and what decks make of them, with the true place of every frame.
 import random { Rng }
+import time { Date }
 import ./catalog { Catalog }
 import ./format { Block, Frame }
 
@@ -49,7 +50,7 @@ fn Showing.frame(self, serial: Int) -> Frame {
     Block { mark: if fault == '-' { :flagged } else { :good }, bytes: copy content.bytes }
   })
 
-  Frame { counter: @spot.counter, date: none, blocks }
+  Frame { counter: @spot.counter, date: Date { year: 1994, month: @spot.run, day: 1 }, blocks }
 }
 
 // Returns what a block holds, if other places may have it too.
@@ -333,4 +334,20 @@ pub fn draw_recordings(edit rng: Rng) -> List<Spot> {
 
 pub fn undamaged(captures: [List<Spot>]) -> List<List<Showing>> {
   captures.map(spots => spots.map(spot => Showing { spot, damage: :clean }))
+}
+
+// One file of passes of whole seconds, as a plan has them. They go back, skip and repeat.
+pub fn draw_passes(edit rng: Rng, tape: [Spot]) -> List<Spot> {
+  seconds = tape.filter(spot => spot.counter % 30 == 0)
+  var played = List<Spot>()
+  for _ in 0..rng.between(1, 6) {
+    start = seconds[rng.below(seconds.size)]
+    if played.last() is some(last) and is_hidden_jump(last, start) { continue }
+
+    ends = seconds.map(spot => spot.place).filter(place => place > start.place) + [tape.size]
+    choices = if rng.chance(0.5) { ends.size } else { min(ends.size, 3) }
+    played.extend(tape[start.place..ends[rng.below(choices)]])
+  }
+
+  played
 }

@@ -781,3 +781,20 @@ test "wherever a replay has a dropout, the tape's opening stays with its run" (s
     expect_true_tape(drawing.undamaged(captures))
   }
 }
+
+test "beside whole captures, no files of recaptures change the tape" (seed: Int) {
+  var rng = random.new(seed)
+  for _ in 0..long_draws_per_seed {
+    tape = drawing.draw_recordings(edit rng)
+    var captures: List<List<Spot>> = [tape, drawing.draw_passes(edit rng, tape)]
+
+    // Recaptures may happen to look whole, so there are no more such files than whole captures.
+    for _ in 0..rng.below(3) {
+      captures.push(drawing.draw_dropouts(edit rng, tape))
+      if rng.chance(0.5) { captures.push(drawing.draw_passes(edit rng, tape)) }
+    }
+
+    rng.shuffle(edit captures)
+    expect_true_tape(drawing.undamaged(captures))
+  }
+}
