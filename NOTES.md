@@ -24,6 +24,8 @@ None.
 14. No other choice that fits reaches more damage.
 15. A plan works from the stretches that `combine` would list, and writes no file.
 16. No pass has a second that I asked to avoid.
+17. Beside a clean capture of the whole tape, clean recaptures whose blocks tell their place never
+    change the sessions or runs, however they're ordered or joined.
 
 ## Other rules
 Lining up:
@@ -51,7 +53,10 @@ Lining up:
 - If the counter falls to 0, and the pictures begin like an earlier recording's but then differ for
   two frames or more, it's a restart. So a rewind over a restart, to footage that its capture hasn't
   shown, can pass for a skip, unless another capture has other pictures where the skip would begin.
-- If the captures lead round to a place again, one step on the way was a rewind. A capture that
+- Where a file goes against a whole capture's order, any frames on the way that only their counters
+  place are parted at the step that would skip most. A fall counts as nearly a second more. New
+  pictures between two falls may be a run that the whole capture missed, and go by the next rules.
+- Otherwise, if the captures lead round to a place again, one step was a rewind. A capture that
   plays in one go for over ten seconds, and five more than another does, is believed over that
   other. A skip of over five seconds ends such a play. Next, a dropout of up to a second, in over
   two seconds of play, is believed over a fall or a longer skip.

@@ -6,6 +6,7 @@
 import ./catalog { Catalog, FrameId, unreadable }
 import ./format { Counter }
 import ./spans { Span }
+import ./wholes
 
 // Only blocks that are unflagged in both frames are compared.
 pub type Likeness =
@@ -16,6 +17,9 @@ pub type Likeness =
 
 // Some frames of one capture, each with how it compares to another's.
 pub type Overlap = List<(FrameId, Likeness)>
+
+// Where two stretches that begin alike part ways. Nothing can be compared between these counters.
+pub data Fork { last_same: Counter, first_different: Counter }
 
 // Where else a block is seen.
 type Rarity =
@@ -28,6 +32,8 @@ pub type Evidence {
   pub readonly plays: List<Span>,
   // Pairs of frames that are the same.
   pub readonly anchors: List<(FrameId, FrameId)> = [],
+  // The captures that play the whole tape straight through, the best first.
+  pub readonly whole_captures: List<Size> = [],
   // For each frame, and each of its blocks.
   rarities: List<Rarity>,
 }
@@ -57,9 +63,29 @@ pub fn Evidence.gather(catalog: Catalog) -> Evidence {
   pairs = candidates.keys()
   var evidence = Evidence { catalog, plays: spans.plays(catalog), rarities }
   evidence.demote(common, :common)
-  evidence.demote(evidence.shared_blocks(evidence.lookalikes(pairs)), :shared)
+  own = pairs.filter(((a, b)) => catalog.entries[a].capture == catalog.entries[b].capture)
+  unlike = own.filter(((a, b)) => evidence.compare(a, b) == :different)
+  evidence.demote(evidence.shared_blocks(unlike), :shared)
+
+  // Until titles and other lookalikes are found, some of these anchors link two recordings.
   evidence.anchors = pairs.filter(((a, b)) => evidence.compare(a, b) == :same)
+  evidence.whole_captures = wholes.find(evidence)
+  evidence.demote(evidence.shared_blocks(evidence.lookalikes(own, pairs)), :shared)
+  evidence.anchors = evidence.anchors.filter(((a, b)) => evidence.compare(a, b) == :same)
   evidence
+}
+
+// Pairs each span of one division with those of another that it shares an anchor with.
+pub fn Evidence.anchored_pairs(self, first: [Span], second: [Span]) -> Set<(Span, Span)> {
+  var pairs = Set<(Span, Span)>()
+  for (a, b) in @anchors {
+    for (own, other) in [(a, b), (b, a)] {
+      ours = spans.around(first, own)
+      if not (ours.start <= other < ours.end) { pairs.add((ours, spans.around(second, other))) }
+    }
+  }
+
+  pairs
 }
 
 // Groups the frames by what one of their blocks holds.
@@ -87,9 +113,13 @@ fn add_pairs(edit pairs: Set<(FrameId, FrameId)>, catalog: Catalog, frames: [Fra
   }
 }
 
-// Returns the pairs that are in one capture, and aren't known to be a stall or part of a replay.
-fn Evidence.lookalikes(self, pairs: [(FrameId, FrameId)]) -> List<(FrameId, FrameId)> {
-  own = pairs.filter(((a, b)) => @catalog.entries[a].capture == @catalog.entries[b].capture)
+// Returns the pairs of one capture's `own` frames that aren't known to be a stall or part of a
+// replay.
+fn Evidence.lookalikes(
+  self,
+  own: [(FrameId, FrameId)],
+  pairs: [(FrameId, FrameId)],
+) -> List<(FrameId, FrameId)> {
   unbroken = spans.find(@catalog, max_rise: 1)
   passes = @without_false_gaps(@passes(unbroken, own), unbroken, own, pairs)
   var lengths = Map<(Span, Span), Int>(), found = List<(FrameId, FrameId)>()
@@ -102,9 +132,7 @@ fn Evidence.lookalikes(self, pairs: [(FrameId, FrameId)]) -> List<(FrameId, Fram
       later.end = spans.around(passes, b).end
     }
 
-    if @compare(a, b) == :different {
-      found.push((a, b))
-    } else if earlier != later {
+    if earlier != later {
       length = lengths.get_or_insert_by((earlier, later), () => @replay_length(earlier, later))
 
       // A blue screen that lasts for one frame is at just one counter too.
@@ -183,6 +211,24 @@ fn Evidence.replay_length(self, earlier: Span, later: Span) -> Int {
   // Recordings may open with the same pictures, and then part ways. One frame may just be garbled.
   only_begin_alike = @catalog.entries[later.start].counter == 0 and since_same.size > 1
   if same.size <= different.size or only_begin_alike { 0 } else { same.size }
+}
+
+// Returns none unless the two begin alike, and then differ for two frames or more.
+pub fn Evidence.fork(self, ours: Span, theirs: Span) -> Fork? {
+  var same = Set<Counter>(), different = Set<Counter>()
+  for (frame, likeness) in @telling_overlap(ours, theirs) {
+    if likeness == :same { same.add(@catalog.entries[frame].counter) }
+    if likeness == :different { different.add(@catalog.entries[frame].counter) }
+  }
+
+  last_same = try same.keys().last()
+  beyond = different.keys().filter(counter => counter > last_same)
+  if beyond.size < 2 or same.size <= different.size - beyond.size { return none }
+  Fork { last_same, first_different: beyond[0] }
+}
+
+pub fn Evidence.has_landmark(self, frame: FrameId) -> Bool {
+  @rarities[frame * @catalog.block_count..(frame + 1) * @catalog.block_count].has(:landmark)
 }
 
 // Whether a frame is mostly one block over and over.

@@ -16,11 +16,11 @@ pub data Chain { runs: List<List<PieceId>> }
 type Step { other: PieceId, restarts: Int, is_dropout: Bool }
 type Steps { from: List<List<Step>>, into: List<List<Step>> }
 
-// The first chain is that of the longest capture.
-pub fn chains(catalog: Catalog, piece_of: [PieceId]) -> List<Chain> {
+// The first chain is that of the longest capture. The steps to `overruled` frames are ignored.
+pub fn chains(catalog: Catalog, piece_of: [PieceId], overruled: Set<FrameId>) -> List<Chain> {
   highest = piece_of.max() else return []
   frames = longest_capture_first(catalog)
-  steps = steps_between(catalog, piece_of, frames, highest + 1)
+  steps = steps_between(catalog, piece_of, overruled, frames, highest + 1)
 
   // The steps can still make a cycle. The search follows the longest capture first, so it's a later
   // step or another capture's that ends up leading backward, and such steps are ignored.
@@ -56,6 +56,7 @@ fn longest_capture_first(catalog: Catalog) -> List<FrameId> {
 fn steps_between(
   catalog: Catalog,
   piece_of: [PieceId],
+  overruled: Set<FrameId>,
   frames: [FrameId],
   piece_count: Size,
 ) -> Steps {
@@ -64,13 +65,13 @@ fn steps_between(
     into: List.filled(piece_count, List<Step>()),
   }
 
-  rewound = rewinds.find(catalog, piece_of)
-  dropouts = rewinds.dropouts(catalog, piece_of)
+  rewound = rewinds.find(catalog, piece_of, overruled)
+  dropouts = rewinds.dropouts(catalog, piece_of, overruled)
   for frame in frames {
     if frame == 0 { continue }
     (before, after) = (catalog.entries[frame - 1], catalog.entries[frame])
     (left, entered) = (piece_of[frame - 1], piece_of[frame])
-    if before.capture != after.capture or left == entered { continue }
+    if before.capture != after.capture or left == entered or overruled.has(frame) { continue }
 
     // A rewind only shows that the piece it enters comes first.
     (earlier, later) = if rewound.has(frame) { (entered, left) } else { (left, entered) }

@@ -4,7 +4,7 @@ import ./sketches { catalog_of }
 // word for each run, and a bar between chains.
 fn runs_of(sketches: [Str]) -> Text {
   piece_of = sketches.join("").bytes.filter(byte => byte.is_letter()).map(byte => PieceId(byte))
-  chains(catalog_of(sketches), piece_of)
+  chains(catalog_of(sketches), piece_of, overruled: Set())
     .map(
       chain => chain.runs
         .map(run => run.sorted().map(piece => "{Char(u8(piece))}").join(""))

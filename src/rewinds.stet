@@ -48,9 +48,9 @@ fn Jump.outweighs(self, other: Jump) -> Bool {
 }
 
 // Returns the frames at which a capture enters another piece by a rewind.
-pub fn find(catalog: Catalog, piece_of: [PieceId]) -> Set<FrameId> {
+pub fn find(catalog: Catalog, piece_of: [PieceId], overruled: Set<FrameId>) -> Set<FrameId> {
   highest = piece_of.max() else return Set()
-  all = jumps(catalog, piece_of)
+  all = jumps(catalog, piece_of, overruled)
 
   // These are settled first, so that a skip ahead can't find a way back by them.
   plain = plain_rewinds(suspects_among(all, highest + 1))
@@ -104,11 +104,13 @@ fn least_likely(suspects: [Jump]) -> Set<FrameId> {
 }
 
 // Returns the frames at which a capture enters another piece after a dropout.
-pub fn dropouts(catalog: Catalog, piece_of: [PieceId]) -> Set<FrameId> {
-  Set.of(jumps(catalog, piece_of).filter(jump => jump.is_dropout()).map(jump => jump.frame))
+pub fn dropouts(catalog: Catalog, piece_of: [PieceId], overruled: Set<FrameId>) -> Set<FrameId> {
+  Set.of(
+    jumps(catalog, piece_of, overruled).filter(jump => jump.is_dropout()).map(jump => jump.frame)
+  )
 }
 
-fn jumps(catalog: Catalog, piece_of: [PieceId]) -> List<Jump> {
+fn jumps(catalog: Catalog, piece_of: [PieceId], overruled: Set<FrameId>) -> List<Jump> {
   entries = catalog.entries
   var ranges = Map<PieceId, (Int, Int)>()
   for frame, entry in entries {
@@ -120,7 +122,7 @@ fn jumps(catalog: Catalog, piece_of: [PieceId]) -> List<Jump> {
   for frame in 1..entries.size {
     (before, after) = (entries[frame - 1], entries[frame])
     (left, entered) = (piece_of[frame - 1], piece_of[frame])
-    if before.capture != after.capture or left == entered { continue }
+    if before.capture != after.capture or left == entered or overruled.has(frame) { continue }
 
     // Going forward takes a restart if the entered piece has begun by the counter that was left.
     (first, last) = (ranges[entered].0, ranges[left].1)

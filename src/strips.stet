@@ -17,7 +17,7 @@ pub fn find(evidence: Evidence) -> List<Span> {
 
   var overlaps = Map<Span, List<Overlap>>()
   uncut = through_stalls(evidence, is_start)
-  for (ours, theirs) in anchored_pairs(evidence, uncut, uncut) {
+  for (ours, theirs) in evidence.anchored_pairs(uncut, uncut) {
     matched = matched_part(evidence.catalog, evidence.telling_overlap(ours, theirs)) else continue
     for frame in matched.start + 1..matched.end { is_start[frame] = false }
     overlaps.get_or_insert(ours, []).push(evidence.overlap(ours, theirs))
@@ -39,25 +39,12 @@ fn through_stalls(evidence: Evidence, is_break: [Bool]) -> List<Span> {
 
   // A repeat that differs is just garbled, if another capture plays straight through and matches
   // on both sides of it.
-  for (ours, theirs) in anchored_pairs(evidence, unbroken, sure) {
+  for (ours, theirs) in evidence.anchored_pairs(unbroken, sure) {
     matched = matched_part(evidence.catalog, evidence.overlap(ours, theirs)) else continue
     for frame in matched.start + 1..matched.end { is_start[frame] = false }
   }
 
   spans.split(is_start)
-}
-
-// Pairs each span of one division with those of another that it shares an anchor with.
-fn anchored_pairs(evidence: Evidence, first: [Span], second: [Span]) -> Set<(Span, Span)> {
-  var pairs = Set<(Span, Span)>()
-  for (a, b) in evidence.anchors {
-    for (own, other) in [(a, b), (b, a)] {
-      ours = spans.around(first, own)
-      if not (ours.start <= other < ours.end) { pairs.add((ours, spans.around(second, other))) }
-    }
-  }
-
-  pairs
 }
 
 // Says of each frame whether it has the counter of the one before, and no blocks against a stall.

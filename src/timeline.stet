@@ -2,6 +2,7 @@
 import ./catalog { Catalog, FrameId }
 import ./evidence { Evidence }
 import ./format { Counter }
+import ./guide
 import ./order
 import ./pieces { Piece, Pieces }
 import ./repeats
@@ -62,7 +63,9 @@ fn arrange(evidence: Evidence) -> List<Reel> {
   var pieces = Pieces.assemble(evidence), reels = List<Reel>()
   labels = repeats.bridge(evidence, pieces)
   by_label = pieces.by_id.keys().sorted().group_by(id => labels[id])
-  for index, chain in order.chains(evidence.catalog, pieces.piece_of.map(id => labels[id])) {
+  label_of = pieces.piece_of.map(id => labels[id])
+  overruled = guide.overruled_steps(evidence, label_of)
+  for index, chain in order.chains(evidence.catalog, label_of, overruled) {
     for at, run in chain.runs {
       for id in pieces.join_lookalikes(run.flat_map(label => by_label[label])) {
         reels.push(Reel { positions: positions_in(pieces.by_id[id], at + 1), chain: index })
