@@ -605,6 +605,24 @@ test "if recaptures look just as whole, the dates give the order" with scenarios
   with_tool(() => expect_restored(["2:0-59 1:0-59", "1:0-59 2:0-59"], "1:0-59 2:0-59"))
 }
 
+test "a pass that begins at the next counter, in another run, goes in that run" with scenarios {
+  with_tool(() => {
+    (whole, recaptures) = each(
+      ("1:0-89 2:0-89", "1:0-29 2:30-59 2:0-89"),
+      ("1:0-59 2:0-59", "1:0-59 2:0-29 1:30-59 2:0-59"),
+      ("1:0-299 2:0-599", "1:30-299 2:0-179 1:180-299 2:0-239"),
+    )
+    expect_restored([whole, whole, whole, recaptures][each(0, 2)..], whole)
+  })
+}
+
+test "a pass may begin at the next counter just where the other captures do" with scenarios {
+  with_tool(() => {
+    late = "1:60-599 2:0-599"
+    expect_restored([late, late, "1:510-599 2:0-59 1:60-239"], late)
+  })
+}
+
 fn refusal(message: Str) -> CommandResult {
   CommandResult { exit_code: 1, stderr: "tapemend: {message}\n" }
 }
@@ -1016,6 +1034,30 @@ test "a stretch in a spot still counts as given up or not lined up" with scenari
       "Time: 0:00:00",
       "Time to reach it all: 0:00:00",
       "Stretches left out: 2 given up, 1 not lined up, 1 avoided",
+    ])
+  })
+}
+
+test "a pass that goes back to the next counter doesn't renumber a spot's run" with scenarios {
+  with_tool(() => {
+    (worn, recaptures, options) = each(
+      (
+        "1:0-59 2:0-99 2:105-119",
+        "1:0-59 2:0-29 1:30-59 2:0-59",
+        "--margin 1 --avoid 2,0:00:00,0:00:03",
+      ),
+      (
+        "1:0-299 2:0-449 2:460-599 3:0-599",
+        "1:30-299 2:0-179 1:180-299 2:0-239",
+        "--avoid 2,0:00:08,0:00:15",
+      ),
+    )
+    names = write_stretches([worn, worn, worn, recaptures][each(0, 2)..])
+    expect run_command("plan {names} --minutes 5 {options}") == printed([
+      "Damage reached: 0 of 0",
+      "Time: 0:00:00",
+      "Time to reach it all: 0:00:00",
+      "{none_left_out}, 1 avoided",
     ])
   })
 }

@@ -6,6 +6,7 @@ import re
 import subprocess
 
 PROGRAM = os.environ["PROGRAM"]
+HEADER_SIZE, FRAME_SIZE = 12, 3108
 
 
 def sample(seed):
@@ -47,4 +48,36 @@ def late_start():
         check(f"late-{seed}", [third], [read(first), read(second)])
 
 
+def cut(path, passes):
+    """Returns a file for each pass, which is given by the run and second of both its ends."""
+    content, frames, run, previous = read(path), [], 1, -1
+    for at in range(HEADER_SIZE, len(content), FRAME_SIZE):
+        counter = int.from_bytes(content[at : at + 4], "big")
+        run += counter < previous
+        previous = counter
+        frames.append(((run, counter // 30), content[at : at + FRAME_SIZE]))
+
+    return [
+        content[:HEADER_SIZE] + b"".join(frame for second, frame in frames if a <= second <= b)
+        for a, b in passes
+    ]
+
+
+def next_counter():
+    """A pass begins at the counter after the last one's, in another run."""
+    original, *three, _ = sample(1)
+    check("back", three, cut(original, [((1, 28), (2, 24)), ((1, 25), (2, 28))]))
+    ahead = [((1, 0), (1, 18)), ((2, 19), (2, 25)), ((2, 11), (2, 27))]
+    check("ahead", three, cut(original, ahead))
+
+    _, *three, fourth = sample(386)
+    options = ["--minutes", "1", "--cue", "0", "--margin", "1"]
+    plan = subprocess.check_output([PROGRAM, "plan", *three, *options], text=True)
+    times = re.findall(r" (\d+) +0:(\d\d):(\d\d)", plan)
+    ends = [(int(run), 60 * int(minutes) + int(seconds)) for run, minutes, seconds in times]
+    assert ((3, 3), (4, 4)) in zip(ends[1::2], ends[2::2])
+    check("planned", three, cut(fourth, zip(ends[::2], ends[1::2])))
+
+
 late_start()
+next_counter()
