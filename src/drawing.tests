@@ -336,14 +336,15 @@ pub fn undamaged(captures: [List<Spot>]) -> List<List<Showing>> {
   captures.map(spots => spots.map(spot => Showing { spot, damage: :clean }))
 }
 
-// One file of passes of whole seconds, as a plan has them. They go back, skip and repeat.
+// One file of passes of whole seconds, as a plan has them. They go back, skip and repeat, and often
+// begin in another run at just the next counter.
 pub fn draw_passes(edit rng: Rng, tape: [Spot]) -> List<Spot> {
   seconds = tape.filter(spot => spot.counter % 30 == 0)
   var played = List<Spot>()
   for _ in 0..rng.between(1, 6) {
-    start = seconds[rng.below(seconds.size)]
-    if played.last() is some(last) and is_hidden_jump(last, start) { continue }
-
+    hidden = seconds.filter(spot => played.last() is some(last) and is_hidden_jump(last, spot))
+    starts = if hidden.is_empty() or rng.chance(0.5) { seconds } else { hidden }
+    start = starts[rng.below(starts.size)]
     ends = seconds.map(spot => spot.place).filter(place => place > start.place) + [tape.size]
     choices = if rng.chance(0.5) { ends.size } else { min(ends.size, 3) }
     played.extend(tape[start.place..ends[rng.below(choices)]])
