@@ -37,7 +37,12 @@ Lining up:
   blocks go to the vote, wherever a third capture begins or ends. Otherwise, at the edge of an
   overlap, they're versions.
 - A counter that goes up by one is taken to mean the next frame on the tape, unless the blocks say
-  otherwise.
+  otherwise. They do if another capture has both sides, and comes to the second by other pictures.
+  Unless the file looks whole, the sides may be in a capture each.
+- Frames at such a crossing that could be on either side are parted at the widest gap. With no gap,
+  wholly flagged ones are parted where a second begins, and any others go with neither side.
+- If a file passes a restart as a whole capture does, and then goes on in a run whose start is
+  missing, it has crossed. The frames after the restart aren't taken for that run's title.
 - Two frames mostly differ if more of the blocks that can be compared differ than agree. They also
   do if that's so of two or more blocks in front of a still background.
 - A repeated counter isn't an ordinary stall if the frames mostly differ, there or where the frames

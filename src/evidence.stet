@@ -4,6 +4,7 @@
 // a block is a *landmark* only if it's always seen at one counter, and any capture that has it
 // twice was showing the same place again.
 import ./catalog { Catalog, FrameId, unreadable }
+import ./crossings
 import ./format { Counter }
 import ./spans { Span }
 import ./wholes
@@ -34,6 +35,8 @@ pub type Evidence {
   pub readonly anchors: List<(FrameId, FrameId)> = [],
   // The captures that play the whole tape straight through, the best first.
   pub readonly whole_captures: List<Size> = [],
+  // The frames at which a file lands in another run, though its counter doesn't fall.
+  pub readonly crossings: List<FrameId> = [],
   // For each frame, and each of its blocks.
   rarities: List<Rarity>,
 }
@@ -70,6 +73,10 @@ pub fn Evidence.gather(catalog: Catalog) -> Evidence {
   // Until titles and other lookalikes are found, some of these anchors link two recordings.
   evidence.anchors = pairs.filter(((a, b)) => evidence.compare(a, b) == :same)
   evidence.whole_captures = wholes.find(evidence)
+  evidence.crossings = crossings.find(evidence)
+  crossers = Set.of(evidence.crossings.map(frame => catalog.entries[frame].capture))
+  evidence.whole_captures.retain(capture => not crossers.has(capture))
+
   evidence.demote(evidence.shared_blocks(evidence.lookalikes(own, pairs)), :shared)
   evidence.anchors = evidence.anchors.filter(((a, b)) => evidence.compare(a, b) == :same)
   evidence
@@ -120,7 +127,7 @@ fn Evidence.lookalikes(
   own: [(FrameId, FrameId)],
   pairs: [(FrameId, FrameId)],
 ) -> List<(FrameId, FrameId)> {
-  unbroken = spans.find(@catalog, max_rise: 1)
+  unbroken = spans.cut(spans.find(@catalog, max_rise: 1), @crossings)
   passes = @without_false_gaps(@passes(unbroken, own), unbroken, own, pairs)
   var lengths = Map<(Span, Span), Int>(), found = List<(FrameId, FrameId)>()
   for (a, b) in own {
@@ -148,6 +155,7 @@ fn Evidence.lookalikes(
 fn Evidence.passes(self, unbroken: [Span], own: [(FrameId, FrameId)]) -> List<Span> {
   var is_start = List.filled(@catalog.entries.size, false)
   for span in spans.find(@catalog, max_rise: Int.max_value()) { is_start[span.start] = true }
+  for frame in @crossings { is_start[frame] = true }
   linked = own.map(((a, b)) => (spans.around(unbroken, a), spans.around(unbroken, b)))
   for (earlier, later) in Set.of(linked) {
     if earlier != later and @replay_length(earlier, later) > 0 { is_start[later.start] = true }
@@ -186,11 +194,8 @@ fn Evidence.without_false_gaps(
     }
   }
 
-  false_gaps = compared.filter(((before_gap, theirs)) => {
-    found = @telling_overlap(before_gap, theirs).map(((_, likeness)) => likeness)
-    found.last_where(likeness => likeness is :same | :different) == :different
-  })
-
+  false_gaps =
+    compared.filter(((before_gap, theirs)) => @last_telling(before_gap, theirs) == :different)
   spans.cut(passes, false_gaps.map(((before_gap, _)) => before_gap.end))
 }
 
@@ -225,6 +230,31 @@ pub fn Evidence.fork(self, ours: Span, theirs: Span) -> Fork? {
   beyond = different.keys().filter(counter => counter > last_same)
   if beyond.size < 2 or same.size <= different.size - beyond.size { return none }
   Fork { last_same, first_different: beyond[0] }
+}
+
+// Whether two stretches each begin with a fall, from the same place give or take a dropout. They
+// then open one recording.
+pub fn Evidence.have_one_restart(self, ours: Span, theirs: Span) -> Bool {
+  a = @play_before_fall(ours.start) else return false
+  b = @play_before_fall(theirs.start) else return false
+  distance = @catalog.entries[a.end - 1].counter - @catalog.entries[b.end - 1].counter
+  distance.abs() < spans.longest_dropout and @last_telling(a, b) == :same
+}
+
+fn Evidence.play_before_fall(self, frame: FrameId) -> Span? {
+  (before, after) = (try @catalog.entries.get(frame - 1), @catalog.entries[frame])
+  if before.capture != after.capture or before.counter <= after.counter { return none }
+  spans.around(@plays, frame - 1)
+}
+
+// Says whether two stretches are the same or different, where that can last be told.
+fn Evidence.last_telling(self, ours: Span, theirs: Span) -> Likeness? {
+  found = @telling_overlap(ours, theirs).map(((_, likeness)) => likeness)
+  found.last_where(likeness => likeness is :same | :different)
+}
+
+pub fn Evidence.is_in_whole_capture(self, span: Span) -> Bool {
+  @whole_captures.has(@catalog.entries[span.start].capture)
 }
 
 pub fn Evidence.has_landmark(self, frame: FrameId) -> Bool {

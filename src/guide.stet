@@ -61,6 +61,8 @@ fn Guide.break_between(self, left: FrameId, entered: FrameId) -> FrameId? {
   if entered == left + 1 and not @is_step(entered) { return none }
 
   steps = Span { start: left + 1, end: entered + 1 }.frames().filter(frame => @is_step(frame))
+  if steps.last_where(frame => @evidence.crossings.has(frame)) is some(crossing) { return crossing }
+
   run = @run_of[@piece_of[left]]
   falls = steps.filter(frame => @is_fall(frame))
   if run + falls.size <= @run_of[@piece_of[entered]] { return none }

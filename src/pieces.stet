@@ -99,7 +99,7 @@ fn Pieces.join_enclosed(edit self) {
 // on into a piece that has some of that opening too, and looks like it there, the two are one.
 fn Pieces.join_openings(edit self) {
   catalog = @evidence.catalog
-  for play in @evidence.plays {
+  for play in spans.cut(@evidence.plays, @evidence.crossings) {
     opens_run = catalog.entries[play.start].counter <= spans.longest_dropout
     if not (opens_run and spans.lasts_a_second(catalog, play)) { continue }
     for frame in reverse play.start + 1..play.end {

@@ -33,7 +33,7 @@ test "two recordings that begin alike stay apart" {
 }
 
 test "a capture that skips a restart without a gap in its counter isn't mixed up" {
-  expect pieces_of(["0:a 1:b 2:c 0:w 1:x 2:y 3:z 4:v", "0:a 1:b 2:y 3:z 4:v"]) == "AABCCDDD AADDD"
+  expect pieces_of(["0:a 1:b 2:c 0:w 1:x 2:y 3:z 4:v", "0:a 1:b 2:y 3:z 4:v"]) == "AAABBBBB AABBB"
 }
 
 test "a flagged strip is placed by the strips on both sides of it" {

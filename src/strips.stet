@@ -6,7 +6,8 @@ import ./evidence { Evidence, Likeness, Overlap }
 import ./spans { Span }
 
 // A capture can skip over a restart and land on just the next number. Its counter then hides the
-// jump, but its blocks stop matching the other captures, so the strips are cut there too.
+// jump, but its blocks stop matching the other captures, so the strips are cut there too. Most
+// such jumps are already known as crossings.
 pub fn find(evidence: Evidence) -> List<Span> {
   entries = evidence.catalog.entries
   var is_start = List.filled_by(entries.size, frame => {
@@ -16,13 +17,14 @@ pub fn find(evidence: Evidence) -> List<Span> {
   })
 
   var overlaps = Map<Span, List<Overlap>>()
-  uncut = through_stalls(evidence, is_start)
+  uncut = spans.cut(through_stalls(evidence, is_start), evidence.crossings)
   for (ours, theirs) in evidence.anchored_pairs(uncut, uncut) {
     matched = matched_part(evidence.catalog, evidence.telling_overlap(ours, theirs)) else continue
     for frame in matched.start + 1..matched.end { is_start[frame] = false }
     overlaps.get_or_insert(ours, []).push(evidence.overlap(ours, theirs))
   }
 
+  for frame in evidence.crossings { is_start[frame] = true }
   for _, own in overlaps {
     for frame in cuts(own) { is_start[frame] = true }
   }

@@ -798,3 +798,9 @@ test "beside whole captures, no files of recaptures change the tape" (seed: Int)
     expect_true_tape(drawing.undamaged(captures))
   }
 }
+
+test "a lone blue screen is no sign of a crossing" {
+  ending = "5:ef 0:gh 5:ef 0:gh 1:ij 0:BB 1:kl 2:mn"
+  expect lined_up(["0:BB 1:ab 0:BB 1:ab 4:cd {ending}", ending])
+    == "0AA 1AA 4A 5AABB / 0AABB 1AB / 0AB 1AB 2AB"
+}

@@ -98,3 +98,10 @@ fn is_rising(pairs: [(Span, Span)]) -> Bool {
     starts[at - 1].0 < starts[at].0 and starts[at - 1].1 < starts[at].1
   }
 }
+
+// Returns the whole captures, and then the others by how much of the tape they show.
+pub fn best_first(evidence: Evidence) -> List<Size> {
+  coverages = measure(evidence)
+  others = coverages.keys().filter(capture => not evidence.whole_captures.has(capture))
+  evidence.whole_captures + others.sorted_by(capture => -coverages[capture].pictures)
+}
