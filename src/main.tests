@@ -623,6 +623,25 @@ test "a pass may begin at the next counter just where the other captures do" wit
   })
 }
 
+test "recordings that open with the same title stay apart, though frames are dropped"
+    with scenarios {
+  with_tool(() => {
+    last = each(49, 599)
+    captures = ["2:1-39 2:41", "2:0-14 2:16-34 2:36", "2:0-14 2:16-24 2:26"].map(
+      second => "1:0-{last} {second}-{last}"
+    )
+    expect_restored(captures.map(text => text[..]), "1:0-{last} 2:0-{last}", title_frames: 30)
+  })
+}
+
+test "a frame of a title that each capture has just once doesn't link two recordings"
+    with scenarios {
+  with_tool(() => {
+    captures = ["1:5-599 2:0-4 2:6-599", "1:6-599 2:0-599", "1:6-599 2:0-23 2:25-599"]
+    expect_restored(captures, "1:5-599 2:0-599", title_frames: 30)
+  })
+}
+
 fn refusal(message: Str) -> CommandResult {
   CommandResult { exit_code: 1, stderr: "tapemend: {message}\n" }
 }
