@@ -5,7 +5,15 @@ import ./catalog { Catalog }
 import ./format { Block, Frame }
 
 // A place on a drawn tape. Its first `still_blocks` are a background that every recording shares.
-pub data Spot { place: Int, run: Int, counter: Int, is_blue: Bool, still_blocks: Int = 0 }
+// A title has the same picture at this counter in every recording.
+pub data Spot {
+  place: Int,
+  run: Int,
+  counter: Int,
+  is_blue: Bool,
+  still_blocks: Int = 0,
+  is_title: Bool = false,
+}
 
 // A dot is a true block, and - is a flagged one. Neither w nor x is flagged: w is wrong in the same
 // way whenever the place is shown, and x in a new way each time.
@@ -44,13 +52,17 @@ fn Showing.frame(self, serial: Int) -> Frame {
     content: Text = match fault {
       'w' => "wrong {@spot.place}"
       'x' => "noise {serial}"
-      else => @spot.backdrop(index) else "{@spot.place}.{index}"
+      else => @spot.backdrop(index) else "{@spot.picture()}.{index}"
     }
 
     Block { mark: if fault == '-' { :flagged } else { :good }, bytes: copy content.bytes }
   })
 
   Frame { counter: @spot.counter, date: Date { year: 1994, month: @spot.run, day: 1 }, blocks }
+}
+
+fn Spot.picture(self) -> Text {
+  if @is_title { "title {@counter}" } else { "{@place}" }
 }
 
 // Returns what a block holds, if other places may have it too.
@@ -348,6 +360,29 @@ pub fn draw_passes(edit rng: Rng, tape: [Spot]) -> List<Spot> {
     ends = seconds.map(spot => spot.place).filter(place => place > start.place) + [tape.size]
     choices = if rng.chance(0.5) { ends.size } else { min(ends.size, 3) }
     played.extend(tape[start.place..ends[rng.below(choices)]])
+  }
+
+  played
+}
+
+// Recordings that all open with one moving title.
+pub fn draw_titled(edit rng: Rng, longest_title: Int) -> List<Spot> {
+  length = rng.between(2, longest_title)
+  draw_recordings(edit rng).map(spot => Spot { ..spot, is_title: spot.counter < length })
+}
+
+// A deck that plays straight through, but has dropouts of up to a second around the start of each
+// run.
+pub fn draw_worn_openings(edit rng: Rng, tape: [Spot]) -> List<Spot> {
+  var played = List<Spot>(), at = 0
+  while at < tape.size {
+    is_before_restart = tape.get(at + 5) is some(later) and later.run != tape[at].run
+    if (tape[at].counter < 50 or is_before_restart) and rng.chance(0.05) {
+      at += if rng.chance(0.5) { 1 } else { rng.between(2, 30) }
+    }
+
+    played.push(tape[at])
+    at += 1
   }
 
   played

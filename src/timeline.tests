@@ -804,3 +804,29 @@ test "a lone blue screen is no sign of a crossing" {
   expect lined_up(["0:BB 1:ab 0:BB 1:ab 4:cd {ending}", ending])
     == "0AA 1AA 4A 5AABB / 0AABB 1AB / 0AB 1AB 2AB"
 }
+
+test "recordings that only open alike never share or swap frames" (seed: Int) {
+  var rng = random.new(seed)
+  for _ in 0..long_draws_per_seed {
+    tape = drawing.draw_titled(edit rng, longest_title: 60)
+    expect_true_tape(List.filled_by(rng.between(1, 3), _ => {
+      start = if rng.chance(0.5) { 0 } else { rng.below(40) }
+      played = drawing.draw_worn_openings(edit rng, tape[start..])
+      drawing.draw_damage(edit rng, played, [:left_flagged])
+    }))
+  }
+}
+
+test "recaptures and replays don't mix up recordings that open alike" (seed: Int) {
+  var rng = random.new(seed)
+  for _ in 0..long_draws_per_seed {
+    // A pass that ended in a longer title wouldn't say which one it was.
+    tape = drawing.draw_titled(edit rng, longest_title: 25)
+    var captures: List<List<Spot>> = [tape, drawing.draw_passes(edit rng, tape)]
+    rng.shuffle(edit captures)
+    expect_true_tape(drawing.undamaged(captures))
+
+    replayed = tape[rng.between(1, 60)..] + drawing.draw_worn_openings(edit rng, tape)
+    expect_true_tape(drawing.undamaged([replayed]))
+  }
+}
