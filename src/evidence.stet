@@ -2,11 +2,12 @@
 //
 // Equal blocks don't always mean the same place, since every blue screen looks like every other. So
 // a block is a *landmark* only if it's always seen at one counter, and any capture that has it
-// twice was showing the same place again.
+// twice was showing the same place again. Nor is it one if it's in a title.
 import ./catalog { Catalog, FrameId, unreadable }
 import ./crossings
 import ./format { Counter }
 import ./spans { Span }
+import ./titles
 import ./wholes
 
 // Only blocks that are unflagged in both frames are compared.
@@ -77,7 +78,9 @@ pub fn Evidence.gather(catalog: Catalog) -> Evidence {
   crossers = Set.of(evidence.crossings.map(frame => catalog.entries[frame].capture))
   evidence.whole_captures.retain(capture => not crossers.has(capture))
 
-  evidence.demote(evidence.shared_blocks(evidence.lookalikes(own, pairs)), :shared)
+  var shared = evidence.shared_blocks(evidence.lookalikes(own, pairs))
+  for frame in titles.find(evidence) { shared.extend(catalog.hashes_of(frame)) }
+  evidence.demote(shared, :shared)
   evidence.anchors = evidence.anchors.filter(((a, b)) => evidence.compare(a, b) == :same)
   evidence
 }

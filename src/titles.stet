@@ -1,0 +1,62 @@
+// Recordings may open with the same moving *title*. Its frames are each at one counter, as
+// landmarks are, but they don't say which run they're in. That goes for all of them, even one that
+// dropouts have left in just one recording of each capture.
+import ./catalog { FrameId }
+import ./evidence { Evidence, Fork }
+import ./spans { Span, longest_dropout }
+
+// Returns the frames that may be in a title.
+pub fn find(evidence: Evidence) -> List<FrameId> {
+  entries = evidence.catalog.entries
+  plays = spans.cut(evidence.plays, evidence.crossings)
+  by_capture = evidence.anchored_pairs(plays, plays)
+    .keys()
+    .group_by(((ours, theirs)) => (ours, entries[theirs.start].capture))
+
+  var forks = Map<Span, List<Fork>>()
+  for (ours, capture), pairs in by_capture {
+    is_own = capture == entries[ours.start].capture
+    if pairs.size == 1 and not is_own { continue }
+
+    // A play that ends in noise forks too. So one capture has to show both recordings, and a
+    // restart before the later one.
+    compared = pairs.map(((_, theirs)) => (theirs, evidence.fork(ours, theirs)))
+    like_ours: List<Span> = if is_own {
+      [ours]
+    } else {
+      compared.filter(((_, fork)) => fork is none).map(((play, _)) => play)
+    }
+
+    for (theirs, found) in compared {
+      fork = found else continue
+      shows_both = like_ours.any(play => {
+        later = spans.around(evidence.plays, max(play.start, theirs.start))
+        entries[play.end - 1].counter >= fork.first_different
+          and entries[later.start].counter <= longest_dropout
+      })
+
+      if shows_both and not may_have_crossed(evidence, ours, theirs, fork) {
+        for play in [ours, theirs] { forks.get_or_insert(play, []).push(fork) }
+      }
+    }
+  }
+
+  forks.keys().flat_map(play => {
+    end = title_end(forks[play])
+    play.frames().filter(frame => entries[frame].counter < end)
+  })
+}
+
+// Returns the first counter that's known to be beyond the longest title.
+fn title_end(forks: [Fork]) -> Int {
+  last_same = forks.map(fork => fork.last_same).max() else panic("a title has a fork")
+  forks.map(fork => fork.first_different).filter(counter => counter > last_same).min()
+    else panic("a fork differs after its last match")
+}
+
+// Two plays of one recording fork too, if one has a crossing that no capture could witness.
+fn may_have_crossed(evidence: Evidence, ours: Span, theirs: Span, fork: Fork) -> Bool {
+  is_at_gap = fork.first_different > fork.last_same + 1
+  are_long = [ours, theirs].all(play => spans.lasts_a_second(evidence.catalog, play))
+  (is_at_gap and not are_long) or evidence.have_one_restart(ours, theirs)
+}
