@@ -830,3 +830,15 @@ test "recaptures and replays don't mix up recordings that open alike" (seed: Int
     expect_true_tape(drawing.undamaged([replayed]))
   }
 }
+
+test "recordings that open alike stay apart, though no capture has both" (seed: Int) {
+  var rng = random.new(seed)
+  tape = drawing.draw_titled(edit rng, longest_title: 10)
+  runs = tape.chunks_by(spot => spot.run)
+  captures = drawing.undamaged(runs.map(run => drawing.draw_worn_openings(edit rng, run)))
+  (catalog, truth) = drawing.catalog_and_truth(captures)
+  for reel in line_up(catalog) {
+    shown = reel.positions.flat_map(at => at.copies.map(frame => truth[frame].spot.run))
+    expect shown.min() == shown.max() and not reel.is_set_aside
+  }
+}
