@@ -21,7 +21,7 @@ pub type Likeness =
 pub type Overlap = List<(FrameId, Likeness)>
 
 // Where two stretches that begin alike part ways. Nothing can be compared between these counters.
-pub data Fork { last_same: Counter, first_different: Counter }
+pub data Fork { last_same: Counter, first_different: Counter, mostly_differs: Bool }
 
 // Where else a block is seen.
 type Rarity =
@@ -232,7 +232,7 @@ pub fn Evidence.fork(self, ours: Span, theirs: Span) -> Fork? {
   last_same = try same.keys().last()
   beyond = different.keys().filter(counter => counter > last_same)
   if beyond.size < 2 or same.size <= different.size - beyond.size { return none }
-  Fork { last_same, first_different: beyond[0] }
+  Fork { last_same, first_different: beyond[0], mostly_differs: different.size >= same.size }
 }
 
 // Whether two stretches each begin with a fall, from the same place give or take a dropout. They
@@ -251,7 +251,7 @@ fn Evidence.play_before_fall(self, frame: FrameId) -> Span? {
 }
 
 // Says whether two stretches are the same or different, where that can last be told.
-fn Evidence.last_telling(self, ours: Span, theirs: Span) -> Likeness? {
+pub fn Evidence.last_telling(self, ours: Span, theirs: Span) -> Likeness? {
   found = @telling_overlap(ours, theirs).map(((_, likeness)) => likeness)
   found.last_where(likeness => likeness is :same | :different)
 }

@@ -100,8 +100,7 @@ fn Pieces.join_enclosed(edit self) {
 fn Pieces.join_openings(edit self) {
   catalog = @evidence.catalog
   for play in spans.cut(@evidence.plays, @evidence.crossings) {
-    opens_run = catalog.entries[play.start].counter <= spans.longest_dropout
-    if not (opens_run and spans.lasts_a_second(catalog, play)) { continue }
+    if not spans.opens_a_run(catalog, play) { continue }
     for frame in reverse play.start + 1..play.end {
       (opening, rest) = (@piece_of[frame - 1], @piece_of[frame])
       if opening != rest

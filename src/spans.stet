@@ -31,6 +31,11 @@ pub fn lasts_a_second(catalog: Catalog, play: Span) -> Bool {
   last.counter + 1 - first.counter >= frames_per_second
 }
 
+// Whether a play begins at a run's start, give or take a dropout, and lasts a second.
+pub fn opens_a_run(catalog: Catalog, play: Span) -> Bool {
+  catalog.entries[play.start].counter <= longest_dropout and lasts_a_second(catalog, play)
+}
+
 pub fn split(is_start: [Bool]) -> List<Span> {
   var spans = List<Span>()
   for frame, starts_here in is_start {

@@ -3,6 +3,7 @@
 // dropouts have left in just one recording of each capture.
 import ./catalog { FrameId }
 import ./evidence { Evidence, Fork }
+import ./format { frames_per_second }
 import ./spans { Span, longest_dropout }
 
 // Returns the frames that may be in a title.
@@ -16,10 +17,10 @@ pub fn find(evidence: Evidence) -> List<FrameId> {
   var forks = Map<Span, List<Fork>>()
   for (ours, capture), pairs in by_capture {
     is_own = capture == entries[ours.start].capture
-    if pairs.size == 1 and not is_own { continue }
+    if pairs.size == 1 and not is_own and end_alike(evidence, ours, pairs[0].1) { continue }
 
     // A play that ends in noise forks too. So one capture has to show both recordings, and a
-    // restart before the later one.
+    // restart before the later one, unless the two open their runs and mostly differ.
     compared = pairs.map(((_, theirs)) => (theirs, evidence.fork(ours, theirs)))
     like_ours: List<Span> = if is_own {
       [ours]
@@ -35,7 +36,9 @@ pub fn find(evidence: Evidence) -> List<FrameId> {
           and entries[later.start].counter <= longest_dropout
       })
 
-      if shows_both and not may_have_crossed(evidence, ours, theirs, fork) {
+      stand_apart = fork.mostly_differs
+        and [ours, theirs].all(play => spans.opens_a_run(evidence.catalog, play))
+      if (shows_both or stand_apart) and not may_have_crossed(evidence, ours, theirs, fork) {
         for play in [ours, theirs] { forks.get_or_insert(play, []).push(fork) }
       }
     }
@@ -45,6 +48,19 @@ pub fn find(evidence: Evidence) -> List<FrameId> {
     end = title_end(forks[play])
     play.frames().filter(frame => entries[frame].counter < end)
   })
+}
+
+// Most plays match all through, and the last second that they share says so soonest.
+fn end_alike(evidence: Evidence, a: Span, b: Span) -> Bool {
+  entries = evidence.catalog.entries
+  (shorter, longer) = if entries[a.end - 1].counter < entries[b.end - 1].counter {
+    (a, b)
+  } else {
+    (b, a)
+  }
+
+  ending = Span { start: max(shorter.start, shorter.end - frames_per_second), end: shorter.end }
+  evidence.last_telling(ending, longer) == :same
 }
 
 // Returns the first counter that's known to be beyond the longest title.
