@@ -12,7 +12,7 @@ import ./wholes
 pub fn find(evidence: Evidence) -> List<FrameId> {
   catalog = evidence.catalog
   passes = spans.find(catalog, max_rise: Int.max_value())
-  links = evidence.anchored_pairs(passes, evidence.plays).keys()
+  links = evidence.anchored_pairs(passes, sure_plays(evidence)).keys()
   by_witness = links.group_by(((_, play)) => catalog.entries[play.start].capture)
 
   // A file that crosses makes a true capture seem to. So the best witnesses are heard first, and
@@ -40,6 +40,14 @@ pub fn find(evidence: Evidence) -> List<FrameId> {
   }
 
   landings(catalog, seams)
+}
+
+// A gap in a short play may itself be a crossing, so such a play is no witness across it.
+fn sure_plays(evidence: Evidence) -> List<Span> {
+  starts = spans.find(evidence.catalog, max_rise: 1).map(unbroken => unbroken.start)
+  spans.cut(evidence.plays, starts.filter(start => {
+    not spans.lasts_a_second(evidence.catalog, spans.around(evidence.plays, start))
+  }))
 }
 
 // The landings have to be in order.

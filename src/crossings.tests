@@ -36,3 +36,8 @@ test "recordings that open alike have no crossing, even with a garbled frame" {
   whole = "0:p 1:q 2:r 3:a 4:b 0:p 1:q 2:r 3:x 4:y"
   expect landings_among([whole, whole.replace("2:r 3:x", "2:G 3:x")]) == []
 }
+
+test "a short play that was rewound over a restart is no witness against a true one" {
+  rewound = "0:a 1:b 2:c 3:d 0:u 1:v 2:w 5:f 0:u 1:v 2:w 3:x"
+  expect landings_among([rewound, "0:a 1:b 2:c 3:d 4:- 5:f 0:u 1:v 2:w 1:v"]) == [(0, 5)]
+}
