@@ -58,6 +58,12 @@ capture has too, it's no restart, and the place is written once. Where the block
 rewind from a restart, as when all that's played again is flagged or a blue screen, it's taken for a
 restart.
 
+Captures that play the whole tape straight through give its order, however a file of recaptures goes
+back, skips or repeats. A pass may even begin in another run at just the next counter. If another
+capture plays through both places, and the blocks tell them apart, it lands where it would in a file
+of its own. Recordings that open with the same title and then differ are separate runs, each with
+its own title, even with dropouts of up to a second.
+
 The counter is on the tape, so every capture has to read the same one. A capture whose counter is
 off keeps the others from being lined up, and should be left out.
 
@@ -66,6 +72,23 @@ it was written, even when there's damage to report, 1 if it couldn't be, and 2 f
 line. A run that's interrupted leaves a hidden folder beside it, `.partial-tree-of-NAME`, which the
 next run with that `--out` removes. Three captures of a two-hour sample (2 GB) take about 8 seconds
 and 290 MB of memory.
+
+### Where lining up stops
+- A capture counts as whole if it never goes back, comes into at most one run after its first
+  second, and has over seven eighths as much footage as any other, counting its dropouts. Recaptures
+  can look whole too. The order is then that of the most that agree. A tie goes to the capture with
+  no late start, then the fullest, the one whose dates go back least, and the first named.
+- With no whole capture, a long file of recaptures can still upset the order. So can passes that
+  meet where no other capture has the tape. Save those in a file each.
+- If passes meet inside a title or a blue screen, its frames go with the later pass, dates and all.
+- A recapture with no margin can land in another run, and replace a damaged frame there.
+- If no capture has both of two recordings, and their title is most of what can be compared, they're
+  taken for one. So are two that are the same all through, whatever their dates.
+- A recapture that begins in a still picture can add a session. One garbled frame in a still picture
+  or a title can keep the frames between two dropouts from being combined.
+- Combining results with their own captures turns doubtful blocks good, so only combine captures.
+- A frame that's cut short in the middle of a file can be filled up with the bytes that follow it,
+  and marked good.
 
 ## Planning your time at the deck
     tapemend plan CAPTURES... --minutes M [--margin S] [--cue S] [--tries N]
@@ -135,7 +158,8 @@ the next. With `--avoid 1,0:00:00,0:00:01`, the plan above ends like this:
     Stretches left out: 0 given up, 0 not lined up, 1 avoided
 
 A spot in any other form, with a run below 1 or with FROM after TO, exits with 2. If the tape has no
-such run, or FROM is after that run's last second, it exits with 1 and prints no plan.
+such run, or FROM is after that run's last second, it exits with 1 and prints no plan. So a spot in
+a run's lost end has to begin at that run's last captured second.
 
 ## The format
 Captures and sessions have the same format. Numbers are unsigned and big-endian. A file begins with
@@ -232,6 +256,10 @@ to replace a folder that has anything in it.
   - So it does with a file of recaptures in any order, beside a capture of nearly the whole tape.
     Those draws have clean frames, no blue screens and no dropout of over 20 frames. No recapture in
     them begins just before a restart, or in another run at a counter that a dropout could give.
+  - So it does with files of whole seconds that begin anywhere, even at the next counter of another
+    run, beside a clean capture of the whole tape. It also does with a dropout anywhere in a replay's
+    opening, and with dropouts around a title that every recording has.
+  - A damaged frame between two matches goes to the vote, wherever other captures begin and end.
   - With garbled repeats above counter 0, each frame is in its true run. That's drawn for whole
     captures, for files of recaptures, and for short tapes with skips and rewinds, though there the
     repeat is never at or beside one of those or a restart. A real restart on the same counter is
