@@ -59,11 +59,11 @@ Lining up:
 - If the counter falls to 0, and the pictures begin like an earlier recording's but then differ for
   two frames or more, it's a restart. So a rewind over a restart, to footage that its capture hasn't
   shown, can pass for a skip, unless another capture has other pictures where the skip would begin.
-- That goes for a fall to within a second of 0 too, and through dropouts of up to a second. The title
-  is then taken to last until the first frame that's seen to differ, and none of it links captures.
-  If the two fall from the same place, or part at a gap and one plays for under a second, only a fall
+- A title is found after a fall to within a second of 0 too, and through dropouts of up to a second.
+  It's taken to last until the first frame that's seen to differ, and none of it links captures. If
+  the two fall from the same place, or part at a gap and one plays for under a second, only a fall
   to 0 counts.
- a whole capture's order, any frames on the way that only their counters
+- Where a file goes against a whole capture's order, any frames on the way that only their counters
   place are parted at the step that would skip most. A fall counts as nearly a second more. New
   pictures between two falls may be a run that the whole capture missed, and go by the next rules.
 - Otherwise, if the captures lead round to a place again, one step was a rewind. A capture that

@@ -257,8 +257,8 @@ to replace a folder that has anything in it.
     Those draws have clean frames, no blue screens and no dropout of over 20 frames. No recapture in
     them begins just before a restart, or in another run at a counter that a dropout could give.
   - So it does with files of whole seconds that begin anywhere, even at the next counter of another
-    run, beside a clean capture of the whole tape. It also does with a dropout anywhere in a replay's
-    opening, and with dropouts around a title that every recording has.
+    run, beside a clean capture of the whole tape. It also does with a dropout anywhere in a
+    replay's opening, and with dropouts around a title that every recording has.
   - A damaged frame between two matches goes to the vote, wherever other captures begin and end.
   - With garbled repeats above counter 0, each frame is in its true run. That's drawn for whole
     captures, for files of recaptures, and for short tapes with skips and rewinds, though there the
