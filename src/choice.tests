@@ -43,7 +43,8 @@ fn needs_of(steps: [Step]) -> List<Need> {
   })
 }
 
-// The ticket's rule for a choice's time, a second at a time.
+// Works out a choice's time a second at a time. Needed seconds share a pass if they have at most
+// the cue between them, and no spot. A pass takes the cue and all its seconds.
 fn slow_time(chosen: [Need], cue: Int, avoided: [Int]) -> Int {
   var needed = Set<Int>()
   for need in chosen {

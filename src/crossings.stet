@@ -11,8 +11,8 @@ import ./wholes
 // Returns the frames on which the crossings land.
 pub fn find(evidence: Evidence) -> List<FrameId> {
   catalog = evidence.catalog
-  passes = spans.find(catalog, max_rise: Int.max_value())
-  links = evidence.anchored_pairs(passes, sure_plays(evidence)).keys()
+  climbs = spans.climbs(catalog)
+  links = evidence.anchored_pairs(climbs, sure_plays(evidence)).keys()
   by_witness = links.group_by(((_, play)) => catalog.entries[play.start].capture)
 
   // A file that crosses makes a true capture seem to. So the best witnesses are heard first, and
@@ -21,20 +21,20 @@ pub fn find(evidence: Evidence) -> List<FrameId> {
   for witness in wholes.best_first(evidence) {
     own_links = by_witness.get(witness) else continue
     known = landings(catalog, seams)
-    for pass, pairs in own_links.group_by(((pass, _)) => pass) {
-      if catalog.entries[pass.start].capture == witness { continue }
+    for climb, pairs in own_links.group_by(((climb, _)) => climb) {
+      if catalog.entries[climb.start].capture == witness { continue }
       plays = pairs.flat_map(((_, play)) => parts(play, known))
-      seams.append(seams_in(evidence, pass, plays, frames_to_differ: 2))
+      seams.append(seams_in(evidence, climb, plays, frames_to_differ: 2))
     }
   }
 
   // The two sides may be in a capture each. That takes more to show, since it's also how it looks
   // when one capture ends where another is garbled.
   known = landings(catalog, seams)
-  for pass, pairs in links.group_by(((pass, _)) => pass) {
-    if evidence.is_in_whole_capture(pass) { continue }
+  for climb, pairs in links.group_by(((climb, _)) => climb) {
+    if evidence.is_in_whole_capture(climb) { continue }
     plays = pairs.flat_map(((_, play)) => parts(play, known))
-    for part in parts(pass, known) {
+    for part in parts(climb, known) {
       seams.append(seams_in(evidence, part, plays, frames_to_differ: frames_per_second))
     }
   }
@@ -44,7 +44,7 @@ pub fn find(evidence: Evidence) -> List<FrameId> {
 
 // A gap in a short play may itself be a crossing, so such a play is no witness across it.
 fn sure_plays(evidence: Evidence) -> List<Span> {
-  starts = spans.find(evidence.catalog, max_rise: 1).map(unbroken => unbroken.start)
+  starts = spans.unbroken(evidence.catalog).map(unbroken => unbroken.start)
   spans.cut(evidence.plays, starts.filter(start => {
     not spans.lasts_a_second(evidence.catalog, spans.around(evidence.plays, start))
   }))
@@ -60,14 +60,14 @@ fn landings(catalog: Catalog, seams: [Span]) -> List<FrameId> {
   narrowed(seams).flat_map(seam => landings_in(catalog, seam))
 }
 
-// Follows a pass from one of the plays to another. For each crossing it returns the *seam*: the
+// Follows a climb from one of the plays to another. For each crossing it returns the *seam*: the
 // frames, if any, that could be on either side.
 //
 // A play's own frames may be garbled. So before the seam, the one that's entered has to differ in
 // the last `frames_to_differ` that can be compared, or in all of them if there are fewer.
-fn seams_in(evidence: Evidence, pass: Span, plays: [Span], frames_to_differ: Size) -> List<Span> {
+fn seams_in(evidence: Evidence, climb: Span, plays: [Span], frames_to_differ: Size) -> List<Span> {
   if plays.size < 2 { return [] }
-  overlaps = plays.map(play => evidence.telling_overlap(pass, play))
+  overlaps = plays.map(play => evidence.telling_overlap(climb, play))
   var matches = Map<FrameId, List<Size>>()
   for play, overlap in overlaps {
     for (frame, likeness) in overlap {
@@ -96,8 +96,8 @@ fn seams_in(evidence: Evidence, pass: Span, plays: [Span], frames_to_differ: Siz
       if not last.is_empty() { return all_differ(last) }
 
       // That play may just have lost a title that the two share.
-      next = within(telling[left], Span { start: after, end: pass.end })
-      all_differ(next.first_items(frames_per_second)) and opens_as(evidence, pass, plays[left])
+      next = within(telling[left], Span { start: after, end: climb.end })
+      all_differ(next.first_items(frames_per_second)) and opens_as(evidence, climb, plays[left])
     })
 
     if entered is some(play) {
@@ -110,12 +110,12 @@ fn seams_in(evidence: Evidence, pass: Span, plays: [Span], frames_to_differ: Siz
   seams
 }
 
-// Whether a whole capture shows which recording another's pass opens, by the restart before it.
-fn opens_as(evidence: Evidence, pass: Span, play: Span) -> Bool {
+// Whether a whole capture shows which recording another's climb opens, by the restart before it.
+fn opens_as(evidence: Evidence, climb: Span, play: Span) -> Bool {
   evidence.is_in_whole_capture(play)
-    and not evidence.is_in_whole_capture(pass)
-    and spans.lasts_a_second(evidence.catalog, spans.around(evidence.plays, pass.start))
-    and evidence.have_one_restart(pass, play)
+    and not evidence.is_in_whole_capture(climb)
+    and spans.lasts_a_second(evidence.catalog, spans.around(evidence.plays, climb.start))
+    and evidence.have_one_restart(climb, play)
 }
 
 fn all_differ(overlap: [(FrameId, Likeness)]) -> Bool {

@@ -130,16 +130,16 @@ fn Evidence.lookalikes(
   own: [(FrameId, FrameId)],
   pairs: [(FrameId, FrameId)],
 ) -> List<(FrameId, FrameId)> {
-  unbroken = spans.cut(spans.find(@catalog, max_rise: 1), @crossings)
-  passes = @without_false_gaps(@passes(unbroken, own), unbroken, own, pairs)
+  unbroken = spans.cut(spans.unbroken(@catalog), @crossings)
+  climbs = @without_false_gaps(@climbs(unbroken, own), unbroken, own, pairs)
   var lengths = Map<(Span, Span), Int>(), found = List<(FrameId, FrameId)>()
   for (a, b) in own {
     var earlier = spans.around(unbroken, a), later = spans.around(unbroken, b)
 
     // A fall to 0 is likely to be a restart, so what follows is compared beyond any gaps.
     if earlier != later and @catalog.entries[later.start].counter == 0 {
-      earlier.end = spans.around(passes, a).end
-      later.end = spans.around(passes, b).end
+      earlier.end = spans.around(climbs, a).end
+      later.end = spans.around(climbs, b).end
     }
 
     if earlier != later {
@@ -155,9 +155,9 @@ fn Evidence.lookalikes(
 }
 
 // Divides the captures where the counter falls, and where a rewind over a restart has raised it.
-fn Evidence.passes(self, unbroken: [Span], own: [(FrameId, FrameId)]) -> List<Span> {
+fn Evidence.climbs(self, unbroken: [Span], own: [(FrameId, FrameId)]) -> List<Span> {
   var is_start = List.filled(@catalog.entries.size, false)
-  for span in spans.find(@catalog, max_rise: Int.max_value()) { is_start[span.start] = true }
+  for span in spans.climbs(@catalog) { is_start[span.start] = true }
   for frame in @crossings { is_start[frame] = true }
   linked = own.map(((a, b)) => (spans.around(unbroken, a), spans.around(unbroken, b)))
   for (earlier, later) in Set.of(linked) {
@@ -167,42 +167,42 @@ fn Evidence.passes(self, unbroken: [Span], own: [(FrameId, FrameId)]) -> List<Sp
   spans.split(is_start)
 }
 
-// A rewind over a restart can look like a gap. So this divides a pass at any gap where another
+// A rewind over a restart can look like a gap. So this divides a climb at any gap where another
 // capture matches what follows, but came to it by way of other pictures.
 fn Evidence.without_false_gaps(
   self,
-  passes: [Span],
+  climbs: [Span],
   unbroken: [Span],
   own: [(FrameId, FrameId)],
   pairs: [(FrameId, FrameId)],
 ) -> List<Span> {
-  // It only matters for passes that share a picture, and most captures have none.
+  // It only matters for climbs that share a picture, and most captures have none.
   var replayed = Set<Span>()
   for (a, b) in own {
-    (earlier, later) = (spans.around(passes, a), spans.around(passes, b))
+    (earlier, later) = (spans.around(climbs, a), spans.around(climbs, b))
     if earlier != later { replayed.extend([earlier, later]) }
   }
 
-  if replayed.is_empty() { return passes }
+  if replayed.is_empty() { return climbs }
 
   var compared = Set<(Span, Span)>()
   for (a, b) in pairs {
     for (ours, theirs) in [(a, b), (b, a)] {
-      pass = spans.around(passes, ours)
-      if not replayed.has(pass) { continue }
+      climb = spans.around(climbs, ours)
+      if not replayed.has(climb) { continue }
       gap_end = spans.around(unbroken, ours).start
-      if gap_end > pass.start and @compare(ours, theirs) == :same {
-        compared.add((spans.around(unbroken, gap_end - 1), spans.around(passes, theirs)))
+      if gap_end > climb.start and @compare(ours, theirs) == :same {
+        compared.add((spans.around(unbroken, gap_end - 1), spans.around(climbs, theirs)))
       }
     }
   }
 
   false_gaps =
     compared.filter(((before_gap, theirs)) => @last_telling(before_gap, theirs) == :different)
-  spans.cut(passes, false_gaps.map(((before_gap, _)) => before_gap.end))
+  spans.cut(climbs, false_gaps.map(((before_gap, _)) => before_gap.end))
 }
 
-// Counts the places that a later pass plays again. It's 0 if the two are different recordings.
+// Counts the places that a later climb plays again. It's 0 if the two are different recordings.
 fn Evidence.replay_length(self, earlier: Span, later: Span) -> Int {
   var same = Set<Counter>(), different = Set<Counter>(), since_same = Set<Counter>()
   for (frame, likeness) in @telling_overlap(later, earlier) {

@@ -80,7 +80,7 @@ fn Pieces.join_anchored(edit self, trusts_lone_plain_frame: Bool) {
 // A deck that stalls gives one frame several times, often with new damage. That may end a strip,
 // but the pieces are one unless their blocks differ, there or anywhere else that they overlap.
 fn Pieces.join_stalled(edit self) {
-  for stall in spans.find(@evidence.catalog, max_rise: 0) {
+  for stall in spans.stalls(@evidence.catalog) {
     for frame in stall.start + 1..stall.end { @join_unless_different(frame - 1, frame) }
   }
 }
@@ -131,6 +131,9 @@ fn Pieces.enclosed_frames(self) -> List<(FrameId, FrameId)> {
     if not is_onward {
       // A fall that lands nearer to 0 than to where it fell may be a restart.
       is_short = not is_first and entries[frame - 1].counter < 2 * entry.counter
+
+      // A short rewind goes to the strip or from it. So the piece around the strip was visited last
+      // or last but one, and any earlier visit encloses nothing beyond the fall.
       latest_visit.retain((_, visit) => is_short and visit + 2 >= visits.size)
     }
 

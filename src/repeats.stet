@@ -29,7 +29,7 @@ pub fn bridge(evidence: Evidence, pieces: Pieces) -> List<PieceId> {
   var bridged = UnionFind.new()
   if repeats.is_empty() { return bridged.labels(pieces.piece_of.size) }
 
-  stalls = spans.find(evidence.catalog, max_rise: 0)
+  stalls = spans.stalls(evidence.catalog)
   disputed_stalls = Set.of(repeats.map(step => spans.around(stalls, step.frame)))
   disputed = Set.of(disputed_stalls.keys().flat_map(stall => stall.frames()))
   var groups = Groups.across_gaps(evidence, pieces, steps)

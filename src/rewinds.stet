@@ -29,8 +29,8 @@ type Jump {
   is_return: Bool,
   // How many steps go from `left` to `entered`.
   count: Int = 1,
-  // How many frames its capture plays in one go, with this step among them.
-  played: Int = 0,
+  // How many frames its stint has, or 0 if it's between two stints.
+  stint_size: Int = 0,
 }
 
 fn Jump.is_fall(self) -> Bool { @rise <= 0 }
@@ -38,13 +38,13 @@ fn Jump.is_fall(self) -> Bool { @rise <= 0 }
 // A short gap in some seconds of play. A rewind would hardly land just there, though it may well
 // land at the start of a run.
 fn Jump.is_dropout(self) -> Bool {
-  not @is_fall() and @skipped <= longest_dropout and @played > 2 * frames_per_second
+  not @is_fall() and @skipped <= longest_dropout and @stint_size > 2 * frames_per_second
 }
 
 // A capture that plays on and on knows the tape's order better than a file of short recaptures,
 // however often that goes back, and however much it then looks like a restart.
 fn Jump.outweighs(self, other: Jump) -> Bool {
-  @played > max(other.played, clear_lead) + clear_lead
+  @stint_size > max(other.stint_size, clear_lead) + clear_lead
 }
 
 // Returns the frames at which a capture enters another piece by a rewind.
@@ -62,12 +62,12 @@ fn suspects_among(all: [Jump], piece_count: Size) -> List<Jump> {
   weighed(on_falling_cycles(all, piece_count), detours(all))
 }
 
-// Finds the jumps whose way back is all dropouts, or steps of a longer play. A worn tape has too
+// Finds the jumps whose way back is all dropouts, or steps of a longer stint. A worn tape has too
 // many dropouts to search from each, and few are on a cycle once these are gone.
 fn plain_rewinds(suspects: [Jump]) -> Set<FrameId> {
   from = suspects.group_by(jump => jump.left)
   var found = Set<FrameId>()
-  for jump in suspects.filter(jump => not jump.is_dropout()).sorted_by(jump => -jump.played) {
+  for jump in suspects.filter(jump => not jump.is_dropout()).sorted_by(jump => -jump.stint_size) {
     is_rewind = jump.has_way_back(from, step => {
       (step.outweighs(jump) or step.is_dropout()) and not found.has(step.frame)
     })
@@ -158,7 +158,8 @@ fn with_early_returns(catalog: Catalog, all: [Jump]) -> List<Jump> {
   found
 }
 
-// Says how long the capture plays around each jump, without going back or skipping much.
+// Says how long the *stint* around each jump is. That's what a capture shows in one go, without
+// going back or skipping much. Unlike a play, it goes on through restarts and short skips.
 fn timed(catalog: Catalog, piece_of: [PieceId], all: [Jump]) -> List<Jump> {
   var is_start = List.filled(catalog.entries.size, false)
   for span in spans.find(catalog, max_rise: longest_skip) { is_start[span.start] = true }
@@ -166,7 +167,7 @@ fn timed(catalog: Catalog, piece_of: [PieceId], all: [Jump]) -> List<Jump> {
     is_start[jump.frame] = jump.is_return or jump.skipped > longest_skip
   }
 
-  // A rewind may pass for a short skip, but it comes round to a place that was just played.
+  // A rewind may pass for a short skip, but it comes round to a place that was just shown.
   var shown = Set<(PieceId, Int)>()
   for frame, entry in catalog.entries {
     place = (piece_of[frame], entry.counter)
@@ -175,10 +176,10 @@ fn timed(catalog: Catalog, piece_of: [PieceId], all: [Jump]) -> List<Jump> {
     shown.add(place)
   }
 
-  plays = spans.split(is_start)
+  stints = spans.split(is_start)
   all.map(jump => {
-    play = spans.around(plays, jump.frame)
-    Jump { ..jump, played: if play.start == jump.frame { 0 } else { play.end - play.start } }
+    stint = spans.around(stints, jump.frame)
+    Jump { ..jump, stint_size: if stint.start == jump.frame { 0 } else { stint.end - stint.start } }
   })
 }
 
@@ -219,12 +220,12 @@ fn weighed(all: [Jump], all_detours: [Jump]) -> List<Jump> {
     own = ways[(alike[0].left, alike[0].entered)]
     is_return = own.all(jump => jump.is_return)
     skipped = alike.map(jump => jump.skipped).min() else panic("a group isn't empty")
-    played = alike.map(jump => jump.played).max() else panic("a group isn't empty")
-    alike.map(jump => Jump { ..jump, skipped, is_return, count: own.size, played })
+    stint_size = alike.map(jump => jump.stint_size).max() else panic("a group isn't empty")
+    alike.map(jump => Jump { ..jump, skipped, is_return, count: own.size, stint_size })
   })
 }
 
-// Whether steps of some kind lead from where it landed to where it began. Those of a shorter play
+// Whether steps of some kind lead from where it landed to where it began. Those of a shorter stint
 // don't count.
 fn Jump.has_way_back(self, from: Map<PieceId, List<Jump>>, allows: fn(Jump) -> Bool) -> Bool {
   reached = graph.first_reachable(

@@ -22,8 +22,18 @@ pub fn find(catalog: Catalog, max_rise: Int) -> List<Span> {
   }))
 }
 
-// A *play* goes on through stalls and dropouts.
+// These four divisions go from the finest to the coarsest. A *stall* stays at one counter, and here
+// a frame that's shown just once counts as one too.
+pub fn stalls(catalog: Catalog) -> List<Span> { find(catalog, max_rise: 0) }
+
+// An *unbroken* span goes on through stalls, but has no gap.
+pub fn unbroken(catalog: Catalog) -> List<Span> { find(catalog, max_rise: 1) }
+
+// A *play* goes on through dropouts too. The counter rises by one more than a gap's frames.
 pub fn plays(catalog: Catalog) -> List<Span> { find(catalog, max_rise: longest_dropout + 1) }
+
+// A *climb* goes on through any gap, until the counter falls.
+pub fn climbs(catalog: Catalog) -> List<Span> { find(catalog, max_rise: Int.max_value()) }
 
 // In a play that's shorter than this, a gap may as well be a rewind over a restart as a dropout.
 pub fn lasts_a_second(catalog: Catalog, play: Span) -> Bool {

@@ -11,7 +11,7 @@ import ./spans
 pub fn spare_repeats(evidence: Evidence) -> Map<FrameId, List<FrameId>> {
   catalog = evidence.catalog
   var spare = Map<FrameId, List<FrameId>>()
-  for stall in spans.find(catalog, max_rise: 0) {
+  for stall in spans.stalls(catalog) {
     var clearest = stall.start
     for frame in stall.start + 1..stall.end - 1 {
       if evidence.compare(clearest, frame) == :different

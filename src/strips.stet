@@ -36,7 +36,7 @@ pub fn find(evidence: Evidence) -> List<Span> {
 fn through_stalls(evidence: Evidence, is_break: [Bool]) -> List<Span> {
   is_repeat = repeats(evidence)
   var is_start = List.filled_by(is_break.size, frame => is_break[frame] and not is_repeat[frame])
-  (sure, unbroken) = (spans.split(is_start), spans.find(evidence.catalog, max_rise: 1))
+  (sure, unbroken) = (spans.split(is_start), spans.unbroken(evidence.catalog))
   if sure.size == unbroken.size { return sure }
 
   // A repeat that differs is just garbled, if another capture plays straight through and matches
@@ -52,7 +52,7 @@ fn through_stalls(evidence: Evidence, is_break: [Bool]) -> List<Span> {
 // Says of each frame whether it has the counter of the one before, and no blocks against a stall.
 fn repeats(evidence: Evidence) -> List<Bool> {
   var is_repeat = List.filled(evidence.catalog.entries.size, false)
-  for stall in spans.find(evidence.catalog, max_rise: 0) {
+  for stall in spans.stalls(evidence.catalog) {
     frames = stall.frames()
     var held = 0
     for at in 1..frames.size {

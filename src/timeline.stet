@@ -31,8 +31,8 @@ pub fn line_up(catalog: Catalog) -> List<Reel> {
 
   evidence = Evidence.gather(catalog)
   spare = stalls.spare_repeats(evidence)
-  pieces = if spare.is_empty() { arrange(evidence) } else { arrange_without(catalog, spare) }
-  reels = versions.keep_best(catalog, pieces)
+  overlapping = if spare.is_empty() { arrange(evidence) } else { arrange_without(catalog, spare) }
+  reels = versions.keep_best(catalog, overlapping)
   if not uses_each_frame_once(catalog, reels) { panic("lining up lost or misplaced a frame") }
   if not reels.all(reel => has_each_place_once(reel.positions)) {
     panic("lining up doubled a frame")

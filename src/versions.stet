@@ -5,10 +5,10 @@ import ./timeline { Position, Reel }
 
 // Takes a reel for each piece, in order of their chains. Returns one for each chain, and then one
 // for each unbroken stretch that a piece lost.
-pub fn keep_best(catalog: Catalog, pieces: [Reel]) -> List<Reel> {
+pub fn keep_best(catalog: Catalog, overlapping: [Reel]) -> List<Reel> {
   var reels = List<Reel>(), is_kept = List.filled(catalog.entries.size, false)
-  for chain, own in pieces.chunks_by(piece => piece.chain) {
-    var all = own.flat_map(piece => piece.positions)
+  for chain, own in overlapping.chunks_by(reel => reel.chain) {
+    var all = own.flat_map(reel => reel.positions)
     all.sort_by(position => (position.place(), position.copies[0]))
     positions =
       all.chunks_by(position => position.place()).map(rivals => rivals[best(catalog, rivals)])
@@ -17,10 +17,10 @@ pub fn keep_best(catalog: Catalog, pieces: [Reel]) -> List<Reel> {
   }
 
   var set_aside = List<Reel>()
-  for piece in pieces {
-    for stretch in piece.positions.chunks_by(position => is_kept[position.copies[0]]) {
+  for reel in overlapping {
+    for stretch in reel.positions.chunks_by(position => is_kept[position.copies[0]]) {
       if is_kept[stretch[0].copies[0]] { continue }
-      set_aside.push(Reel { positions: copy stretch, chain: piece.chain, is_set_aside: true })
+      set_aside.push(Reel { positions: copy stretch, chain: reel.chain, is_set_aside: true })
     }
   }
 

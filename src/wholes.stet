@@ -32,8 +32,8 @@ fn Coverage.rank(self) -> (Int, Int, Int) { (@late_starts, -@pictures, @earlier_
 // returns the most that agree, the best first.
 pub fn find(evidence: Evidence) -> List<Size> {
   entries = evidence.catalog.entries
-  passes = spans.find(evidence.catalog, max_rise: Int.max_value())
-  links = evidence.anchored_pairs(passes, passes)
+  climbs = spans.climbs(evidence.catalog)
+  links = evidence.anchored_pairs(climbs, climbs)
     .keys()
     .group_by(((ours, theirs)) => (entries[ours.start].capture, entries[theirs.start].capture))
 
