@@ -30,16 +30,16 @@ test "a tie goes to the least time, and then to the earliest stretch" {
 
 // The numbers are small, so that there are many ties.
 type Few = Int where 0 <= it <= 5
-data Step { gap: Few, length: Few, extra_damage: Few }
-type Steps = List<Step> where it.size <= 9
+data DrawnNeed { gap: Few, length: Few, extra_damage: Few }
+type DrawnNeeds = List<DrawnNeed> where it.size <= 9
 
 // Needs may begin or end together, as they do at the tape's ends.
-fn needs_of(steps: [Step]) -> List<Need> {
+fn needs_of(draws: [DrawnNeed]) -> List<Need> {
   var first = 0, last = 0
-  steps.map(step => {
-    first += step.gap * step.gap / 2
-    last = max(last, first + step.length)
-    Need { first, last, damage: 1 + step.extra_damage / 2 }
+  draws.map(draw => {
+    first += draw.gap * draw.gap / 2
+    last = max(last, first + draw.length)
+    Need { first, last, damage: 1 + draw.extra_damage / 2 }
   })
 }
 
@@ -78,17 +78,21 @@ fn ranked_choices(needs: [Need], cue: Int, avoided: [Int] = []) -> List<Candidat
   all.sorted_by(candidate => (-candidate.damage, candidate.time))
 }
 
-test "it's the best of all choices, in any number of seconds" (steps: Steps, cue: Few) {
-  needs = needs_of(steps)
+test "it's the best of all choices, in any number of seconds" (draws: DrawnNeeds, cue: Few) {
+  needs = needs_of(draws)
   ranked = ranked_choices(needs, cue)
   for seconds in 0..=ranked[0].time + 1 {
     expect best(needs, cue, seconds) == ranked.first_where(other => other.time <= seconds)?.choice
   }
 }
 
-test "it's the best of all choices that play no spot" (steps: Steps, cue: Few, gaps: [Few?; 9]) {
+test "it's the best of all choices that play no spot" (
+  draws: DrawnNeeds,
+  cue: Few,
+  gaps: [Few?; 9],
+) {
   // A need may have a spot of one second soon after it.
-  drawn = needs_of(steps)
+  drawn = needs_of(draws)
   var avoided = List<Int>()
   for at, need in drawn {
     if gaps[at] is some(gap) { avoided.push(need.last + 1 + gap / 2) }

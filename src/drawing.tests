@@ -4,9 +4,9 @@ import time { Date }
 import ./catalog { Catalog }
 import ./format { Block, Frame }
 
-// A place on a drawn tape. Its first `still_blocks` are a background that every recording shares.
-// A title has the same picture at this counter in every recording.
-pub data Spot {
+// A frame of a drawn tape, as it was recorded. Its first `still_blocks` are a background that every
+// recording shares. A title has the same picture at this counter in every recording.
+pub data Original {
   place: Int,
   run: Int,
   counter: Int,
@@ -31,7 +31,7 @@ pub table Damage    | blocks: Str {
   all_wrong         | "wwww"
 }
 
-pub data Showing { spot: Spot, damage: Damage }
+pub data Showing { original: Original, damage: Damage }
 
 // Returns the catalog, and what each of its frames really is.
 pub fn catalog_and_truth(captures: [List<Showing>]) -> (Catalog, List<Showing>) {
@@ -50,28 +50,34 @@ fn Showing.frame(self, serial: Int) -> Frame {
   blocks = List.filled_by(4, index => {
     fault = @damage.blocks[index]
     content: Text = match fault {
-      'w' => "wrong {@spot.place}"
+      'w' => "wrong {@original.place}"
       'x' => "noise {serial}"
-      else => @spot.backdrop(index) else "{@spot.picture()}.{index}"
+      else => @original.backdrop(index) else "{@original.picture()}.{index}"
     }
 
     Block { mark: if fault == '-' { :flagged } else { :good }, bytes: copy content.bytes }
   })
 
-  Frame { counter: @spot.counter, date: Date { year: 1994, month: @spot.run, day: 1 }, blocks }
+  Frame {
+    counter: @original.counter,
+    date: Date { year: 1994, month: @original.run, day: 1 },
+    blocks,
+  }
 }
 
-fn Spot.picture(self) -> Text {
+fn Original.picture(self) -> Text {
   if @is_title { "title {@counter}" } else { "{@place}" }
 }
 
 // Returns what a block holds, if other places may have it too.
-fn Spot.backdrop(self, index: Int) -> Text? {
+fn Original.backdrop(self, index: Int) -> Text? {
   if @is_blue { "blue" } else if index < @still_blocks { "wall" } else { none }
 }
 
 // Whether it has two true blocks that no other place has.
-pub fn Showing.has_picture(self) -> Bool { not @spot.is_blue and @damage.blocks.ends_with("..") }
+pub fn Showing.has_picture(self) -> Bool {
+  not @original.is_blue and @damage.blocks.ends_with("..")
+}
 
 // Whether places share a block that's only ever seen at one counter. No program could tell that
 // from a picture.
@@ -79,10 +85,11 @@ pub fn hides_a_backdrop(showings: [Showing]) -> Bool {
   [0, 1, 2, 3].any(index => {
     seen = showings
       .filter(showing => showing.damage.blocks[index] == '.')
-      .map(showing => showing.spot)
-      .filter(spot => spot.backdrop(index) is not none)
-    seen.group_by(spot => spot.backdrop(index)).any((_, spots) => {
-      spots.all(spot => spot.counter == spots[0].counter) and spots.any(spot => spot != spots[0])
+      .map(showing => showing.original)
+      .filter(original => original.backdrop(index) is not none)
+    seen.group_by(original => original.backdrop(index)).any((_, originals) => {
+      originals.all(original => original.counter == originals[0].counter)
+        and originals.any(original => original != originals[0])
     })
   })
 }
@@ -92,8 +99,8 @@ pub fn unbroken_parts(capture: [Showing]) -> List<List<Showing>> {
   var parts = List<List<Showing>>()
   for at, showing in capture {
     goes_on = capture.get(at - 1) is some(previous)
-      and previous.spot.run == showing.spot.run
-      and 0 <= showing.spot.place - previous.spot.place <= 1
+      and previous.original.run == showing.original.run
+      and 0 <= showing.original.place - previous.original.place <= 1
     if not goes_on { parts.push([]) }
     parts[parts.size - 1].push(showing)
   }
@@ -111,8 +118,8 @@ pub fn describe(captures: [List<Showing>]) -> Text {
 
 fn describe_part(part: [Showing]) -> Text {
   if part.size > 2
-      and part.all(showing => showing.damage == :clean and not showing.spot.is_blue)
-      and part[part.size - 1].spot.place - part[0].spot.place == part.size - 1 {
+      and part.all(showing => showing.damage == :clean and not showing.original.is_blue)
+      and part[part.size - 1].original.place - part[0].original.place == part.size - 1 {
     return "{part[0].describe()}..{part[part.size - 1].describe()}"
   }
 
@@ -120,42 +127,42 @@ fn describe_part(part: [Showing]) -> Text {
 }
 
 fn Showing.describe(self) -> Text {
-  kind = if @spot.is_blue { "b" } else if @spot.still_blocks > 0 { "s" } else { "" }
+  kind = if @original.is_blue { "b" } else if @original.still_blocks > 0 { "s" } else { "" }
   damage: Text = if @damage == :clean { "" } else { "[{@damage.blocks}]" }
-  "{@spot.run}.{@spot.counter}{kind}{damage}"
+  "{@original.run}.{@original.counter}{kind}{damage}"
 }
 
 // No other recording reaches this counter.
 const late_start = 2580
 
 // Three recordings. The first may have been captured from its middle.
-pub fn draw_tape(edit rng: Rng, most_pictures: Int) -> List<Spot> {
-  var spots = List<Spot>()
+pub fn draw_tape(edit rng: Rng, most_pictures: Int) -> List<Original> {
+  var originals = List<Original>()
   for run in 1..=3 {
     first = if run == 1 and rng.chance(0.3) { late_start } else { 0 }
     blue_frames = rng.below(3)
     still_blocks = max(rng.below(4) - 1, 0)
     for counter in first..first + blue_frames + rng.between(2, most_pictures) {
       is_blue = counter < blue_frames
-      spots.push(Spot { place: spots.size, run, counter, is_blue, still_blocks })
+      originals.push(Original { place: originals.size, run, counter, is_blue, still_blocks })
     }
   }
 
-  spots
+  originals
 }
 
 // Half of the frames are clean.
-pub fn draw_damage(edit rng: Rng, played: [Spot], damages: [Damage]) -> List<Showing> {
-  played.map(spot => Showing {
-    spot,
+pub fn draw_damage(edit rng: Rng, played: [Original], damages: [Damage]) -> List<Showing> {
+  played.map(original => Showing {
+    original,
     damage: if rng.chance(0.5) { :clean } else { damages[rng.below(damages.size)] },
   })
 }
 
 // A deck that starts and stops anywhere, and stalls, skips and is rewound, also over restarts.
-pub fn draw_wandering(edit rng: Rng, tape: [Spot], may_hide_jumps: Bool) -> List<Spot> {
+pub fn draw_wandering(edit rng: Rng, tape: [Original], may_hide_jumps: Bool) -> List<Original> {
   var at = tape[if rng.chance(0.5) { 0 } else { rng.below(tape.size) }]
-  var played: List<Spot> = [at]
+  var played: List<Original> = [at]
   for _ in 0..rng.below(26) {
     step = match rng.below(10) {
       0 => 0
@@ -174,7 +181,7 @@ pub fn draw_wandering(edit rng: Rng, tape: [Spot], may_hide_jumps: Bool) -> List
 }
 
 // Whether it lands in another run on the same counter or the next, as a stall or playing on would.
-fn is_hidden_jump(from: Spot, to: Spot) -> Bool {
+fn is_hidden_jump(from: Original, to: Original) -> Bool {
   from.run != to.run and 0 <= to.counter - from.counter <= 1
 }
 
@@ -184,15 +191,16 @@ pub fn is_misleading(captures: [List<Showing>]) -> Bool {
   for capture in captures {
     for at in 1..capture.size {
       (from, to) = (capture[at - 1], capture[at])
-      if not is_hidden_jump(from.spot, to.spot) { continue }
+      if not is_hidden_jump(from.original, to.original) { continue }
 
       // With no pictures to tell them apart, this is by definition a stall.
       has_pictures = from.has_picture() and to.has_picture()
-      if from.spot.counter == to.spot.counter and not has_pictures { return true }
+      if from.original.counter == to.original.counter and not has_pictures { return true }
 
       // Playing on is believed, unless a capture shows what's really next to one of the two.
-      is_refuted = shows_pair(captures, from.spot.place) or shows_pair(captures, to.spot.place - 1)
-      if from.spot.counter != to.spot.counter and not is_refuted { return true }
+      is_refuted =
+        shows_pair(captures, from.original.place) or shows_pair(captures, to.original.place - 1)
+      if from.original.counter != to.original.counter and not is_refuted { return true }
       jumps += 1
     }
   }
@@ -205,16 +213,16 @@ pub fn is_misleading(captures: [List<Showing>]) -> Bool {
 fn shows_pair(captures: [List<Showing>], first: Int) -> Bool {
   captures.flat_map(capture => unbroken_parts(capture)).any(part => {
     [first, first + 1].all(place => {
-      part.any(showing => showing.spot.place == place and showing.has_picture())
+      part.any(showing => showing.original.place == place and showing.has_picture())
     })
   })
 }
 
 // A deck that plays from `start` to the end. It stalls, skips a frame or two of a recording, and is
 // rewound, also over restarts.
-pub fn draw_playing(edit rng: Rng, tape: [Spot], start: Int) -> List<Spot> {
+pub fn draw_playing(edit rng: Rng, tape: [Original], start: Int) -> List<Original> {
   var at = tape[start]
-  var played: List<Spot> = [at]
+  var played: List<Original> = [at]
   while at.place + 1 < tape.size {
     step = match rng.below(20) {
       0 | 1 => 0
@@ -237,15 +245,15 @@ pub fn draw_playing(edit rng: Rng, tape: [Spot], start: Int) -> List<Spot> {
 // Returns the places where an unbroken part of any capture begins or ends.
 pub fn seams(captures: [List<Showing>]) -> Set<Int> {
   parts = captures.flat_map(capture => unbroken_parts(capture))
-  Set.of(parts.flat_map(part => [part[0].spot.place, part[part.size - 1].spot.place]))
+  Set.of(parts.flat_map(part => [part[0].original.place, part[part.size - 1].original.place]))
 }
 
 // Whenever a deck comes to one of the places, this makes one of its showings clean.
 pub fn clean_once(edit rng: Rng, edit captures: List<List<Showing>>, places: Set<Int>) {
   for edit capture in captures {
     var start = 0
-    for length in capture.chunks_by(showing => showing.spot.place).map(stall => stall.size) {
-      if places.has(capture[start].spot.place) {
+    for length in capture.chunks_by(showing => showing.original.place).map(stall => stall.size) {
+      if places.has(capture[start].original.place) {
         capture[start + rng.below(length)].damage = :clean
       }
 
@@ -259,7 +267,7 @@ pub fn gives_rewinds_away(capture: [Showing], other: [Showing]) -> Bool {
   parts = unbroken_parts(capture)
   every at in 1..parts.size {
     (left, entered) = (parts[at - 1], parts[at])
-    (from, to) = (left[left.size - 1].spot, entered[0].spot)
+    (from, to) = (left[left.size - 1].original, entered[0].original)
     (earlier, later) = (parts[..at].flat_map(part => part), parts[at..].flat_map(part => part))
     if to.place > from.place {
       true
@@ -275,35 +283,38 @@ pub fn gives_rewinds_away(capture: [Showing], other: [Showing]) -> Bool {
 }
 
 fn shares_picture(ours: [Showing], theirs: [Showing]) -> Bool {
-  ours.any(showing => not showing.spot.is_blue and theirs.any(their => their.spot == showing.spot))
+  ours.any(
+    showing => not showing.original.is_blue
+      and theirs.any(their => their.original == showing.original)
+  )
 }
 
 // A rewind that raises the counter could be a skip in one of two recordings that begin alike. A
 // capture that's never rewound rules that out if it has another picture where the skip would begin.
-fn rules_out_skip(capture: [Showing], from: Spot, to: Spot) -> Bool {
+fn rules_out_skip(capture: [Showing], from: Original, to: Original) -> Bool {
   to.counter < from.counter
     or to.counter >= late_start
-    or (capture.map(showing => showing.spot.place).is_sorted() and capture.any(showing => {
+    or (capture.map(showing => showing.original.place).is_sorted() and capture.any(showing => {
       showing.damage == :clean
-        and (showing.spot.run, showing.spot.counter) == (to.run, from.counter)
+        and (showing.original.run, showing.original.counter) == (to.run, from.counter)
     }))
 }
 
 // A tape whose runs have these lengths, and no blue screens.
-pub fn long_tape(lengths: [Int]) -> List<Spot> {
-  var spots = List<Spot>()
+pub fn long_tape(lengths: [Int]) -> List<Original> {
+  var originals = List<Original>()
   for index, length in lengths {
     for counter in 0..length {
-      spots.push(Spot { place: spots.size, run: index + 1, counter, is_blue: false })
+      originals.push(Original { place: originals.size, run: index + 1, counter, is_blue: false })
     }
   }
 
-  spots
+  originals
 }
 
 // A deck that plays a stretch straight through, and now and then drops up to 20 frames.
-pub fn draw_dropouts(edit rng: Rng, stretch: [Spot]) -> List<Spot> {
-  var played = List<Spot>(), at = 0
+pub fn draw_dropouts(edit rng: Rng, stretch: [Original]) -> List<Original> {
+  var played = List<Original>(), at = 0
   while at < stretch.size {
     played.push(stretch[at])
     at += if rng.below(100) == 0 { rng.between(2, 21) } else { 1 }
@@ -317,8 +328,8 @@ pub fn draw_dropouts(edit rng: Rng, stretch: [Spot]) -> List<Spot> {
 //
 // The other captures may lack the frames at a recapture's ends, and then only the counter places
 // those. So none begins just before a restart, or in another run where a dropout could have landed.
-pub fn draw_recaptures(edit rng: Rng, tape: [Spot]) -> List<Spot> {
-  var played = List<Spot>()
+pub fn draw_recaptures(edit rng: Rng, tape: [Original]) -> List<Original> {
+  var played = List<Original>()
   for _ in 0..rng.between(1, 8) {
     place = rng.below(tape.size)
     stretch = tape[max(place - 90, 0)..min(place + 90, tape.size)]
@@ -334,30 +345,33 @@ pub fn draw_recaptures(edit rng: Rng, tape: [Spot]) -> List<Spot> {
 
 // Two to four recordings of a few seconds. They may all open with a blue screen, or share a
 // background.
-pub fn draw_recordings(edit rng: Rng) -> List<Spot> {
+pub fn draw_recordings(edit rng: Rng) -> List<Original> {
   lengths = List.filled_by(rng.between(2, 4), _ => {
     if rng.chance(0.7) { 30 * rng.between(3, 5) } else { rng.between(90, 150) }
   })
 
   blue_frames = if rng.chance(0.3) { 12 } else { 0 }
   still_blocks = if rng.chance(0.3) { 2 } else { 0 }
-  long_tape(lengths).map(spot => Spot { ..spot, is_blue: spot.counter < blue_frames, still_blocks })
+  long_tape(lengths)
+    .map(original => Original { ..original, is_blue: original.counter < blue_frames, still_blocks })
 }
 
-pub fn undamaged(captures: [List<Spot>]) -> List<List<Showing>> {
-  captures.map(spots => spots.map(spot => Showing { spot, damage: :clean }))
+pub fn undamaged(captures: [List<Original>]) -> List<List<Showing>> {
+  captures.map(originals => originals.map(original => Showing { original, damage: :clean }))
 }
 
 // One file of passes of whole seconds, as a plan has them. They go back, skip and repeat, and often
 // begin in another run at just the next counter.
-pub fn draw_passes(edit rng: Rng, tape: [Spot]) -> List<Spot> {
-  seconds = tape.filter(spot => spot.counter % 30 == 0)
-  var played = List<Spot>()
+pub fn draw_passes(edit rng: Rng, tape: [Original]) -> List<Original> {
+  seconds = tape.filter(original => original.counter % 30 == 0)
+  var played = List<Original>()
   for _ in 0..rng.between(1, 6) {
-    hidden = seconds.filter(spot => played.last() is some(last) and is_hidden_jump(last, spot))
+    hidden =
+      seconds.filter(original => played.last() is some(last) and is_hidden_jump(last, original))
     starts = if hidden.is_empty() or rng.chance(0.5) { seconds } else { hidden }
     start = starts[rng.below(starts.size)]
-    ends = seconds.map(spot => spot.place).filter(place => place > start.place) + [tape.size]
+    ends =
+      seconds.map(original => original.place).filter(place => place > start.place) + [tape.size]
     choices = if rng.chance(0.5) { ends.size } else { min(ends.size, 3) }
     played.extend(tape[start.place..ends[rng.below(choices)]])
   }
@@ -366,15 +380,16 @@ pub fn draw_passes(edit rng: Rng, tape: [Spot]) -> List<Spot> {
 }
 
 // Recordings that all open with one moving title.
-pub fn draw_titled(edit rng: Rng, longest_title: Int) -> List<Spot> {
+pub fn draw_titled(edit rng: Rng, longest_title: Int) -> List<Original> {
   length = rng.between(2, longest_title)
-  draw_recordings(edit rng).map(spot => Spot { ..spot, is_title: spot.counter < length })
+  draw_recordings(edit rng)
+    .map(original => Original { ..original, is_title: original.counter < length })
 }
 
 // A deck that plays straight through, but has dropouts of up to a second around the start of each
 // run.
-pub fn draw_worn_openings(edit rng: Rng, tape: [Spot]) -> List<Spot> {
-  var played = List<Spot>(), at = 0
+pub fn draw_worn_openings(edit rng: Rng, tape: [Original]) -> List<Original> {
+  var played = List<Original>(), at = 0
   while at < tape.size {
     is_before_restart = tape.get(at + 5) is some(later) and later.run != tape[at].run
     if (tape[at].counter < 50 or is_before_restart) and rng.chance(0.05) {

@@ -1,5 +1,5 @@
 import random { Rng }
-import ./drawing { Damage, Showing, Spot }
+import ./drawing { Damage, Showing, Original }
 import ./format { Block, Frame, Shape }
 import ./sample { Tape }
 import ./sketches { catalog_of }
@@ -310,28 +310,29 @@ data DrawnTape { starts_late: Bool, recordings: [Recording; 3] }
 type BlueFrames = Int where 0 <= it <= 2
 type OtherFrames = Int where 2 <= it <= 6
 
-fn DrawnTape.spots(self) -> List<Spot> {
-  var spots = List<Spot>()
+fn DrawnTape.originals(self) -> List<Original> {
+  var originals = List<Original>()
   for index, recording in @recordings {
     first = if index == 0 and @starts_late { 2580 } else { 0 }
     for counter in first..first + recording.blue_frames + recording.other_frames {
       is_blue = counter < recording.blue_frames
-      spots.push(Spot { place: spots.size, run: index + 1, counter, is_blue })
+      originals.push(Original { place: originals.size, run: index + 1, counter, is_blue })
     }
   }
 
-  spots
+  originals
 }
 
 // Expects one reel, which has each place that was shown once, in order and in its true run.
 fn expect_true_tape(captures: [List<Showing>]) {
   (catalog, showings) = drawing.catalog_and_truth(captures)
-  truth = showings.map(showing => showing.spot)
+  truth = showings.map(showing => showing.original)
   found = line_up(catalog)
     .map(reel => reel.positions.map(at => (at.run, at.copies.map(frame => truth[frame].place))))
-  in_order = truth.sorted_by(spot => spot.place)
-  by_place = in_order.chunks_by(spot => spot.place)
-  true_reel = by_place.map(spots => (spots[0].run, spots.map(spot => spot.place)))
+  in_order = truth.sorted_by(original => original.place)
+  by_place = in_order.chunks_by(original => original.place)
+  true_reel =
+    by_place.map(originals => (originals[0].run, originals.map(original => original.place)))
   if found != [true_reel] { Console.print(drawing.describe(captures)) }
   expect found == [true_reel]
 }
@@ -352,16 +353,16 @@ data Stall { place: u8, first: SlightDamage, repeats: List<SlightDamage> }
 type StallingDecks = List<List<Stall>> where 1 <= it.size <= 3
 
 test "wherever decks stall, the tape comes out as it is" (tape: DrawnTape, decks: StallingDecks) {
-  spots = tape.spots()
+  originals = tape.originals()
   expect_true_tape(decks.map(stalls => {
-    spots.flat_map(spot => {
-      own = stalls.filter(stall => Int(stall.place) % spots.size == spot.place)
+    originals.flat_map(original => {
+      own = stalls.filter(stall => Int(stall.place) % originals.size == original.place)
       var damages = own.flat_map(stall => [stall.first] + stall.repeats)
 
       // Each recording ends with a frame that the captures can be lined up by.
-      is_needed = spots.get(spot.place + 1)?.run != spot.run
+      is_needed = originals.get(original.place + 1)?.run != original.run
       if damages.is_empty() or is_needed { damages.insert(damages.size / 2, :clean) }
-      damages.map(damage => Showing { spot, damage })
+      damages.map(damage => Showing { original, damage })
     })
   }))
 }
@@ -371,13 +372,16 @@ test "a long stall is lined up as a short one is" (
   place: u8,
   damages: [SlightDamage; 3],
 ) {
-  spots = tape.spots()
-  whole = spots.map(spot => Showing { spot, damage: :clean })
-  at = Int(place) % spots.size
+  originals = tape.originals()
+  whole = originals.map(original => Showing { original, damage: :clean })
+  at = Int(place) % originals.size
 
   // Its only clean showing comes late.
   stall = List.filled_by(80, repeat => {
-    Showing { spot: spots[at], damage: if repeat == 60 { :clean } else { damages[repeat % 3] } }
+    Showing {
+      original: originals[at],
+      damage: if repeat == 60 { :clean } else { damages[repeat % 3] },
+    }
   })
 
   expect_true_tape([whole[..at] + stall + whole[at + 1..], whole])
@@ -397,13 +401,13 @@ type RewindingDecks = List<RewindingDeck> where 1 <= it.size <= 3
 // These leave something to compare between any two showings.
 type MildDamage = Damage where it is :clean | :left_flagged | :one_wrong
 
-fn RewindingDeck.played(self, spots: [Spot], start: Size) -> List<Spot> {
-  var played = List<Spot>()
-  for at in start..spots.size {
-    played.push(spots[at])
-    for rewind in @rewinds.filter(rewind => Int(rewind.place) % spots.size == at) {
+fn RewindingDeck.played(self, originals: [Original], start: Size) -> List<Original> {
+  var played = List<Original>()
+  for at in start..originals.size {
+    played.push(originals[at])
+    for rewind in @rewinds.filter(rewind => Int(rewind.place) % originals.size == at) {
       from = max(at - rewind.distance, 0)
-      if not @is_ambiguous(spots, start, from, at) { played.extend(spots[from..=at]) }
+      if not @is_ambiguous(originals, start, from, at) { played.extend(originals[from..=at]) }
     }
   }
 
@@ -411,30 +415,40 @@ fn RewindingDeck.played(self, spots: [Spot], start: Size) -> List<Spot> {
 }
 
 // Whether going back from `at` to `from` could pass for playing on.
-fn RewindingDeck.is_ambiguous(self, spots: [Spot], start: Size, from: Size, at: Size) -> Bool {
+fn RewindingDeck.is_ambiguous(
+  self,
+  originals: [Original],
+  start: Size,
+  from: Size,
+  at: Size,
+) -> Bool {
   // The counter doesn't show it, or rises by no more than it does at a gap on the way back.
-  step = spots[from].counter - spots[at].counter
-  lost = spots[at].place - spots[from].place - (at - from)
+  step = originals[from].counter - originals[at].counter
+  lost = originals[at].place - originals[from].place - (at - from)
   if 0 <= step <= 1 + lost { return true }
 
   // It leaves or lands on a blue screen, with no picture to say which one.
-  if spots[start..=at].all(spot => spot.is_blue) or is_only_blue(spots[from..=at]) { return true }
+  if originals[start..=at].all(original => original.is_blue) or is_only_blue(originals[from..=at]) {
+    return true
+  }
 
   // It goes back to what the capture hasn't shown, and only a lone blue screen leads on from there.
-  if from < start and any place in from..at { is_only_blue(spots[place..=at]) } { return true }
+  if from < start and any place in from..at { is_only_blue(originals[place..=at]) } { return true }
 
   // It goes over a restart to what the capture hasn't shown, at a counter that another recording
   // reaches too. That looks like a skip in one of two recordings that begin alike.
-  landing = spots[from]
+  landing = originals[from]
   step > 1
     and from < start
-    and spots.any(spot => spot.run != landing.run and landing.counter <= spot.counter < 2580)
+    and originals.any(
+      original => original.run != landing.run and landing.counter <= original.counter < 2580
+    )
 }
 
 // Whether there's no picture before the first gap.
-fn is_only_blue(spots: [Spot]) -> Bool {
-  blue = spots.find_where(spot => not spot.is_blue) else return true
-  spots[blue].place != spots[0].place + blue
+fn is_only_blue(originals: [Original]) -> Bool {
+  blue = originals.find_where(original => not original.is_blue) else return true
+  originals[blue].place != originals[0].place + blue
 }
 
 test "wherever decks are rewound, the tape comes out as it is" (
@@ -443,19 +457,19 @@ test "wherever decks are rewound, the tape comes out as it is" (
   decks: RewindingDecks,
 ) {
   // No capture has these frames. They're inside a recording, so they leave a gap in the counter.
-  all = tape.spots()
-  spots = all.filter(spot => {
-    is_inside = [-1, 1].all(side => all.get(spot.place + side)?.run == spot.run)
-    not (is_inside and lost.any(place => Int(place) % all.size == spot.place))
+  all = tape.originals()
+  originals = all.filter(original => {
+    is_inside = [-1, 1].all(side => all.get(original.place + side)?.run == original.run)
+    not (is_inside and lost.any(place => Int(place) % all.size == original.place))
   })
 
   // The first deck plays the whole tape, and the others may start late.
   expect_true_tape(List.filled_by(decks.size, index => {
     deck = decks[index]
-    played = deck.played(spots, if index == 0 { 0 } else { Int(deck.start) % spots.size })
+    played = deck.played(originals, if index == 0 { 0 } else { Int(deck.start) % originals.size })
     List.filled_by(played.size, at => {
       damage: Damage = if played[at].is_blue { :clean } else { deck.damages[at % 3] }
-      Showing { spot: played[at], damage }
+      Showing { original: played[at], damage }
     })
   }))
 }
@@ -465,7 +479,7 @@ fn expect_unmixed(captures: [List<Showing>], is_chosen: [Bool]) {
   (catalog, truth) = drawing.catalog_and_truth(captures)
   for reel in line_up(catalog) {
     for position in reel.positions {
-      places = position.copies.filter(id => is_chosen[id]).map(id => truth[id].spot.place)
+      places = position.copies.filter(id => is_chosen[id]).map(id => truth[id].original.place)
       if places.min() != places.max() { Console.print(drawing.describe(captures)) }
       expect places.min() == places.max()
     }
@@ -546,7 +560,7 @@ test "given a clean capture, a damaged frame that leads to a picture is never mi
     parts = captures.flat_map(capture => drawing.unbroken_parts(capture))
     expect_unmixed(captures, parts.flat_map(part => {
       has_picture = part.any(showing => showing.has_picture() and showing.damage == :clean)
-      part.map(showing => has_picture and not showing.spot.is_blue)
+      part.map(showing => has_picture and not showing.original.is_blue)
     }))
   }
 }
@@ -554,7 +568,7 @@ test "given a clean capture, a damaged frame that leads to a picture is never mi
 // The first deck plays the whole tape, and the others may start late. Frames with nothing to
 // compare are rightly left unmatched at the edge of an overlap, so each visit to a seam has a clean
 // one.
-fn draw_captures(edit rng: Rng, tape: [Spot]) -> List<List<Showing>> {
+fn draw_captures(edit rng: Rng, tape: [Original]) -> List<List<Showing>> {
   // With either list, no two showings of a place mostly differ.
   damages: List<Damage> = if rng.chance(0.5) {
     slight_damages
@@ -591,7 +605,7 @@ test "where the first deck plays through, the others' frames may be mostly wrong
 
     // They're only copies between two matched frames.
     for place in 1..tape.size - 1 {
-      is_played = captures[0].any(showing => showing.spot.place == place)
+      is_played = captures[0].any(showing => showing.original.place == place)
       if not is_played or matched.has(place) or tape[place - 1].is_blue or rng.chance(0.7) {
         continue
       }
@@ -599,7 +613,9 @@ test "where the first deck plays through, the others' frames may be mostly wrong
       matched.extend([place - 1, place + 1])
       for edit capture in captures[1..] {
         for edit showing in capture {
-          if showing.spot.place == place { showing.damage = Damage.all[rng.below(Damage.all.size)] }
+          if showing.original.place == place {
+            showing.damage = Damage.all[rng.below(Damage.all.size)]
+          }
         }
       }
     }
@@ -614,7 +630,8 @@ test "where the first deck plays through, the others' frames may be mostly wrong
 fn expect_true_runs(captures: [List<Showing>]) {
   (catalog, truth) = drawing.catalog_and_truth(captures)
   is_right = line_up(catalog).all(reel => {
-    reel.chain == 0 and reel.positions.all(at => at.copies.all(id => truth[id].spot.run == at.run))
+    reel.chain == 0
+      and reel.positions.all(at => at.copies.all(id => truth[id].original.run == at.run))
   })
 
   if not is_right { Console.print(drawing.describe(captures)) }
@@ -622,13 +639,17 @@ fn expect_true_runs(captures: [List<Showing>]) {
 }
 
 // Picks a frame, and if it's allowed, adds a repeat that mostly differs, before or after it.
-fn add_garbled_repeat(edit rng: Rng, edit captures: List<List<Showing>>, allows: fn(Spot) -> Bool) {
+fn add_garbled_repeat(
+  edit rng: Rng,
+  edit captures: List<List<Showing>>,
+  allows: fn(Original) -> Bool,
+) {
   edit capture = captures[rng.below(captures.size)]
   at = rng.below(capture.size)
-  spot = capture[at].spot
-  if spot.counter > 0 and capture[at].damage == :clean and allows(spot) {
+  original = capture[at].original
+  if original.counter > 0 and capture[at].damage == :clean and allows(original) {
     damage: Damage = if rng.chance(0.5) { :mostly_wrong } else { :all_wrong }
-    capture.insert(at + rng.below(2), Showing { spot, damage })
+    capture.insert(at + rng.below(2), Showing { original, damage })
   }
 }
 
@@ -649,8 +670,8 @@ test "a garbled repeat adds no run, though decks also stall, skip and are rewoun
 
     // These tapes are so short that one or two frames at a seam may be all that places a part.
     seams = drawing.seams(captures)
-    add_garbled_repeat(edit rng, edit captures, spot => {
-      not [-1, 0, 1].any(side => seams.has(spot.place + side))
+    add_garbled_repeat(edit rng, edit captures, original => {
+      not [-1, 0, 1].any(side => seams.has(original.place + side))
     })
 
     expect_true_runs(captures)
@@ -666,13 +687,15 @@ test "a skip to the same counter of the next run is a restart, if others show it
 
     // The other capture has either run or both, and may drop a frame just beside the repeat.
     (start, end) = [(0, 20), (20, 40), (0, 40)][rng.below(3)]
-    var captures = [skipping, copy tape[start..end]].map(spots => {
+    var captures = [skipping, copy tape[start..end]].map(originals => {
       lost = counter + [-2, -1, 1, 2, 20][rng.below(5)]
-      drawing.draw_damage(edit rng, spots.filter(spot => spot.counter != lost), [:clean])
+      drawing.draw_damage(edit rng, originals.filter(original => original.counter != lost), [
+        :clean,
+      ])
     })
 
     // Any nearer, and either repeat could be the restart.
-    add_garbled_repeat(edit rng, edit captures, spot => (spot.counter - counter).abs() > 4)
+    add_garbled_repeat(edit rng, edit captures, original => (original.counter - counter).abs() > 4)
     rng.shuffle(edit captures)
     expect_true_runs(captures)
   }
@@ -685,7 +708,7 @@ fn expect_true_stretches(lengths: [Int], captures: [Str]) {
     capture.words().list().flat_map(stretch => {
       [first, last] = stretch.split('-').filter_map(digits => digits.to_int())
         else panic("a stretch has two numbers")
-      tape[first..=last].map(spot => Showing { spot, damage: :clean })
+      tape[first..=last].map(original => Showing { original, damage: :clean })
     })
   }))
 }
@@ -723,7 +746,10 @@ test "whatever order a file has its recaptures in, the tape comes out as it is" 
     })
 
     captures.push(drawing.draw_recaptures(edit rng, tape))
-    expect_true_tape(captures.map(spots => spots.map(spot => Showing { spot, damage: :clean })))
+    expect_true_tape(captures.map(originals => originals.map(original => Showing {
+      original,
+      damage: :clean,
+    })))
   }
 }
 
@@ -732,11 +758,15 @@ test "garbled repeats add no run to a file of recaptures, even at their ends" (s
   tape = drawing.long_tape(List.filled_by(rng.between(2, 3), _ => rng.between(600, 900)))
   played = [drawing.draw_dropouts(edit rng, tape), drawing.draw_recaptures(edit rng, tape)]
   var captures = played
-    .filter(spots => not spots.is_empty())
-    .map(spots => spots.map(spot => Showing { spot, damage: :clean }))
+    .filter(originals => not originals.is_empty())
+    .map(originals => originals.map(original => Showing { original, damage: :clean }))
   seams = drawing.seams(captures)
   for attempt in 0..500 {
-    add_garbled_repeat(edit rng, edit captures, spot => attempt < 20 or seams.has(spot.place))
+    add_garbled_repeat(
+      edit rng,
+      edit captures,
+      original => attempt < 20 or seams.has(original.place),
+    )
   }
 
   expect_true_runs(captures)
@@ -746,7 +776,7 @@ test "a frame between two matches goes to the vote, whatever stretches others ha
   var rng = random.new(seed)
   for _ in 0..draws_per_seed {
     still_blocks = 2 * rng.below(2)
-    tape = drawing.long_tape([12]).map(spot => Spot { ..spot, still_blocks })
+    tape = drawing.long_tape([12]).map(original => Original { ..original, still_blocks })
     whole = drawing.draw_damage(edit rng, tape, [:clean])
     var captures: List<List<Showing>> = [whole, whole]
     for _ in 0..rng.between(1, 3) {
@@ -772,7 +802,7 @@ test "wherever a replay has a dropout, the tape's opening stays with its run" (s
     tape = drawing.draw_recordings(edit rng)
     start = rng.between(1, 60)
     (gap, length) = (rng.between(1, 55), rng.between(1, 30))
-    var captures: List<List<Spot>> = [tape[start..] + tape[..gap] + tape[gap + length..]]
+    var captures: List<List<Original>> = [tape[start..] + tape[..gap] + tape[gap + length..]]
     for _ in 0..rng.below(3) {
       captures.push(copy tape[rng.between(start, tape.size - 30)..])
     }
@@ -786,7 +816,7 @@ test "beside whole captures, no files of recaptures change the tape" (seed: Int)
   var rng = random.new(seed)
   for _ in 0..long_draws_per_seed {
     tape = drawing.draw_recordings(edit rng)
-    var captures: List<List<Spot>> = [tape, drawing.draw_passes(edit rng, tape)]
+    var captures: List<List<Original>> = [tape, drawing.draw_passes(edit rng, tape)]
 
     // Recaptures may happen to look whole, so there are no more such files than whole captures.
     for _ in 0..rng.below(3) {
@@ -822,7 +852,7 @@ test "recaptures and replays don't mix up recordings that open alike" (seed: Int
   for _ in 0..long_draws_per_seed {
     // A pass that ended in a longer title wouldn't say which one it was.
     tape = drawing.draw_titled(edit rng, longest_title: 25)
-    var captures: List<List<Spot>> = [tape, drawing.draw_passes(edit rng, tape)]
+    var captures: List<List<Original>> = [tape, drawing.draw_passes(edit rng, tape)]
     rng.shuffle(edit captures)
     expect_true_tape(drawing.undamaged(captures))
 
@@ -834,11 +864,11 @@ test "recaptures and replays don't mix up recordings that open alike" (seed: Int
 test "recordings that open alike stay apart, though no capture has both" (seed: Int) {
   var rng = random.new(seed)
   tape = drawing.draw_titled(edit rng, longest_title: 10)
-  runs = tape.chunks_by(spot => spot.run)
+  runs = tape.chunks_by(original => original.run)
   captures = drawing.undamaged(runs.map(run => drawing.draw_worn_openings(edit rng, run)))
   (catalog, truth) = drawing.catalog_and_truth(captures)
   for reel in line_up(catalog) {
-    shown = reel.positions.flat_map(at => at.copies.map(frame => truth[frame].spot.run))
+    shown = reel.positions.flat_map(at => at.copies.map(frame => truth[frame].original.run))
     expect shown.min() == shown.max() and not reel.is_set_aside
   }
 }
