@@ -2,15 +2,16 @@
 //
 // A garbled repeat is far likelier than a skip that lands on the same counter of another run. So
 // the two frames are in one run, unless other frames show that they can't be.
-import graph { Graph, UnionFind }
+import graph { UnionFind }
 import ./catalog { Catalog, FrameId }
 import ./evidence { Evidence }
-import ./format { Counter, frames_per_second }
+import ./format { Counter }
 import ./pieces { PieceId, Pieces }
 import ./spans
+import ./steps { Cycles, SegmentId, Step }
 
-// A capture goes from one piece to another, and lands on `frame`.
-type Step { frame: FrameId, rise: Int, is_repeat: Bool }
+// Pieces are grouped across gaps of under a second. That's one frame less than a play goes through.
+const longest_grouped_gap = spans.longest_dropout - 1
 
 // Pieces that are taken to be in one run, and the steps by which captures play on from them.
 type Group { frames: Map<Counter, List<FrameId>>, onward: List<Step> = [] }
@@ -21,18 +22,18 @@ type Groups {
   group_of: List<PieceId>,  // For each frame.
 }
 
-// Returns a label for each piece, which those on the two sides of a garbled repeat share. Taking
-// them for one piece gives the tape's order as if the repeat had been an ordinary stall.
-pub fn bridge(evidence: Evidence, pieces: Pieces) -> List<PieceId> {
-  steps = steps_between(evidence.catalog, pieces.piece_of)
-  repeats = steps.filter(step => step.is_repeat)
+// Returns each piece's segment, which those on the two sides of a garbled repeat share. Taking
+// them for one gives the tape's order as if the repeat had been an ordinary stall.
+pub fn bridge(evidence: Evidence, pieces: Pieces) -> List<SegmentId> {
+  all_steps = steps.find(evidence.catalog, pieces.piece_of)
+  repeats = all_steps.filter(step => is_repeat(evidence.catalog, step))
   var bridged = UnionFind.new()
   if repeats.is_empty() { return bridged.labels(pieces.piece_of.size) }
 
   stalls = spans.stalls(evidence.catalog)
   disputed_stalls = Set.of(repeats.map(step => spans.around(stalls, step.frame)))
   disputed = Set.of(disputed_stalls.keys().flat_map(stall => stall.frames()))
-  var groups = Groups.across_gaps(evidence, pieces, steps)
+  var groups = Groups.across_gaps(evidence, pieces, all_steps)
   for step in repeats {
     // One other frame that differs may just be garbled too.
     if groups.sides_differ(step, at_least: 2, ignored: disputed) or groups.restart_between(step) {
@@ -40,32 +41,24 @@ pub fn bridge(evidence: Evidence, pieces: Pieces) -> List<PieceId> {
     }
 
     groups.join(step)
-    _ = bridged.union(pieces.piece_of[step.frame - 1], pieces.piece_of[step.frame])
+    _ = bridged.union(step.left, step.entered)
   }
 
   bridged.labels(pieces.piece_of.size)
 }
 
-fn steps_between(catalog: Catalog, piece_of: [PieceId]) -> List<Step> {
-  var steps = List<Step>()
-  for frame in 1..catalog.entries.size {
-    (before, after) = (catalog.entries[frame - 1], catalog.entries[frame])
-    if before.capture != after.capture or piece_of[frame - 1] == piece_of[frame] { continue }
-    rise = after.counter - before.counter
-    steps.push(Step { frame, rise, is_repeat: rise == 0 and after.counter > 0 })
-  }
-
-  steps
+fn is_repeat(catalog: Catalog, step: Step) -> Bool {
+  step.rise == 0 and catalog.entries[step.frame].counter > 0
 }
 
-// Groups the pieces on both sides of each gap of up to a second, so that a dropout hides no
+// Groups the pieces on both sides of each gap of under a second, so that a dropout hides no
 // evidence. A longer gap may well lead to another run, as from one recapture to the next.
-fn Groups.across_gaps(evidence: Evidence, pieces: Pieces, steps: [Step]) -> Groups {
+fn Groups.across_gaps(evidence: Evidence, pieces: Pieces, all_steps: [Step]) -> Groups {
   var groups = Groups { evidence, group_of: pieces.piece_of }
   for id, piece in pieces.by_id { groups.by_id[id] = Group { frames: piece.copies } }
-  onward = surely_onward(steps, pieces.piece_of)
+  onward = surely_onward(evidence.catalog, all_steps)
   for gap in onward
-      .filter(step => 0 < step.rise <= frames_per_second)
+      .filter(step => not step.is_fall() and step.gap() <= longest_grouped_gap)
       .sorted_by(step => step.rise) {
     if not groups.sides_differ(gap, at_least: 1, ignored: Set()) { groups.join(gap) }
   }
@@ -79,14 +72,9 @@ fn Groups.across_gaps(evidence: Evidence, pieces: Pieces, steps: [Step]) -> Grou
 }
 
 // Leaves out the repeats, and any step on a cycle, which may be a rewind.
-fn surely_onward(steps: [Step], piece_of: [PieceId]) -> List<Step> {
-  highest = piece_of.max() else return []
-  var links = List.filled(highest + 1, List<Int>())
-  for step in steps { links[piece_of[step.frame - 1]].push(piece_of[step.frame]) }
-  cycle_of = Graph.of_lists(links).strongly_connected_components().labels
-  steps.filter(step => {
-    not step.is_repeat and cycle_of[piece_of[step.frame - 1]] != cycle_of[piece_of[step.frame]]
-  })
+fn surely_onward(catalog: Catalog, all_steps: [Step]) -> List<Step> {
+  cycles = Cycles.among(all_steps)
+  all_steps.filter(step => not is_repeat(catalog, step) and cycles.around(step) is none)
 }
 
 // Returns the groups on the two sides of a step, with the longer first.
@@ -122,7 +110,7 @@ fn Groups.restart_between(self, step: Step) -> Bool {
     [(left, false)],
     state => state == (entered, true),
     ((group, has_restarted)) => @by_id[group].onward.map(next => {
-      (@group_of[next.frame], has_restarted or next.rise <= 0)
+      (@group_of[next.frame], has_restarted or next.is_fall())
     }),
   )
 

@@ -61,13 +61,13 @@ fn arrange_without(catalog: Catalog, spare: Map<FrameId, List<FrameId>>) -> List
 // Returns a reel for each piece. Those of one chain may overlap.
 fn arrange(evidence: Evidence) -> List<Reel> {
   var pieces = Pieces.assemble(evidence), reels = List<Reel>()
-  labels = repeats.bridge(evidence, pieces)
-  by_label = pieces.by_id.keys().sorted().group_by(id => labels[id])
-  label_of = pieces.piece_of.map(id => labels[id])
-  overruled = guide.overruled_steps(evidence, label_of)
-  for index, chain in order.chains(evidence.catalog, label_of, overruled) {
+  segments = repeats.bridge(evidence, pieces)
+  by_segment = pieces.by_id.keys().sorted().group_by(id => segments[id])
+  segment_of = pieces.piece_of.map(id => segments[id])
+  overruled = guide.overruled_steps(evidence, segment_of)
+  for index, chain in order.chains(evidence.catalog, segment_of, overruled) {
     for at, run in chain.runs {
-      for id in pieces.join_lookalikes(run.flat_map(label => by_label[label])) {
+      for id in pieces.join_lookalikes(run.flat_map(segment => by_segment[segment])) {
         reels.push(Reel { positions: positions_in(pieces.by_id[id], at + 1), chain: index })
       }
     }
