@@ -13,9 +13,15 @@ type Guide {
   last_counters: List<Counter> = [],  // For each run.
 }
 
+// Returns the captures' steps, without those that the guide overrules.
+pub fn believed_steps(evidence: Evidence, segment_of: [SegmentId]) -> List<Step> {
+  overruled = overruled_frames(evidence, segment_of)
+  steps.find(evidence.catalog, segment_of).filter(step => not overruled.has(step.frame))
+}
+
 // Returns the frames at which a file can't have played on, if the guide's order is the tape's. The
 // step to such a frame says nothing about the order.
-pub fn overruled_steps(evidence: Evidence, segment_of: [SegmentId]) -> Set<FrameId> {
+fn overruled_frames(evidence: Evidence, segment_of: [SegmentId]) -> Set<FrameId> {
   capture = evidence.whole_captures.first() else return Set()
   guide = Guide.new(evidence, segment_of, capture) else return Set()
   entries = evidence.catalog.entries

@@ -1,45 +1,46 @@
-// Works out which run each piece is in. A *run* lasts from one restart of the counter to the next,
-// so the runs and the counters together give the order of the tape.
+// Works out which run each segment is in. A *run* lasts from one restart of the counter to the
+// next, so the runs and the counters together give the order of the tape.
 //
-// When a capture steps from one piece to another and its counter doesn't rise, it has passed a
+// When a capture steps from one segment to another and its counter doesn't rise, it has passed a
 // restart, unless it was rewound. It may have skipped others, so each step only gives a minimum.
-// The two sides of a garbled repeat come here as one piece.
 import graph { Graph }
 import ./catalog { Catalog, FrameId }
-import ./pieces { PieceId }
-import ./rewinds
+import ./rewinds { Cause }
+import ./steps { SegmentId, Step }
 
-// Pieces whose order is known, because the captures lead from one to another.
-pub data Chain { runs: List<List<PieceId>> }
+// Segments whose order is known, because the captures lead from one to another.
+pub data Chain { runs: List<List<SegmentId>> }
 
-// `other` is the piece at the step's far end.
-type Step { other: PieceId, restarts: Int, is_dropout: Bool }
-type Steps { from: List<List<Step>>, into: List<List<Step>> }
+// A segment that's a step away, and what the deck did at that step.
+type Neighbor { segment: SegmentId, cause: Cause }
 
-// The first chain is that of the longest capture. The steps to `overruled` frames are ignored.
-pub fn chains(catalog: Catalog, piece_of: [PieceId], overruled: Set<FrameId>) -> List<Chain> {
-  highest = piece_of.max() else return []
+fn Neighbor.restarts(self) -> Int { Int(@cause == :restart) }
+
+// For each segment, those that come before it on the tape, and those that come after.
+type Neighbors { earlier: List<List<Neighbor>>, later: List<List<Neighbor>> }
+
+// Takes the steps to go by, in the catalog's order. The first chain is that of the longest capture.
+pub fn chains(catalog: Catalog, segment_of: [SegmentId], believed: [Step]) -> List<Chain> {
+  highest = segment_of.max() else return []
   frames = longest_capture_first(catalog)
-  steps = steps_between(catalog, piece_of, overruled, frames, highest + 1)
+  neighbors = Neighbors.new(rewinds.explain(catalog, segment_of, believed), frames, highest + 1)
 
   // The steps can still make a cycle. The search follows the longest capture first, so it's a later
   // step or another capture's that ends up leading backward, and such steps are ignored.
-  starts: List<Int> = frames.map(frame => Int(piece_of[frame]))
-  links = Graph.of_lists(steps.from.map(from => from.map(step => Int(step.other))))
+  starts: List<Int> = frames.map(frame => Int(segment_of[frame]))
+  links = Graph.of_lists(neighbors.later.map(later => later.map(other => Int(other.segment))))
 
   // allow(slow-guard): it looks at each start once, as the search does.
-  in_order = links.postorder(starts).reversed().map(piece => PieceId(piece))
+  in_order = links.postorder(starts).reversed().map(segment => SegmentId(segment))
 
-  var rank = List.filled(highest + 1, 0)
-  for at, piece in in_order { rank[piece] = at }
-
-  var found = List<Chain>(), is_placed = Set<PieceId>()
+  rank = ranks(in_order, highest + 1)
+  var found = List<Chain>(), is_placed = Set<SegmentId>()
   for frame in frames {
-    if is_placed.has(piece_of[frame]) { continue }
-    run_of = spread_runs(piece_of[frame], steps, in_order, rank)
+    if is_placed.has(segment_of[frame]) { continue }
+    run_of = spread_runs(segment_of[frame], neighbors, in_order, rank)
     is_placed.extend(run_of.keys())
-    by_run = run_of.keys().sorted_by(piece => run_of[piece])
-    found.push(Chain { runs: by_run.chunks_by(piece => run_of[piece]).map(run => copy run) })
+    by_run = run_of.keys().sorted_by(segment => run_of[segment])
+    found.push(Chain { runs: by_run.chunks_by(segment => run_of[segment]).map(run => copy run) })
   }
 
   found
@@ -53,66 +54,68 @@ fn longest_capture_first(catalog: Catalog) -> List<FrameId> {
     .flat_map(capture => copy capture)
 }
 
-fn steps_between(
-  catalog: Catalog,
-  piece_of: [PieceId],
-  overruled: Set<FrameId>,
-  frames: [FrameId],
-  piece_count: Size,
-) -> Steps {
-  var steps = Steps {
-    from: List.filled(piece_count, List<Step>()),
-    into: List.filled(piece_count, List<Step>()),
-  }
-
-  rewound = rewinds.find(catalog, piece_of, overruled)
-  dropouts = rewinds.dropouts(catalog, piece_of, overruled)
-  for frame in frames {
-    if frame == 0 { continue }
-    (before, after) = (catalog.entries[frame - 1], catalog.entries[frame])
-    (left, entered) = (piece_of[frame - 1], piece_of[frame])
-    if before.capture != after.capture or left == entered or overruled.has(frame) { continue }
-
-    // A rewind only shows that the piece it enters comes first.
-    (earlier, later) = if rewound.has(frame) { (entered, left) } else { (left, entered) }
-    restarts = Int(after.counter <= before.counter and not rewound.has(frame))
-    is_dropout = dropouts.has(frame) and not rewound.has(frame)
-    steps.from[earlier].push(Step { other: later, restarts, is_dropout })
-    steps.into[later].push(Step { other: earlier, restarts, is_dropout })
-  }
-
-  steps
+// Returns where each id is in the list.
+fn ranks(ids: [Size], id_count: Size) -> List<Int> {
+  var rank = List.filled(id_count, 0)
+  for at, id in ids { rank[id] = at }
+  rank
 }
 
-// Numbers the runs of all the pieces that are linked to `start`, which is in run 0. What follows a
-// numbered piece goes as early as it can, and what leads to one goes as late as it can.
+// A segment's neighbors come in the order that their steps have in `frames`.
+fn Neighbors.new(
+  take explained: List<(Step, Cause)>,
+  frames: [FrameId],
+  segment_count: Size,
+) -> Neighbors {
+  var neighbors = Neighbors {
+    earlier: List.filled(segment_count, List<Neighbor>()),
+    later: List.filled(segment_count, List<Neighbor>()),
+  }
+
+  rank = ranks(frames, frames.size)
+  explained.sort_by_int(((step, _)) => rank[step.frame])
+  for (step, cause) in explained {
+    // A rewind only shows that the segment it enters comes first.
+    (left, entered) = (step.left, step.entered)
+    (first, second) = if cause == :rewind { (entered, left) } else { (left, entered) }
+    neighbors.later[first].push(Neighbor { segment: second, cause })
+    neighbors.earlier[second].push(Neighbor { segment: first, cause })
+  }
+
+  neighbors
+}
+
+// Numbers the runs of all the segments that are linked to `start`, which is in run 0. What follows
+// a numbered segment goes as early as it can, and what leads to one goes as late as it can.
 //
-// A long skip may have passed a restart. So a piece beside a dropout then moves as near as it can
+// A long skip may have passed a restart. So a segment beside a dropout then moves as near as it can
 // to the dropout's other side.
 fn spread_runs(
-  start: PieceId,
-  steps: Steps,
-  in_order: [PieceId],
+  start: SegmentId,
+  neighbors: Neighbors,
+  in_order: [SegmentId],
   rank: [Int],
-) -> Map<PieceId, Int> {
-  var run_of = Map<PieceId, Int>()
+) -> Map<SegmentId, Int> {
+  var run_of = Map<SegmentId, Int>()
   run_of[start] = 0
   loop {
     numbered = run_of.size
-    for piece in in_order {
-      if run_of.has(piece) and not steps.into[piece].any(step => step.is_dropout) { continue }
-      earliest = steps.into[piece]
-        .filter(step => rank[step.other] < rank[piece])
-        .filter_map(step => run_of.get(step.other).map(run => run + step.restarts))
-      if earliest.max() is some(run) { run_of[piece] = run }
+    for segment in in_order {
+      earlier = neighbors.earlier[segment]
+      if run_of.has(segment) and not earlier.any(other => other.cause == :dropout) { continue }
+      earliest = earlier
+        .filter(other => rank[other.segment] < rank[segment])
+        .filter_map(other => run_of.get(other.segment).map(run => run + other.restarts()))
+      if earliest.max() is some(run) { run_of[segment] = run }
     }
 
-    for piece in reverse in_order {
-      if run_of.has(piece) and not steps.from[piece].any(step => step.is_dropout) { continue }
-      latest = steps.from[piece]
-        .filter(step => rank[step.other] > rank[piece])
-        .filter_map(step => run_of.get(step.other).map(run => run - step.restarts))
-      if latest.min() is some(run) { run_of[piece] = run }
+    for segment in reverse in_order {
+      later = neighbors.later[segment]
+      if run_of.has(segment) and not later.any(other => other.cause == :dropout) { continue }
+      latest = later
+        .filter(other => rank[other.segment] > rank[segment])
+        .filter_map(other => run_of.get(other.segment).map(run => run - other.restarts()))
+      if latest.min() is some(run) { run_of[segment] = run }
     }
 
     if run_of.size == numbered { return run_of }

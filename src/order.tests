@@ -1,13 +1,14 @@
 import ./sketches { catalog_of }
 
-// Each capture is written as "0:A 1:B", where the letter names the frame's piece. The result has a
-// word for each run, and a bar between chains.
+// Each capture is written as "0:A 1:B", where the letter names the frame's segment. The result has
+// a word for each run, and a bar between chains.
 fn runs_of(sketches: [Str]) -> Text {
-  piece_of = sketches.join("").bytes.filter(byte => byte.is_letter()).map(byte => PieceId(byte))
-  chains(catalog_of(sketches), piece_of, overruled: Set())
+  segment_of = sketches.join("").bytes.filter(byte => byte.is_letter()).map(byte => SegmentId(byte))
+  catalog = catalog_of(sketches)
+  chains(catalog, segment_of, steps.find(catalog, segment_of))
     .map(
       chain => chain.runs
-        .map(run => run.sorted().map(piece => "{Char(u8(piece))}").join(""))
+        .map(run => run.sorted().map(segment => "{Char(u8(segment))}").join(""))
         .join(" ")
     )
     .join(" | ")
@@ -29,7 +30,7 @@ test "short captures are chained in whatever order they're given" {
   expect runs_of(["5:C 0:D", "5:A 0:B", "5:B 0:C"]) == "A B C D"
 }
 
-test "captures with no piece in common make separate chains, the longest first" {
+test "captures with no segment in common make separate chains, the longest first" {
   expect runs_of(["0:A", "0:B 0:C"]) == "B C | A"
 }
 

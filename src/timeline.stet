@@ -64,8 +64,8 @@ fn arrange(evidence: Evidence) -> List<Reel> {
   segments = repeats.bridge(evidence, pieces)
   by_segment = pieces.by_id.keys().sorted().group_by(id => segments[id])
   segment_of = pieces.piece_of.map(id => segments[id])
-  overruled = guide.overruled_steps(evidence, segment_of)
-  for index, chain in order.chains(evidence.catalog, segment_of, overruled) {
+  believed = guide.believed_steps(evidence, segment_of)
+  for index, chain in order.chains(evidence.catalog, segment_of, believed) {
     for at, run in chain.runs {
       for id in pieces.join_lookalikes(run.flat_map(segment => by_segment[segment])) {
         reels.push(Reel { positions: positions_in(pieces.by_id[id], at + 1), chain: index })
