@@ -1,26 +1,21 @@
 // A *piece* is an unbroken stretch of the tape, made of strips that were shown to overlap. Within a
 // piece, frames that have the same counter are copies of each other.
-import ./catalog { Catalog, FrameId }
+import ./catalog { FrameId }
+import ./clusters { ClusterId, Clusters }
 import ./evidence { Evidence, Likeness }
-import ./format { Counter, frames_per_second }
+import ./format { frames_per_second }
 import ./spans { Span }
 import ./strips
 
-pub type PieceId = Size
+pub type PieceId = ClusterId
 
-// `copies` has every counter from `first` to `last`.
-pub data Piece { first: Counter, last: Counter, copies: Map<Counter, List<FrameId>> }
-
-pub type Pieces {
-  evidence: read Evidence,
-  pub readonly by_id: Map<PieceId, Piece> = Map(),
-  pub readonly piece_of: List<PieceId> = [],  // For each frame.
-}
+// Each piece is a cluster that has every counter from its first to its last.
+pub type Pieces { evidence: read Evidence, pub readonly clusters: Clusters }
 
 pub fn Pieces.assemble(evidence: Evidence) -> Pieces {
   var all_strips = strips.find(evidence)
   loop {
-    var pieces = Pieces.of_strips(evidence, all_strips)
+    var pieces = Pieces { evidence, clusters: Clusters.of(evidence.catalog, all_strips) }
 
     // A lone blue screen may pass for a landmark, so a stall is the better evidence.
     pieces.join_anchored(trusts_lone_plain_frame: false)
@@ -42,35 +37,17 @@ pub fn Pieces.assemble(evidence: Evidence) -> Pieces {
   }
 }
 
-fn Pieces.of_strips(evidence: Evidence, all_strips: [Span]) -> Pieces {
-  var pieces = Pieces { evidence }
-  entries = evidence.catalog.entries
-  for id, strip in all_strips {
-    var copies = Map<Counter, List<FrameId>>()
-    for frame in strip.frames() { copies.get_or_insert(entries[frame].counter, []).push(frame) }
-    pieces.by_id[id] = Piece {
-      first: entries[strip.start].counter,
-      last: entries[strip.end - 1].counter,
-      copies,
-    }
-
-    pieces.piece_of.grow_to(strip.end, id)
-  }
-
-  pieces
-}
-
 // Joins the pieces that share an anchor, unless the rest of their overlap speaks against it.
 fn Pieces.join_anchored(edit self, trusts_lone_plain_frame: Bool) {
   var refused = Set<(PieceId, PieceId)>()
   for (a, b) in @evidence.anchors {
-    (ours, theirs) = (@piece_of[a], @piece_of[b])
+    (ours, theirs) = (@clusters.id_of[a], @clusters.id_of[b])
     if ours == theirs or refused.has((ours, theirs)) { continue }
     overlap = @overlap(ours, theirs)
     is_lone_and_plain = overlap.count(likeness => likeness == :same) == 1
       and (@evidence.is_plain(a) or @evidence.is_plain(b))
     if strips.is_match(overlap) and (trusts_lone_plain_frame or not is_lone_and_plain) {
-      _ = @join(ours, theirs)
+      _ = @clusters.join(ours, theirs)
     } else {
       _ = refused.add((ours, theirs))
     }
@@ -91,7 +68,9 @@ fn Pieces.join_stalled(edit self) {
 fn Pieces.join_enclosed(edit self) {
   for (outer, inner) in @enclosed_frames() {
     counter = @evidence.catalog.entries[inner].counter
-    if @by_id[@piece_of[outer]].copies.has(counter) { @join_unless_different(outer, inner) }
+    if @clusters.by_id[@clusters.id_of[outer]].frames.has(counter) {
+      @join_unless_different(outer, inner)
+    }
   }
 }
 
@@ -102,7 +81,7 @@ fn Pieces.join_openings(edit self) {
   for play in spans.cut(@evidence.plays, @evidence.crossings) {
     if not spans.opens_a_run(catalog, play) { continue }
     for frame in reverse play.start + 1..play.end {
-      (opening, rest) = (@piece_of[frame - 1], @piece_of[frame])
+      (opening, rest) = (@clusters.id_of[frame - 1], @clusters.id_of[frame])
       if opening != rest
           and catalog.entries[frame].counter > catalog.entries[frame - 1].counter + 1
           and @overlap(opening, rest).has(:alike) {
@@ -113,8 +92,10 @@ fn Pieces.join_openings(edit self) {
 }
 
 fn Pieces.join_unless_different(edit self, a: FrameId, b: FrameId) {
-  (ours, theirs) = (@piece_of[a], @piece_of[b])
-  if ours != theirs and not @overlap(ours, theirs).has(:different) { _ = @join(ours, theirs) }
+  (ours, theirs) = (@clusters.id_of[a], @clusters.id_of[b])
+  if ours != theirs and not @overlap(ours, theirs).has(:different) {
+    _ = @clusters.join(ours, theirs)
+  }
 }
 
 // Returns pairs of frames: one in an enclosing piece, and the first of each visit to another piece.
@@ -126,8 +107,8 @@ fn Pieces.enclosed_frames(self) -> List<(FrameId, FrameId)> {
   for frame, entry in entries {
     is_first = frame == 0 or entries[frame - 1].capture != entry.capture
     is_onward = not is_first and entries[frame - 1].counter <= entry.counter
-    piece = @piece_of[frame]
-    if is_onward and piece == @piece_of[frame - 1] { continue }
+    piece = @clusters.id_of[frame]
+    if is_onward and piece == @clusters.id_of[frame - 1] { continue }
     if not is_onward {
       // A fall that lands nearer to 0 than to where it fell may be a restart.
       is_short = not is_first and entries[frame - 1].counter < 2 * entry.counter
@@ -152,9 +133,9 @@ fn Pieces.enclosed_frames(self) -> List<(FrameId, FrameId)> {
 // agree and never differ. It returns the pieces that are left.
 pub fn Pieces.join_lookalikes(edit self, run: [PieceId]) -> List<PieceId> {
   var open = List<PieceId>()
-  for id in run.sorted_by(piece => @by_id[piece].first) {
-    first = @by_id[id].first
-    open.retain(piece => @by_id[piece].last >= first)
+  for id in run.sorted_by(piece => @clusters.by_id[piece].first) {
+    first = @clusters.by_id[id].first
+    open.retain(piece => @clusters.by_id[piece].last >= first)
     lookalike = open.find_where(piece => {
       overlap = @overlap(piece, id)
       overlap.has(:alike) and not overlap.has(:different)
@@ -162,21 +143,21 @@ pub fn Pieces.join_lookalikes(edit self, run: [PieceId]) -> List<PieceId> {
 
     // A garbled stall may give thousands of single frames, which is too many for all pairs.
     if lookalike is some(at) {
-      open[at] = @join(open[at], id)
-    } else if @by_id[id].last > first or open.size < frames_per_second {
+      open[at] = @clusters.join(open[at], id)
+    } else if @clusters.by_id[id].last > first or open.size < frames_per_second {
       open.push(id)
     }
   }
 
-  run.filter(piece => @by_id.has(piece))
+  run.filter(piece => @clusters.by_id.has(piece))
 }
 
 // Compares two pieces at each counter that both have.
 fn Pieces.overlap(self, a: PieceId, b: PieceId) -> List<Likeness> {
-  (ours, theirs) = (@by_id[a], @by_id[b])
+  (ours, theirs) = (@clusters.by_id[a], @clusters.by_id[b])
   var overlap = List<Likeness>()
   for counter in max(ours.first, theirs.first)..=min(ours.last, theirs.last) {
-    overlap.push(@evidence.compare_copies(ours.copies[counter], theirs.copies[counter]))
+    overlap.push(@evidence.compare_copies(ours.frames[counter], theirs.frames[counter]))
   }
 
   overlap
@@ -184,14 +165,14 @@ fn Pieces.overlap(self, a: PieceId, b: PieceId) -> List<Likeness> {
 
 // Compares a strip with the copies that other strips gave its piece, and says where to cut it.
 fn Pieces.cuts(self, strip: Span, all_strips: [Span]) -> List<FrameId> {
-  piece = @by_id[@piece_of[strip.start]]
+  piece = @clusters.by_id[@clusters.id_of[strip.start]]
   var overlap = List<(FrameId, Likeness)>(), disputed = List<Size>(), rivals = Set<Span>()
   for frame in strip.frames() {
     // A long stall may have thousands of these.
     if @evidence.catalog.is_unreadable(frame) { continue }
 
     var matches = false, differs = false, unmatched = List<FrameId>()
-    for other in piece.copies[@evidence.catalog.entries[frame].counter] {
+    for other in piece.frames[@evidence.catalog.entries[frame].counter] {
       if strip.start <= other < strip.end { continue }
       likeness = @evidence.compare(frame, other)
       if likeness == :same { matches = true } else { unmatched.push(other) }
@@ -213,20 +194,4 @@ fn Pieces.cuts(self, strip: Span, all_strips: [Span]) -> List<FrameId> {
 
   // Its two ends may match different strips, and a rival then shows where it changes over.
   strips.cuts([overlap]) + strips.cuts(rivals.map(rival => @evidence.overlap(strip, rival)))
-}
-
-// The shorter piece moves into the longer one, so that no frame moves often. Returns the one
-// that's left.
-fn Pieces.join(edit self, a: PieceId, b: PieceId) -> PieceId {
-  (kept, moved) = if @by_id[a].copies.size >= @by_id[b].copies.size { (a, b) } else { (b, a) }
-  shorter = @by_id.swap_remove(moved) else panic("the piece was just looked at")
-  edit longer = @by_id[kept]
-  longer.first = min(longer.first, shorter.first)
-  longer.last = max(longer.last, shorter.last)
-  for counter, frames in shorter.copies {
-    longer.copies.get_or_insert(counter, []).extend(frames)
-    for frame in frames { @piece_of[frame] = kept }
-  }
-
-  kept
 }

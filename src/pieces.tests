@@ -5,7 +5,7 @@ fn pieces_of(sketches: [Str]) -> Text {
   catalog = catalog_of(sketches)
   evidence = Evidence.gather(catalog)
   var seen = List<PieceId>(), names = ""
-  for frame, piece in Pieces.assemble(evidence).piece_of {
+  for frame, piece in Pieces.assemble(evidence).clusters.id_of {
     if frame > 0 and catalog.entries[frame].record == 0 { names.push(' ') }
     seen.push_unique(piece)
     names.add("{Char(u8(65 + (seen.find(piece) else panic("it was just added"))))}")

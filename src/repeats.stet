@@ -4,31 +4,31 @@
 // the two frames are in one run, unless other frames show that they can't be.
 import graph { UnionFind }
 import ./catalog { Catalog, FrameId }
+import ./clusters { ClusterId, Clusters }
 import ./evidence { Evidence }
-import ./format { Counter }
-import ./pieces { PieceId, Pieces }
+import ./pieces { Pieces }
 import ./spans
 import ./steps { Cycles, SegmentId, Step }
 
 // Pieces are grouped across gaps of under a second. That's one frame less than a play goes through.
 const longest_grouped_gap = spans.longest_dropout - 1
 
-// Pieces that are taken to be in one run, and the steps by which captures play on from them.
-type Group { frames: Map<Counter, List<FrameId>>, onward: List<Step> = [] }
-
+// A *group* is some pieces that are taken to be in one run.
 type Groups {
   evidence: read Evidence,
-  by_id: Map<PieceId, Group> = Map(),
-  group_of: List<PieceId>,  // For each frame.
+  clusters: Clusters,
+  // The steps by which captures play on from each group, if they do.
+  onward: Map<ClusterId, List<Step>> = Map(),
 }
 
 // Returns each piece's segment, which those on the two sides of a garbled repeat share. Taking
 // them for one gives the tape's order as if the repeat had been an ordinary stall.
 pub fn bridge(evidence: Evidence, pieces: Pieces) -> List<SegmentId> {
-  all_steps = steps.find(evidence.catalog, pieces.piece_of)
+  piece_of = pieces.clusters.id_of
+  all_steps = steps.find(evidence.catalog, piece_of)
   repeats = all_steps.filter(step => is_repeat(evidence.catalog, step))
   var bridged = UnionFind.new()
-  if repeats.is_empty() { return bridged.labels(pieces.piece_of.size) }
+  if repeats.is_empty() { return bridged.labels(piece_of.size) }
 
   stalls = spans.stalls(evidence.catalog)
   disputed_stalls = Set.of(repeats.map(step => spans.around(stalls, step.frame)))
@@ -44,7 +44,7 @@ pub fn bridge(evidence: Evidence, pieces: Pieces) -> List<SegmentId> {
     _ = bridged.union(step.left, step.entered)
   }
 
-  bridged.labels(pieces.piece_of.size)
+  bridged.labels(piece_of.size)
 }
 
 fn is_repeat(catalog: Catalog, step: Step) -> Bool {
@@ -54,8 +54,7 @@ fn is_repeat(catalog: Catalog, step: Step) -> Bool {
 // Groups the pieces on both sides of each gap of under a second, so that a dropout hides no
 // evidence. A longer gap may well lead to another run, as from one recapture to the next.
 fn Groups.across_gaps(evidence: Evidence, pieces: Pieces, all_steps: [Step]) -> Groups {
-  var groups = Groups { evidence, group_of: pieces.piece_of }
-  for id, piece in pieces.by_id { groups.by_id[id] = Group { frames: piece.copies } }
+  var groups = Groups { evidence, clusters: pieces.clusters }
   onward = surely_onward(evidence.catalog, all_steps)
   for gap in onward
       .filter(step => not step.is_fall() and step.gap() <= longest_grouped_gap)
@@ -64,8 +63,8 @@ fn Groups.across_gaps(evidence: Evidence, pieces: Pieces, all_steps: [Step]) -> 
   }
 
   for step in onward {
-    left = groups.group_of[step.frame - 1]
-    if left != groups.group_of[step.frame] { groups.by_id[left].onward.push(step) }
+    (left, entered) = groups.sides(step)
+    if left != entered { groups.onward.get_or_insert(left, []).push(step) }
   }
 
   groups
@@ -77,20 +76,20 @@ fn surely_onward(catalog: Catalog, all_steps: [Step]) -> List<Step> {
   all_steps.filter(step => not is_repeat(catalog, step) and cycles.around(step) is none)
 }
 
-// Returns the groups on the two sides of a step, with the longer first.
-fn Groups.sides(self, step: Step) -> (PieceId, PieceId) {
-  (a, b) = (@group_of[step.frame - 1], @group_of[step.frame])
-  if @by_id[a].frames.size >= @by_id[b].frames.size { (a, b) } else { (b, a) }
+// Returns the group that a step leaves, and the one that it enters.
+fn Groups.sides(self, step: Step) -> (ClusterId, ClusterId) {
+  (@clusters.id_of[step.frame - 1], @clusters.id_of[step.frame])
 }
 
 // Whether the two sides have different pictures at so many counters.
 fn Groups.sides_differ(self, step: Step, at_least: Int, ignored: Set<FrameId>) -> Bool {
-  (longer, shorter) = @sides(step)
-  if longer == shorter { return false }
+  (left, entered) = @sides(step)
+  if left == entered { return false }
 
+  (longer, shorter) = @clusters.longer_first(left, entered)
   var count = 0
-  for counter, frames in @by_id[shorter].frames {
-    others = @by_id[longer].frames.get(counter) else continue
+  for counter, frames in @clusters.by_id[shorter].frames {
+    others = @clusters.by_id[longer].frames.get(counter) else continue
     ours = frames.filter(frame => not ignored.has(frame))
     if ours.is_empty() { continue }
     theirs = others.filter(frame => not ignored.has(frame))
@@ -103,30 +102,25 @@ fn Groups.sides_differ(self, step: Step, at_least: Int, ignored: Set<FrameId>) -
 
 // Whether the captures play from one side of a step to the other by way of a restart.
 fn Groups.restart_between(self, step: Step) -> Bool {
-  (left, entered) = (@group_of[step.frame - 1], @group_of[step.frame])
+  (left, entered) = @sides(step)
   if left == entered { return false }
 
   reached = graph.first_reachable(
     [(left, false)],
     state => state == (entered, true),
-    ((group, has_restarted)) => @by_id[group].onward.map(next => {
-      (@group_of[next.frame], has_restarted or next.is_fall())
+    ((group, has_restarted)) => (@onward.get(group) else []).map(next => {
+      (@clusters.id_of[next.frame], has_restarted or next.is_fall())
     }),
   )
 
   reached is not none
 }
 
-// The shorter side moves into the longer one, so that no frame moves often.
 fn Groups.join(edit self, step: Step) {
-  (kept, moved) = @sides(step)
-  if kept == moved { return }
+  (left, entered) = @sides(step)
+  if left == entered { return }
 
-  shorter = @by_id.swap_remove(moved) else panic("the group was just looked at")
-  edit longer = @by_id[kept]
-  longer.onward.extend(shorter.onward)
-  for counter, frames in shorter.frames {
-    longer.frames.get_or_insert(counter, []).extend(frames)
-    for frame in frames { @group_of[frame] = kept }
-  }
+  kept = @clusters.join(left, entered)
+  moved = @onward.swap_remove(if kept == left { entered } else { left }) else return
+  @onward.get_or_insert(kept, []).append(moved)
 }

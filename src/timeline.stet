@@ -1,10 +1,11 @@
 // Lines up all the captures, and says which frames are copies of each position on the tape.
 import ./catalog { Catalog, FrameId }
+import ./clusters { Cluster }
 import ./evidence { Evidence }
 import ./format { Counter }
 import ./guide
 import ./order
-import ./pieces { Piece, Pieces }
+import ./pieces { Pieces }
 import ./repeats
 import ./stalls
 import ./versions
@@ -62,13 +63,16 @@ fn arrange_without(catalog: Catalog, spare: Map<FrameId, List<FrameId>>) -> List
 fn arrange(evidence: Evidence) -> List<Reel> {
   var pieces = Pieces.assemble(evidence), reels = List<Reel>()
   segments = repeats.bridge(evidence, pieces)
-  by_segment = pieces.by_id.keys().sorted().group_by(id => segments[id])
-  segment_of = pieces.piece_of.map(id => segments[id])
+  by_segment = pieces.clusters.by_id.keys().sorted().group_by(id => segments[id])
+  segment_of = pieces.clusters.id_of.map(id => segments[id])
   believed = guide.believed_steps(evidence, segment_of)
   for index, chain in order.chains(evidence.catalog, segment_of, believed) {
     for at, run in chain.runs {
       for id in pieces.join_lookalikes(run.flat_map(segment => by_segment[segment])) {
-        reels.push(Reel { positions: positions_in(pieces.by_id[id], at + 1), chain: index })
+        reels.push(Reel {
+          positions: positions_in(pieces.clusters.by_id[id], at + 1),
+          chain: index,
+        })
       }
     }
   }
@@ -76,10 +80,10 @@ fn arrange(evidence: Evidence) -> List<Reel> {
   reels
 }
 
-fn positions_in(piece: Piece, run: Int) -> List<Position> {
-  List.filled_by(piece.copies.size, at => {
+fn positions_in(piece: Cluster, run: Int) -> List<Position> {
+  List.filled_by(piece.frames.size, at => {
     counter = piece.first + at
-    Position { run, counter, copies: piece.copies[counter].sorted() }
+    Position { run, counter, copies: piece.frames[counter].sorted() }
   })
 }
 
