@@ -50,6 +50,24 @@ pub fn Catalog.is_unreadable(self, frame: FrameId) -> Bool {
   @hashes_of(frame).all(hash => hash == unreadable)
 }
 
+// Whether a frame is mostly one block over and over.
+pub fn Catalog.is_plain(self, frame: FrameId) -> Bool {
+  readable = @hashes_of(frame).filter(hash => hash != unreadable)
+  2 * Set.of(readable).size <= readable.size
+}
+
+// Returns the blocks that both frames of a pair have.
+pub fn Catalog.shared_blocks(self, pairs: [(FrameId, FrameId)]) -> Set<u64> {
+  var shared = Set<u64>()
+  for (a, b) in pairs {
+    for index, hash in @hashes_of(a) {
+      if hash == @hashes_of(b)[index] { shared.add(hash) }
+    }
+  }
+
+  shared
+}
+
 // Returns one list for each capture that has any of the frames.
 pub fn Catalog.by_capture(self, frames: [FrameId]) -> List<List<FrameId>> {
   claim every frame in frames {

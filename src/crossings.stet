@@ -3,7 +3,8 @@
 // it takes a *witness*: another capture that has both sides, but came to the second by other
 // pictures.
 import ./catalog { Catalog, FrameId }
-import ./evidence { Evidence, Likeness }
+import ./compare { Likeness }
+import ./evidence { Evidence }
 import ./format { frames_per_second }
 import ./spans { Span }
 import ./wholes
@@ -67,7 +68,7 @@ fn landings(catalog: Catalog, seams: [Span]) -> List<FrameId> {
 // the last `frames_to_differ` that can be compared, or in all of them if there are fewer.
 fn seams_in(evidence: Evidence, climb: Span, plays: [Span], frames_to_differ: Size) -> List<Span> {
   if plays.size < 2 { return [] }
-  overlaps = plays.map(play => evidence.telling_overlap(climb, play))
+  overlaps = plays.map(play => compare.telling_overlap(evidence.ranking, climb, play))
   var matches = Map<FrameId, List<Size>>()
   for play, overlap in overlaps {
     for (frame, likeness) in overlap {
@@ -92,7 +93,7 @@ fn seams_in(evidence: Evidence, climb: Span, plays: [Span], frames_to_differ: Si
       last = within(telling[play], Span { start: since, end: after }).last_items(frames_to_differ)
 
       // A blue screen that lasts for one frame matches any other.
-      if last is [(frame, _)] and evidence.is_plain(frame) { return false }
+      if last is [(frame, _)] and evidence.catalog.is_plain(frame) { return false }
       if not last.is_empty() { return all_differ(last) }
 
       // That play may just have lost a title that the two share.
@@ -144,7 +145,8 @@ fn undecided(evidence: Evidence, between: Span, left: Span, entered: Span) -> Sp
 }
 
 fn differs(evidence: Evidence, frame: FrameId, play: Span) -> Bool {
-  evidence.overlap(Span { start: frame, end: frame + 1 }, play) is [(_, :different)]
+  compare.overlap(evidence.ranking, Span { start: frame, end: frame + 1 }, play)
+    is [(_, :different)]
 }
 
 // Witnesses have lost different frames, so this keeps what their seams have in common.

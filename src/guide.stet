@@ -82,7 +82,7 @@ fn Guide.break_between(self, left: FrameId, entered: FrameId) -> Step? {
   // New pictures between two falls may be a short run that the guide has missed.
   if falls.size > 1 {
     between = Span { start: falls[0].frame, end: falls[falls.size - 1].frame }
-    if between.frames().any(frame => @evidence.has_landmark(frame)) { return none }
+    if between.frames().any(frame => @evidence.ranking.has_landmark(frame)) { return none }
   }
 
   @least_likely(way, run)

@@ -2,7 +2,8 @@
 // piece, frames that have the same counter are copies of each other.
 import ./catalog { FrameId }
 import ./clusters { ClusterId, Clusters }
-import ./evidence { Evidence, Likeness }
+import ./compare { Likeness }
+import ./evidence { Evidence }
 import ./format { frames_per_second }
 import ./spans { Span }
 import ./strips
@@ -45,7 +46,7 @@ fn Pieces.join_anchored(edit self, trusts_lone_plain_frame: Bool) {
     if ours == theirs or refused.has((ours, theirs)) { continue }
     overlap = @overlap(ours, theirs)
     is_lone_and_plain = overlap.count(likeness => likeness == :same) == 1
-      and (@evidence.is_plain(a) or @evidence.is_plain(b))
+      and (@evidence.catalog.is_plain(a) or @evidence.catalog.is_plain(b))
     if strips.is_match(overlap) and (trusts_lone_plain_frame or not is_lone_and_plain) {
       _ = @clusters.join(ours, theirs)
     } else {
@@ -157,7 +158,7 @@ fn Pieces.overlap(self, a: PieceId, b: PieceId) -> List<Likeness> {
   (ours, theirs) = (@clusters.by_id[a], @clusters.by_id[b])
   var overlap = List<Likeness>()
   for counter in max(ours.first, theirs.first)..=min(ours.last, theirs.last) {
-    overlap.push(@evidence.compare_copies(ours.frames[counter], theirs.frames[counter]))
+    overlap.push(compare.copies(@evidence.ranking, ours.frames[counter], theirs.frames[counter]))
   }
 
   overlap
@@ -174,7 +175,7 @@ fn Pieces.cuts(self, strip: Span, all_strips: [Span]) -> List<FrameId> {
     var matches = false, differs = false, unmatched = List<FrameId>()
     for other in piece.frames[@evidence.catalog.entries[frame].counter] {
       if strip.start <= other < strip.end { continue }
-      likeness = @evidence.compare(frame, other)
+      likeness = compare.frames(@evidence.ranking, frame, other)
       if likeness == :same { matches = true } else { unmatched.push(other) }
       if likeness == :different { differs = true }
     }
@@ -193,5 +194,6 @@ fn Pieces.cuts(self, strip: Span, all_strips: [Span]) -> List<FrameId> {
   }
 
   // Its two ends may match different strips, and a rival then shows where it changes over.
-  strips.cuts([overlap]) + strips.cuts(rivals.map(rival => @evidence.overlap(strip, rival)))
+  strips.cuts([overlap])
+    + strips.cuts(rivals.map(rival => compare.overlap(@evidence.ranking, strip, rival)))
 }

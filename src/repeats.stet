@@ -5,6 +5,7 @@
 import graph { UnionFind }
 import ./catalog { Catalog, FrameId }
 import ./clusters { ClusterId, Clusters }
+import ./compare
 import ./evidence { Evidence }
 import ./pieces { Pieces }
 import ./spans
@@ -93,7 +94,7 @@ fn Groups.sides_differ(self, step: Step, at_least: Int, ignored: Set<FrameId>) -
     ours = frames.filter(frame => not ignored.has(frame))
     if ours.is_empty() { continue }
     theirs = others.filter(frame => not ignored.has(frame))
-    count += Int(@evidence.compare_copies(ours, theirs) == :different)
+    count += Int(compare.copies(@evidence.ranking, ours, theirs) == :different)
     if count == at_least { return true }
   }
 

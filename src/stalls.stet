@@ -1,6 +1,7 @@
 // Shortens long stalls for lining up, which compares the copies of a position with each other. A
 // paused deck may repeat a frame thousands of times, each with new damage.
 import ./catalog { Catalog, FrameId, unreadable }
+import ./compare
 import ./evidence { Evidence }
 import ./format { frames_per_second }
 import ./spans
@@ -14,7 +15,7 @@ pub fn spare_repeats(evidence: Evidence) -> Map<FrameId, List<FrameId>> {
   for stall in spans.stalls(catalog) {
     var clearest = stall.start
     for frame in stall.start + 1..stall.end - 1 {
-      if evidence.compare(clearest, frame) == :different
+      if compare.frames(evidence.ranking, clearest, frame) == :different
           or flagged_blocks(catalog, frame) < flagged_blocks(catalog, clearest) {
         clearest = frame
       } else if frame >= stall.start + frames_per_second {

@@ -2,7 +2,8 @@
 // stalls between two matched frames. Its frames are neighbors on the tape, so one matched frame
 // places all the others.
 import ./catalog { Catalog, FrameId }
-import ./evidence { Evidence, Likeness, Overlap }
+import ./compare { Likeness, Overlap }
+import ./evidence { Evidence }
 import ./spans { Span }
 
 // A capture can skip over a restart and land on just the next number. Its counter then hides the
@@ -19,9 +20,12 @@ pub fn find(evidence: Evidence) -> List<Span> {
   var overlaps = Map<Span, List<Overlap>>()
   uncut = spans.cut(through_stalls(evidence, is_start), evidence.crossings)
   for (ours, theirs) in evidence.anchored_pairs(uncut, uncut) {
-    matched = matched_part(evidence.catalog, evidence.telling_overlap(ours, theirs)) else continue
+    matched = matched_part(
+      evidence.catalog,
+      compare.telling_overlap(evidence.ranking, ours, theirs),
+    ) else continue
     for frame in matched.start + 1..matched.end { is_start[frame] = false }
-    overlaps.get_or_insert(ours, []).push(evidence.overlap(ours, theirs))
+    overlaps.get_or_insert(ours, []).push(compare.overlap(evidence.ranking, ours, theirs))
   }
 
   for frame in evidence.crossings { is_start[frame] = true }
@@ -42,7 +46,8 @@ fn through_stalls(evidence: Evidence, is_break: [Bool]) -> List<Span> {
   // A repeat that differs is just garbled, if another capture plays straight through and matches
   // on both sides of it.
   for (ours, theirs) in evidence.anchored_pairs(unbroken, sure) {
-    matched = matched_part(evidence.catalog, evidence.overlap(ours, theirs)) else continue
+    matched =
+      matched_part(evidence.catalog, compare.overlap(evidence.ranking, ours, theirs)) else continue
     for frame in matched.start + 1..matched.end { is_start[frame] = false }
   }
 
@@ -56,7 +61,8 @@ fn repeats(evidence: Evidence) -> List<Bool> {
     frames = stall.frames()
     var held = 0
     for at in 1..frames.size {
-      is_repeat[frames[at]] = evidence.compare_copies(frames[held..at], [frames[at]]) != :different
+      is_repeat[frames[at]] =
+        compare.copies(evidence.ranking, frames[held..at], [frames[at]]) != :different
       if not is_repeat[frames[at]] { held = at }
     }
   }

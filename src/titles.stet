@@ -2,6 +2,7 @@
 // landmarks are, but they don't say which run they're in. That goes for all of them, even one that
 // dropouts have left in just one recording of each capture.
 import ./catalog { FrameId }
+import ./compare
 import ./evidence { Evidence, Fork }
 import ./format { frames_per_second }
 import ./spans { Span, longest_dropout }
@@ -60,7 +61,7 @@ fn end_alike(evidence: Evidence, a: Span, b: Span) -> Bool {
   }
 
   ending = Span { start: max(shorter.start, shorter.end - frames_per_second), end: shorter.end }
-  evidence.last_telling(ending, longer) == :same
+  compare.last_telling(evidence.ranking, ending, longer) == :same
 }
 
 // Returns the first counter that's known to be beyond the longest title.

@@ -64,7 +64,7 @@ fn measure(evidence: Evidence) -> Map<Size, Coverage> {
 
   for frame, entry in entries {
     edit coverage = coverages.get_or_insert(entry.capture, Coverage {})
-    coverage.pictures += Int(evidence.has_landmark(frame) and not is_shown_again[frame])
+    coverage.pictures += Int(evidence.ranking.has_landmark(frame) and not is_shown_again[frame])
     coverage.lost += Int(evidence.catalog.is_unreadable(frame))
 
     if entry.date is some(date) {
