@@ -4,28 +4,29 @@
 // pictures.
 import ./catalog { Catalog, FrameId }
 import ./compare { Likeness }
-import ./evidence { Evidence }
+import ./draft { Draft }
+import ./forks
 import ./format { frames_per_second }
 import ./spans { Span }
 import ./wholes
 
 // Returns the frames on which the crossings land.
-pub fn find(evidence: Evidence) -> List<FrameId> {
-  catalog = evidence.catalog
+pub fn find(draft: Draft, look_whole: [Size]) -> List<FrameId> {
+  catalog = draft.catalog
   climbs = spans.climbs(catalog)
-  links = evidence.anchored_pairs(climbs, sure_plays(evidence)).keys()
+  links = spans.anchored_pairs(draft.anchors, climbs, sure_plays(draft)).keys()
   by_witness = links.group_by(((_, play)) => catalog.entries[play.start].capture)
 
   // A file that crosses makes a true capture seem to. So the best witnesses are heard first, and
   // each is cut where those before it have shown that it crosses.
   var seams = List<Span>()
-  for witness in wholes.best_first(evidence) {
+  for witness in wholes.best_first(draft, look_whole) {
     own_links = by_witness.get(witness) else continue
     known = landings(catalog, seams)
     for climb, pairs in own_links.group_by(((climb, _)) => climb) {
       if catalog.entries[climb.start].capture == witness { continue }
       plays = pairs.flat_map(((_, play)) => parts(play, known))
-      seams.append(seams_in(evidence, climb, plays, frames_to_differ: 2))
+      seams.append(seams_in(draft, look_whole, climb, plays, frames_to_differ: 2))
     }
   }
 
@@ -33,10 +34,10 @@ pub fn find(evidence: Evidence) -> List<FrameId> {
   // when one capture ends where another is garbled.
   known = landings(catalog, seams)
   for climb, pairs in links.group_by(((climb, _)) => climb) {
-    if evidence.is_in_whole_capture(climb) { continue }
+    if look_whole.has(catalog.entries[climb.start].capture) { continue }
     plays = pairs.flat_map(((_, play)) => parts(play, known))
     for part in parts(climb, known) {
-      seams.append(seams_in(evidence, part, plays, frames_to_differ: frames_per_second))
+      seams.append(seams_in(draft, look_whole, part, plays, frames_to_differ: frames_per_second))
     }
   }
 
@@ -44,10 +45,10 @@ pub fn find(evidence: Evidence) -> List<FrameId> {
 }
 
 // A gap in a short play may itself be a crossing, so such a play is no witness across it.
-fn sure_plays(evidence: Evidence) -> List<Span> {
-  starts = spans.unbroken(evidence.catalog).map(unbroken => unbroken.start)
-  spans.cut(evidence.plays, starts.filter(start => {
-    not spans.lasts_a_second(evidence.catalog, spans.around(evidence.plays, start))
+fn sure_plays(draft: Draft) -> List<Span> {
+  starts = spans.unbroken(draft.catalog).map(unbroken => unbroken.start)
+  spans.cut(draft.plays, starts.filter(start => {
+    not spans.lasts_a_second(draft.catalog, spans.around(draft.plays, start))
   }))
 }
 
@@ -66,9 +67,15 @@ fn landings(catalog: Catalog, seams: [Span]) -> List<FrameId> {
 //
 // A play's own frames may be garbled. So before the seam, the one that's entered has to differ in
 // the last `frames_to_differ` that can be compared, or in all of them if there are fewer.
-fn seams_in(evidence: Evidence, climb: Span, plays: [Span], frames_to_differ: Size) -> List<Span> {
+fn seams_in(
+  draft: Draft,
+  look_whole: [Size],
+  climb: Span,
+  plays: [Span],
+  frames_to_differ: Size,
+) -> List<Span> {
   if plays.size < 2 { return [] }
-  overlaps = plays.map(play => compare.telling_overlap(evidence.ranking, climb, play))
+  overlaps = plays.map(play => compare.telling_overlap(draft.ranking, climb, play))
   var matches = Map<FrameId, List<Size>>()
   for play, overlap in overlaps {
     for (frame, likeness) in overlap {
@@ -93,17 +100,18 @@ fn seams_in(evidence: Evidence, climb: Span, plays: [Span], frames_to_differ: Si
       last = within(telling[play], Span { start: since, end: after }).last_items(frames_to_differ)
 
       // A blue screen that lasts for one frame matches any other.
-      if last is [(frame, _)] and evidence.catalog.is_plain(frame) { return false }
+      if last is [(frame, _)] and draft.catalog.is_plain(frame) { return false }
       if not last.is_empty() { return all_differ(last) }
 
       // That play may just have lost a title that the two share.
       next = within(telling[left], Span { start: after, end: climb.end })
-      all_differ(next.first_items(frames_per_second)) and opens_as(evidence, climb, plays[left])
+      all_differ(next.first_items(frames_per_second))
+        and opens_as(draft, look_whole, climb, plays[left])
     })
 
     if entered is some(play) {
       between = Span { start: before + 1, end: after }
-      seams.push(undecided(evidence, between, plays[left], plays[play]))
+      seams.push(undecided(draft, between, plays[left], plays[play]))
       since = after
     }
   }
@@ -112,11 +120,11 @@ fn seams_in(evidence: Evidence, climb: Span, plays: [Span], frames_to_differ: Si
 }
 
 // Whether a whole capture shows which recording another's climb opens, by the restart before it.
-fn opens_as(evidence: Evidence, climb: Span, play: Span) -> Bool {
-  evidence.is_in_whole_capture(play)
-    and not evidence.is_in_whole_capture(climb)
-    and spans.lasts_a_second(evidence.catalog, spans.around(evidence.plays, climb.start))
-    and evidence.have_one_restart(climb, play)
+fn opens_as(draft: Draft, look_whole: [Size], climb: Span, play: Span) -> Bool {
+  look_whole.has(draft.catalog.entries[play.start].capture)
+    and not look_whole.has(draft.catalog.entries[climb.start].capture)
+    and spans.lasts_a_second(draft.catalog, spans.around(draft.plays, climb.start))
+    and forks.have_one_restart(draft, climb, play)
 }
 
 fn all_differ(overlap: [(FrameId, Likeness)]) -> Bool {
@@ -129,11 +137,11 @@ fn within(overlap: [(FrameId, Likeness)], span: Span) -> [(FrameId, Likeness)] {
 }
 
 // A frame that's in a dropout on one side is still placed, if it differs from the other side.
-fn undecided(evidence: Evidence, between: Span, left: Span, entered: Span) -> Span {
-  entries = evidence.catalog.entries
+fn undecided(draft: Draft, between: Span, left: Span, entered: Span) -> Span {
+  entries = draft.catalog.entries
   var seam = between
   for frame in between.frames() {
-    match (differs(evidence, frame, left), differs(evidence, frame, entered)) {
+    match (differs(draft, frame, left), differs(draft, frame, entered)) {
       (false, true) if entries[frame].counter < entries[left.end - 1].counter =>
         seam.start = frame + 1
       (true, false) => return Span { start: seam.start, end: frame }
@@ -144,9 +152,8 @@ fn undecided(evidence: Evidence, between: Span, left: Span, entered: Span) -> Sp
   seam
 }
 
-fn differs(evidence: Evidence, frame: FrameId, play: Span) -> Bool {
-  compare.overlap(evidence.ranking, Span { start: frame, end: frame + 1 }, play)
-    is [(_, :different)]
+fn differs(draft: Draft, frame: FrameId, play: Span) -> Bool {
+  compare.overlap(draft.ranking, Span { start: frame, end: frame + 1 }, play) is [(_, :different)]
 }
 
 // Witnesses have lost different frames, so this keeps what their seams have in common.

@@ -1,3 +1,4 @@
+import ./evidence { Evidence }
 import ./sketches { catalog_of }
 
 // Returns the capture and the counter of each frame on which a crossing lands.

@@ -69,6 +69,24 @@ pub fn around(spans: [Span], frame: FrameId) -> Span {
   spans[spans.partition_point(span => span.end <= frame)]
 }
 
+// Pairs each span of one division with those of another that it shares an anchor with. An *anchor*
+// is a pair of frames that are the same.
+pub fn anchored_pairs(
+  anchors: [(FrameId, FrameId)],
+  first: [Span],
+  second: [Span],
+) -> Set<(Span, Span)> {
+  var pairs = Set<(Span, Span)>()
+  for (a, b) in anchors {
+    for (own, other) in [(a, b), (b, a)] {
+      ours = around(first, own)
+      if not (ours.start <= other < ours.end) { pairs.add((ours, around(second, other))) }
+    }
+  }
+
+  pairs
+}
+
 // Returns a frame and those around it in its capture that have its counter.
 pub fn stall_at(catalog: Catalog, frame: FrameId) -> Span {
   entries = catalog.entries

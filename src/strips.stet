@@ -19,7 +19,7 @@ pub fn find(evidence: Evidence) -> List<Span> {
 
   var overlaps = Map<Span, List<Overlap>>()
   uncut = spans.cut(through_stalls(evidence, is_start), evidence.crossings)
-  for (ours, theirs) in evidence.anchored_pairs(uncut, uncut) {
+  for (ours, theirs) in spans.anchored_pairs(evidence.anchors, uncut, uncut) {
     matched = matched_part(
       evidence.catalog,
       compare.telling_overlap(evidence.ranking, ours, theirs),
@@ -45,7 +45,7 @@ fn through_stalls(evidence: Evidence, is_break: [Bool]) -> List<Span> {
 
   // A repeat that differs is just garbled, if another capture plays straight through and matches
   // on both sides of it.
-  for (ours, theirs) in evidence.anchored_pairs(unbroken, sure) {
+  for (ours, theirs) in spans.anchored_pairs(evidence.anchors, unbroken, sure) {
     matched =
       matched_part(evidence.catalog, compare.overlap(evidence.ranking, ours, theirs)) else continue
     for frame in matched.start + 1..matched.end { is_start[frame] = false }

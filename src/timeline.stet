@@ -1,4 +1,19 @@
 // Lines up all the captures, and says which frames are copies of each position on the tape.
+//
+// These are its stages, in order. Each module explains its own terms.
+//  1. draft.stet ranks the blocks, and pairs the frames that seem to be the same.
+//  2. wholes.stet finds the captures that seem to play the whole tape.
+//  3. crossings.stet finds where a file goes into another run without a fall of its counter.
+//  4. replays.stet and titles.stet find the blocks that two recordings share.
+//  5. evidence.stet settles the landmarks, the anchors and the whole captures. The draft ends here.
+//  6. stalls.stet picks the repeats that a long stall can spare. If there are any, stages 1 to 5
+//     are done again without them, and they're put back after stage 11.
+//  7. strips.stet cuts the captures into strips, and pieces.stet joins those that overlap.
+//  8. repeats.stet makes one segment of the pieces on both sides of a garbled repeat.
+//  9. guide.stet drops the steps between segments that go against the best whole capture.
+// 10. rewinds.stet gives each other step its cause, and order.stet puts the segments in runs.
+// 11. pieces.stet joins the blue screens within each run.
+// 12. versions.stet keeps the best version of each frame, and sets the others aside.
 import ./catalog { Catalog, FrameId }
 import ./clusters { Cluster }
 import ./evidence { Evidence }

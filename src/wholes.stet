@@ -1,7 +1,8 @@
 // Finds the *whole* captures, which play all of the tape straight through. A file of recaptures may
 // go anywhere and look as if it played on, so these are believed over it.
 import time { Date }
-import ./evidence { Evidence }
+import ./draft { Draft }
+import ./forks
 import ./format { frames_per_second }
 import ./spans { Span, longest_dropout }
 
@@ -30,16 +31,16 @@ fn Coverage.rank(self) -> (Int, Int, Int) { (@late_starts, -@pictures, @earlier_
 
 // Recaptures can add up to the whole tape in another order. So of those that look whole, this
 // returns the most that agree, the best first.
-pub fn find(evidence: Evidence) -> List<Size> {
-  entries = evidence.catalog.entries
-  climbs = spans.climbs(evidence.catalog)
-  links = evidence.anchored_pairs(climbs, climbs)
+pub fn find(draft: Draft) -> List<Size> {
+  entries = draft.catalog.entries
+  climbs = spans.climbs(draft.catalog)
+  links = spans.anchored_pairs(draft.anchors, climbs, climbs)
     .keys()
     .group_by(((ours, theirs)) => (entries[ours.start].capture, entries[theirs.start].capture))
 
-  var coverages = measure(evidence)
+  var coverages = measure(draft)
   for (ours, theirs), pairs in links {
-    if ours == theirs and pairs.any(((a, b)) => evidence.fork(a, b) is none) {
+    if ours == theirs and pairs.any(((a, b)) => forks.between(draft, a, b) is none) {
       coverages[ours].is_straight = false
     }
   }
@@ -49,23 +50,23 @@ pub fn find(evidence: Evidence) -> List<Size> {
     .filter(capture => coverages[capture].is_whole(most_pictures))
     .sorted_by(capture => coverages[capture].rank())
   camps = candidates.map(ours => candidates.filter(theirs => {
-    ours == theirs or (links.get((ours, theirs)) is some(pairs) and have_one_order(evidence, pairs))
+    ours == theirs or (links.get((ours, theirs)) is some(pairs) and have_one_order(draft, pairs))
   }))
 
   camps.max_by(camp => camp.size) else []
 }
 
-fn measure(evidence: Evidence) -> Map<Size, Coverage> {
-  entries = evidence.catalog.entries
+fn measure(draft: Draft) -> Map<Size, Coverage> {
+  entries = draft.catalog.entries
   var is_shown_again = List.filled(entries.size, false), coverages = Map<Size, Coverage>()
-  for (a, b) in evidence.anchors {
+  for (a, b) in draft.anchors {
     if entries[a].capture == entries[b].capture { is_shown_again[b] = true }
   }
 
   for frame, entry in entries {
     edit coverage = coverages.get_or_insert(entry.capture, Coverage {})
-    coverage.pictures += Int(evidence.ranking.has_landmark(frame) and not is_shown_again[frame])
-    coverage.lost += Int(evidence.catalog.is_unreadable(frame))
+    coverage.pictures += Int(draft.ranking.has_landmark(frame) and not is_shown_again[frame])
+    coverage.lost += Int(draft.catalog.is_unreadable(frame))
 
     if entry.date is some(date) {
       coverage.earlier_dates += Int(coverage.last_date is some(last) and date < last)
@@ -88,8 +89,8 @@ fn measure(evidence: Evidence) -> Map<Size, Coverage> {
 }
 
 // Whether the runs of two captures match one to one, and in order.
-fn have_one_order(evidence: Evidence, pairs: [(Span, Span)]) -> Bool {
-  is_rising(pairs) or is_rising(pairs.filter(((a, b)) => evidence.fork(a, b) is none))
+fn have_one_order(draft: Draft, pairs: [(Span, Span)]) -> Bool {
+  is_rising(pairs) or is_rising(pairs.filter(((a, b)) => forks.between(draft, a, b) is none))
 }
 
 fn is_rising(pairs: [(Span, Span)]) -> Bool {
@@ -99,9 +100,9 @@ fn is_rising(pairs: [(Span, Span)]) -> Bool {
   }
 }
 
-// Returns the whole captures, and then the others by how much of the tape they show.
-pub fn best_first(evidence: Evidence) -> List<Size> {
-  coverages = measure(evidence)
-  others = coverages.keys().filter(capture => not evidence.whole_captures.has(capture))
-  evidence.whole_captures + others.sorted_by(capture => -coverages[capture].pictures)
+// Returns the captures that look whole, and then the others by how much of the tape they show.
+pub fn best_first(draft: Draft, look_whole: [Size]) -> List<Size> {
+  coverages = measure(draft)
+  others = coverages.keys().filter(capture => not look_whole.has(capture))
+  look_whole + others.sorted_by(capture => -coverages[capture].pictures)
 }

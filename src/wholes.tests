@@ -1,3 +1,4 @@
+import ./evidence { Evidence }
 import ./sketches { catalog_of }
 
 fn wholes_among(sketches: [Str]) -> List<Size> {
