@@ -6,8 +6,9 @@ import ./catalog { Catalog, FrameId }
 import ./folder
 import ./format { Frame }
 import ./recapture { Outcome, Stretch }
+import ./reels { Position, Reel, Standing }
 import ./sessions { Session, Stamp }
-import ./timeline { Position, Reel }
+import ./timeline
 import ./vote
 import ./warnings { Warning }
 
@@ -21,7 +22,7 @@ pub data CaptureSummary {
 }
 
 pub data SessionFile { name: Text, session: Session }
-pub data ReelSummary { files: List<SessionFile>, stretches: List<Stretch>, is_linked: Bool }
+pub data ReelSummary { files: List<SessionFile>, stretches: List<Stretch>, standing: Standing }
 
 // A stretch is listed under the session that it begins in.
 pub fn ReelSummary.session_of(self, stretch: Stretch) -> Str {
@@ -36,6 +37,13 @@ pub data Summary {
 
 // What combining would report, and the frames behind it. The summary has the same reels.
 pub data Survey { summary: Summary, reels: List<Reel>, catalog: Catalog }
+
+pub fn Survey.main_reel(self) -> read Reel { @reels[@main_index()] }
+pub fn Survey.main_summary(self) -> read ReelSummary { @summary.reels[@main_index()] }
+
+fn Survey.main_index(self) -> Size {
+  @reels.find_where(reel => reel.standing.is_main()) else panic("a survey has a frame")
+}
 
 type Sources { captures: List<Capture>, catalog: Catalog, scanned: List<CaptureSummary> = [] }
 
@@ -95,7 +103,7 @@ fn Sources.session_files(self, reels: [Reel]) -> List<List<SessionFile>> {
   var named = List<List<SessionFile>>(), number = 0
   for index, reel in reels {
     // These are mostly scraps of a frame or two, which would clutter the sessions.
-    place: Text = if reel.is_set_aside { "unmatched/" } else { "" }
+    place: Text = if reel.standing.is_set_aside { "unmatched/" } else { "" }
     var files = List<SessionFile>()
     for session in divisions[index] {
       number += 1
@@ -112,7 +120,7 @@ fn Sources.session_files(self, reels: [Reel]) -> List<List<SessionFile>> {
 fn Sources.finish(self, reels: [Reel], take summaries: List<ReelSummary>) -> Summary {
   var found = List<Warning>()
   for index, reel in reels {
-    if reel.chain == 0 or reel.is_set_aside { continue }
+    if not reel.standing.is_unplaced() { continue }
     for file in summaries[index].files { found.push(Warning { name: file.name, cause: :unplaced }) }
   }
 
@@ -176,12 +184,12 @@ fn Sources.write_reel(
 }
 
 fn summarize(reel: Reel, take files: List<SessionFile>, outcomes: [Outcome]) -> ReelSummary {
-  ReelSummary { files, stretches: recapture.find(outcomes), is_linked: reel.chain == 0 }
+  ReelSummary { files, stretches: recapture.find(outcomes), standing: reel.standing }
 }
 
 spec fn describes(outcome: Outcome, reel: Reel, position: Position, frame: Frame) -> Bool {
   outcome.run == position.run
-    and outcome.is_unmatched == reel.is_set_aside
+    and outcome.is_unmatched == reel.standing.is_set_aside
     and outcome.counter == frame.counter
     and outcome.flagged == frame.blocks.count(block => block.mark == :flagged)
     and outcome.doubtful == frame.blocks.count(block => block.mark == :doubtful)
@@ -193,7 +201,7 @@ fn outcome_of(reel: Reel, position: Position, frame: Frame) -> Outcome {
     counter: frame.counter,
     flagged: frame.count(:flagged),
     doubtful: frame.count(:doubtful),
-    is_unmatched: reel.is_set_aside,
+    is_unmatched: reel.standing.is_set_aside,
   }
 }
 

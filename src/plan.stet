@@ -72,8 +72,8 @@ pub fn make(survey: Survey, settings: Settings) -> Plan {
   }
 
   // The other reels are in `unmatched`, or have no known runs.
-  lined_up = survey.summary.reels[0]
-  runs = Runs.of(survey.reels[0].positions)
+  lined_up = survey.main_summary()
+  runs = Runs.of(survey.main_reel().positions)
   avoided = settings.avoid.map(spot => spot.locate(runs))
   wanted = worth_trying(survey, settings.tries)
   var stretches = List<Stretch>(), needs = List<Need>()
@@ -96,7 +96,7 @@ pub fn make(survey: Survey, settings: Settings) -> Plan {
     time: passes.time(planned, settings.cue),
     time_for_all: passes.time_for_all(needs, settings.cue),
     given_up: lined_up.stretches.size - wanted.size,
-    not_lined_up: survey.summary.reels[1..].sum(reel => reel.stretches.size),
+    not_lined_up: survey.summary.reels.sum(reel => reel.stretches.size) - lined_up.stretches.size,
     avoided: if avoided.is_empty() { none } else { wanted.size - stretches.size },
   }
 }
@@ -133,7 +133,7 @@ type Sighting { place: (Int, Int), capture: Size }
 
 // A capture has tried a stretch if it has a frame in it or next to it, even one that was set aside.
 fn worth_trying(survey: Survey, tries: Tries?) -> List<Stretch> {
-  stretches = survey.summary.reels[0].stretches
+  stretches = survey.main_summary().stretches
   limit = tries else return stretches
   all = sightings(survey)
   stretches.filter(stretch => {
@@ -147,7 +147,7 @@ fn worth_trying(survey: Survey, tries: Tries?) -> List<Stretch> {
 fn sightings(survey: Survey) -> List<Sighting> {
   var found = List<Sighting>()
   for reel in survey.reels {
-    if reel.chain > 0 { continue }
+    if not reel.standing.is_linked() { continue }
     for position in reel.positions {
       for frame in position.copies {
         capture = survey.catalog.entries[frame].capture

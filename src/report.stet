@@ -37,10 +37,10 @@ fn captures_part(captures: [CaptureSummary]) -> Text {
 
 fn sessions_part(reels: [ReelSummary]) -> Text {
   var rows: List<List<Text>> = [["Session", "Length"]]
-  for index, reel in reels {
+  for reel in reels {
     for file in reel.files {
       var row: List<Text> = [file.name, timecode(file.session.end - file.session.start)]
-      if index > 0 { row.push("couldn't be lined up with the rest") }
+      if not reel.standing.is_main() { row.push("couldn't be lined up with the rest") }
       rows.push(row)
     }
   }
@@ -52,7 +52,7 @@ fn recapture_part(reels: [ReelSummary]) -> Text {
   var rows: List<List<Text>> = [["Session", "Run", "From", "To", "Why"]]
   for reel in reels {
     for stretch in reel.stretches {
-      run: Text = if reel.is_linked { "{stretch.run}" } else { "?" }
+      run: Text = if reel.standing.is_linked() { "{stretch.run}" } else { "?" }
       rows.push([
         reel.session_of(stretch),
         run,

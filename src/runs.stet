@@ -1,6 +1,6 @@
 // Lays the runs end to end, so that each second of the tape has one number, counted from 0.
 import ./format { Counter, frames_per_second }
-import ./timeline { Position }
+import ./reels { Position }
 
 // What the deck shows: a run, and a whole second of its counter.
 pub data Reading { run: Int, second: Int }

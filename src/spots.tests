@@ -1,4 +1,4 @@
-import ./timeline { Position }
+import ./reels { Position }
 
 fn spot_of(text: Str) -> Spot { Spot.read(text) else panic("it's mistyped") }
 

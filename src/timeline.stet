@@ -17,30 +17,15 @@
 import ./catalog { Catalog, FrameId }
 import ./clusters { Cluster }
 import ./evidence { Evidence }
-import ./format { Counter }
 import ./guide
 import ./order
 import ./pieces { Pieces }
+import ./reels { Position, Reel, Standing }
 import ./repeats
 import ./stalls
 import ./versions
 
-pub data Position {
-  run: Int,  // The first is 1.
-  counter: Counter,
-  copies: List<FrameId>,  // In the catalog's order.
-}
-
-// Places sort in the order of the tape.
-pub fn Position.place(self) -> (Int, Counter) { (@run, @counter) }
-
-// Positions in the order of the tape. Reels of one `chain` were lined up together. Chain 0 is the
-// longest capture's. Nothing says where another is, and its runs are counted from its own start.
-//
-// One that's set aside has only versions that lost to those in its chain's main reel.
-pub data Reel { positions: List<Position>, chain: Size, is_set_aside: Bool = false }
-
-// Returns the main reel of each chain, in order, and then those that are set aside.
+// Returns the reel that each chain keeps, in order, and then those that are set aside.
 pub fn line_up(catalog: Catalog) -> List<Reel> {
   claim uses_each_frame_once(catalog, result)
   claim every reel in result { has_each_place_once(reel.positions) }
@@ -84,10 +69,8 @@ fn arrange(evidence: Evidence) -> List<Reel> {
   for index, chain in order.chains(evidence.catalog, segment_of, believed) {
     for at, run in chain.runs {
       for id in pieces.join_lookalikes(run.flat_map(segment => by_segment[segment])) {
-        reels.push(Reel {
-          positions: positions_in(pieces.clusters.by_id[id], at + 1),
-          chain: index,
-        })
+        positions = positions_in(pieces.clusters.by_id[id], at + 1)
+        reels.push(Reel { positions, standing: Standing { chain: index } })
       }
     }
   }

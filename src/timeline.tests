@@ -17,7 +17,7 @@ fn lined_up(sketches: [Str]) -> Text {
             .map(position => {
               letters =
                 position.copies.map(frame => "{Char(u8(65 + catalog.entries[frame].capture))}")
-              "{position.counter}{letters.join("")}{if reel.is_set_aside { "?" } else { "" }}"
+              "{position.counter}{letters.join("")}{if reel.standing.is_set_aside { "?" } else { "" }}"
             })
             .join(" ")
         })
@@ -210,7 +210,9 @@ test "the check rejects a frame that's lost, repeated or under another counter" 
     (1, [0, 1][..], false),
   )
   position = Position { run: 1, counter, copies: copies.map(frame => FrameId(frame)) }
-  expect uses_each_frame_once(catalog, [Reel { positions: [position], chain: 0 }]) == is_right
+  expect uses_each_frame_once(catalog, [
+    Reel { positions: [position], standing: Standing { chain: 0 } },
+  ]) == is_right
 }
 
 test "the check rejects a place that's doubled or out of order" {
@@ -531,8 +533,8 @@ test "whatever decks do, the sessions get the best version of each frame, and no
     var by_place = Map<(Int, Int, Int), List<(List<FrameId>, Bool)>>()
     for reel in line_up(catalog) {
       for at in reel.positions {
-        place = (reel.chain, at.run, at.counter)
-        by_place.get_or_insert(place, []).push((at.copies.sorted(), reel.is_set_aside))
+        place = (reel.standing.chain, at.run, at.counter)
+        by_place.get_or_insert(place, []).push((at.copies.sorted(), reel.standing.is_set_aside))
       }
     }
 
@@ -630,7 +632,7 @@ test "where the first deck plays through, the others' frames may be mostly wrong
 fn expect_true_runs(captures: [List<Showing>]) {
   (catalog, truth) = drawing.catalog_and_truth(captures)
   is_right = line_up(catalog).all(reel => {
-    reel.chain == 0
+    reel.standing.chain == 0
       and reel.positions.all(at => at.copies.all(id => truth[id].original.run == at.run))
   })
 
@@ -869,6 +871,6 @@ test "recordings that open alike stay apart, though no capture has both" (seed: 
   (catalog, truth) = drawing.catalog_and_truth(captures)
   for reel in line_up(catalog) {
     shown = reel.positions.flat_map(at => at.copies.map(frame => truth[frame].original.run))
-    expect shown.min() == shown.max() and not reel.is_set_aside
+    expect shown.min() == shown.max() and not reel.standing.is_set_aside
   }
 }

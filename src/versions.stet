@@ -1,33 +1,34 @@
 // Frames of one run and counter that can't be matched are *versions*. The sessions get the best
 // one, whole, and the others are set aside.
 import ./catalog { Catalog, FrameId, unreadable }
-import ./timeline { Position, Reel }
+import ./reels { Position, Reel, Standing }
 
 // Takes a reel for each piece, in order of their chains. Returns one for each chain, and then one
 // for each unbroken stretch that a piece lost.
 pub fn keep_best(catalog: Catalog, overlapping: [Reel]) -> List<Reel> {
   var reels = List<Reel>(), is_kept = List.filled(catalog.entries.size, false)
-  for chain, own in overlapping.chunks_by(reel => reel.chain) {
+  for chain, own in overlapping.chunks_by(reel => reel.standing.chain) {
     var all = own.flat_map(reel => reel.positions)
     all.sort_by(position => (position.place(), position.copies[0]))
     positions =
       all.chunks_by(position => position.place()).map(rivals => rivals[best(catalog, rivals)])
     for position in positions { is_kept[position.copies[0]] = true }
-    reels.push(Reel { positions, chain })
+    reels.push(Reel { positions, standing: Standing { chain } })
   }
 
   var set_aside = List<Reel>()
   for reel in overlapping {
     for stretch in reel.positions.chunks_by(position => is_kept[position.copies[0]]) {
       if is_kept[stretch[0].copies[0]] { continue }
-      set_aside.push(Reel { positions: copy stretch, chain: reel.chain, is_set_aside: true })
+      standing = Standing { ..reel.standing, is_set_aside: true }
+      set_aside.push(Reel { positions: copy stretch, standing })
     }
   }
 
   // Of those that begin at one place, the longer comes first, and then the one with more copies.
   set_aside.sort_by(reel => {
     (first, copies) = (reel.positions[0], reel.positions.sum(position => position.copies.size))
-    (reel.chain, first.place(), -reel.positions.size, -copies, first.copies[0])
+    (reel.standing.chain, first.place(), -reel.positions.size, -copies, first.copies[0])
   })
 
   reels.append(set_aside)

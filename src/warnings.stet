@@ -1,7 +1,7 @@
 // Finds the signs of missing footage that no reading of the counter can point to.
 import ./capture { Unreadable }
 import ./catalog { Catalog, FrameId }
-import ./timeline { Reel }
+import ./reels { Reel }
 
 // `name` is that of a session's file, or a capture's.
 pub data Warning { name: Text, cause: Cause }
@@ -43,7 +43,7 @@ type Footage { before: Int, after: Int }
 fn footage_around(reels: [Reel], frame: FrameId) -> Footage {
   for reel in reels {
     own = reel.positions.first_where(position => position.copies.has(frame)) else continue
-    kept = reels[reel.chain].positions
+    kept = reel.kept_among(reels).positions
     before = kept.partition_point(position => position.place() < own.place())
     return Footage { before, after: kept.size - before - 1 }
   }
