@@ -51,31 +51,36 @@ pub fn write_sessions(edit writer: TreeWriter, paths: [Path]) -> Summary {
   require paths.size > 0
   claim never uses format.encode_frame except [Sources.write_session]
 
-  sources = Sources.open(paths)
-  reels = timeline.line_up(sources.catalog)
-  var written = List<ReelSummary>()
-  for index, files in sources.session_files(reels) {
-    written.push(sources.write_reel(edit writer, reels[index], files))
-  }
-
-  sources.finish(reels, written)
+  combined =
+    combine_with(paths, (sources, reel, files) => sources.write_reel(edit writer, reel, files))
+  combined.summary
 }
 
 // Does all that `write_sessions` does, except to write them.
 pub fn survey(paths: [Path]) -> Survey {
   require paths.size > 0
 
+  combine_with(paths, (sources, reel, _) => {
+    reel.positions.map(position => outcome_of(reel, position, sources.best_frame(position)))
+  })
+}
+
+// `vote_on` is given each reel with its sessions, and says how each position came out. This is
+// inline so that the prover sees, inside `vote_on`, that each of those sessions has one date.
+inline fn combine_with<E>(
+  paths: [Path],
+  vote_on: fn(Sources, Reel, [SessionFile]) -> List<Outcome> fails E,
+) -> Survey {
   sources = Sources.open(paths)
   reels = timeline.line_up(sources.catalog)
-  var surveyed = List<ReelSummary>()
+  var summaries = List<ReelSummary>()
   for index, files in sources.session_files(reels) {
     reel = reels[index]
-    outcomes =
-      reel.positions.map(position => outcome_of(reel, position, sources.best_frame(position)))
-    surveyed.push(summarize(reel, files, outcomes))
+    stretches = recapture.find(vote_on(sources, reel, files))
+    summaries.push(ReelSummary { files, stretches, standing: reel.standing })
   }
 
-  summary = sources.finish(reels, surveyed)
+  summary = sources.finish(reels, summaries)
   Survey { summary, reels, catalog: sources.catalog }
 }
 
@@ -174,17 +179,13 @@ fn Sources.write_reel(
   self,
   edit writer: TreeWriter,
   reel: Reel,
-  take files: List<SessionFile>,
-) -> ReelSummary {
+  files: [SessionFile],
+) -> List<Outcome> {
   proved require every file in files { @has_one_date(reel, file.session) }
 
   var outcomes = List<Outcome>()
   for file in files { outcomes.append(@write_session(edit writer, reel, file)) }
-  summarize(reel, files, outcomes)
-}
-
-fn summarize(reel: Reel, take files: List<SessionFile>, outcomes: [Outcome]) -> ReelSummary {
-  ReelSummary { files, stretches: recapture.find(outcomes), standing: reel.standing }
+  outcomes
 }
 
 spec fn describes(outcome: Outcome, reel: Reel, position: Position, frame: Frame) -> Bool {
