@@ -3,9 +3,8 @@ import server/scenarios {
   CommandResult, read_file, read_file_bytes, run_command, write_file, main_host,
   check_all_or_nothing, check_concurrent,
 }
-import time { Date }
-import ./format { Block }
-import ./sketches { file_of, frames_of }
+import ./notations { Notation, wide_file }
+import ./sketches { file_of }
 
 fn with_tool(scene: fn()) { scenarios.run(main, autostart: false, scene) }
 
@@ -36,11 +35,60 @@ test "a number that's out of range is refused" with scenarios {
   })
 }
 
-// Writes the captures as the files 1, 2 and so on, and combines them in the folder "out".
-fn combine_sketches(sketches: [Str]) -> CommandResult {
-  for at, sketch in sketches { write_file("{at + 1}", file_of(sketch)) }
-  names = List.filled_by(sketches.size, at => "{at + 1}")
-  run_command("combine {names.join(" ")} --out out")
+// Writes the captures as c1.tape, c2.tape and so on, and returns those names.
+fn write_captures(notation: Notation, captures: [Str]) -> Text {
+  names = List.filled_by(captures.size, at => "c{at + 1}.tape")
+  for at, capture in captures { write_file(names[at], notation.file(capture)) }
+  names.join(" ")
+}
+
+// Combines the captures in the folder "out".
+fn run_combine(notation: Notation, captures: [Str]) -> CommandResult {
+  run_command("combine {write_captures(notation, captures)} --out out")
+}
+
+fn run_plan(notation: Notation, captures: [Str], options: Str) -> CommandResult {
+  run_command("plan {write_captures(notation, captures)} {options}")
+}
+
+const all_clear = "Nothing needs to be captured again."
+
+// Expects just these files, with these frames. The report has to name them, and then end with these
+// lines, leaving out the headings of the list to capture again.
+fn expect_combined(
+  notation: Notation,
+  captures: [Str],
+  files: [(Str, Str)],
+  ending: [Str] = [all_clear],
+) {
+  result = run_combine(notation, captures)
+  expect result.exit_code == 0 and read_file("out/report.txt") == result.stdout
+  expect written_names() == (files.map(((name, _)) => "{name}") + ["report.txt"]).sorted()
+
+  rows = result.stdout.lines().map(line => line.words().list().join(" "))
+  first_file = captures.size + 3
+  for at, (name, frames) in files {
+    expect rows[first_file + at].starts_with("{name} ")
+    expect read_file_bytes("out/{name}") == notation.file(frames)
+  }
+
+  has_list = ending[0] != all_clear and not ending[0].starts_with("Footage")
+  headings = if has_list { list_headings } else { "" }
+  expect rows[first_file + files.size..].join("\n") == "\n{headings}{ending.join("\n")}"
+}
+
+const list_headings = """
+  Worth capturing again (a new run begins each time the counter restarts):
+  Session Run From To Why
+
+  """
+
+// Lists the folder "out", with what's in `unmatched` in place of that folder, unless it's empty.
+fn written_names() -> List<Text> {
+  names_in("out").flat_map(name => {
+    inside: List<Text> = if name == "unmatched" { names_in("out/unmatched") } else { [] }
+    if inside.is_empty() { [name] } else { inside.map(file => "unmatched/{file}") }
+  })
 }
 
 fn names_in(path: Path) -> List<Text> {
@@ -51,7 +99,7 @@ fn session_names() -> List<Text> { names_in("out").filter(name => name.ends_with
 
 test "combine takes the best blocks, and writes a file for each session" with scenarios {
   with_tool(() => {
-    result = combine_sketches([
+    result = run_combine(:sketch, [
       "0:abc@25 1:d-f 2:ghX 0:mno 1:pq-",
       "0:abc 1:-ef 2:ghi 3:jkl 0:mno 1:pq-@26",
       "2:ghi 3:jkY 0:m-o 1:-q- 2:stu",
@@ -66,7 +114,7 @@ test "combine takes the best blocks, and writes a file for each session" with sc
 
 test "captures that share only their counters aren't mixed" with scenarios {
   with_tool(() => {
-    expect combine_sketches(["0:a-@25 1:cd", "0:wx 1:-z"]).exit_code == 0
+    expect run_combine(:sketch, ["0:a-@25 1:cd", "0:wx 1:-z"]).exit_code == 0
     expect read_file_bytes("out/01-1994-12-25.tape") == file_of("0:a-@25 1:cd")
     expect read_file_bytes("out/02-undated.tape") == file_of("0:wx 1:-z")
   })
@@ -75,7 +123,7 @@ test "captures that share only their counters aren't mixed" with scenarios {
 test "a capture that repeats a frame doesn't get two votes" with scenarios {
   with_tool(() => {
     first = "0:abc@25 1:deX@26 1:-eX@26 2:ghi"
-    expect combine_sketches([first, "0:abc 1:def@25 2:ghi"]).exit_code == 0
+    expect run_combine(:sketch, [first, "0:abc 1:def@25 2:ghi"]).exit_code == 0
     expect session_names() == ["01-1994-12-25.tape"]
     expect read_file_bytes("out/01-1994-12-25.tape") == file_of("0:abc@25 1:deX? 2:ghi")
   })
@@ -83,20 +131,9 @@ test "a capture that repeats a frame doesn't get two votes" with scenarios {
 
 test "a long pause gives one frame" with scenarios {
   with_tool(() => {
-    expect combine_sketches(["0:a@25 " + "1:b ".repeat(5000) + "2:c"]).exit_code == 0
+    expect run_combine(:sketch, ["0:a@25 " + "1:b ".repeat(5000) + "2:c"]).exit_code == 0
     expect read_file_bytes("out/01-1994-12-25.tape") == file_of("0:a@25 1:b 2:c")
   })
-}
-
-// Expects these sessions, with their frames, and these rows in the list to capture again.
-fn expect_combined(sketches: [Str], sessions: [(Str, Str)], listed: [Str] = []) {
-  report = combine_sketches(sketches).stdout
-  expect names_in("out") == sessions.map(((name, _)) => "{name}") + ["report.txt"]
-  for (name, sketch) in sessions { expect read_file_bytes("out/{name}") == file_of(sketch) }
-
-  rows = report.lines().map(line => line.words().list().join(" "))
-  heading = rows.find("Session Run From To Why") else (rows.size - 1)
-  expect rows[heading + 1..].join("\n") == listed.join("\n")
 }
 
 const first_day = "01-1994-12-25.tape"
@@ -105,14 +142,15 @@ const second_day = "02-1994-12-26.tape"
 test "a capture that ends with a flagged repeat leaves nothing to capture again" with scenarios {
   with_tool(() => {
     whole = "2622:abcd@25 2623:efgh@25 2624:ijkl@25 2625:mnop@25"
-    expect_combined(["{whole} 2625:----", whole, whole], [(first_day, whole)])
-    expect read_file("out/report.txt")?.lines().get(1)?.words().list() == ["1", "5", "4", "0"]
+    expect_combined(:sketch, ["{whole} 2625:----", whole, whole], [(first_day, whole)])
+    expect read_file("out/report.txt")?.lines().get(1)?.words().list() == ["c1.tape", "5", "4", "0"]
   })
 }
 
 test "the showings of a stall fill each other's flagged blocks" with scenarios {
   with_tool(() => {
     expect_combined(
+      :sketch,
       ["2583:abcd@25 2584:e-g- 2584:-f-- 2585:ijkl 0:mnop 1:qrst@26"],
       [(first_day, "2583:abcd@25 2584:efg- 2585:ijkl"), (second_day, "0:mnop 1:qrst@26")],
       ["{first_day} 1 0:01:26:04 0:01:26:04 1 flagged block"],
@@ -123,6 +161,7 @@ test "the showings of a stall fill each other's flagged blocks" with scenarios {
 test "a repeat with one wrong block makes that block doubtful" with scenarios {
   with_tool(() => {
     expect_combined(
+      :sketch,
       ["2583:abcd@25 2584:efgh 2584:efXh 2585:ijkl 0:mnop 1:-r-t@26"],
       [(first_day, "2583:abcd@25 2584:efg?h 2585:ijkl"), (second_day, "0:mnop 1:-r-t@26")],
       [
@@ -137,7 +176,7 @@ test "a repeat that's mostly wrong is outvoted, and adds no run" with scenarios 
   with_tool(() => {
     whole = "2583:abcd@25 2584:efgh 2585:ijkl"
     stalled = "2583:abcd@25 2584:efgh 2584:XY-h 2585:ijkl"
-    expect_combined([stalled, whole, whole], [(first_day, whole)])
+    expect_combined(:sketch, [stalled, whole, whole], [(first_day, whole)])
   })
 }
 
@@ -146,6 +185,7 @@ test "a stall just before a restart adds no run" with scenarios {
     (first, second) = ("2586:abcd 2587:efgh@25", "0:mnop 1:qrst@26")
     whole = "{first} {second}"
     expect_combined(
+      :sketch,
       ["2586:abcd 2587:e-g-@25 2587:-f-h {second}", whole, whole],
       [(first_day, first), (second_day, second)],
     )
@@ -158,6 +198,7 @@ const after_restart = "0:ABCD 1:EFGH@26 2:IJKL@26"
 test "a stretch that's played again is written once, with its best blocks" with scenarios {
   with_tool(() => {
     expect_combined(
+      :sketch,
       [
         "2580:abcd 2581:efgh@25 2582:ijkl@25 2583:-no- 2584:qrst@25 "
           + "2582:ijkl@25 2583:mnop 2584:qrst@25 2585:uvwx {after_restart}",
@@ -170,6 +211,7 @@ test "a stretch that's played again is written once, with its best blocks" with 
 test "recaptures that overlap can be kept in one file" with scenarios {
   with_tool(() => {
     expect_combined(
+      :sketch,
       [
         "2580:abcd 2581:efgh@25 2582:-jk-@25 2583:mnop 2584:qrst@25 2585:-vw- 0:ABCD 1:-FG-@26",
         "2580:abcd 2581:efgh@25 2582:-jk-@25 2584:qrst@25 2585:-vw- 0:ABCD 1:-FG-@26",
@@ -184,6 +226,7 @@ test "recaptures that overlap can be kept in one file" with scenarios {
 test "a capture that plays a wrong block twice still has one vote" with scenarios {
   with_tool(() => {
     expect_combined(
+      :sketch,
       ["2582:abcd@25 2583:efXh 2584:ijkl 2583:efXh 2584:ijkl", "2582:abcd@25 2583:efgh 2584:ijkl"],
       [(first_day, "2582:abcd@25 2583:efX?h 2584:ijkl")],
       ["{first_day} 1 0:01:26:03 0:01:26:03 1 doubtful block"],
@@ -199,13 +242,13 @@ test "a real restart is still a restart" with scenarios {
       ("0:BBBB 1:BBBB 2:BBBB 3:ijkl@25", "0:BBBB 1:BBBB 2:BBBB 3:uvwx@26"),
     )
     whole = "{first} {second}"
-    expect_combined([whole, whole], [(first_day, first), (second_day, second)])
+    expect_combined(:sketch, [whole, whole], [(first_day, first), (second_day, second)])
   })
 }
 
 test "the report lists what's damaged, doubtful, missing and unmatched" with scenarios {
   with_tool(() => {
-    result = combine_sketches([
+    result = run_combine(:sketch, [
       "0:abc@25 1:de- 4:ghi 0:jkl@26 1:mnX 99:ABC 100:opq 101:rst",
       "0:abc 1:d-- 4:ghi 0:jkl 1:mnY 99:ABC 100:opq 101:uvw",
       "7:zz-",
@@ -213,9 +256,9 @@ test "the report lists what's damaged, doubtful, missing and unmatched" with sce
 
     expected = """
       Capture  Frames  Flagged blocks  Unreadable frames
-      1             8               1                  0
-      2             8               2                  0
-      3             1               1                  0
+      c1.tape       8               1                  0
+      c2.tape       8               2                  0
+      c3.tape       1               1                  0
 
       Session                    Length
       01-1994-12-25.tape         0:00:00:03
@@ -283,53 +326,12 @@ test "recaptures can be put in one file by joining their files" with scenarios {
   })
 }
 
-const wide_shape = Shape { block_count: 26, block_size: 2 }
-
-// In these sketches a letter is a whole picture of 26 blocks, and "7:a/0-2" has three flagged.
-// # is a frame that can't be read.
-fn wide_file(sketch: Str) -> List<u8> {
-  format.encode_header(wide_shape) + sketch.words().list().flat_map(word => wide_frame(word))
-}
-
-fn wide_frame(word: Str) -> List<u8> {
-  if word == "#" { return List.filled(wide_shape.frame_size(), u8('#')) }
-  (narrow, range) = word.cut('/')
-  ends = (range else "").split('-').filter_map(digits => digits.to_int())
-  frame = frames_of(narrow)[0]
-  blocks = List.filled_by(wide_shape.block_count, index => Block {
-    mark: if ends is [first, last] and first <= index <= last { :flagged } else { :good },
-    bytes: frame.blocks[0].bytes + [u8(index)],
-  })
-
-  format.encode_frame(wide_shape, format.Frame { ..frame, blocks })
-}
-
-// Combines c1.tape, c2.tape and so on. Expects the report to name just these files, and to have
-// these lines after them, leaving out the headings of the list to capture again.
-fn expect_wide(sketches: [Str], files: [(Str, Str)], ending: [Str]) {
-  names = List.filled_by(sketches.size, at => "c{at + 1}.tape")
-  for at, sketch in sketches { write_file(names[at], wide_file(sketch)) }
-  result = run_command("combine {names.join(" ")} --out out")
-  expect result.exit_code == 0 and read_file("out/report.txt") == result.stdout
-
-  rows = result.stdout.lines().map(line => line.words().list().join(" "))
-  first_file = sketches.size + 3
-  for at, (name, sketch) in files {
-    expect rows[first_file + at].starts_with("{name} ")
-    expect read_file_bytes("out/{name}") == wide_file(sketch)
-  }
-
-  rest = rows[first_file + files.size..].filter(
-    row => not row.starts_with("Worth capturing") and row != "Session Run From To Why"
-  )
-  expect rest.join("\n") == "\n" + ending.join("\n")
-}
-
 const opening = "2580:a 2581:b@25 2582:c@25"
 
 test "a frame that only the counter links is in the session once" with scenarios {
   with_tool(() => {
-    expect_wide(
+    expect_combined(
+      :wide,
       [
         "{opening} 2583:d/1-25 2586:g 2587:h@25",
         "2580:a 2581:b@25 2583:d@25/0-1 2584:e@25 2587:h@25",
@@ -348,7 +350,8 @@ test "a frame that only the counter links is in the session once" with scenarios
 
 test "the session gets the clearer version of a frame" with scenarios {
   with_tool(() => {
-    expect_wide(
+    expect_combined(
+      :wide,
       [
         "{opening} 2583:d/1-25 2585:f 2586:g 2587:h@25",
         "2580:a 2581:b@25 2583:d@25/0-1 2586:g 2587:h@25",
@@ -368,7 +371,8 @@ test "the session gets the clearer version of a frame" with scenarios {
 test "two captures that agree beat a garbled frame at the edge of their overlap" with scenarios {
   with_tool(() => {
     shorter = "{opening} 2583:d 2584:e@25/6-6"
-    expect_wide(
+    expect_combined(
+      :wide,
       ["{opening} 2583:d 2584:X@25 2585:f 2586:g 2587:h@25", shorter, shorter],
       [
         (first_day, "{shorter} 2585:f 2586:g 2587:h@25"),
@@ -386,7 +390,8 @@ const eight_frames = "{opening} 2583:d 2584:e@25 2585:f 2586:g 2587:h@25"
 
 test "a garbled repeat in the only capture adds no run" with scenarios {
   with_tool(() => {
-    expect_wide(
+    expect_combined(
+      :wide,
       ["{opening} 2583:d 2584:e@25 2584:X@25 2585:f 2586:g 2587:h@25"],
       [(first_day, eight_frames), ("unmatched/02-1994-12-25.tape", "2584:X@25")],
       ["unmatched/02-1994-12-25.tape 1 0:01:26:04 0:01:26:04 1 unmatched frame"],
@@ -398,7 +403,8 @@ test "a garbled repeat of a run's last frame adds no run" with scenarios {
   with_tool(() => {
     second = "0:p 1:q@26 2:r@26 3:s"
     whole = "{eight_frames} {second}"
-    expect_wide(
+    expect_combined(
+      :wide,
       [whole, whole, "{eight_frames} 2587:X@25 {second}"],
       [
         (first_day, eight_frames),
@@ -413,7 +419,8 @@ test "a garbled repeat of a run's last frame adds no run" with scenarios {
 test "the report warns of a session that wasn't placed, and of an unreadable start" with scenarios {
   with_tool(() => {
     (first, second) = ("{opening} 2583:d 2584:e@25/6-6", "2586:g 2587:h@25")
-    expect_wide(
+    expect_combined(
+      :wide,
       ["# # {first}", second],
       [(first_day, first), ("02-1994-12-25.tape", second)],
       [
@@ -429,7 +436,8 @@ test "the report warns of a session that wasn't placed, and of an unreadable sta
 test "the report warns of an unreadable tail that no capture covers" with scenarios {
   with_tool(() => {
     longer = "{opening} 2583:d 2584:e@25 2585:f 2586:g"
-    expect_wide(
+    expect_combined(
+      :wide,
       ["{opening} 2583:d 2584:e@25 # # #", longer],
       [(first_day, longer)],
       ["Footage may be missing: c1.tape ends with unreadable frames."],
@@ -439,17 +447,17 @@ test "the report warns of an unreadable tail that no capture covers" with scenar
 
 test "unreadable ends that another capture covers need no warning" with scenarios {
   with_tool(() => {
-    expect_wide(
+    expect_combined(
+      :wide,
       ["# # 2582:c@25 2583:d 2584:e@25 # # #", eight_frames],
       [(first_day, eight_frames)],
-      ["Nothing needs to be captured again."],
     )
   })
 }
 
 test "each session that wasn't placed gets a warning, but its other versions don't" with scenarios {
   with_tool(() => {
-    report = combine_sketches(["0:a 1:b 2:c 3:d 4:e", "7:p@25 7:X 0:q@26"]).stdout
+    report = run_combine(:sketch, ["0:a 1:b 2:c 3:d 4:e", "7:p@25 7:X 0:q@26"]).stdout
     expect report.lines().last_items(3) == [
       "",
       "Footage may be missing: 02-1994-12-25.tape couldn't be placed.",
@@ -533,51 +541,16 @@ test "a frame that's wrong between two matches is outvoted, wherever a third cap
     whole = "10:STUab@25 11:STUcd 12:STUef 13:STUgh 14:STUij"
     third = each("10:STUab@25 11:STUcd 12:S-Uef", "12:S-Uef 13:STUgh 14:STUij")
     garbled = "10:STUab@25 11:STUcd 12:ST-XY 13:STUgh 14:STUij"
-    expect_combined([whole, third, garbled], [(first_day, whole)])
+    expect_combined(:sketch, [whole, third, garbled], [(first_day, whole)])
   })
-}
-
-// A file of stretches of a clean tape. "2:30-59" is frames 30 to 59 of run 2, which is dated
-// February. Every run opens with the same `title_frames`.
-fn stretches_file(stretches: Str, title_frames: Int = 0) -> List<u8> {
-  shape = Shape { block_count: 4, block_size: 6 }
-  var file = format.encode_header(shape)
-  for stretch in stretches.words() {
-    numbers = stretch.replace(":", "-")
-    [run, first, last] = numbers.split('-').filter_map(digits => digits.to_int())
-      else panic("a stretch has three numbers")
-    for counter in first..=last {
-      picture = "{if counter < title_frames { 0 } else { run }}{counter.zero_pad(4)}"
-      blocks =
-        List.filled_by(4, index => Block { mark: :good, bytes: concat([picture, "{index}"]) })
-      date: Date? = if counter % 10 == 0 { Date { year: 1994, month: run, day: 1 } } else { none }
-      file.append(format.encode_frame(shape, format.Frame { counter, date, blocks }))
-    }
-  }
-
-  file
-}
-
-// Writes the captures as the files 1, 2 and so on, and returns those names.
-fn write_stretches(captures: [Str], title_frames: Int = 0) -> Text {
-  for at, stretches in captures {
-    write_file("{at + 1}", stretches_file(stretches, title_frames))
-  }
-
-  List.filled_by(captures.size, at => "{at + 1}").join(" ")
 }
 
 // Expects a session for each run of the tape, with just its frames, and the all-clear.
 fn expect_restored(captures: [Str], tape: Str, title_frames: Int = 0) {
-  report = run_command("combine {write_stretches(captures, title_frames)} --out out").stdout
   runs = tape.words().list()
   names = List.filled_by(runs.size, at => "0{at + 1}-1994-0{at + 1}-01.tape")
-  expect names_in("out") == names + ["report.txt"]
-  for at, run in runs {
-    expect read_file_bytes("out/{names[at]}") == stretches_file(run, title_frames)
-  }
-
-  expect report.ends_with("Nothing needs to be captured again.\n")
+  files = List.filled_by(runs.size, at => (names[at][..], runs[at]))
+  expect_combined(:titled(title_frames), captures, files)
 }
 
 test "a frame that's dropped where a file first began doesn't move the tape's start"
@@ -722,13 +695,6 @@ test "plan makes the most of a minute with a sample" with scenarios {
   })
 }
 
-// Writes the captures as c1.tape, c2.tape and so on, and plans for them.
-fn plan_wide(sketches: [Str], options: Str) -> CommandResult {
-  names = List.filled_by(sketches.size, at => "c{at + 1}.tape")
-  for at, sketch in sketches { write_file(names[at], wide_file(sketch)) }
-  run_command("plan {names.join(" ")} {options}")
-}
-
 // Each run lasts a second. The second, fourth and seventh have a frame's worth of damage.
 const seven_runs = """
   0:a 1:b@30 2:c@30 3:d  0:e 1:f@30 3:g  0:h 1:i@30 2:j@30 3:k  0:l 1:m/0-12 2:n/0-12 3:o
@@ -737,7 +703,7 @@ const seven_runs = """
 
 test "a plan's tie goes to the least time, as where a margin stops at the end" with scenarios {
   with_tool(() => {
-    expect plan_wide([seven_runs], "--minutes 1 --margin 1 --cue 57") == printed([
+    expect run_plan(:wide, [seven_runs], "--minutes 1 --margin 1 --cue 57") == printed([
       plan_heading,
       "01-1994-12-30.tape    6  0:00:00    7  0:00:00      26",
       "",
@@ -751,7 +717,7 @@ test "a plan's tie goes to the least time, as where a margin stops at the end" w
 
 test "a pass crosses restarts, and may fill the minutes exactly" with scenarios {
   with_tool(() => {
-    expect plan_wide([seven_runs], "--minutes 1 --margin 1 --cue 55") == printed([
+    expect run_plan(:wide, [seven_runs], "--minutes 1 --margin 1 --cue 55") == printed([
       plan_heading,
       "01-1994-12-30.tape    1  0:00:00    5  0:00:00      52",
       "",
@@ -771,7 +737,7 @@ test "a frame beside a stretch is a try, even in unmatched" with scenarios {
       "1:J@30 2:k@30 3:l",
     ]
 
-    expect plan_wide(sketches, "--minutes 5 --tries 2") == printed([
+    expect run_plan(:wide, sketches, "--minutes 5 --tries 2") == printed([
       plan_heading,
       "01-1994-12-30.tape    1  0:00:00    3  0:00:00       3",
       "",
@@ -795,15 +761,16 @@ test "a capture is one try if it comes within a counter of the stretch" with sce
       ("2:X 3:Y 4:Z", 1),
     )
     sketches = ["0:a 1:b 2:c 3:d/0-0 4:e 5:f 6:g", other]
-    expect plan_wide(sketches, "--minutes 1 --tries {tries}").stdout.contains(": 1 given up")
-    expect plan_wide(sketches, "--minutes 1 --tries {tries + 1}").stdout.contains(": 0 given up")
+    expect run_plan(:wide, sketches, "--minutes 1 --tries {tries}").stdout.contains(": 1 given up")
+    expect run_plan(:wide, sketches, "--minutes 1 --tries {tries + 1}").stdout
+      .contains(": 0 given up")
   })
 }
 
 test "a plan with no pass has no table, and still ends with the warnings" with scenarios {
   with_tool(() => {
     sketches = ["0:a 1:b/0-3 2:c@30 3:d # #", "2580:e 2581:f/0-4 2582:g@28"]
-    expect plan_wide(sketches, "--minutes 1 --cue 60") == printed([
+    expect run_plan(:wide, sketches, "--minutes 1 --cue 60") == printed([
       "Damage reached: 0 of 4",
       "Time: 0:00:00",
       "Time to reach it all: 0:01:01",
@@ -818,7 +785,7 @@ test "a plan with no pass has no table, and still ends with the warnings" with s
 test "a clean tape's plan has just the four lines, at any limit of the options" with scenarios {
   with_tool(() => {
     options = each("--minutes 1 --margin 1 --cue 0", "--minutes 600 --margin 60 --cue 600")
-    expect plan_wide([eight_frames], options) == printed([
+    expect run_plan(:wide, [eight_frames], options) == printed([
       "Damage reached: 0 of 0",
       "Time: 0:00:00",
       "Time to reach it all: 0:00:00",
@@ -847,7 +814,7 @@ test "plan refuses a wrong option, and names it" with scenarios {
       ("--minutes 1 --avoid", "--avoid"),
       ("--minutes 1 --out out", "--out"),
     )
-    result = plan_wide([eight_frames], options)
+    result = run_plan(:wide, [eight_frames], options)
     expect result.exit_code == 2 and result.stdout == "" and result.stderr.contains(name)
   })
 }
@@ -873,7 +840,7 @@ test "plan refuses the captures that combine does, and writes nothing" with scen
 
 test "a stretch that's longer than the minutes is passed over, however long" with scenarios {
   with_tool(() => {
-    expect plan_wide(["0:a@25 4294967295:b 0:c@25 1:d/0-0"], "--minutes 600") == printed([
+    expect run_plan(:wide, ["0:a@25 4294967295:b 0:c@25 1:d/0-0"], "--minutes 600") == printed([
       "Session             Run  From         Run  To       Damage",
       "01-1994-12-25.tape    1  39768:12:54    2  0:00:00       1",
       "",
@@ -894,7 +861,7 @@ test "a plan has the damage and the warnings of the report" (drawn: [List<Scrap>
     with scenarios {
   with_tool(() => {
     sketches = drawn.map(scraps => scraps.map(scrap => scrap.sketch()).join(" "))
-    result = plan_wide([sketches[0], sketches[1] + " #"], "--minutes 600 --tries 3")
+    result = run_plan(:wide, [sketches[0], sketches[1] + " #"], "--minutes 600 --tries 3")
     combined = run_command("combine c1.tape c2.tape --out out")
     expect (result.exit_code, result.stderr) == (combined.exit_code, combined.stderr)
     if result.exit_code != 0 { return }
@@ -1001,21 +968,22 @@ test "a spot that's not on the tape is refused, even with nothing to plan" with 
   with_tool(() => {
     spot = each("2,0:00:00,0:00:00", "1,00:01:27,0:01:27", "99999999999999999999,0:00:00,0:00:00")
     options = "--minutes 1 --avoid 1,0:00:00,0:00:00 --avoid {spot} --avoid 3,0:00:00,0:00:00"
-    expect plan_wide([eight_frames], options) == not_on_tape(spot)
+    expect run_plan(:wide, [eight_frames], options) == not_on_tape(spot)
   })
 }
 
 test "a stretch is avoided if its margin reaches a spot, even over a restart" with scenarios {
   with_tool(() => {
-    expect plan_wide([seven_runs], "--minutes 1 --margin 1 --avoid 3,0:00:00,9:00:00") == printed([
-      plan_heading,
-      "01-1994-12-30.tape    6  0:00:00    7  0:00:00      26",
-      "",
-      "Damage reached: 26 of 26",
-      "Time: 0:00:22",
-      "Time to reach it all: 0:00:22",
-      "Stretches left out: 0 given up, 0 not lined up, 2 avoided",
-    ])
+    expect run_plan(:wide, [seven_runs], "--minutes 1 --margin 1 --avoid 3,0:00:00,9:00:00")
+      == printed([
+        plan_heading,
+        "01-1994-12-30.tape    6  0:00:00    7  0:00:00      26",
+        "",
+        "Damage reached: 26 of 26",
+        "Time: 0:00:22",
+        "Time to reach it all: 0:00:22",
+        "Stretches left out: 0 given up, 0 not lined up, 2 avoided",
+      ])
   })
 }
 
@@ -1024,7 +992,7 @@ test "a pass stops for a spot between two stretches, and the next takes the cue"
     // Each run lasts a second, and the first and the fifth are damaged.
     sketch = "0:a 1:b@30/0-0 2:c  0:d 1:e@30  0:f 1:g@30  0:h 1:i@30  0:j 1:k@30/0-1 2:l"
     options = "--margin 1 --cue 30 --avoid 3,0:00:00,0:00:00"
-    expect plan_wide([sketch], "--minutes 2 {options}") == printed([
+    expect run_plan(:wide, [sketch], "--minutes 2 {options}") == printed([
       plan_heading,
       "01-1994-12-30.tape    1  0:00:00    2  0:00:00       1",
       "01-1994-12-30.tape    4  0:00:00    5  0:00:00       2",
@@ -1035,7 +1003,7 @@ test "a pass stops for a spot between two stretches, and the next takes the cue"
       "Stretches left out: 0 given up, 0 not lined up, 0 avoided",
     ])
 
-    expect plan_wide([sketch], "--minutes 1 {options}").stdout.contains("reached: 2 of 3\n")
+    expect run_plan(:wide, [sketch], "--minutes 1 {options}").stdout.contains("reached: 2 of 3\n")
   })
 }
 
@@ -1048,7 +1016,7 @@ test "a stretch in a spot still counts as given up or not lined up" with scenari
     ]
 
     whole_tape = "--avoid 3,0:00:00,0:00:00 --avoid 1,0:00:00,0:00:00 --avoid 2,0:00:00,0:00:00"
-    expect plan_wide(sketches, "--minutes 5 --tries 2 {whole_tape}") == printed([
+    expect run_plan(:wide, sketches, "--minutes 5 --tries 2 {whole_tape}") == printed([
       "Damage reached: 0 of 0",
       "Time: 0:00:00",
       "Time to reach it all: 0:00:00",
@@ -1071,8 +1039,8 @@ test "a pass that goes back to the next counter doesn't renumber a spot's run" w
         "--avoid 2,0:00:08,0:00:15",
       ),
     )
-    names = write_stretches([worn, worn, worn, recaptures][each(0, 2)..])
-    expect run_command("plan {names} --minutes 5 {options}") == printed([
+    captures = [worn, worn, worn, recaptures]
+    expect run_plan(:stretches, captures[each(0, 2)..], "--minutes 5 {options}") == printed([
       "Damage reached: 0 of 0",
       "Time: 0:00:00",
       "Time to reach it all: 0:00:00",
