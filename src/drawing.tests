@@ -133,22 +133,52 @@ fn Showing.describe(self) -> Text {
 }
 
 // No other recording reaches this counter.
-const late_start = 2580
+pub const late_start = 2580
 
-// Three recordings. The first may have been captured from its middle.
-pub fn draw_tape(edit rng: Rng, most_pictures: Int) -> List<Original> {
-  var originals = List<Original>()
-  for run in 1..=3 {
-    first = if run == 1 and rng.chance(0.3) { late_start } else { 0 }
-    blue_frames = rng.below(3)
-    still_blocks = max(rng.below(4) - 1, 0)
-    for counter in first..first + blue_frames + rng.between(2, most_pictures) {
-      is_blue = counter < blue_frames
-      originals.push(Original { place: originals.size, run, counter, is_blue, still_blocks })
+// One run of a tape. If it starts late, it was captured from its middle.
+type Recording {
+  length: Int,
+  starts_late: Bool = false,
+  blue_frames: Int = 0,
+  still_blocks: Int = 0,
+}
+
+fn tape_of(recordings: [Recording]) -> List<Original> {
+  var tape = List<Original>()
+  for index, recording in recordings {
+    first = if recording.starts_late { late_start } else { 0 }
+    for counter in first..first + recording.length {
+      (is_blue, still_blocks) = (counter < recording.blue_frames, recording.still_blocks)
+      tape.push(Original { place: tape.size, run: index + 1, counter, is_blue, still_blocks })
     }
   }
 
-  originals
+  tape
+}
+
+// Three recordings. The first may start late.
+pub fn draw_tape(edit rng: Rng, most_pictures: Int) -> List<Original> {
+  tape_of(List.filled_by(3, index => {
+    starts_late = index == 0 and rng.chance(0.3)
+    blue_frames = rng.below(3)
+    still_blocks = max(rng.below(4) - 1, 0)
+    length = blue_frames + rng.between(2, most_pictures)
+    Recording { length, starts_late, blue_frames, still_blocks }
+  }))
+}
+
+// A tape for a test's parameter, so that it's shrunk if the test fails. It has no backgrounds.
+pub data DrawnTape { starts_late: Bool, runs: [DrawnRun; 3] }
+pub data DrawnRun { blue_frames: BlueFrames, other_frames: OtherFrames }
+pub type BlueFrames = Int where 0 <= it <= 2
+pub type OtherFrames = Int where 2 <= it <= 6
+
+pub fn DrawnTape.originals(self) -> List<Original> {
+  tape_of(List.filled_by(3, index => Recording {
+    length: @runs[index].blue_frames + @runs[index].other_frames,
+    starts_late: index == 0 and @starts_late,
+    blue_frames: @runs[index].blue_frames,
+  }))
 }
 
 // Half of the frames are clean.
@@ -302,14 +332,7 @@ fn rules_out_skip(capture: [Showing], from: Original, to: Original) -> Bool {
 
 // A tape whose runs have these lengths, and no blue screens.
 pub fn long_tape(lengths: [Int]) -> List<Original> {
-  var originals = List<Original>()
-  for index, length in lengths {
-    for counter in 0..length {
-      originals.push(Original { place: originals.size, run: index + 1, counter, is_blue: false })
-    }
-  }
-
-  originals
+  tape_of(lengths.map(length => Recording { length }))
 }
 
 // A deck that plays a stretch straight through, and now and then drops up to 20 frames.
@@ -356,8 +379,12 @@ pub fn draw_recordings(edit rng: Rng) -> List<Original> {
     .map(original => Original { ..original, is_blue: original.counter < blue_frames, still_blocks })
 }
 
+pub fn shown_clean(played: [Original]) -> List<Showing> {
+  played.map(original => Showing { original, damage: :clean })
+}
+
 pub fn undamaged(captures: [List<Original>]) -> List<List<Showing>> {
-  captures.map(originals => originals.map(original => Showing { original, damage: :clean }))
+  captures.map(played => shown_clean(played))
 }
 
 // One file of passes of whole seconds, as a plan has them. They go back, skip and repeat, and often

@@ -1,6 +1,7 @@
 import random { Rng }
-import ./drawing { Damage, Showing, Original }
+import ./drawing { Damage, DrawnTape, Showing, Original }
 import ./format { Block, Frame, Shape }
+import ./notations
 import ./sample { Tape }
 import ./sketches { catalog_of }
 
@@ -306,25 +307,6 @@ test "sample captures are lined up exactly as they were made" {
   expect true_positions(catalog, truth) == [truth.sorted().group_by(place => place).values()]
 }
 
-// The first run may have been captured from its middle.
-data Recording { blue_frames: BlueFrames, other_frames: OtherFrames }
-data DrawnTape { starts_late: Bool, recordings: [Recording; 3] }
-type BlueFrames = Int where 0 <= it <= 2
-type OtherFrames = Int where 2 <= it <= 6
-
-fn DrawnTape.originals(self) -> List<Original> {
-  var originals = List<Original>()
-  for index, recording in @recordings {
-    first = if index == 0 and @starts_late { 2580 } else { 0 }
-    for counter in first..first + recording.blue_frames + recording.other_frames {
-      is_blue = counter < recording.blue_frames
-      originals.push(Original { place: originals.size, run: index + 1, counter, is_blue })
-    }
-  }
-
-  originals
-}
-
 // Expects one reel, which has each place that was shown once, in order and in its true run.
 fn expect_true_tape(captures: [List<Showing>]) {
   (catalog, showings) = drawing.catalog_and_truth(captures)
@@ -375,7 +357,7 @@ test "a long stall is lined up as a short one is" (
   damages: [SlightDamage; 3],
 ) {
   originals = tape.originals()
-  whole = originals.map(original => Showing { original, damage: :clean })
+  whole = drawing.shown_clean(originals)
   at = Int(place) % originals.size
 
   // Its only clean showing comes late.
@@ -443,7 +425,8 @@ fn RewindingDeck.is_ambiguous(
   step > 1
     and from < start
     and originals.any(
-      original => original.run != landing.run and landing.counter <= original.counter < 2580
+      original => original.run != landing.run
+        and landing.counter <= original.counter < drawing.late_start
     )
 }
 
@@ -558,7 +541,7 @@ test "given a clean capture, a damaged frame that leads to a picture is never mi
       drawing.draw_damage(edit rng, played, slight_damages)
     })
 
-    captures.insert(rng.between(0, captures.size), drawing.draw_damage(edit rng, tape, [:clean]))
+    captures.insert(rng.between(0, captures.size), drawing.shown_clean(tape))
     parts = captures.flat_map(capture => drawing.unbroken_parts(capture))
     expect_unmixed(captures, parts.flat_map(part => {
       has_picture = part.any(showing => showing.has_picture() and showing.damage == :clean)
@@ -659,7 +642,7 @@ test "however many repeats are garbled, each frame is in its true run" (seed: In
   var rng = random.new(seed)
   for _ in 0..draws_per_seed {
     tape = drawing.draw_tape(edit rng, most_pictures: 6)
-    var captures = List.filled(rng.between(1, 3), drawing.draw_damage(edit rng, tape, [:clean]))
+    var captures = List.filled(rng.between(1, 3), drawing.shown_clean(tape))
     for _ in 0..rng.between(1, 8) { add_garbled_repeat(edit rng, edit captures, _ => true) }
     expect_true_runs(captures)
   }
@@ -691,9 +674,7 @@ test "a skip to the same counter of the next run is a restart, if others show it
     (start, end) = [(0, 20), (20, 40), (0, 40)][rng.below(3)]
     var captures = [skipping, copy tape[start..end]].map(originals => {
       lost = counter + [-2, -1, 1, 2, 20][rng.below(5)]
-      drawing.draw_damage(edit rng, originals.filter(original => original.counter != lost), [
-        :clean,
-      ])
+      drawing.shown_clean(originals.filter(original => original.counter != lost))
     })
 
     // Any nearer, and either repeat could be the restart.
@@ -703,38 +684,41 @@ test "a skip to the same counter of the next run is a restart, if others show it
   }
 }
 
-// Each capture is a list of stretches, such as "0-9 5-7", which gives their first and last places.
+// Each capture is written as `notations.places_of` reads it. The tape's runs have these lengths.
 fn expect_true_stretches(lengths: [Int], captures: [Str]) {
-  tape = drawing.long_tape(lengths)
-  expect_true_tape(captures.map(capture => {
-    capture.words().list().flat_map(stretch => {
-      [first, last] = stretch.split('-').filter_map(digits => digits.to_int())
-        else panic("a stretch has two numbers")
-      tape[first..=last].map(original => Showing { original, damage: :clean })
-    })
-  }))
+  runs = drawing.long_tape(lengths).group_by(original => original.run)
+  expect_true_tape(drawing.undamaged(captures.map(capture => {
+    notations.places_of(capture).map(((run, counter)) => runs[run][counter])
+  })))
 }
 
 test "recaptures that go back twice over a gap don't turn the tape round" {
-  whole = each("0-299 310-599 610-999", "0-249 350-599 700-999")
-  expect_true_stretches([1000], [whole, "400-500 100-200 800-900 400-500 100-200"])
+  whole = each("1:0-299 1:310-599 1:610-999", "1:0-249 1:350-599 1:700-999")
+  expect_true_stretches([1000], [whole, "1:400-500 1:100-200 1:800-900 1:400-500 1:100-200"])
 }
 
 test "a recapture of the tape's start, after one of its end, is no restart" {
-  (whole, recaptures) = each(("0-499 510-999", "900-999 0-100"), ("50-999", "900-999 0-20 25-150"))
+  (whole, recaptures) =
+    each(("1:0-499 1:510-999", "1:900-999 1:0-100"), ("1:50-999", "1:900-999 1:0-20 1:25-150"))
   expect_true_stretches([1000], [whole, recaptures])
 }
 
 test "a recapture that skips ahead isn't taken for a rewind because others go back" {
-  expect_true_stretches([300, 700], ["0-699 702-999", "800-900 100-200 800-900 100-200 400-500"])
+  expect_true_stretches(
+    [300, 700],
+    ["1:0-299 2:0-399 2:402-699", "2:500-600 1:100-200 2:500-600 1:100-200 2:100-200"],
+  )
 }
 
 test "a recapture that begins in a gap goes with the frames just after it" {
-  expect_true_stretches([400, 600], ["0-699 720-999", "50-150 705-708 725-800"])
+  expect_true_stretches([400, 600], ["1:0-399 2:0-299 2:320-599", "1:50-150 2:305-308 2:325-400"])
 }
 
 test "a recapture that ends in a gap goes with the frames just before it" {
-  expect_true_stretches([200, 400], ["0-99 120-599", "300-400 0-95 105-108 400-590 300-590"])
+  expect_true_stretches(
+    [200, 400],
+    ["1:0-99 1:120-199 2:0-399", "2:100-200 1:0-95 1:105-108 2:200-390 2:100-390"],
+  )
 }
 
 test "whatever order a file has its recaptures in, the tape comes out as it is" (seed: Int) {
@@ -748,10 +732,7 @@ test "whatever order a file has its recaptures in, the tape comes out as it is" 
     })
 
     captures.push(drawing.draw_recaptures(edit rng, tape))
-    expect_true_tape(captures.map(originals => originals.map(original => Showing {
-      original,
-      damage: :clean,
-    })))
+    expect_true_tape(drawing.undamaged(captures))
   }
 }
 
@@ -759,9 +740,7 @@ test "garbled repeats add no run to a file of recaptures, even at their ends" (s
   var rng = random.new(seed)
   tape = drawing.long_tape(List.filled_by(rng.between(2, 3), _ => rng.between(600, 900)))
   played = [drawing.draw_dropouts(edit rng, tape), drawing.draw_recaptures(edit rng, tape)]
-  var captures = played
-    .filter(originals => not originals.is_empty())
-    .map(originals => originals.map(original => Showing { original, damage: :clean }))
+  var captures = drawing.undamaged(played.filter(originals => not originals.is_empty()))
   seams = drawing.seams(captures)
   for attempt in 0..500 {
     add_garbled_repeat(
@@ -779,7 +758,7 @@ test "a frame between two matches goes to the vote, whatever stretches others ha
   for _ in 0..draws_per_seed {
     still_blocks = 2 * rng.below(2)
     tape = drawing.long_tape([12]).map(original => Original { ..original, still_blocks })
-    whole = drawing.draw_damage(edit rng, tape, [:clean])
+    whole = drawing.shown_clean(tape)
     var captures: List<List<Showing>> = [whole, whole]
     for _ in 0..rng.between(1, 3) {
       captures[0][rng.between(1, 10)].damage = Damage.all[rng.below(Damage.all.size)]
