@@ -67,6 +67,10 @@ test "combine says why it can't go on, and leaves nothing behind" with scenarios
       == refusal("wide: its frames have another shape than the first capture's")
     expect run_command("combine a a --out out")
       == refusal("a: it's named twice, and can't confirm itself")
+    expect run_command("combine a ./a --out out")
+      == refusal("./a: it's named twice, and can't confirm itself")
+    expect run_command("combine wide empty --out out")
+      == refusal("empty: its frames have another shape than the first capture's")
     expect run_command("combine empty --out out")
       == refusal("the captures have no frame that can be read")
     expect run_command("combine a --out kept") == refusal("kept: it already exists")

@@ -42,6 +42,16 @@ test "recaptures that overlap can be kept in one file" with scenarios {
   })
 }
 
+test "joined recaptures that overlap fill a gap, and its frames are written once" with scenarios {
+  with_tool(() => {
+    (first, gap) = ("0:a@25 1:b 2:c 3:d 4:e 5:f@25 6:g 7:h", "8:i 9:j 10:k@25")
+    last = "11:l 12:m 13:n 14:o 15:p@25 16:q 17:r 18:s 19:t"
+    joined = "5:f@25 6:g 7:h {gap} 11:l 12:m 13:n | 2:c 3:d 4:e 5:f@25 6:g 7:h {gap} 11:l"
+    worn = "{first} {last}"
+    expect_combined(:wide, [worn, worn, joined], [(first_day, "{first} {gap} {last}")])
+  })
+}
+
 test "a real restart is still a restart" with scenarios {
   with_tool(() => {
     (first, second) = each(

@@ -70,6 +70,22 @@ test "a pass crosses restarts, and may fill the minutes exactly" with scenarios 
   })
 }
 
+test "a pass shows its stretch's session, though its margin begins in another" with scenarios {
+  with_tool(() => {
+    whole = "0:a@25 1:b 2:c 3:d 4:e 2580:f@25 2581:g 2582:h 2583:i 2584:j 2585:k@25 "
+      + "0:l@26 1:m 2:n 5:o@26 6:p"
+    expect run_plan(:wide, [whole, whole, whole], "--minutes 1") == printed([
+      plan_heading,
+      "02-1994-12-26.tape    1  0:01:24    2  0:00:00      52",
+      "",
+      "Damage reached: 52 of 67,002",
+      "Time: 0:00:24",
+      "Time to reach it all: 0:01:48",
+      none_left_out,
+    ])
+  })
+}
+
 test "a frame beside a stretch is a try, even in unmatched" with scenarios {
   with_tool(() => {
     sketches = [

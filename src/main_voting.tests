@@ -58,3 +58,14 @@ test "a frame that's wrong between two matches is outvoted, wherever a third cap
     expect_combined(:sketch, [whole, third, garbled], [(first_day, whole)])
   })
 }
+
+test "a doubtful block stays doubtful unless a good copy agrees with it" with scenarios {
+  with_tool(() => {
+    expect_combined(
+      :sketch,
+      ["0:-bcd@25 1:efgh? 2:ijk?l", "0:a-cd@25 1:efgh? 2:ijk?l", "0:ab-d@25 1:efgh? 2:ijkl"],
+      [(first_day, "0:abcd@25 1:efgh? 2:ijkl")],
+      ["{first_day} 1 0:00:00:01 0:00:00:01 1 doubtful block"],
+    )
+  })
+}

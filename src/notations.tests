@@ -21,13 +21,14 @@ pub fn Notation.file(self, text: Str) -> List<u8> {
 const wide_shape = Shape { block_count: 26, block_size: 2 }
 
 // In these sketches a letter is a whole picture of 26 blocks, and "7:a/0-2" has three flagged.
-// # is a frame that can't be read.
+// # is a frame that can't be read, and | is the header of a file that was joined on.
 pub fn wide_file(sketch: Str) -> List<u8> {
   format.encode_header(wide_shape) + sketch.words().list().flat_map(word => wide_frame(word))
 }
 
 fn wide_frame(word: Str) -> List<u8> {
   if word == "#" { return List.filled(wide_shape.frame_size(), u8('#')) }
+  if word == "|" { return format.encode_header(wide_shape) }
   (narrow, range) = word.cut('/')
   ends = (range else "").split('-').filter_map(digits => digits.to_int())
   frame = frames_of(narrow)[0]
