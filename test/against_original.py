@@ -1,48 +1,13 @@
 #!/usr/bin/env python3
 """Combines a sample with the built program, and checks every block against the original tape.
 
-It has its own reader and its own vote, written from README.md and SPEC.md.
+Its reader and its vote aren't the program's. They're written from README.md and SPEC.md.
 """
-import collections
 import glob
 import os
-import re
-import struct
-import subprocess
-import sys
-import zlib
 
-GOOD, FLAGGED, DOUBTFUL = 0, 1, 2
-Frame = collections.namedtuple("Frame", "counter date marks blocks")
-
-
-def read_frames(path):
-    with open(path, "rb") as file:
-        magic, count, size = struct.unpack(">8sHH", file.read(12))
-        assert magic == b"TAPECAP1"
-        while head := file.read(8 + count):
-            assert file.read(4) == struct.pack(">I", zlib.crc32(head))
-            blocks = [file.read(size) for _ in range(count)]
-            yield Frame(*struct.unpack(">II", head[:8]), head[8:], blocks)
-
-
-def by_place(frames):
-    """Keys frames by (run, counter). A sample's runs are too long for a capture to skip one."""
-    run, previous, found = 1, -1, {}
-    for frame in frames:
-        run += frame.counter <= previous
-        previous = frame.counter
-        found[run, frame.counter] = frame
-    return found
-
-
-def listed_places(report):
-    def counter(timecode):
-        hours, minutes, seconds, frames = map(int, timecode.split(":"))
-        return ((hours * 60 + minutes) * 60 + seconds) * 30 + frames
-
-    rows = re.findall(r"^\S+\.tape +(\d+) +([\d:]+) +([\d:]+) ", report, re.MULTILINE)
-    return {(int(run), at) for run, a, b in rows for at in range(counter(a), counter(b) + 1)}
+import tapes
+from tapes import DOUBTFUL, FLAGGED, GOOD
 
 
 def check_block(mark, block, copies):
@@ -57,18 +22,17 @@ def check_block(mark, block, copies):
 
 
 def main():
-    program = os.environ["PROGRAM"]
-    subprocess.run([program, "sample", "--out", "in", "--seconds", "300"], check=True)
+    tapes.run("sample", "--out", "in", "--seconds", 300)
     paths = sorted(glob.glob("in/capture-*.tape"))
-    report = subprocess.check_output([program, "combine", *paths, "--out", "out"], text=True)
+    stretches = tapes.listed_stretches(tapes.run("combine", *paths, "--out", "out"))
 
-    original = by_place(read_frames("in/original.tape"))
-    captures = [by_place(read_frames(path)) for path in paths]
-    listed = listed_places(report)
+    original = dict(tapes.with_places(tapes.read_frames("in/original.tape")))
+    captures = [dict(tapes.with_places(tapes.read_frames(path))) for path in paths]
+    listed = {(run, at) for run, first, last in stretches for at in range(first, last + 1)}
 
     # Every frame of every capture is in the sessions once, in the tape's order.
     names = sorted(glob.glob("out/*.tape"))
-    written = [(name, frame) for name in names for frame in read_frames(name)]
+    written = [(name, frame) for name in names for frame in tapes.read_frames(name)]
     places = sorted(set().union(*captures))
     assert [frame.counter for _, frame in written] == [counter for _, counter in places]
     assert not os.path.exists("out/unmatched")
@@ -76,8 +40,9 @@ def main():
 
     for place, (name, frame) in zip(places, written):
         copies = [capture[place] for capture in captures if place in capture]
-        for index, (mark, block) in enumerate(zip(frame.marks, frame.blocks)):
-            check_block(mark, block, [(copy.marks[index], copy.blocks[index]) for copy in copies])
+        for index, mark in enumerate(frame.marks):
+            shown = [(copy.marks[index], copy.block(index)) for copy in copies]
+            check_block(mark, frame.block(index), shown)
         if any(frame.marks):
             assert place in listed
         if any(copy.date for copy in copies):

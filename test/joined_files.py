@@ -1,38 +1,22 @@
 #!/usr/bin/env python3
 """Joins parts of samples in one file. They have to land where they do in a file each."""
 import glob
-import os
 import re
-import subprocess
 
-PROGRAM = os.environ["PROGRAM"]
-HEADER_SIZE, FRAME_SIZE = 12, 3108
+import tapes
 
 
 def sample(seed):
     """Returns the paths of the original, and of four captures."""
-    options = ["--out", f"in-{seed}", "--seed", str(seed), "--captures", "4"]
-    subprocess.run([PROGRAM, "sample", *options], check=True)
+    tapes.run("sample", "--out", f"in-{seed}", "--seed", seed, "--captures", 4)
     return [f"in-{seed}/original.tape", *sorted(glob.glob(f"in-{seed}/capture-*.tape"))]
-
-
-def read(path):
-    with open(path, "rb") as file:
-        return file.read()
 
 
 def combine(out, captures, contents):
     """Returns the session files' names with their sizes, and the counts of missing frames."""
-    paths = [f"{out}-{index}.tape" for index in range(len(contents))]
-    for path, content in zip(paths, contents):
-        with open(path, "wb") as file:
-            file.write(content)
-
-    command = [PROGRAM, "combine", *captures, *paths, "--out", out]
-    report = subprocess.check_output(command, text=True)
-    names = sorted(glob.glob("**/*.tape", root_dir=out, recursive=True))
+    report = tapes.run("combine", *captures, *tapes.write_files(out, contents), "--out", out)
     missing = re.findall(r"^(\S+) +(\d+) .* (\d+) missing frame", report, re.MULTILINE)
-    return [(name, os.path.getsize(f"{out}/{name}")) for name in names], missing
+    return tapes.session_sizes(out), missing
 
 
 def check(name, captures, parts):
@@ -45,22 +29,15 @@ def late_start():
     """The second capture has a dropout just where the first begins."""
     for seed in (42, 70):
         _, first, second, third, _ = sample(seed)
-        check(f"late-{seed}", [third], [read(first), read(second)])
+        check(f"late-{seed}", [third], [tapes.read_bytes(first), tapes.read_bytes(second)])
 
 
 def cut(path, passes):
     """Returns a file for each pass, which is given by the run and second of both its ends."""
-    content, frames, run, previous = read(path), [], 1, -1
-    for at in range(HEADER_SIZE, len(content), FRAME_SIZE):
-        counter = int.from_bytes(content[at : at + 4], "big")
-        run += counter < previous
-        previous = counter
-        frames.append(((run, counter // 30), content[at : at + FRAME_SIZE]))
-
-    return [
-        content[:HEADER_SIZE] + b"".join(frame for second, frame in frames if a <= second <= b)
-        for a, b in passes
-    ]
+    placed = tapes.with_places(tapes.read_frames(path))
+    frames = [((run, counter // 30), frame.encoded) for (run, counter), frame in placed]
+    parts = [[frame for second, frame in frames if a <= second <= b] for a, b in passes]
+    return [tapes.encode_file(tapes.SAMPLE_SHAPE, part) for part in parts]
 
 
 def next_counter():
@@ -71,10 +48,9 @@ def next_counter():
     check("ahead", three, cut(original, ahead))
 
     _, *three, fourth = sample(386)
-    options = ["--minutes", "1", "--cue", "0", "--margin", "1"]
-    plan = subprocess.check_output([PROGRAM, "plan", *three, *options], text=True)
-    times = re.findall(r" (\d+) +0:(\d\d):(\d\d)", plan)
-    ends = [(int(run), 60 * int(minutes) + int(seconds)) for run, minutes, seconds in times]
+    plan = tapes.run("plan", *three, "--minutes", 1, "--cue", 0, "--margin", 1)
+    times = re.findall(r" (\d+) +(0:\d\d:\d\d)", plan)
+    ends = [(int(run), tapes.seconds(clock)) for run, clock in times]
     assert ((3, 3), (4, 4)) in zip(ends[1::2], ends[2::2])
     check("planned", three, cut(fourth, zip(ends[::2], ends[1::2])))
 

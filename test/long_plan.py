@@ -5,36 +5,31 @@ That's the most choosing that one run can call for, and it should take about as 
 """
 import os
 import struct
-import subprocess
-import zlib
+
+import tapes
+from tapes import seconds
 
 FRAMES, PERIOD = 11 * 3600 * 30, 61
 
 
 def frame(counter):
-    head = struct.pack(">IIBB", counter, 0, counter % PERIOD == 0, 0)
-    return head + struct.pack(">III", zlib.crc32(head), 2 * counter, 2 * counter + 1)
+    marks = [tapes.GOOD if counter % PERIOD else tapes.FLAGGED, tapes.GOOD]
+    blocks = [struct.pack(">I", 2 * counter + index) for index in (0, 1)]
+    return tapes.encode_frame(counter, marks, blocks)
 
 
 def timed(*args):
     """Returns the output, and the processor's time, which other scripts hardly affect."""
     before = os.times()
-    output = subprocess.check_output([os.environ["PROGRAM"], *args], text=True)
+    output = tapes.run(*args)
     return output, sum(os.times()[2:4]) - sum(before[2:4])
 
 
-def seconds(clock):
-    hours, minutes, rest = map(int, clock.split(":"))
-    return (hours * 60 + minutes) * 60 + rest
-
-
 def main():
-    with open("long.tape", "wb") as file:
-        file.write(b"TAPECAP1" + struct.pack(">HH", 2, 4))
-        file.writelines(map(frame, range(FRAMES)))
+    [path] = tapes.write_files("long", [tapes.encode_file((2, 4), map(frame, range(FRAMES)))])
 
-    _, combining = timed("combine", "long.tape", "--out", "out")
-    plan, planning = timed("plan", "long.tape", "--minutes", "600", "--tries", "2")
+    _, combining = timed("combine", path, "--out", "out")
+    plan, planning = timed("plan", path, "--minutes", "600", "--tries", "2")
     assert planning < 2 * combining, (planning, combining)
 
     # One pass from the start saves a margin. The cue and the other margin leave 35,977 seconds.
@@ -50,7 +45,7 @@ def main():
     # With a spot in each minute, there's still more to capture than there's time for.
     clocks = [f"{minute // 60}:{minute % 60:02}:30" for minute in range(11 * 60)]
     spots = [f"--avoid=1,{clock},{clock}" for clock in clocks]
-    plan, planning = timed("plan", "long.tape", "--minutes", "600", *spots)
+    plan, planning = timed("plan", path, "--minutes", "600", *spots)
     assert planning < 2 * combining, (planning, combining)
 
     # A pass plays no spot if the next one from its start comes after its end.

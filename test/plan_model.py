@@ -5,36 +5,19 @@ Its search shares no idea with the program's. It goes forward, and keeps the bes
 time taken and each second at which the latest pass ends.
 """
 import glob
-import os
 import random
 import re
-import subprocess
 
-PROGRAM = os.environ["PROGRAM"]
-HEADER_SIZE, FRAME_SIZE, BLOCKS = 12, 3108, 24
+import tapes
+from tapes import counter, run
+
+BLOCKS = tapes.SAMPLE_SHAPE[0]
 WEIGHTS = {"missing": BLOCKS, "flagged": 1, "doubtful": 1}
 SETTINGS = [(1, 1, 0, 4), (2, 3, 20, 3), (4, 25, 5, 3), (4, 2, 150, 4), (8, 3, 20, 4)]
 
 
-def run(*args):
-    return subprocess.check_output([PROGRAM, *map(str, args)], text=True)
-
-
 def places(paths):
-    """Returns each frame's run and counter. A sample's counter only falls at a restart."""
-    found = [(1, 0)]
-    for path in paths:
-        with open(path, "rb") as file:
-            file.seek(HEADER_SIZE)
-            for frame in iter(lambda: file.read(FRAME_SIZE), b""):
-                at = int.from_bytes(frame[:4], "big")
-                found.append((found[-1][0] + (at < found[-1][1]), at))
-    return found[1:]
-
-
-def counter(timecode):
-    hours, minutes, seconds, frames = map(int, timecode.split(":"))
-    return ((hours * 60 + minutes) * 60 + seconds) * 30 + frames
+    return [place for place, _ in tapes.with_places(tapes.read_frames(*paths))]
 
 
 def clock(seconds):

@@ -7,11 +7,11 @@ import glob
 import os
 import random
 import struct
-import subprocess
-import zlib
+
+import tapes
 
 BLOCKS, HALF_AN_HOUR = 24, 30 * 60 * 30
-HEADER = b"TAPECAP1" + struct.pack(">HH", BLOCKS, 8)
+SHAPE = (BLOCKS, 8)
 BLUE = [b"B" * 8] * BLOCKS
 rng = random.Random(1)
 
@@ -22,12 +22,11 @@ def picture(counter):
 
 def frame(counter, blocks, flagged=0.0, wrong=0.0):
     marks = [rng.random() < flagged for _ in blocks] if flagged else [False] * BLOCKS
-    head = struct.pack(">II", counter, 0) + bytes(marks)
     shown = [
         rng.randbytes(8) if mark or (wrong and rng.random() < wrong) else block
         for mark, block in zip(marks, blocks)
     ]
-    return b"".join([head, struct.pack(">I", zlib.crc32(head)), *shown])
+    return tapes.encode_frame(counter, marks, shown)
 
 
 def clean(counters):
@@ -35,19 +34,13 @@ def clean(counters):
 
 
 def check(name, captures, tape, set_aside=0):
-    paths = [f"{name}-{index}" for index in range(len(captures))]
-    for path, frames in zip(paths, captures):
-        with open(path, "wb") as file:
-            file.write(b"".join([HEADER, *frames]))
-
-    command = [os.environ["PROGRAM"], "combine", *paths, "--out", name]
-    subprocess.run(command, stdout=subprocess.DEVNULL, check=True, timeout=30)
+    paths = tapes.write_files(name, (tapes.encode_file(SHAPE, frames) for frames in captures))
+    tapes.run("combine", *paths, "--out", name, timeout=30)
     session, *others = sorted(os.listdir(name))
     assert session == "1".zfill(max(len(str(1 + set_aside)), 2)) + "-undated.tape", name
     assert others == (["report.txt", "unmatched"] if set_aside else ["report.txt"]), name
     assert len(glob.glob(f"{name}/unmatched/*")) == set_aside, name
-    with open(f"{name}/{session}", "rb") as file:
-        assert file.read() == b"".join([HEADER, *tape]), name
+    assert tapes.read_bytes(f"{name}/{session}") == tapes.encode_file(SHAPE, tape), name
 
 
 def stalls():
