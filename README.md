@@ -244,26 +244,8 @@ to replace a folder that has anything in it.
   counter alone, and telling stalls and rewinds from restarts. It's tested on written cases, by a
   separate reader that checks each block of a combined sample, and on drawn tapes whose true
   positions are known. Those have blue screens, still backgrounds, wrong blocks, stalls, skips and
-  rewinds.
-  - With any of those, two frames that show different pictures are never mixed. The draws leave out
-    a background that's only seen at one counter, and jumps over a restart that neither the counter
-    nor the blocks give away.
-  - Frames that have lost their picture are only checked for mixing on tapes with no backgrounds,
-    beside a clean capture, or in the draws below. Blue screens are only checked in those below.
-  - The tape comes out exactly as it is if the blocks give each rewind away, each skip and rewind
-    has frames to compare at its ends, and another capture plays through any frame that's mostly
-    wrong. NOTES.md says what happens otherwise.
-  - So it does with a file of recaptures in any order, beside a capture of nearly the whole tape.
-    Those draws have clean frames, no blue screens and no dropout of over 20 frames. No recapture in
-    them begins just before a restart, or in another run at a counter that a dropout could give.
-  - So it does with files of whole seconds that begin anywhere, even at the next counter of another
-    run, beside a clean capture of the whole tape. It also does with a dropout anywhere in a
-    replay's opening, and with dropouts around a title that every recording has.
-  - A damaged frame between two matches goes to the vote, wherever other captures begin and end.
-  - With garbled repeats above counter 0, each frame is in its true run. That's drawn for whole
-    captures, for files of recaptures, and for short tapes with skips and rewinds, though there the
-    repeat is never at or beside one of those or a restart. A real restart on the same counter is
-    drawn with no garbled repeat within four frames of it.
+  rewinds, as well as garbled repeats, shared titles and files of recaptures. What a draw leaves out
+  is said beside its test, in `src/timeline_*.tests`.
 - Which bytes are kept when there's no majority, and where undated frames go.
 - Finding each frame in its file, also after bytes were lost or added, reading and writing its
   counter and date, and leaving out exact repeats.

@@ -63,6 +63,7 @@ test "a strip whose ends match two recordings is cut where one of them goes anot
     == "0ABC 1BC 2AD | 1A?"
 }
 
+// This checks frames that have lost their picture too, but its tapes have no backgrounds.
 test "frames from different places are never matched" (scenes: List<Scene>) {
   var catalog = Catalog.new(2), truth = List<Int>()
   for capture in 0..3 {
@@ -99,6 +100,9 @@ test "frames from different places are never matched" (scenes: List<Scene>) {
   }
 }
 
+// The draws leave out a background that's only seen at one counter, and jumps over a restart that
+// neither the counter nor the blocks give away. Frames that have lost their picture aren't checked
+// here. Nor are blue screens, which are only checked by the tests that expect the true tape.
 test "whatever decks do, the pictures of two places are never mixed" (seed: Int) {
   var rng = random.new(seed)
   for _ in 0..draws_per_seed {

@@ -47,6 +47,9 @@ test "a lone blue screen is no sign of a crossing" {
     == "0AA 1AA 4A 5AABB / 0AABB 1AB / 0AB 1AB 2AB"
 }
 
+// These draws have a capture of nearly the whole tape, clean frames, no blue screens and no dropout
+// of over 20 frames. No recapture begins just before a restart, or in another run at a counter that
+// a dropout could give.
 test "whatever order a file has its recaptures in, the tape comes out as it is" (seed: Int) {
   var rng = random.new(seed)
   for _ in 0..5 {
@@ -62,6 +65,8 @@ test "whatever order a file has its recaptures in, the tape comes out as it is" 
   }
 }
 
+// These passes may begin at any second, even at the next counter of another run. But they're whole
+// seconds of clean frames, and one capture has all of the tape.
 test "beside whole captures, no files of recaptures change the tape" (seed: Int) {
   var rng = random.new(seed)
   for _ in 0..long_draws_per_seed {

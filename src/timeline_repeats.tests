@@ -17,7 +17,8 @@ fn expect_true_runs(captures: [List<Showing>]) {
   expect is_right
 }
 
-// Picks a frame, and if it's allowed, adds a repeat that mostly differs, before or after it.
+// Picks a frame, and if it's allowed, adds a repeat that mostly differs, before or after it. It's
+// never at counter 0, where it would be a restart.
 fn add_garbled_repeat(
   edit rng: Rng,
   edit captures: List<List<Showing>>,
@@ -83,6 +84,7 @@ test "however many repeats are garbled, each frame is in its true run" (seed: In
   }
 }
 
+// The repeat is never at or beside a skip, a rewind or a restart.
 test "a garbled repeat adds no run, though decks also stall, skip and are rewound" (seed: Int) {
   var rng = random.new(seed)
   for _ in 0..draws_per_seed {
@@ -98,6 +100,7 @@ test "a garbled repeat adds no run, though decks also stall, skip and are rewoun
   }
 }
 
+// No garbled repeat is drawn within four frames of the restart.
 test "a skip to the same counter of the next run is a restart, if others show it" (seed: Int) {
   var rng = random.new(seed)
   for _ in 0..draws_per_seed {

@@ -121,6 +121,9 @@ test "wherever decks are rewound, the tape comes out as it is" (
   }))
 }
 
+// In these draws the blocks give each rewind away, each skip and rewind has frames to compare at
+// its ends, and no frame is mostly wrong. NOTES.md and README.md's limits say what happens
+// otherwise.
 test "when each deck stalls, skips and is rewound, the tape comes out as it is" (seed: Int) {
   var rng = random.new(seed)
   for _ in 0..draws_per_seed {
