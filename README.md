@@ -34,8 +34,7 @@ needs to be captured again:
 The first is for each session outside `unmatched` that couldn't be lined up with the rest. Then come
 the captures, in the order named. One gets a warning if it has more unreadable frames before its
 first readable one, or after its last, than the sessions lined up with that frame have on that side
-of it. A capture with no readable frame gets none. Footage that's lost just before a restart,
-whether it's unreadable or skipped, can go without a stretch or a warning.
+of it. A capture with no readable frame gets none.
 
 Recaptures may be saved in a file each, or together in one file, which may go back and overlap.
 `cat` can join them. A file has one vote, however often it shows a frame: its own copies are
@@ -51,12 +50,10 @@ A deck may stall. Two frames in a row in one capture that have the same counter 
 even at counter 0 or with nothing to compare, unless the blocks say otherwise. A repeat that's
 mostly wrong, and not flagged, goes to the vote if another capture plays straight through it.
 Otherwise the two frames are versions, unless the counter is 0 or the blocks of other frames show
-that they're in different runs. So a real restart that lands on the same counter can be missed.
+that they're in different runs.
 
 A deck may be rewound. If the counter falls back, and the blocks show a place that this or another
-capture has too, it's no restart, and the place is written once. Where the blocks can't tell a
-rewind from a restart, as when all that's played again is flagged or a blue screen, it's taken for a
-restart.
+capture has too, it's no restart, and the place is written once.
 
 Captures that play the whole tape straight through give its order, however a file of recaptures goes
 back, skips or repeats. A pass may even begin in another run at just the next counter. If another
@@ -64,31 +61,11 @@ capture plays through both places, and the blocks tell them apart, it lands wher
 of its own. Recordings that open with the same title and then differ are separate runs, each with
 its own title, even with dropouts of up to a second.
 
-The counter is on the tape, so every capture has to read the same one. A capture whose counter is
-off keeps the others from being lined up, and should be left out.
-
 The folder after `--out` has to be new or empty, and can't be `.` or a link. The exit code is 0 if
 it was written, even when there's damage to report, 1 if it couldn't be, and 2 for a wrong command
 line. A run that's interrupted leaves a hidden folder beside it, `.partial-tree-of-NAME`, which the
 next run with that `--out` removes. Three captures of a two-hour sample (2 GB) take about 8 seconds
 and 290 MB of memory.
-
-### Where lining up stops
-- A capture counts as whole if it never goes back, comes into at most one run after its first
-  second, and has over seven eighths as much footage as any other, counting its dropouts. Recaptures
-  can look whole too. The order is then that of the most that agree. A tie goes to the capture with
-  no late start, then the fullest, the one whose dates go back least, and the first named.
-- With no whole capture, a long file of recaptures can still upset the order. So can passes that
-  meet where no other capture has the tape. Save those in a file each.
-- If passes meet inside a title or a blue screen, its frames go with the later pass, dates and all.
-- A recapture with no margin can land in another run, and replace a damaged frame there.
-- If no capture has both of two recordings, and their title is most of what can be compared, they're
-  taken for one. So are two that are the same all through, whatever their dates.
-- A recapture that begins in a still picture can add a session. One garbled frame in a still picture
-  or a title can keep the frames between two dropouts from being combined.
-- Combining results with their own captures turns doubtful blocks good, so only combine captures.
-- A frame that's cut short in the middle of a file can be filled up with the bytes that follow it,
-  and marked good.
 
 ## Planning your time at the deck
     tapemend plan CAPTURES... --minutes M [--margin S] [--cue S] [--tries N]
@@ -158,8 +135,68 @@ the next. With `--avoid 1,0:00:00,0:00:01`, the plan above ends like this:
     Stretches left out: 0 given up, 0 not lined up, 1 avoided
 
 A spot in any other form, with a run below 1 or with FROM after TO, exits with 2. If the tape has no
-such run, or FROM is after that run's last second, it exits with 1 and prints no plan. So a spot in
-a run's lost end has to begin at that run's last captured second.
+such run, or FROM is after that run's last second, it exits with 1 and prints no plan.
+
+## Limits
+These are the known cases in which the result is wrong, or less than you might expect.
+
+### What you can combine
+- The counter is on the tape, so every capture has to read the same one. A capture whose counter is
+  off keeps the others from being lined up, and should be left out.
+- Footage whose pictures each last two frames, as a transfer of cine film may, isn't lined up.
+- A counter that sticks is slow to combine. Above 0, it puts each further frame in `unmatched`.
+- Combining results with their own captures turns doubtful blocks good, so only combine captures.
+- A frame that's cut short in the middle of a file can be filled up with the bytes that follow it,
+  and marked good. Bytes that are added inside a frame's blocks can't be seen either, and are left
+  to the vote.
+
+### Restarts and rewinds
+- A real restart that lands on the same counter can be missed.
+- Where the blocks can't tell a rewind from a restart, as when all that's played again is flagged or
+  a blue screen, it's taken for a restart.
+- A rewind over a restart, to footage that its capture hasn't shown, can pass for a skip, unless
+  another capture has other pictures where the skip would begin. One that raises the counter by no
+  more than a gap nearby does can be mistaken for the gap.
+- With no whole capture, a rewind over a restart that lands a few counters ahead can put footage in
+  the wrong session.
+- If one capture skips a whole run, and the only other begins in it, that run can end up in
+  `unmatched`.
+
+### Recaptures
+- Recaptures can look like a whole capture, and then have a say in the tape's order.
+- With no whole capture, a long file of recaptures can upset the order. So can passes that meet
+  where no other capture has the tape. Save those in a file each.
+- Where one recapture ends and the next begins, a few frames that no other capture has can land in
+  the wrong run. So can a recapture of the tape's start that no other capture has, if it then skips
+  over a second.
+- A recapture with no margin can land in another run, and replace a damaged frame there.
+- If passes meet inside a title or a blue screen, its frames go with the later pass, dates and all.
+- A recapture that begins in a still picture can add a session.
+
+### Pictures that look alike
+- If no capture has both of two recordings, and their title is most of what can be compared, they're
+  taken for one. So are two that are the same all through, whatever their dates.
+- A frame that only shows what's seen at several places, such as a blue screen, can be matched with
+  another recording's. That takes a capture that passed a restart that can't be seen, or that was
+  rewound where the blocks can't tell.
+- One garbled frame in a still picture or a title can keep the frames between two dropouts from
+  being combined.
+
+### Dates
+- One capture's stray date, on a frame that the others leave undated, divides a session.
+- If a session's first date was lost and the counter didn't restart, the session begins late.
+
+### The report
+- Frames that are missing before the first captured frame, or at the end of a run, make no stretch.
+  They only get a warning if they're unreadable frames at the start or the end of a file. So footage
+  that's lost just before a restart, whether it's unreadable or skipped, can go without either.
+
+### Plans
+- A stretch that's longer than the minutes is never planned, even in part. Nor is the clear part of
+  a stretch that touches a spot.
+- A spot in a run's lost end isn't on the tape as far as it's known, so it has to begin at that
+  run's last captured second.
+- New captures can change the runs' numbers, so check a spot's run in each round.
 
 ## The format
 Captures and sessions have the same format. Numbers are unsigned and big-endian. A file begins with
@@ -220,7 +257,7 @@ it's given the right ones, and that each row's From and To are the ends of its c
 
 The plan itself:
 - No second is in two rows, and no row has a second of a spot. That goes by the run numbers of this
-  plan. New captures can change them, so check a spot's run in each round.
+  plan.
 - It writes no file, and never says that nothing needs to be captured again.
 
 A spot, once it's been read from the command line:
