@@ -1,8 +1,35 @@
 # tapemend
 
-Combines several flawed captures of one family videotape. It lines them up, takes the best copy of
-each block, writes a file for each recording session, and lists the stretches worth capturing again.
-It can also plan which of those to capture in the time that you have.
+An aging videotape loses different parts of its picture each time that it's copied. If you have
+several such copies of a family tape, tapemend makes one better copy from them. It lines them up,
+takes the best of each, writes a file for each day's recording, and lists what is worth copying
+again. It can also plan which of that to copy in the time that you have.
+
+It reads an invented file format, which is described below, and it can make samples for you to try.
+The main rules by which it takes the best and plans your time are [proved](#whats-proved). Lining
+the copies up is [only tested](#whats-only-tested), so read the [limits](#limits) before you throw a
+tape away.
+
+## The words it uses
+- A *capture* is a file that holds one copy of the tape, or of some of it. The *deck* is the machine
+  that plays the tape. A *recapture* is a later capture of a part that came out badly.
+- The tape has 30 *frames* a second, and each frame's picture is made of *blocks*. A *dropout* is a
+  gap of up to a second, whose frames a capture lacks.
+- A block is *flagged* if the deck couldn't read it. When captures are combined, the unflagged
+  copies of each block *vote*, and it's marked *doubtful* if they have no majority. Any other block
+  is *good*. A *garbled* frame is mostly wrong without being flagged.
+- Each frame has a number, its *counter*, which sometimes restarts from 0. A *run* lasts from one
+  restart to the next. Run 1 is that of the first frame that was captured.
+- The camera dates a frame now and then. A *session* is a part of the tape that has one date.
+- The folder `unmatched`, among the results, has frames that couldn't be matched with the ones that
+  the sessions have at the same place.
+- A *stretch* is a part of one run that's worth capturing again, since it still has faults such as
+  flagged blocks, doubtful blocks or missing frames. Faults that are at most two seconds apart make
+  one stretch.
+
+## Combining captures
+Run these commands in the project's folder. They build the program, make a sample and combine it.
+The later examples go on from these.
 
     stet build -o tmp/tapemend
     tmp/tapemend sample --out tmp/demo
@@ -40,6 +67,17 @@ Recaptures may be saved in a file each, or together in one file, which may go ba
 `cat` can join them. A file has one vote, however often it shows a frame: its own copies are
 combined first.
 
+The folder after `--out` has to be new or empty, and can't be `.` or a link. The exit code is 0 if
+it was written, even when there's damage to report, 1 if it couldn't be, and 2 for a wrong command
+line. An interrupted command leaves a hidden folder beside it, `.partial-tree-of-NAME`, which the
+next one with that `--out` removes. Three captures of a two-hour sample (2 GB) take about 8 seconds
+and 290 MB of memory.
+
+### How the captures are lined up
+Frames are matched by their counters and their blocks together. Captures that share no frame with
+the longest one, even through others, get sessions of their own at the end. Their runs are shown as
+`?`.
+
 Frames of one run and counter that can't be matched are *versions*. The session gets exactly one,
 whole, and its blocks don't become doubtful because another version differs. A version scores a
 point for each block that a capture has unflagged in it, once for each capture, and the most points
@@ -56,32 +94,37 @@ A deck may be rewound. If the counter falls back, and the blocks show a place th
 capture has too, it's no restart, and the place is written once.
 
 Captures that play the whole tape straight through give its order, however a file of recaptures goes
-back, skips or repeats. A pass may even begin in another run at just the next counter. If another
-capture plays through both places, and the blocks tell them apart, it lands where it would in a file
-of its own. Recordings that open with the same title and then differ are separate runs, each with
-its own title, even with dropouts of up to a second.
+back, skips or repeats. A recapture may even begin in another run at just the next counter. If
+another capture plays through both places, and the blocks tell them apart, it lands where it would
+in a file of its own.
 
-The folder after `--out` has to be new or empty, and can't be `.` or a link. The exit code is 0 if
-it was written, even when there's damage to report, 1 if it couldn't be, and 2 for a wrong command
-line. A run that's interrupted leaves a hidden folder beside it, `.partial-tree-of-NAME`, which the
-next run with that `--out` removes. Three captures of a two-hour sample (2 GB) take about 8 seconds
-and 290 MB of memory.
+A capture counts as *whole* if it never goes back, comes into at most one run after its first
+second, and has over seven eighths as much footage as any other, counting its dropouts. If several
+do, the order is that of the most that agree. A tie goes to the capture with no late start, then the
+fullest, the one whose dates go back least, and the first named.
+
+Recordings may open with the same pictures, such as a *title*. If they then differ, they're separate
+runs, each with its own title, even with dropouts of up to a second.
 
 ## Planning your time at the deck
-    tapemend plan CAPTURES... --minutes M [--margin S] [--cue S] [--tries N]
-                  [--avoid RUN,FROM,TO]...
+You may not have time to capture every stretch again. `plan` takes the same captures as `combine`,
+and chooses what to play. It needs `--minutes`, and its other options can be left out.
 
 | Option | What it is | Range | Default |
 |-|-|-|-|
-| `--minutes` | The time that you have | 1 to 600 | |
-| `--margin` | The seconds to capture on each side of a stretch | 1 to 60 | 3 |
-| `--cue` | The seconds that it takes to find a pass's start | 0 to 600 | 20 |
-| `--tries` | Give up on a stretch that this many captures have tried | 1 or more | Never give up |
-| `--avoid` | A spot that the deck mustn't play. It may be repeated | On the tape | None |
+| `--minutes M` | The time that you have | 1 to 600 | |
+| `--margin S` | The seconds to capture on each side of a stretch | 1 to 60 | 3 |
+| `--cue S` | The seconds that it takes to find a place on the tape | 0 to 600 | 20 |
+| `--tries N` | Give up on a stretch that N captures have tried | 1 or more | Never give up |
+| `--avoid RUN,FROM,TO` | Seconds never to play. It may be repeated | On the tape | None |
 
 A round has four steps.
 
-1. **Plan.** `tapemend plan capture-*.tape --minutes 1 --cue 5` prints this for the sample:
+1. **Plan.** Ask what to do with one minute.
+
+       tmp/tapemend plan tmp/demo/capture-*.tape --minutes 1 --cue 5
+
+   For the sample, it prints this:
 
        Session             Run  From     Run  To       Damage
        01-1994-12-25.tape    1  0:00:00    1  0:00:08     131
@@ -95,11 +138,20 @@ A round has four steps.
        Stretches left out: 0 given up, 0 not lined up
 
 2. **Capture.** Each row is a *pass*. Find its first second, and capture through the end of its
-   last, which may be in a later run. Save the passes in a file each, or together as `again-1.tape`.
-3. **Combine** the old and the new: `tapemend combine capture-*.tape again-*.tape --out round-1`.
-4. **Plan again:** `tapemend plan capture-*.tape again-*.tape --minutes 1 --cue 5 --tries 4`. Some
-   damage is on the tape for good. The first three captures count as tries, so 4 gives up on what
-   they and the new one have all failed to mend.
+   last, which may be in a later run. Save the passes in a file each, or together in one. The sample
+   has no tape to play, so let a fourth capture of it stand in for them.
+
+       tmp/tapemend sample --out tmp/more --captures 4
+       cp tmp/more/capture-4.tape tmp/again-1.tape
+
+3. **Combine.** Name the old captures and the new ones.
+
+       tmp/tapemend combine tmp/demo/capture-*.tape tmp/again-*.tape --out tmp/round-1
+
+4. **Plan again.** Some damage is on the tape for good. The first three captures count as tries, so
+   `--tries 4` gives up on what they and the new one have all failed to mend.
+
+       tmp/tapemend plan tmp/demo/capture-*.tape tmp/again-*.tape --minutes 1 --cue 5 --tries 4
 
 A stretch's *damage* is its flagged and doubtful blocks, plus a frame's blocks for each missing
 frame. A plan chooses the stretches with the most damage in all whose passes fit in the minutes. A
@@ -108,8 +160,8 @@ tie goes to the least time, and then to the choice with the earliest stretch on 
 Plans count whole seconds. Each run lasts from 0:00:00 through the second of its last frame, and the
 runs lie end to end. A stretch needs each second that it touches, and its margins, which cross
 restarts but stop at the tape's ends. Chosen stretches share a pass if their needs have at most the
-cue between them, and no spot. A pass takes the cue and all its seconds, and shows its first
-stretch's session.
+cue between them, and nothing to avoid. A pass takes the cue and all its seconds, and shows its
+first stretch's session.
 
 Stretches under `unmatched` or with run `?` are left out as *not lined up*. Others may be *given
 up*, or else *avoided*. A capture has tried a stretch if it has any frame of that run, even in
@@ -127,7 +179,11 @@ may come in any order and may overlap, and each stops at its run's end, however 
 
 No pass has a second of a spot. A stretch is avoided if it or its margins have one, so a smaller
 `--margin` gets closer. Stretches on either side of a spot get separate passes, so wind from one to
-the next. With `--avoid 1,0:00:00,0:00:01`, the plan above ends like this:
+the next. This is the first plan again, but it keeps off the tape's first two seconds:
+
+    tmp/tapemend plan tmp/demo/capture-*.tape --minutes 1 --cue 5 --avoid 1,0:00:00,0:00:01
+
+It ends like this:
 
     Damage reached: 50 of 55
     Time: 0:00:57
@@ -217,7 +273,7 @@ up puts there. Finding frames in their files and lining them up are only tested,
 takes them on trust. If they go wrong, the rules below still hold, but footage can be in the wrong
 session, and a run can have the wrong number. What's printed is only tested too.
 
-Choosing, for every frame that's written to a session:
+These hold for every frame that's written to a session:
 - Each block is that same block of one of the position's copies. Blocks and their marks are read
   from, and written to, the places in a frame that the format gives.
 - It comes from a flagged copy, and is flagged itself, only if every copy is flagged.
@@ -227,17 +283,17 @@ Choosing, for every frame that's written to a session:
 - A block is only good if more captures back its bytes than back other bytes. One that's neither
   good nor flagged is doubtful.
 
-Versions:
+This holds for a frame's versions:
 - Of the versions that it's given for a frame, the choice takes the first that has the most points.
   Gathering them, putting them in order and counting their points are only tested.
 
-Sessions:
+These hold for the sessions:
 - A frame's date is the one that most of its dated captures agree on, or else it has none. That's
   also the date by which the sessions were divided.
 - Dividing puts each position in exactly one session. A session's file gets one frame for each of
   its positions, and none that has another date than the session's.
 
-The list to capture again:
+These hold for the list to capture again:
 - Each frame is reported to it with the counter and the marks that were written.
 - The stretches include every frame that came out flagged, doubtful or unmatched, and every gap in
   the counter. Frames that are lost before the first captured one, or at a run's end, leave no gap.
@@ -246,7 +302,7 @@ The list to capture again:
 - The line "Nothing needs to be captured again" is made just when the report is given no stretch and
   no warning. Finding the warnings is only tested.
 
-The passes that a plan chooses:
+These hold for the passes that a plan chooses:
 - They take no longer than the minutes.
 - Each stretch whose damage is counted lies in one pass, whole, with its margins.
 - No other choice that fits reaches more damage, or as much in less time. In any choice, stretches
@@ -255,12 +311,12 @@ The passes that a plan chooses:
 Those three are proved for the stretches and margins that the choice is given. It's only tested that
 it's given the right ones, and that each row's From and To are the ends of its chosen pass.
 
-The plan itself:
+These hold for the plan itself:
 - No second is in two rows, and no row has a second of a spot. That goes by the run numbers of this
   plan.
 - It writes no file, and never says that nothing needs to be captured again.
 
-A spot, once it's been read from the command line:
+These hold for a spot, once it's been read from the command line:
 - It's found to be not on the tape just when there's no such run, or its FROM is after the last
   captured second of that run. That `plan` then exits with 1, and otherwise goes on, is only tested.
 - It puts a stretch out of reach just when the stretch or its margins have one of its seconds.
@@ -277,23 +333,34 @@ to replace a folder that has anything in it.
 - A plan's stretches have to be in the tape's order, which its proofs rely on.
 
 ## What's only tested
-- **Which frames are copies of each other, and their order.** That includes never matching by
-  counter alone, and telling stalls and rewinds from restarts. It's tested on written cases, by a
-  separate reader that checks each block of a combined sample, and on drawn tapes whose true
-  positions are known. Those have blue screens, still backgrounds, wrong blocks, stalls, skips and
-  rewinds, as well as garbled repeats, shared titles and files of recaptures. What a draw leaves out
-  is said beside its test, in `src/timeline_*.tests`.
-- Which bytes are kept when there's no majority, and where undated frames go.
-- Finding each frame in its file, also after bytes were lost or added, reading and writing its
-  counter and date, and leaving out exact repeats.
-- Giving each session a file with the right name, gathering what each reports for the list to
-  capture again, and printing the report.
-- For a plan: that it has the stretches of `combine`, which are left out, their damage, how long
-  each run is and so which seconds a stretch touches, that the margin is the one asked for, the tie
-  that goes to the earliest stretch, each pass's session, and the totals under the table.
+- **Lining up is only tested.** It decides which frames are copies of each other, and their order.
+  That includes never matching by counter alone, and telling stalls and rewinds from restarts. It's
+  tested on written cases, by a separate reader that checks each block of a combined sample, and on
+  random tapes whose true positions are known. Those have blue screens, still backgrounds, shared
+  titles, wrong blocks, stalls, skips, rewinds and files of recaptures. What they leave out is said
+  beside each test, in `src/timeline_*.tests`.
+- Tests check which bytes are kept when there's no majority, and where undated frames go.
+- They check that each frame is found in its file, also after bytes were lost or added, that its
+  counter and date are read and written, and that exact repeats are left out.
+- They check that each session gets a file with the right name, that what each one reports reaches
+  the list to capture again, and how the report is printed.
+- For a plan, they check that it has the stretches of `combine`, which are left out, their damage,
+  how long each run is and so which seconds a stretch touches, that the margin is the one asked for,
+  the tie that goes to the earliest stretch, each pass's session, and the totals under the table.
   Choices are compared with a ranking of every choice, and a sample's whole plans with those that a
   separate script works out from what `combine` wrote, both with spots and without.
-- Reading a spot's run and times, counting the avoided stretches, and that a plan without `--avoid`
-  is as it was before there was such an option.
-- That nothing is overwritten, and that a kill, a power cut, a failing disk or a second run leaves
-  the whole folder or none of it.
+- They check how a spot's run and times are read, how avoided stretches are counted, and that a plan
+  without `--avoid` says nothing of them.
+- They check that nothing is overwritten, and that a kill, a power cut, a failing disk or a second
+  command at the same time leaves the whole folder or none of it.
+
+## Changing the program
+These commands prove the claims and run all the tests:
+
+    stet prove --thorough
+    stet test --thorough --scripts
+
+NOTES.md has the rules to keep. Begin reading at `src/combine.stet`, and then `src/timeline.stet`,
+which lists the stages of lining up. The tests of the whole command are in `src/main*.tests`, and
+those of lining up are in `src/timeline*.tests`, with a file for each subject. The scripts in
+`test/` run the built program, and one of them runs this page's examples.
