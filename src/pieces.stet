@@ -132,18 +132,18 @@ fn Pieces.enclosed_frames(self) -> List<(FrameId, FrameId)> {
 
 // A blue screen has no landmarks. So given the pieces of one run, this joins those whose blocks
 // agree and never differ. It returns the pieces that are left.
-pub fn Pieces.join_lookalikes(edit self, run: [PieceId]) -> List<PieceId> {
+pub fn Pieces.join_alike(edit self, run: [PieceId]) -> List<PieceId> {
   var open = List<PieceId>()
   for id in run.sorted_by(piece => @clusters.by_id[piece].first) {
     first = @clusters.by_id[id].first
     open.retain(piece => @clusters.by_id[piece].last >= first)
-    lookalike = open.find_where(piece => {
+    alike = open.find_where(piece => {
       overlap = @overlap(piece, id)
       overlap.has(:alike) and not overlap.has(:different)
     })
 
     // A garbled stall may give thousands of single frames, which is too many for all pairs.
-    if lookalike is some(at) {
+    if alike is some(at) {
       open[at] = @clusters.join(open[at], id)
     } else if @clusters.by_id[id].last > first or open.size < frames_per_second {
       open.push(id)

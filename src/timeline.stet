@@ -68,7 +68,7 @@ fn arrange(evidence: Evidence) -> List<Reel> {
   believed = guide.believed_steps(evidence, segment_of)
   for index, chain in order.chains(evidence.catalog, segment_of, believed) {
     for at, run in chain.runs {
-      for id in pieces.join_lookalikes(run.flat_map(segment => by_segment[segment])) {
+      for id in pieces.join_alike(run.flat_map(segment => by_segment[segment])) {
         positions = positions_in(pieces.clusters.by_id[id], at + 1)
         reels.push(Reel { positions, standing: Standing { chain: index } })
       }

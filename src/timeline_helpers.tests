@@ -26,6 +26,7 @@ pub fn lined_up(sketches: [Str]) -> Text {
   catalog = catalog_of(sketches)
   line_up(catalog)
     .map(reel => {
+      mark = if reel.standing.is_set_aside { "?" } else { "" }
       reel.positions
         .chunks_by(position => position.run)
         .map(run => {
@@ -33,7 +34,7 @@ pub fn lined_up(sketches: [Str]) -> Text {
             .map(position => {
               letters =
                 position.copies.map(frame => "{Char(u8(65 + catalog.entries[frame].capture))}")
-              "{position.counter}{letters.join("")}{if reel.standing.is_set_aside { "?" } else { "" }}"
+              "{position.counter}{letters.join("")}{mark}"
             })
             .join(" ")
         })
